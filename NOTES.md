@@ -1,0 +1,13 @@
+# Notes
+
+## Open questions
+- **What does "either bit order" mean at two and four bits per dot?** Here it's the order of the dots in a byte, and a dot's own bits keep their weights. So a first dot of value 1 at two bits is `01......` or `......01`. TIFF's FillOrder 2, which reverses the whole byte, is the same only at one bit per dot.
+
+## Rules that must always hold
+1. My result is what I'd get by moving the dots one at a time, whatever the width, height, depth and bit order.
+2. Whatever is in my page's padding never shows up in the result.
+3. Any chain of turns and flips becomes one operation with the same effect, before any data moves.
+4. Four quarter turns give me my page back.
+5. Each plane holds exactly one bit of every dot.
+6. The bands, laid end to end, are the whole page, with no row lost or repeated.
+7. A call that doesn't fit its buffers is refused before it writes anything.
