@@ -1,0 +1,87 @@
+// How a page's dots are packed into bytes.
+
+// The number of bits in each dot.
+pub table Depth | bits: Int | dots_per_byte: Int {
+  one           | 1         | 8
+  two           | 2         | 4
+  four          | 4         | 2
+}
+
+// Whether a byte's leftmost dot is in its highest bits or its lowest. A dot's own bits have their
+// usual weights in both.
+pub type BitOrder = msb_first | lsb_first
+
+// What follows the dots of a row. Every row starts on a new byte.
+pub type Padding =
+  | tight                // Just the rest of the last byte.
+  | align(PositiveSize)  // Enough to make the row a multiple of this many bytes.
+  | stride(Size)         // Enough to make the row exactly this many bytes.
+
+pub type PositiveSize = Size where it >= 1
+
+// The width and height are in dots, and the rows run from top to bottom.
+pub data Layout {
+  width: Size,
+  height: Size,
+  depth: Depth,
+  order: BitOrder = :msb_first,
+  padding: Padding = :tight,
+}
+
+// Why a layout doesn't fit its bytes. The numbers count bytes.
+pub type Misfit = stride_too_small(Shortfall) | source_too_small(Shortfall) | too_large
+
+pub data Shortfall { needed: Size, given: Size }
+
+Misfit is Shown {
+  fn text(self) -> Text {
+    match self {
+      :stride_too_small(size) => "a row needs {size.needed} bytes, but the stride is {size.given}"
+      :source_too_small(size) => "the page needs {size.needed} bytes, but has only {size.given}"
+      :too_large => "the page would take more bytes than a list can hold"
+    }
+  }
+}
+
+// The number of bytes in a row that hold dots.
+pub fn Layout.row_size(self) -> Size { (@width * @depth.bits + 7) / 8 }
+
+// The number of bytes from the start of one row to the start of the next.
+pub fn Layout.stride(self) -> Size {
+  match @padding {
+    :tight => @row_size()
+    :align(multiple) => @row_size().round_up(multiple)
+    :stride(stride) => stride
+  }
+}
+
+// The number of bytes in all the rows, with their padding.
+pub fn Layout.size(self) -> Size fails Misfit {
+  if @stride() < @row_size() {
+    fail :stride_too_small(Shortfall { needed: @row_size(), given: @stride() })
+  }
+
+  total_size(@height, @stride())
+}
+
+fn total_size(count: Size, size: Size) -> Size fails Misfit {
+  product = count.checked_mul(size) else fail :too_large
+  Size.of(product) else fail :too_large
+}
+
+// Fails unless `given` bytes hold every dot. The last row's padding may be missing, as it is when a
+// page is a window on the bottom right of a larger one.
+internal fn Layout.check_source(self, given: Size) fails Misfit {
+  // Rows never overlap, and none runs past the end.
+  claim if succeeds { @row_size() <= @stride() }
+  claim if succeeds {
+    every y in 0..@height { y * @stride() + @row_size() <= given }
+  }
+
+  // Nothing is refused that has room for all of its rows.
+  claim if @row_size() <= @stride() and @height * @stride() <= given { succeeds }
+
+  size = @size()
+  needed = if @height == 0 { 0 } else { size - @stride() + @row_size() }
+  if given < needed { fail :source_too_small(Shortfall { needed, given }) }
+}

@@ -1,0 +1,24 @@
+fn stride_of(width: Size, depth: Depth, padding: Padding) -> Size {
+  Layout { width, height: 1, depth, padding }.stride()
+}
+
+test stride_of {
+  0, :one, :align(4)     => 0
+  8, :one, :tight        => 1
+  9, :one, :tight        => 2
+  9, :two, :tight        => 3
+  9, :four, :tight       => 5
+  8, :four, :align(4)    => 4
+  9, :four, :align(4)    => 8
+  9, :four, :stride(100) => 100
+}
+
+test "no layout makes the size checks panic" (layout: Layout, given: Size) {
+  layout.check_source(given) catch _ { return }
+  expect layout.height * layout.row_size() <= given
+}
+
+test "a size that overflows is refused" {
+  side = each(1 << 30, 1 << 56)
+  expect Layout { width: side, height: side, depth: :four }.size() fails :too_large
+}
