@@ -1,0 +1,58 @@
+// The masked swaps that transpose small matrices in registers.
+//
+// To transpose a square, exchange its top right and bottom left quarters, and then do the same
+// inside all four quarters at once, and so on down to single cells. Each round swaps one bit of a
+// cell's row number with the same bit of its column number, so the rounds can run in any order.
+
+// Eight words that are worked on side by side. That's a cache line, and one or more vectors.
+pub type Line = [u64; 8]
+
+pub const blank_line: Line = [0; 8]
+
+// Takes a word as fields of `size` bits, and exchanges the odd fields of `top` with the even fields
+// of `bottom`. Field 0 is the lowest.
+inline fn swap_fields<size>(top: u64, bottom: u64) -> (u64, u64) {
+  even_fields = u64.max_value() / ((u64(1) << size) + 1)
+  difference = ((top >> size) ^ bottom) & even_fields
+  (top ^ (difference <<% size), bottom ^ difference)
+}
+
+// Transposes each of the n by n squares that lie side by side in n lines. A cell has `bits` bits.
+pub inline fn transpose_squares<n, bits>(edit lines: [Line; n]) {
+  if n >= 8 { swap_quarters<n, bits, 4>(edit lines) }
+  if n >= 4 { swap_quarters<n, bits, 2>(edit lines) }
+  swap_quarters<n, bits, 1>(edit lines)
+}
+
+// One round, for quarters that are `gap` cells on a side.
+inline fn swap_quarters<n, bits, gap>(edit lines: [Line; n]) {
+  for i in 0..n {
+    if (i & gap) == 0 {
+      for k in 0..8 {
+        (lines[i][k], lines[i + gap][k]) = swap_fields<gap * bits>(lines[i][k], lines[i + gap][k])
+      }
+    }
+  }
+}
+
+// Transposes a square of whole words. Written as rounds, it compiles to vector shuffles.
+pub inline fn transpose_words(edit lines: [Line; 8]) {
+  swap_word_quarters<4>(edit lines)
+  swap_word_quarters<2>(edit lines)
+  swap_word_quarters<1>(edit lines)
+}
+
+inline fn swap_word_quarters<gap>(edit lines: [Line; 8]) {
+  for i in 0..8 {
+    if (i & gap) == 0 {
+      var top = blank_line, bottom = blank_line
+      for k in 0..8 {
+        top[k] = if (k & gap) == 0 { lines[i][k] } else { lines[i + gap][k ^ gap] }
+        bottom[k] = if (k & gap) == 0 { lines[i][k ^ gap] } else { lines[i + gap][k] }
+      }
+
+      lines[i] = top
+      lines[i + gap] = bottom
+    }
+  }
+}
