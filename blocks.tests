@@ -1,0 +1,42 @@
+import ./layout { Depth, Layout }
+import ./model
+import ./orientation { Orientation }
+
+fn expect_model_result(job: Job) {
+  bytes = model.noise(job.source)
+  var out = List.filled(job.target.size(), u8(0xff))
+  convert(job, bytes, edit out)
+  turned = model.unpack(bytes, job.source).turned(job.orientation)
+  expect out == turned.pack(job.target, job.first_row)
+}
+
+test "a strip can start and end anywhere in a byte" {
+  orientation = each(Orientation.turn_right, :turn_left, :transpose, :transverse)
+  (depth, order, target_order) = (each(Depth.all), each(BitOrder.all), each(BitOrder.all))
+  side = line_bits / depth.bits
+  for first_row in 0..8 {
+    source = Layout { width: side + 19, height: 1 + first_row, depth, order, padding: :align(3) }
+    for height in [1, side, side + 3] {
+      target = Layout {
+        width: source.height,
+        height,
+        depth,
+        order: target_order,
+        padding: :align(4),
+      }
+
+      expect_model_result(Job { source, orientation, first_row, target })
+    }
+  }
+}
+
+test "pages that end at and around the edge of a tile or a block match the model" {
+  (orientation, depth) = (each(Orientation.turn_right, :turn_left), each(Depth.all))
+  for side in [64 / depth.bits, line_bits / depth.bits] {
+    for (width, height) in [(side, side), (side - 1, side + 1), (side + 1, 2 * side - 1)] {
+      source = Layout { width, height, depth }
+      target = Layout { width: height, height: width, depth }
+      expect_model_result(Job { source, orientation, first_row: 0, target })
+    }
+  }
+}
