@@ -29,7 +29,11 @@ pub data Layout {
 }
 
 // Why a layout doesn't fit its bytes. The numbers count bytes.
-pub type Misfit = stride_too_small(Shortfall) | source_too_small(Shortfall) | too_large
+pub type Misfit =
+  | stride_too_small(Shortfall)
+  | source_too_small(Shortfall)
+  | output_too_small(Shortfall)
+  | too_large
 
 pub data Shortfall { needed: Size, given: Size }
 
@@ -38,6 +42,7 @@ Misfit is Shown {
     match self {
       :stride_too_small(size) => "a row needs {size.needed} bytes, but the stride is {size.given}"
       :source_too_small(size) => "the page needs {size.needed} bytes, but has only {size.given}"
+      :output_too_small(size) => "the output needs {size.needed} bytes, but has only {size.given}"
       :too_large => "the page would take more bytes than a list can hold"
     }
   }

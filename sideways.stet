@@ -2,8 +2,11 @@
 
 pub module
 
+import ./blocks
+import ./job { Job }
 import ./layout as layouts
 import ./orientation as orientations
+import ./rows
 
 pub type PositiveSize = layouts.PositiveSize
 
@@ -14,6 +17,12 @@ pub type BitOrder = layouts.BitOrder
 pub type Padding = layouts.Padding
 pub type Misfit = layouts.Misfit
 pub type Shortfall = layouts.Shortfall
+
+// How a result is to be packed. Its padding is always filled with zeros.
+pub data Format {
+  order: BitOrder? = none,  // By default, it's the page's own.
+  padding: Padding = :tight,
+}
 
 // A view of the caller's bytes, in some orientation. It borrows them, so it's cheap to make and to
 // turn.
@@ -42,3 +51,62 @@ pub fn Page.width(self) -> Size {
 pub fn Page.height(self) -> Size {
   if @orientation.swaps_axes { @source.width } else { @source.height }
 }
+
+// The layout of the whole result.
+pub fn Page.output_layout(self, format: Format = Format {}) -> Layout {
+  Layout {
+    width: @width(),
+    height: @height(),
+    depth: @source.depth,
+    order: format.order else @source.order,
+    padding: format.padding,
+  }
+}
+
+// The number of bytes that `row_count` rows of the result take.
+pub fn Page.output_size(self, row_count: Size, format: Format = Format {}) -> Size fails Misfit {
+  Layout { ..@output_layout(format), height: row_count }.size()
+}
+
+// Converts the whole page into new memory.
+pub fn Page.convert(self, format: Format = Format {}) -> Bitmap fails Misfit {
+  var bytes = List.filled(@output_size(@height(), format), u8(0))
+  @write_rows(0, @height(), edit bytes, format)
+  Bitmap { layout: @output_layout(format), bytes }
+}
+
+// Converts some rows of the result into the start of `out`, and leaves the rest of `out` alone.
+pub fn Page.convert_rows(
+  self,
+  first_row: Size,
+  row_count: Size,
+  edit out: [u8],
+  format: Format = Format {},
+) fails Misfit {
+  require first_row + row_count <= @height()
+
+  claim if fails { out == old out }
+  claim never allocates
+
+  needed = @output_size(row_count, format)
+  if out.size < needed {
+    fail :output_too_small(Shortfall { needed, given: out.size })
+  }
+
+  @write_rows(first_row, row_count, edit out[..needed], format)
+}
+
+// Like convert_rows, once `out` is known to have exactly the right size.
+fn Page.write_rows(self, first_row: Size, row_count: Size, edit out: [u8], format: Format) {
+  if @width() == 0 or row_count == 0 { return out.fill(0) }
+  target = Layout { ..@output_layout(format), height: row_count }
+  job = Job { source: @source, orientation: @orientation, first_row, target }
+  if @orientation.swaps_axes {
+    blocks.convert(job, @bytes, edit out)
+  } else {
+    rows.convert(job, @bytes, edit out)
+  }
+}
+
+// A converted page, which owns its bytes.
+pub data Bitmap { layout: Layout, bytes: List<u8> }

@@ -1,3 +1,5 @@
+import ./model
+
 test "a page needs all of its dots, but not its last row's padding" {
   layout = Layout { width: 9, height: 2, depth: :one, padding: :align(4) }
   expect Page.new([1, 2, 3, 4, 5, 6], layout) succeeds
@@ -18,4 +20,108 @@ test "a page keeps its turns as one orientation" {
   turned = page.turned(:turn_right).turned(:flip_left_right)
   expect turned.orientation == :transpose
   expect (turned.width(), turned.height()) == (2, 3)
+}
+
+test "each orientation of a letter F, worked by hand" {
+  // The five low bits of each row are padding.
+  letter: List<u8> = [0b111_11111, 0b100_11111, 0b110_11111, 0b100_11111]
+  page = Page.new(letter, Layout { width: 3, height: 4, depth: :one })
+  orientation = each(Orientation.all)
+  expected: List<u8> = match orientation {
+    :upright => [0b111_00000, 0b100_00000, 0b110_00000, 0b100_00000]
+    :flip_left_right => [0b111_00000, 0b001_00000, 0b011_00000, 0b001_00000]
+    :flip_top_bottom => [0b100_00000, 0b110_00000, 0b100_00000, 0b111_00000]
+    :half_turn => [0b001_00000, 0b011_00000, 0b001_00000, 0b111_00000]
+    :turn_right => [0b1111_0000, 0b0101_0000, 0b0001_0000]
+    :turn_left => [0b1000_0000, 0b1010_0000, 0b1111_0000]
+    :transpose => [0b1111_0000, 0b1010_0000, 0b1000_0000]
+    :transverse => [0b0001_0000, 0b0101_0000, 0b1111_0000]
+  }
+
+  expect page.turned(orientation).convert().bytes == expected
+}
+
+type Side = Int where 0 <= it <= 150
+type Slack = Int where 0 <= it <= 9
+
+// A generated page. At four bits per dot, it can span more than one block each way.
+data Sample { width: Side, height: Side, depth: Depth, order: BitOrder, slack: Slack, seed: u64 }
+
+fn Sample.layout(self) -> Layout {
+  tight = Layout { width: @width, height: @height, depth: @depth, order: @order }
+  Layout { ..tight, padding: :stride(tight.row_size() + @slack) }
+}
+
+fn Sample.bytes(self) -> List<u8> { model.noise(@layout(), @seed) }
+
+test "a chain matches moving every dot at every step" (
+  sample: Sample,
+  steps: List<Orientation>,
+  order: BitOrder,
+  slack: Slack,
+) {
+  bytes = sample.bytes()
+  var page = Page.new(bytes, sample.layout()), picture = model.unpack(bytes, sample.layout())
+  for step in steps {
+    page = page.turned(step)
+    picture = picture.turned(step)
+  }
+
+  padding = Padding.align(1 + slack)
+  layout = Layout {
+    width: picture.width,
+    height: picture.height,
+    depth: sample.depth,
+    order,
+    padding,
+  }
+
+  expect page.convert(Format { order, padding }) == Bitmap { layout, bytes: picture.pack(layout) }
+}
+
+test "a blank page stays blank, though its padding is all ones" (sample: Sample) {
+  layout = sample.layout()
+  ink = List.filled(layout.width * layout.height, u8((1 << layout.depth.bits) - 1))
+  bytes = model.Picture { width: layout.width, height: layout.height, dots: ink }.pack(layout)
+    .map(byte => ~byte)
+  for orientation in Orientation.all {
+    for order in BitOrder.all {
+      bitmap = Page.new(bytes, layout).turned(orientation).convert(Format { order })
+      expect bitmap.bytes.all(byte => byte == 0)
+    }
+  }
+}
+
+test "four quarter turns, each moving the data, restore the page" (sample: Sample, is_right: Bool) {
+  turn: Orientation = if is_right { :turn_right } else { :turn_left }
+  format = Format { padding: :align(1 + sample.slack) }
+  var bitmap = Bitmap { layout: sample.layout(), bytes: sample.bytes() }
+  for _ in 0..4 {
+    bitmap = Page.new(bitmap.bytes, bitmap.layout).turned(turn).convert(format)
+  }
+
+  expect model.unpack(bitmap.bytes, bitmap.layout) == model.unpack(sample.bytes(), sample.layout())
+}
+
+test "rows go at the start of the caller's buffer, and a refusal writes nothing" {
+  bytes: List<u8> = [0x12, 0x3f, 0x45, 0x6f]
+  page = Page.new(bytes, Layout { width: 3, height: 2, depth: :four }).turned(:transpose)
+  var out: List<u8> = [9, 9, 9, 9, 9]
+  expect page.convert_rows(0, 3, edit out, Format { padding: :align(2) }) fails :output_too_small(
+    Shortfall { needed: 6, given: 5 }
+  )
+  expect page.convert_rows(0, 3, edit out, Format { padding: :stride(0) }) fails :stride_too_small(
+    _
+  )
+  expect out == [9, 9, 9, 9, 9]
+
+  page.convert_rows(1, 2, edit out, Format { padding: :align(2) })
+  expect out == [0x25, 0, 0x36, 0, 9]
+}
+
+test "a page with no dots converts at once, however long its other side" {
+  (width, height) = each((0, 1 << 56), (1 << 56, 0))
+  bytes = List<u8>()
+  page = Page.new(bytes, Layout { width, height, depth: :four })
+  expect page.turned(each(Orientation.all)).convert().bytes.is_empty()
 }
