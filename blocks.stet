@@ -8,7 +8,10 @@
 // within tiles, and then the tiles as it's stored. Flips and bit orders cost nothing more, since
 // they only change the order in which its rows are loaded and stored.
 //
-// Throughout, the size parameter `bits` is the width of a dot.
+// Nor does splitting into planes. The source is then read as a wider page of one bit per dot, and
+// each of its columns is stored in the plane that it belongs to.
+//
+// Throughout, the size parameter `bits` is the width of a dot in the target.
 import ./job { Job }
 import ./layout { BitOrder }
 import ./swaps { Line, blank_line, transpose_squares, transpose_words }
@@ -67,12 +70,14 @@ fn convert_strips<bits>(job: Job, bytes: [u8], edit out: [u8]) {
 
 // The range of source columns that become the job's rows.
 fn source_columns(job: Job) -> (Int, Int) {
-  (first, end) = (job.first_row, job.first_row + job.target.height)
-  if job.orientation.reverses_x {
-    (job.source.width - end, job.source.width - first)
+  count = job.target.height
+  first = if job.orientation.reverses_x {
+    job.source.width - job.first_row - count
   } else {
-    (first, end)
+    job.first_row
   }
+
+  (first * job.plane_count(), (first + count) * job.plane_count())
 }
 
 // Works out where each row of a strip's transposed blocks starts in the target.
@@ -82,13 +87,15 @@ fn place_rows<bits>(
   count: Int,
   edit row_starts: [Int; line_bits / bits],
 ) {
-  stride = job.target.stride()
+  (stride, plane_count, plane_size) = (job.target.stride(), job.plane_count(), job.plane_size())
   row_starts.fill(unwanted)
   for i in 0..count {
     column = first_column + i
-    row = if job.orientation.reverses_x { job.source.width - 1 - column } else { column }
+    (x, bit) = (column / plane_count, column % plane_count)
+    row = if job.orientation.reverses_x { job.source.width - 1 - x } else { x }
+    plane = if job.source.order is :msb_first { plane_count - 1 - bit } else { bit }
     field = i - i % (8 / bits) + field_in_byte<bits>(column % (8 / bits), job.source.order)
-    row_starts[field] = (row - job.first_row) * stride
+    row_starts[field] = plane * plane_size + (row - job.first_row) * stride
   }
 }
 

@@ -69,7 +69,7 @@ pub fn Layout.size(self) -> Size fails Misfit {
   total_size(@height, @stride())
 }
 
-fn total_size(count: Size, size: Size) -> Size fails Misfit {
+internal fn total_size(count: Size, size: Size) -> Size fails Misfit {
   product = count.checked_mul(size) else fail :too_large
   Size.of(product) else fail :too_large
 }

@@ -60,6 +60,11 @@ pub fn Picture.turned(self, orientation: Orientation) -> Picture {
   Picture { width, height, dots }
 }
 
+// The picture of each dot's bit that's worth 2^number.
+pub fn Picture.plane(self, number: Int) -> Picture {
+  Picture { width: @width, height: @height, dots: @dots.map(dot => (dot >> number) & 1) }
+}
+
 // A page of random dots and random padding. It stops at its last dot's byte, so that reading any
 // further panics.
 pub fn noise(layout: Layout, seed: u64 = 1) -> List<u8> {

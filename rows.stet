@@ -2,15 +2,54 @@
 // of byte operations, which the compiler turns into vector code.
 import ./job { Job }
 import ./layout { BitOrder, Layout }
+import ./planes
+
+// A row is split this many bytes at a time, so that its scratch copy stays in the fastest cache.
+const piece_size = 4096
 
 pub fn convert(job: Job, bytes: [u8], edit out: [u8]) {
   require not job.orientation.swaps_axes
 
+  match job.plane_count() {
+    2 => split_rows<2>(job, bytes, edit out)
+    4 => split_rows<4>(job, bytes, edit out)
+    else => move_rows(job, bytes, edit out)
+  }
+}
+
+fn move_rows(job: Job, bytes: [u8], edit out: [u8]) {
   (row_size, stride) = (job.target.row_size(), job.target.stride())
   for y in 0..job.target.height {
     edit out_row = out.chunk(y, stride)
     move_row(job, source_row(job, bytes, y), edit out_row[..row_size])
     clear_padding(job.target, edit out_row)
+  }
+}
+
+fn split_rows<bits>(job: Job, bytes: [u8], edit out: [u8]) {
+  (stride, plane_size) = (job.target.stride(), job.plane_size())
+  var scratch = [u8(0); piece_size + 1]
+  for y in 0..job.target.height {
+    row = source_row(job, bytes, y)
+    for start in 0..row.size by piece_size {
+      // A mirrored byte takes some dots from its neighbor, so one more is moved than is used.
+      end = min(start + piece_size + 1, row.size)
+      piece = if job.orientation.reverses_x {
+        row[row.size - end..row.size - start]
+      } else {
+        row[start..end]
+      }
+
+      move_row(job, piece, edit scratch[..piece.size])
+
+      // Rounding up takes in stale bytes, but they only reach the padding bits.
+      dots = scratch[..min(piece.size, piece_size).round_up(bits)]
+      planes.split<bits>(dots, job.target.order, plane_size, edit out[y * stride + start / bits..])
+    }
+
+    for plane in 0..bits {
+      clear_padding(job.target, edit out[plane * plane_size..].chunk(y, stride))
+    }
   }
 }
 

@@ -16,3 +16,20 @@ test "every ragged edge matches the model, in short rows and long ones" {
     }
   }
 }
+
+test "a row that's split in pieces has no seams" {
+  orientation = each(Orientation.upright, :flip_left_right)
+  (depth, order) = (each(Depth.two, :four), each(BitOrder.all))
+  piece_width = piece_size * 8 / depth.bits
+  for width in [piece_width - 1, piece_width, piece_width + 1, 2 * piece_width + 5] {
+    source = Layout { width, height: 2, depth, order }
+    target = Layout { width, height: 2, depth: :one }
+    bytes = model.noise(source)
+    var out = List.filled(depth.bits * target.size(), u8(0xff))
+    convert(Job { source, orientation, first_row: 0, target }, bytes, edit out)
+    turned = model.unpack(bytes, source).turned(orientation)
+    for plane in 0..depth.bits {
+      expect out.chunk(plane, target.size()) == turned.plane(plane).pack(target)
+    }
+  }
+}

@@ -22,6 +22,10 @@ pub type Shortfall = layouts.Shortfall
 pub data Format {
   order: BitOrder? = none,  // By default, it's the page's own.
   padding: Padding = :tight,
+
+  // Whether to split the dots into planes of one bit each. The planes lie one after another, and
+  // plane p has the bit that's worth 2^p. A result that isn't split counts as a single plane.
+  is_planar: Bool = false,
 }
 
 // A view of the caller's bytes, in some orientation. It borrows them, so it's cheap to make and to
@@ -52,27 +56,32 @@ pub fn Page.height(self) -> Size {
   if @orientation.swaps_axes { @source.width } else { @source.height }
 }
 
-// The layout of the whole result.
+// The layout of the whole result, or of each of its planes.
 pub fn Page.output_layout(self, format: Format = Format {}) -> Layout {
   Layout {
     width: @width(),
     height: @height(),
-    depth: @source.depth,
+    depth: if format.is_planar { :one } else { @source.depth },
     order: format.order else @source.order,
     padding: format.padding,
   }
 }
 
-// The number of bytes that `row_count` rows of the result take.
+fn Page.plane_count(self, format: Format) -> Size {
+  if format.is_planar { @source.depth.bits } else { 1 }
+}
+
+// The number of bytes that `row_count` rows of the result take, in all of its planes.
 pub fn Page.output_size(self, row_count: Size, format: Format = Format {}) -> Size fails Misfit {
-  Layout { ..@output_layout(format), height: row_count }.size()
+  plane_size = Layout { ..@output_layout(format), height: row_count }.size()
+  layouts.total_size(@plane_count(format), plane_size)
 }
 
 // Converts the whole page into new memory.
 pub fn Page.convert(self, format: Format = Format {}) -> Bitmap fails Misfit {
   var bytes = List.filled(@output_size(@height(), format), u8(0))
   @write_rows(0, @height(), edit bytes, format)
-  Bitmap { layout: @output_layout(format), bytes }
+  Bitmap { layout: @output_layout(format), plane_count: @plane_count(format), bytes }
 }
 
 // Converts some rows of the result into the start of `out`, and leaves the rest of `out` alone.
@@ -108,5 +117,11 @@ fn Page.write_rows(self, first_row: Size, row_count: Size, edit out: [u8], forma
   }
 }
 
-// A converted page, which owns its bytes.
-pub data Bitmap { layout: Layout, bytes: List<u8> }
+// A converted page, which owns its bytes. Each plane has the same layout.
+pub data Bitmap { layout: Layout, plane_count: Size = 1, bytes: List<u8> }
+
+pub fn Bitmap.plane(self, number: Size) -> [u8] {
+  require number < @plane_count
+
+  @bytes.chunk(number, @bytes.size / @plane_count)
+}

@@ -107,15 +107,16 @@ test "rows go at the start of the caller's buffer, and a refusal writes nothing"
   bytes: List<u8> = [0x12, 0x3f, 0x45, 0x6f]
   page = Page.new(bytes, Layout { width: 3, height: 2, depth: :four }).turned(:transpose)
   var out: List<u8> = [9, 9, 9, 9, 9]
-  expect page.convert_rows(0, 3, edit out, Format { padding: :align(2) }) fails :output_too_small(
-    Shortfall { needed: 6, given: 5 }
-  )
-  expect page.convert_rows(0, 3, edit out, Format { padding: :stride(0) }) fails :stride_too_small(
-    _
-  )
+  (padded, cramped) = (Format { padding: :align(2) }, Format { padding: :stride(0) })
+  expect page.convert_rows(0, 3, edit out, padded) fails :output_too_small(Shortfall {
+    needed: 6,
+    given: 5,
+  })
+
+  expect page.convert_rows(0, 3, edit out, cramped) fails :stride_too_small(_)
   expect out == [9, 9, 9, 9, 9]
 
-  page.convert_rows(1, 2, edit out, Format { padding: :align(2) })
+  page.convert_rows(1, 2, edit out, padded)
   expect out == [0x25, 0, 0x36, 0, 9]
 }
 
@@ -124,4 +125,40 @@ test "a page with no dots converts at once, however long its other side" {
   bytes = List<u8>()
   page = Page.new(bytes, Layout { width, height, depth: :four })
   expect page.turned(each(Orientation.all)).convert().bytes.is_empty()
+}
+
+test "planes, worked by hand" {
+  bytes: List<u8> = [0x12, 0x48, 0xf7]  // The dots are 1, 2, 4, 8 and 15, and the 7 is padding.
+  page = Page.new(bytes, Layout { width: 5, height: 1, depth: :four })
+  bitmap = page.convert(Format { is_planar: true })
+  expect bitmap.bytes == [0b10001_000, 0b01001_000, 0b00101_000, 0b00011_000]
+}
+
+fn expect_model_planes(layout: Layout, seed: u64, format: Format) {
+  bytes = model.noise(layout, seed)
+  for orientation in Orientation.all {
+    bitmap = Page.new(bytes, layout).turned(orientation).convert(format)
+    picture = model.unpack(bytes, layout).turned(orientation)
+    expect bitmap.plane_count == layout.depth.bits and bitmap.layout.depth == :one
+    expect bitmap.layout.height == picture.height
+    for number in 0..bitmap.plane_count {
+      expect bitmap.plane(number) == picture.plane(number).pack(bitmap.layout)
+    }
+  }
+}
+
+test "each plane has one bit of every dot" (sample: Sample, order: BitOrder, slack: Slack) {
+  format = Format { order, padding: :align(1 + slack), is_planar: true }
+  expect_model_planes(sample.layout(), sample.seed, format)
+}
+
+test "planes are right for pages of several blocks" {
+  layout = Layout {
+    width: 259,
+    height: 515,
+    depth: each(Depth.two, :four),
+    order: each(BitOrder.all),
+  }
+
+  expect_model_planes(layout, 1, Format { is_planar: true })
 }
