@@ -13,7 +13,7 @@
 //
 // Throughout, the size parameter `bits` is the width of a dot in the target.
 import ./job { Job }
-import ./layout { BitOrder }
+import ./layout { BitOrder, Depth }
 import ./swaps { Line, blank_line, transpose_squares, transpose_words }
 
 const line_size = 64
@@ -35,6 +35,9 @@ data Window {
 
 // Marks a row of a transposed block that's outside the job, as the source's padding is.
 const unwanted = -1
+
+// The number of target rows that come from one strip.
+pub fn strip_height(source_depth: Depth) -> Size { line_bits / source_depth.bits }
 
 pub fn convert(job: Job, bytes: [u8], edit out: [u8]) {
   require job.orientation.swaps_axes

@@ -2,6 +2,8 @@
 
 pub module
 
+part bands
+
 import ./blocks
 import ./job { Job }
 import ./layout as layouts

@@ -162,3 +162,55 @@ test "planes are right for pages of several blocks" {
 
   expect_model_planes(layout, 1, Format { is_planar: true })
 }
+
+fn expect_bands_make_page(page: Page, band_height: PositiveSize, format: Format) {
+  whole = page.convert(format)
+  var planes = List.filled(whole.plane_count, List<u8>()), next_row = 0
+  var bands = page.bands(band_height, format)
+  expect bands.plane(0).is_empty()
+  while bands.advance() {
+    height = min(band_height, page.height() - next_row)
+    expect bands.first_row == next_row and bands.layout() == Layout { ..whole.layout, height }
+    for number in 0..bands.plane_count() { planes[number].extend(bands.plane(number)) }
+    next_row += bands.row_count
+  }
+
+  expect next_row == page.height() and bands.plane(0).is_empty()
+  expect not bands.advance()
+  expect planes.flatten() == whole.bytes
+}
+
+test "the bands make up the page" (
+  sample: Sample,
+  orientation: Orientation,
+  extra_rows: Side,
+  order: BitOrder,
+  is_planar: Bool,
+) {
+  bytes = sample.bytes()
+  page = Page.new(bytes, sample.layout()).turned(orientation)
+  expect_bands_make_page(page, 1 + extra_rows, Format { order, padding: :align(4), is_planar })
+}
+
+test "thin and thick bands make up a page of several strips" {
+  layout = Layout { width: 1101, height: 11, depth: each(Depth.all) }
+  bytes = model.noise(layout)
+  page = Page.new(bytes, layout).turned(each(Orientation.turn_right, :turn_left))
+  format = Format { padding: :align(4), is_planar: each(false, true) }
+  for band_height in [1, 7, 128, 512, 513, 1101, 1 << 56] {
+    expect_bands_make_page(page, band_height, format)
+  }
+}
+
+test "threads can convert bands of one page at the same time" {
+  layout = Layout { width: 301, height: 70, depth: :two }
+  bytes = model.noise(layout)
+  page = Page.new(bytes, layout).turned(:turn_left)
+  stride = page.output_layout().stride()
+  var out = List.filled(page.output_size(page.height()), u8(0xff))
+  out.parallel_chunks(50 * stride, (start, edit band) => {
+    page.convert_rows(start / stride, band.size / stride, edit band)
+  })
+
+  expect out == model.unpack(bytes, layout).turned(:turn_left).pack(page.output_layout())
+}
