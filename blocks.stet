@@ -137,9 +137,7 @@ simd fn load_block<bits>(
   edit block: [Line; line_bits / bits],
 ) {
   (per_byte, per_word) = (8 / bits, 64 / bits)
-  for tile in 0..8 {
-    top = tile * per_word
-    if top >= window.rows { break }
+  for top in 0..window.rows by per_word {
     for group in 0..8 {
       first = top + group * per_byte
       var lines = [blank_line; 8 / bits]
@@ -147,7 +145,9 @@ simd fn load_block<bits>(
         row = first + field_in_byte<bits>(i, target_order)
         if row < window.rows {
           at = window.start + row * window.step
-          bytes.prefetch(at + rows_to_prefetch * window.step + line_size - 1)
+          ahead = at + rows_to_prefetch * window.step
+          bytes.prefetch(ahead)  // A row's part usually straddles two cache lines.
+          bytes.prefetch(ahead + line_size)
           lines[i] = load_line(bytes[at..], window.borrowed)
         }
       }
