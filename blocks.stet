@@ -40,7 +40,7 @@ const unwanted = -1
 pub fn strip_height(source_depth: Depth) -> Size { line_bits / source_depth.bits }
 
 pub fn convert(job: Job, bytes: [u8], edit out: [u8]) {
-  require job.orientation.swaps_axes
+  require job.orientation.swaps_axes, job.fits(bytes.size, out.size)
 
   match job.target.depth {
     :one => convert_strips<1>(job, bytes, edit out)

@@ -2,11 +2,16 @@
 import ./layout { Layout }
 import ./orientation { Orientation }
 
-// Asks for `target.height` rows of the turned page, from `first_row` on. Both layouts have been
-// checked against their buffers, and neither is empty.
+// Asks for `target.height` rows of the turned page, from `first_row` on. Neither layout is empty.
 pub data Job { source: Layout, orientation: Orientation, first_row: Size, target: Layout }
 
 // A target with fewer bits per dot than the source gets a plane for each bit, one after another.
 pub fn Job.plane_count(self) -> Size { @source.depth.bits / @target.depth.bits }
 
 pub fn Job.plane_size(self) -> Size { @target.height * @target.stride() }
+
+// Whether buffers of these sizes hold all of the source's dots, and exactly the target.
+pub fn Job.fits(self, source_size: Size, target_size: Size) -> Bool {
+  (@source.height - 1) * @source.stride() + @source.row_size() <= source_size
+    and @plane_count() * @plane_size() == target_size
+}

@@ -8,7 +8,7 @@ import ./planes
 const piece_size = 4096
 
 pub fn convert(job: Job, bytes: [u8], edit out: [u8]) {
-  require not job.orientation.swaps_axes
+  require not job.orientation.swaps_axes, job.fits(bytes.size, out.size)
 
   match job.plane_count() {
     2 => split_rows<2>(job, bytes, edit out)
