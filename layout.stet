@@ -1,10 +1,10 @@
 // How a page's dots are packed into bytes.
 
 // The number of bits in each dot.
-pub table Depth | bits: Int | dots_per_byte: Int {
-  one           | 1         | 8
-  two           | 2         | 4
-  four          | 4         | 2
+pub table Depth | bits: Int {
+  one           | 1
+  two           | 2
+  four          | 4
 }
 
 // Whether a byte's leftmost dot is in its highest bits or its lowest. A dot's own bits have their
@@ -49,7 +49,11 @@ Misfit is Shown {
 }
 
 // The number of bytes in a row that hold dots.
-pub fn Layout.row_size(self) -> Size { (@width * @depth.bits + 7) / 8 }
+pub fn Layout.row_size(self) -> Size {
+  claim 0 <= 8 * result - @width * @depth.bits < 8
+
+  (@width * @depth.bits + 7) / 8
+}
 
 // The number of bytes from the start of one row to the start of the next.
 pub fn Layout.stride(self) -> Size {

@@ -22,3 +22,11 @@ test "a size that overflows is refused" {
   side = each(1 << 30, 1 << 56)
   expect Layout { width: side, height: side, depth: :four }.size() fails :too_large
 }
+
+test "a refusal says what's wrong" {
+  sizes = Shortfall { needed: 6, given: 5 }
+  expect "{Misfit.stride_too_small(sizes)}" == "a row needs 6 bytes, but the stride is 5"
+  expect "{Misfit.source_too_small(sizes)}" == "the page needs 6 bytes, but has only 5"
+  expect "{Misfit.output_too_small(sizes)}" == "the output needs 6 bytes, but has only 5"
+  expect "{Misfit.too_large}" == "the page would take more bytes than a list can hold"
+}

@@ -10,13 +10,12 @@ import ./layout as layouts
 import ./orientation as orientations
 import ./rows
 
-pub type PositiveSize = layouts.PositiveSize
-
 pub type Orientation = orientations.Orientation
 pub type Layout = layouts.Layout
 pub type Depth = layouts.Depth
 pub type BitOrder = layouts.BitOrder
 pub type Padding = layouts.Padding
+pub type PositiveSize = layouts.PositiveSize
 pub type Misfit = layouts.Misfit
 pub type Shortfall = layouts.Shortfall
 
@@ -96,7 +95,11 @@ pub fn Page.convert_rows(
 ) fails Misfit {
   require first_row + row_count <= @height()
 
-  claim if fails { out == old out }
+  spec layout = @output_layout(format)
+  spec size = @plane_count(format) * (row_count * layout.stride())
+
+  claim succeeds == (layout.row_size() <= layout.stride() and size <= out.size)
+  claim if fails { out == old out } else { out[size..] == (old out)[size..] }
   claim never allocates
 
   needed = @output_size(row_count, format)
