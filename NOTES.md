@@ -11,3 +11,10 @@
 5. Each plane holds exactly one bit of every dot.
 6. The bands, laid end to end, are the whole page, with no row lost or repeated.
 7. A call that doesn't fit its buffers is refused before it writes anything.
+
+## Other rules
+- A result's padding is all zeros, both the spare bits and the spare bytes. So `convert_rows` overwrites each row's whole stride, and can't paint into a window of a wider picture.
+- A source's last row needn't have its padding bytes, and any bytes after it are ignored. So a source can be a window on a larger page, if it starts on a byte.
+- A page may have a width or a height of zero.
+- Splitting a page of one bit per dot gives one plane.
+- A result always goes to other memory. Nothing is converted in place.
