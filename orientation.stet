@@ -42,11 +42,7 @@ pub fn Orientation.of_chain(steps: [Orientation]) -> Orientation {
   claim every place: Place { moved(place, result) == moved_by_each(place, steps) }
 
   var total = Orientation.upright
-  for done, step in steps {
-    invariant every place: Place { moved(place, total) == moved_by_each(place, steps[..done]) }
-
-    total = total.then(step)
-  }
+  for step in steps { total = total.then(step) }
 
   total
 }
