@@ -14,9 +14,9 @@
 // Throughout, the size parameter `bits` is the width of a dot in the target.
 import ./job { Job }
 import ./layout { BitOrder, Depth }
-import ./swaps { Line, blank_line, transpose_squares, transpose_words }
+import ./lines { Line, blank_line, line_size, store_line }
+import ./swaps { transpose_squares, transpose_words }
 
-const line_size = 64
 const line_bits = 8 * line_size
 
 // A strip is read against the grain, where the processor doesn't prefetch by itself.
@@ -208,15 +208,5 @@ simd fn store_block<bits>(
         store_line(lines[tile], edit out[at..at + size])
       }
     }
-  }
-}
-
-inline fn store_line(line: Line, edit out: [u8]) {
-  if out.size == line_size {
-    for k in 0..8 { out.store_le64(8 * k, line[k]) }
-  } else {
-    var whole = [u8(0); line_size]
-    for k in 0..8 { whole.store_le64(8 * k, line[k]) }
-    out.copy_from(whole[..out.size])
   }
 }

@@ -15,3 +15,26 @@ pub fn Job.fits(self, source_size: Size, target_size: Size) -> Bool {
   (@source.height - 1) * @source.stride() + @source.row_size() <= source_size
     and @plane_count() * @plane_size() == target_size
 }
+
+// Where the source's row starts that's read after `skipped` others, and the distance to the next.
+// That's negative if the rows are read upward.
+pub fn Job.source_rows(self, skipped: Size) -> (Int, Int) {
+  stride = @source.stride()
+  if @orientation.reverses_y {
+    ((@source.height - 1 - skipped) * stride, -stride)
+  } else {
+    (skipped * stride, stride)
+  }
+}
+
+// Calls `write` with the four planes of `out`. Those that it doesn't have are empty.
+pub inline fn with_planes(
+  edit out: [u8],
+  plane_size: Size,
+  write: fn(edit [u8], edit [u8], edit [u8], edit [u8]),
+) {
+  out.edit_split(min(2 * plane_size, out.size), (edit low, edit high) => {
+    middle = high.size / 2
+    write(edit low[..plane_size], edit low[plane_size..], edit high[..middle], edit high[middle..])
+  })
+}

@@ -1,135 +1,210 @@
-// Converts a page whose rows stay rows: a copy, a flip or a half turn. Each row is a single pass
-// of byte operations, which the compiler turns into vector code.
-import ./job { Job }
+// Converts a page whose rows stay rows: a copy, a flip or a half turn. Each line of a row is
+// mirrored, reordered and split in registers, so the page is read and written just once.
+import ./job { Job, with_planes }
 import ./layout { BitOrder, Layout }
+import ./lines {
+  Line, blank_line, blend, in_every_byte, line_of, line_size, copy_overlap, store_line,
+}
 import ./planes
+import ./swaps { swap_neighbors }
 
-// A row is split this many bytes at a time, so that its scratch copy stays in the fastest cache.
-const piece_size = 4096
+// How many bytes ahead the source is fetched. The processor can't foresee the jumps between rows.
+const prefetch_distance = 2048
+
+// Moves each byte's dots to the right, and fills the gap from the byte before it. A row is slid
+// over its padding bits before it's mirrored, or they would come out at the left edge.
+data Slide { own_bits: u64, own_rotation: Int, neighbor_rotation: Int }
+
+// What's done to every line of a job.
+data Recipe { is_mirrored: Bool, slide: Slide, field_size: Int, order: BitOrder }
 
 pub fn convert(job: Job, bytes: [u8], edit out: [u8]) {
   require not job.orientation.swaps_axes, job.fits(bytes.size, out.size)
 
-  match job.plane_count() {
-    2 => split_rows<2>(job, bytes, edit out)
-    4 => split_rows<4>(job, bytes, edit out)
-    else => move_rows(job, bytes, edit out)
-  }
+  with_planes(edit out, job.plane_size(), (edit ones, edit twos, edit fours, edit eights) => {
+    match job.plane_count() {
+      2 => convert_lines<2>(job, bytes, edit ones, edit twos, edit fours, edit eights)
+      4 => convert_lines<4>(job, bytes, edit ones, edit twos, edit fours, edit eights)
+      else => convert_lines<1>(job, bytes, edit ones, edit twos, edit fours, edit eights)
+    }
+  })
 }
 
-fn move_rows(job: Job, bytes: [u8], edit out: [u8]) {
-  (row_size, stride) = (job.target.row_size(), job.target.stride())
-  for y in 0..job.target.height {
-    edit out_row = out.chunk(y, stride)
-    move_row(job, source_row(job, bytes, y), edit out_row[..row_size])
-    clear_padding(job.target, edit out_row)
+// Each step reads n lines of the source, and writes one line in each of the n planes.
+simd fn convert_lines<n>(
+  job: Job,
+  bytes: [u8],
+  edit ones: [u8],
+  edit twos: [u8],
+  edit fours: [u8],
+  edit eights: [u8],
+) {
+  (source_size, stride) = (job.source.row_size(), job.target.stride())
+  (first_start, row_step) = job.source_rows(job.first_row)
+  (recipe, last_mask) = (recipe_for(job), last_line_mask(job.target))
+  last = (source_size - 1) / (n * line_size)
+  (span, last_size) = ((last + 1) * line_size, min(line_size, stride - last * line_size))
+
+  // A later row is fetched meanwhile, in the direction that the rows go, even if it's to be read in
+  // the other. Memory is fastest when it's swept one way.
+  (first_fetch, fetch_step) = if row_step < 0 {
+    (source_size - 1, -line_size)
+  } else {
+    (0, line_size)
   }
-}
 
-fn split_rows<bits>(job: Job, bytes: [u8], edit out: [u8]) {
-  (stride, plane_size) = (job.target.stride(), job.plane_size())
-  var scratch = [u8(0); piece_size + 1]
+  lead = prefetch_distance.ceil_div(n * span) * row_step + first_fetch
+
+  var spare = [u8(0); n * line_size + 1]
   for y in 0..job.target.height {
-    row = source_row(job, bytes, y)
-    for start in 0..row.size by piece_size {
-      // A mirrored byte takes some dots from its neighbor, so one more is moved than is used.
-      end = min(start + piece_size + 1, row.size)
-      piece = if job.orientation.reverses_x {
-        row[row.size - end..row.size - start]
-      } else {
-        row[start..end]
-      }
-
-      move_row(job, piece, edit scratch[..piece.size])
-
-      // Rounding up takes in stale bytes, but they only reach the padding bits.
-      dots = scratch[..min(piece.size, piece_size).round_up(bits)]
-      planes.split<bits>(dots, job.target.order, plane_size, edit out[y * stride + start / bits..])
+    (row_start, start) = (first_start + y * row_step, y * stride)
+    (row, ahead) = (bytes[row_start..][..source_size], row_start + lead)
+    edit a = ones[start..][..stride]
+    edit b = if n >= 2 { twos[start..][..stride] } else { twos[..0] }
+    edit c = if n == 4 { fours[start..][..stride] } else { fours[..0] }
+    edit d = if n == 4 { eights[start..][..stride] } else { eights[..0] }
+    for step in 0..last {
+      for i in 0..n { bytes.prefetch(ahead + (n * step + i) * fetch_step) }
+      lines = convert_step<n>(row[step_start<n>(step, source_size, recipe)..], recipe)
+      store_lines<n>(lines, step * line_size, line_size, edit a, edit b, edit c, edit d)
     }
 
-    for plane in 0..bits {
-      clear_padding(job.target, edit out[plane * plane_size..].chunk(y, stride))
+    // The last step runs on into the padding or another row, and those bits are then cleared.
+    for i in 0..n { bytes.prefetch(ahead + (n * last + i) * fetch_step) }
+    at = row_start + step_start<n>(last, source_size, recipe)
+    is_inside = 0 <= at <= bytes.size - spare.size
+    if not is_inside { copy_overlap(bytes, at, edit spare) }
+    var lines = convert_step<n>(if is_inside { bytes[at..] } else { spare[..] }, recipe)
+    for i in 0..n {
+      for k in 0..8 { lines[i][k] &= last_mask[k] }
     }
+
+    store_lines<n>(lines, last * line_size, last_size, edit a, edit b, edit c, edit d)
+  }
+
+  if span < stride {
+    clear_from(span, stride, edit ones)
+    clear_from(span, stride, edit twos)
+    clear_from(span, stride, edit fours)
+    clear_from(span, stride, edit eights)
   }
 }
 
-// The bytes with the dots for row y of the target.
-inline fn source_row(job: Job, bytes: [u8], y: Size) -> [u8] {
-  from bytes
+// Where a step starts to read in its row. A mirror also needs the byte before its lines.
+inline fn step_start<n>(step: Int, row_size: Size, recipe: Recipe) -> Int {
+  if recipe.is_mirrored { row_size - (step + 1) * n * line_size - 1 } else { step * n * line_size }
+}
 
-  row = job.first_row + y
-  source_y = if job.orientation.reverses_y { job.source.height - 1 - row } else { row }
-  bytes[source_y * job.source.stride()..][..job.source.row_size()]
+inline fn convert_step<n>(source: [u8], recipe: Recipe) -> [Line; 4] {
+  require source.size > n * line_size
+
+  var lines = [blank_line; 4]
+  for i in 0..n {
+    lines[i] = if recipe.is_mirrored {
+      mirror(source[(n - 1 - i) * line_size..], recipe.slide)
+    } else {
+      line_of(source[i * line_size..])
+    }
+  }
+
+  if recipe.field_size < 8 {
+    for i in 0..n {
+      reverse_fields(edit lines[i], if n > 1 { n } else { recipe.field_size })
+    }
+  }
+
+  planes.split<n>(edit lines, recipe.order)
+  lines
+}
+
+inline fn store_lines<n>(
+  lines: [Line; 4],
+  at: Size,
+  size: Size,
+  edit ones: [u8],
+  edit twos: [u8],
+  edit fours: [u8],
+  edit eights: [u8],
+) {
+  store_line(lines[0], edit ones[at..at + size])
+  if n >= 2 { store_line(lines[1], edit twos[at..at + size]) }
+  if n == 4 {
+    store_line(lines[2], edit fours[at..at + size])
+    store_line(lines[3], edit eights[at..at + size])
+  }
+}
+
+fn recipe_for(job: Job) -> Recipe {
+  Recipe {
+    is_mirrored: job.orientation.reverses_x,
+    slide: slide_for(job.source),
+    field_size: reversed_field_size(job),
+    order: job.target.order,
+  }
+}
+
+fn clear_from(offset: Size, stride: Size, edit plane: [u8]) {
+  for start in 0..plane.size by stride { plane[start + offset..start + stride].fill(0) }
 }
 
 // The number of padding bits in a row's last byte of dots.
 fn spare_bits(layout: Layout) -> Int { (-layout.width * layout.depth.bits).floor_mod(8) }
 
-inline fn clear_padding(layout: Layout, edit row: [u8]) {
-  row[layout.row_size() - 1] &= match layout.order {
+fn slide_for(source: Layout) -> Slide {
+  count = spare_bits(source)
+  match source.order {
+    :msb_first => Slide {
+      own_bits: in_every_byte(0xff >> count),
+      own_rotation: 64 - count,
+      neighbor_rotation: 8 - count,
+    }
+    :lsb_first => Slide {
+      own_bits: in_every_byte(u8(0xff) <<% count),
+      own_rotation: count,
+      neighbor_rotation: 56 + count,
+    }
+  }
+}
+
+// The bits of a row's last line that hold dots.
+fn last_line_mask(layout: Layout) -> Line {
+  last = (layout.row_size() - 1) % line_size
+  var mask = [u8(0); line_size]
+  mask[..last].fill(0xff)
+  mask[last] = match layout.order {
     :msb_first => u8(0xff) <<% spare_bits(layout)
     :lsb_first => u8(0xff) >> spare_bits(layout)
   }
 
-  row[layout.row_size()..].fill(0)
+  line_of(mask)
 }
 
-// Copies a row, in the job's direction and bit order.
-fn move_row(job: Job, row: [u8], edit out: [u8]) {
+// The size of the fields whose order has to be reversed in each byte, which is 8 if there are none.
+fn reversed_field_size(job: Job) -> Int {
   // A mirror reverses the dots in each byte, and so does a change of bit order, so the two cancel.
-  if job.orientation.reverses_x == (job.source.order != job.target.order) {
-    return move_fields<8>(job, row, edit out)
-  }
-
-  match job.source.depth {
-    :one => move_fields<1>(job, row, edit out)
-    :two => move_fields<2>(job, row, edit out)
-    :four => move_fields<4>(job, row, edit out)
-  }
+  is_reordered = job.source.order != job.target.order
+  if job.orientation.reverses_x == is_reordered { 8 } else { job.source.depth.bits }
 }
 
-// Like move_row, given the size of the fields that have to be reversed in each byte.
-simd fn move_fields<bits>(job: Job, row: [u8], edit out: [u8]) {
-  require out.size == row.size
-
-  if job.orientation.reverses_x {
-    match job.source.order {
-      :msb_first => mirror<bits>(row, :msb_first, spare_bits(job.source), edit out)
-      :lsb_first => mirror<bits>(row, :lsb_first, spare_bits(job.source), edit out)
-    }
-  } else if bits == 8 {
-    out.copy_from(row)
-  } else {
-    for i in 0..out.size { out[i] = reverse_fields<bits>(row[i]) }
-  }
-}
-
-// Reads a row backward. It's first slid over its `spare` padding bits, which would otherwise come
-// out at the left edge.
-inline fn mirror<bits>(row: [u8], order: BitOrder, spare: Int, edit out: [u8]) {
-  require out.size == row.size, row.size > 0, 0 <= spare < 8
-
-  last = row.size - 1
-  for i in 0..last {
-    out[i] = reverse_fields<bits>(slide(row[last - i - 1], row[last - i], order, spare))
+// Slides the line that starts one byte into `source`, and reverses its bytes.
+inline fn mirror(source: [u8], slide: Slide) -> Line {
+  (before, line) = (line_of(source), line_of(source[1..]))
+  var slid = blank_line, mirrored = blank_line
+  for k in 0..8 {
+    slid[k] = blend(
+      slide.own_bits,
+      line[k].rotate_left(slide.own_rotation),
+      before[k].rotate_left(slide.neighbor_rotation),
+    )
   }
 
-  out[last] = reverse_fields<bits>(slide(0, row[0], order, spare))
+  for k in 0..8 { mirrored[k] = slid[7 - k].swap_bytes() }
+  mirrored
 }
 
-// Moves a byte's dots to the right by `count` bits, and fills the gap from the byte before it.
-inline fn slide(before: u8, byte: u8, order: BitOrder, count: Int) -> u8 {
-  match order {
-    :msb_first => (byte >> count) | ((before <<% 1) <<% (7 - count))
-    :lsb_first => (byte <<% count) | ((before >> 1) >> (7 - count))
-  }
-}
-
-// Reverses the order of a byte's fields, by swapping ever smaller halves.
-inline fn reverse_fields<bits>(byte: u8) -> u8 {
-  var b = byte
-  if bits <= 4 { b = (b >> 4) | (b <<% 4) }
-  if bits <= 2 { b = ((b >> 2) & 0x33) | ((b & 0x33) <<% 2) }
-  if bits <= 1 { b = ((b >> 1) & 0x55) | ((b & 0x55) <<% 1) }
-  b
+// Reverses the order of each byte's fields, by swapping ever smaller halves.
+inline fn reverse_fields(edit line: Line, size: Int) {
+  if size <= 4 { swap_neighbors<4>(edit line) }
+  if size <= 2 { swap_neighbors<2>(edit line) }
+  if size <= 1 { swap_neighbors<1>(edit line) }
 }

@@ -3,19 +3,28 @@
 // To transpose a square, exchange its top right and bottom left quarters, and then do the same
 // inside all four quarters at once, and so on down to single cells. Each round swaps one bit of a
 // cell's row number with the same bit of its column number, so the rounds can run in any order.
+import ./lines { Line, blank_line, blend }
 
-// Eight words that are worked on side by side. That's a cache line, and one or more vectors.
-pub type Line = [u64; 8]
+// Takes each word as fields of `size` bits, and exchanges the odd fields of `top` with the even
+// fields of `bottom`. Field 0 is the lowest.
+pub inline fn swap_fields<size>(top: Line, bottom: Line) -> (Line, Line) {
+  var new_top = blank_line, new_bottom = blank_line
+  for k in 0..8 {
+    new_top[k] = blend(even_fields<size>(), top[k], bottom[k] <<% size)
+    new_bottom[k] = blend(even_fields<size>(), top[k] >> size, bottom[k])
+  }
 
-pub const blank_line: Line = [0; 8]
-
-// Takes a word as fields of `size` bits, and exchanges the odd fields of `top` with the even fields
-// of `bottom`. Field 0 is the lowest.
-inline fn swap_fields<size>(top: u64, bottom: u64) -> (u64, u64) {
-  even_fields = u64.max_value() / ((u64(1) << size) + 1)
-  difference = ((top >> size) ^ bottom) & even_fields
-  (top ^ (difference <<% size), bottom ^ difference)
+  (new_top, new_bottom)
 }
+
+// Exchanges each even field of `size` bits with the odd one above it.
+pub inline fn swap_neighbors<size>(edit line: Line) {
+  for k in 0..8 {
+    line[k] = blend(even_fields<size>(), line[k] >> size, line[k] <<% size)
+  }
+}
+
+inline fn even_fields<size>() -> u64 { u64.max_value() / ((u64(1) << size) + 1) }
 
 // Transposes each of the n by n squares that lie side by side in n lines. A cell has `bits` bits.
 pub inline fn transpose_squares<n, bits>(edit lines: [Line; n]) {
@@ -28,9 +37,7 @@ pub inline fn transpose_squares<n, bits>(edit lines: [Line; n]) {
 inline fn swap_quarters<n, bits, gap>(edit lines: [Line; n]) {
   for i in 0..n {
     if (i & gap) == 0 {
-      for k in 0..8 {
-        (lines[i][k], lines[i + gap][k]) = swap_fields<gap * bits>(lines[i][k], lines[i + gap][k])
-      }
+      (lines[i], lines[i + gap]) = swap_fields<gap * bits>(lines[i], lines[i + gap])
     }
   }
 }
