@@ -1,4 +1,4 @@
-import ./layout { Depth, Layout }
+import ./layout { BitOrder, Depth, Layout }
 import ./model
 import ./orientation { Orientation }
 
@@ -36,6 +36,18 @@ test "pages that end at and around the edge of a tile or a block match the model
     for (width, height) in [(side, side), (side - 1, side + 1), (side + 1, 2 * side - 1)] {
       source = Layout { width, height, depth }
       target = Layout { width: height, height: width, depth }
+      expect_model_result(Job { source, orientation, first_row: 0, target })
+    }
+  }
+}
+
+test "jobs that just fill a strip of each width, or spill out of it, match the model" {
+  (orientation, depth) = (each(Orientation.turn_right, :turn_left), each(Depth.all))
+  for words in [1, 2, 4, 8, strip_words] {
+    full = words * 64 / depth.bits
+    source = Layout { width: full + 3, height: line_bits / depth.bits + 9, depth }
+    for height in [full, full + 1] {
+      target = Layout { width: source.height, height, depth }
       expect_model_result(Job { source, orientation, first_row: 0, target })
     }
   }

@@ -1,9 +1,13 @@
 // One conversion, as it's handed to the code that moves the bits.
 import ./layout { Layout }
+import ./lines { line_size }
 import ./orientation { Orientation }
 
 // Asks for `target.height` rows of the turned page, from `first_row` on. Neither layout is empty.
 pub data Job { source: Layout, orientation: Orientation, first_row: Size, target: Layout }
+
+// The distance from one row to the next. It's negative if the rows are taken upward.
+pub type RowStep = Int where -(1 << 56) <= it <= 1 << 56
 
 // A target with fewer bits per dot than the source gets a plane for each bit, one after another.
 pub fn Job.plane_count(self) -> Size { @source.depth.bits / @target.depth.bits }
@@ -17,14 +21,20 @@ pub fn Job.fits(self, source_size: Size, target_size: Size) -> Bool {
 }
 
 // Where the source's row starts that's read after `skipped` others, and the distance to the next.
-// That's negative if the rows are read upward.
-pub fn Job.source_rows(self, skipped: Size) -> (Int, Int) {
+pub fn Job.source_rows(self, skipped: Size) -> (Size, RowStep) {
   stride = @source.stride()
   if @orientation.reverses_y {
     ((@source.height - 1 - skipped) * stride, -stride)
   } else {
     (skipped * stride, stride)
   }
+}
+
+// Rows are written in whole lines. This clears any padding that lies beyond their last ones.
+pub fn Job.clear_long_padding(self, edit out: [u8]) {
+  (written, stride) = (@target.row_size().round_up(line_size), @target.stride())
+  if written >= stride { return }
+  for start in 0..out.size by stride { out[start + written..start + stride].fill(0) }
 }
 
 // Calls `write` with the four planes of `out`. Those that it doesn't have are empty.

@@ -15,6 +15,14 @@ pub fn copy_overlap(bytes: [u8], at: Int, edit out: [u8]) {
   if start < end { out[start - at..end - at].copy_from(bytes[start..end]) }
 }
 
+// Reads as much of a line as there is, and takes the rest as zeros.
+pub inline fn load_line(bytes: [u8]) -> Line {
+  size = min(bytes.size, line_size)
+  var padded = [u8(0); line_size]
+  padded[..size].copy_from(bytes[..size])
+  line_of(padded)
+}
+
 // Writes as much of a line as fits in `out`.
 pub inline fn store_line(line: Line, edit out: [u8]) {
   if out.size >= line_size {

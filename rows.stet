@@ -28,6 +28,8 @@ pub fn convert(job: Job, bytes: [u8], edit out: [u8]) {
       else => convert_lines<1>(job, bytes, edit ones, edit twos, edit fours, edit eights)
     }
   })
+
+  job.clear_long_padding(edit out)
 }
 
 // Each step reads n lines of the source, and writes one line in each of the n planes.
@@ -80,13 +82,6 @@ simd fn convert_lines<n>(
     }
 
     store_lines<n>(lines, last * line_size, last_size, edit a, edit b, edit c, edit d)
-  }
-
-  if span < stride {
-    clear_from(span, stride, edit ones)
-    clear_from(span, stride, edit twos)
-    clear_from(span, stride, edit fours)
-    clear_from(span, stride, edit eights)
   }
 }
 
@@ -141,10 +136,6 @@ fn recipe_for(job: Job) -> Recipe {
     field_size: reversed_field_size(job),
     order: job.target.order,
   }
-}
-
-fn clear_from(offset: Size, stride: Size, edit plane: [u8]) {
-  for start in 0..plane.size by stride { plane[start + offset..start + stride].fill(0) }
 }
 
 // The number of padding bits in a row's last byte of dots.

@@ -127,6 +127,28 @@ test "a page with no dots converts at once, however long its other side" {
   expect page.turned(each(Orientation.all)).convert().bytes.is_empty()
 }
 
+test "a page of one row can have the largest stride" {
+  (orientation, depth) = (each(Orientation.all), each(Depth.all))
+  layout = Layout { width: 1500, height: 1, depth }
+  bytes = model.noise(Layout { ..layout, width: 3000 })
+  page = Page.new(bytes, Layout { ..layout, padding: :stride(1 << 56) }).turned(orientation)
+  expect page.convert().bytes
+    == model.unpack(bytes, layout).turned(orientation).pack(page.output_layout())
+}
+
+test "padding that's longer than a line is cleared, in every plane" {
+  layout = Layout { width: 21, height: 13, depth: :four }
+  bytes = model.noise(layout)
+  (orientation, format) = (each(Orientation.all), Format { padding: :stride(200), is_planar: true })
+  page = Page.new(bytes, layout).turned(orientation)
+  var out = List.filled(page.output_size(page.height(), format), u8(0xff))
+  page.convert_rows(0, page.height(), edit out, format)
+  picture = model.unpack(bytes, layout).turned(orientation)
+  for number in 0..4 {
+    expect out.chunk(number, out.size / 4) == picture.plane(number).pack(page.output_layout(format))
+  }
+}
+
 test "planes, worked by hand" {
   bytes: List<u8> = [0x12, 0x48, 0xf7]  // The dots are 1, 2, 4, 8 and 15, and the 7 is padding.
   page = Page.new(bytes, Layout { width: 5, height: 1, depth: :four })

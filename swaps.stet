@@ -42,15 +42,16 @@ inline fn swap_quarters<n, bits, gap>(edit lines: [Line; n]) {
   }
 }
 
-// Transposes a square of whole words. Written as rounds, it compiles to vector shuffles.
-pub inline fn transpose_words(edit lines: [Line; 8]) {
-  swap_word_quarters<4>(edit lines)
-  swap_word_quarters<2>(edit lines)
-  swap_word_quarters<1>(edit lines)
+// Transposes each of the n by n squares of whole words that lie side by side in n lines. Written as
+// rounds, it compiles to vector shuffles.
+pub inline fn transpose_words<n>(edit lines: [Line; n]) {
+  swap_word_quarters<n, 4>(edit lines)
+  swap_word_quarters<n, 2>(edit lines)
+  swap_word_quarters<n, 1>(edit lines)
 }
 
-inline fn swap_word_quarters<gap>(edit lines: [Line; 8]) {
-  for i in 0..8 {
+inline fn swap_word_quarters<n, gap>(edit lines: [Line; n]) {
+  for i in 0..n - gap {
     if (i & gap) == 0 {
       var top = blank_line, bottom = blank_line
       for k in 0..8 {
