@@ -37,7 +37,6 @@ pub fn Bands.advance(edit self) -> Bool {
   claim @row_count == min(@band_height, @page.height() - @first_row)
   claim result == (@first_row < @page.height())
   claim @page.height() == (old @page).height() and @band_height == old @band_height
-  claim never allocates
 
   @first_row += @row_count
   rows_left = @page.height() - @first_row

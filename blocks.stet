@@ -12,7 +12,7 @@
 // Here and in gather.stet and scatter.stet, `bits` is the width of a dot in the target.
 import hint
 import ./gather { Window }
-import ./job { Job, with_planes }
+import ./job { Job }
 import ./layout { Depth }
 import ./lines { blank_line, in_every_byte, line_size }
 import ./scatter { Placement }
@@ -25,18 +25,22 @@ const strip_words = 16
 // The number of target rows that come from one strip.
 pub fn strip_height(source_depth: Depth) -> Size { 64 * strip_words / source_depth.bits }
 
-pub fn convert(job: Job, bytes: [u8], edit out: [u8]) {
-  require job.orientation.swaps_axes, job.fits(bytes.size, out.size)
+pub fn convert(
+  job: Job,
+  bytes: [u8],
+  edit ones: [u8],
+  edit twos: [u8],
+  edit fours: [u8],
+  edit eights: [u8],
+) {
+  require job.orientation.swaps_axes,
+    job.fits(bytes.size, ones.size + twos.size + fours.size + eights.size)
 
-  with_planes(edit out, job.plane_size(), (edit ones, edit twos, edit fours, edit eights) => {
-    match job.target.depth {
-      :one => convert_dots<1>(job, bytes, edit ones, edit twos, edit fours, edit eights)
-      :two => convert_dots<2>(job, bytes, edit ones, edit twos, edit fours, edit eights)
-      :four => convert_dots<4>(job, bytes, edit ones, edit twos, edit fours, edit eights)
-    }
-  })
-
-  job.clear_long_padding(edit out)
+  match job.target.depth {
+    :one => convert_dots<1>(job, bytes, edit ones, edit twos, edit fours, edit eights)
+    :two => convert_dots<2>(job, bytes, edit ones, edit twos, edit fours, edit eights)
+    :four => convert_dots<4>(job, bytes, edit ones, edit twos, edit fours, edit eights)
+  }
 }
 
 // A job of few rows gets narrower strips, so that little is transposed in vain.

@@ -1,11 +1,12 @@
 import ./layout { BitOrder, Depth, Layout }
 import ./model
 import ./orientation { Orientation }
+import ./sharing
 
 fn expect_model_result(job: Job) {
   bytes = model.noise(job.source)
   var out = List.filled(job.target.size(), u8(0xff))
-  convert(job, bytes, edit out)
+  sharing.convert(job, bytes, edit out)
   turned = model.unpack(bytes, job.source).turned(job.orientation)
   expect out == turned.pack(job.target, job.first_row)
 }

@@ -1,6 +1,5 @@
 // One conversion, as it's handed to the code that moves the bits.
 import ./layout { Layout }
-import ./lines { line_size }
 import ./orientation { Orientation }
 
 // Asks for `target.height` rows of the turned page, from `first_row` on. Neither layout is empty.
@@ -20,6 +19,12 @@ pub fn Job.fits(self, source_size: Size, target_size: Size) -> Bool {
     and @plane_count() * @plane_size() == target_size
 }
 
+// The part of the job that makes up to `count` of its rows, from `first` on.
+pub fn Job.rows(self, first: Size, count: Size) -> Job {
+  height = min(count, @target.height - first)
+  Job { ..self, first_row: @first_row + first, target: Layout { ..@target, height } }
+}
+
 // Where the source's row starts that's read after `skipped` others, and the distance to the next.
 pub fn Job.source_rows(self, skipped: Size) -> (Size, RowStep) {
   stride = @source.stride()
@@ -28,23 +33,4 @@ pub fn Job.source_rows(self, skipped: Size) -> (Size, RowStep) {
   } else {
     (skipped * stride, stride)
   }
-}
-
-// Rows are written in whole lines. This clears any padding that lies beyond their last ones.
-pub fn Job.clear_long_padding(self, edit out: [u8]) {
-  (written, stride) = (@target.row_size().round_up(line_size), @target.stride())
-  if written >= stride { return }
-  for start in 0..out.size by stride { out[start + written..start + stride].fill(0) }
-}
-
-// Calls `write` with the four planes of `out`. Those that it doesn't have are empty.
-pub inline fn with_planes(
-  edit out: [u8],
-  plane_size: Size,
-  write: fn(edit [u8], edit [u8], edit [u8], edit [u8]),
-) {
-  out.edit_split(min(2 * plane_size, out.size), (edit low, edit high) => {
-    middle = high.size / 2
-    write(edit low[..plane_size], edit low[plane_size..], edit high[..middle], edit high[middle..])
-  })
 }

@@ -1,6 +1,6 @@
 // Converts a page whose rows stay rows: a copy, a flip or a half turn. Each line of a row is
 // mirrored, reordered and split in registers, so the page is read and written just once.
-import ./job { Job, with_planes }
+import ./job { Job }
 import ./layout { BitOrder, Layout }
 import ./lines {
   Line, blank_line, blend, in_every_byte, line_of, line_size, copy_overlap, store_line,
@@ -18,18 +18,22 @@ data Slide { own_bits: u64, own_rotation: Int, neighbor_rotation: Int }
 // What's done to every line of a job.
 data Recipe { is_mirrored: Bool, slide: Slide, field_size: Int, order: BitOrder }
 
-pub fn convert(job: Job, bytes: [u8], edit out: [u8]) {
-  require not job.orientation.swaps_axes, job.fits(bytes.size, out.size)
+pub fn convert(
+  job: Job,
+  bytes: [u8],
+  edit ones: [u8],
+  edit twos: [u8],
+  edit fours: [u8],
+  edit eights: [u8],
+) {
+  require not job.orientation.swaps_axes,
+    job.fits(bytes.size, ones.size + twos.size + fours.size + eights.size)
 
-  with_planes(edit out, job.plane_size(), (edit ones, edit twos, edit fours, edit eights) => {
-    match job.plane_count() {
-      2 => convert_lines<2>(job, bytes, edit ones, edit twos, edit fours, edit eights)
-      4 => convert_lines<4>(job, bytes, edit ones, edit twos, edit fours, edit eights)
-      else => convert_lines<1>(job, bytes, edit ones, edit twos, edit fours, edit eights)
-    }
-  })
-
-  job.clear_long_padding(edit out)
+  match job.plane_count() {
+    2 => convert_lines<2>(job, bytes, edit ones, edit twos, edit fours, edit eights)
+    4 => convert_lines<4>(job, bytes, edit ones, edit twos, edit fours, edit eights)
+    else => convert_lines<1>(job, bytes, edit ones, edit twos, edit fours, edit eights)
+  }
 }
 
 // Each step reads n lines of the source, and writes one line in each of the n planes.

@@ -1,6 +1,7 @@
 import ./layout { Depth }
 import ./model
 import ./orientation { Orientation }
+import ./sharing
 
 test "every ragged edge matches the model, in short rows and long ones" {
   orientation = each(Orientation.upright, :half_turn, :flip_left_right, :flip_top_bottom)
@@ -11,7 +12,7 @@ test "every ragged edge matches the model, in short rows and long ones" {
       target = Layout { width, height: 2, depth, order: target_order, padding: :align(4) }
       bytes = model.noise(source)
       var out = List.filled(target.size(), u8(0xff))
-      convert(Job { source, orientation, first_row: 2, target }, bytes, edit out)
+      sharing.convert(Job { source, orientation, first_row: 2, target }, bytes, edit out)
       expect out == model.unpack(bytes, source).turned(orientation).pack(target, first_row: 2)
     }
   }
@@ -26,7 +27,7 @@ test "a row that's split in pieces has no seams" {
     target = Layout { width, height: 2, depth: :one }
     bytes = model.noise(source)
     var out = List.filled(depth.bits * target.size(), u8(0xff))
-    convert(Job { source, orientation, first_row: 0, target }, bytes, edit out)
+    sharing.convert(Job { source, orientation, first_row: 0, target }, bytes, edit out)
     turned = model.unpack(bytes, source).turned(orientation)
     for plane in 0..depth.bits {
       expect out.chunk(plane, target.size()) == turned.plane(plane).pack(target)

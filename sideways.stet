@@ -8,7 +8,7 @@ import ./blocks
 import ./job { Job }
 import ./layout as layouts
 import ./orientation as orientations
-import ./rows
+import ./sharing
 
 pub type Orientation = orientations.Orientation
 pub type Layout = layouts.Layout
@@ -100,7 +100,6 @@ pub fn Page.convert_rows(
 
   claim succeeds == (layout.row_size() <= layout.stride() and size <= out.size)
   claim if fails { out == old out } else { out[size..] == (old out)[size..] }
-  claim never allocates
 
   needed = @output_size(row_count, format)
   if out.size < needed {
@@ -115,11 +114,7 @@ fn Page.write_rows(self, first_row: Size, row_count: Size, edit out: [u8], forma
   if @width() == 0 or row_count == 0 { return out.fill(0) }
   target = Layout { ..@output_layout(format), height: row_count }
   job = Job { source: @source, orientation: @orientation, first_row, target }
-  if @orientation.swaps_axes {
-    blocks.convert(job, @bytes, edit out)
-  } else {
-    rows.convert(job, @bytes, edit out)
-  }
+  sharing.convert(job, @bytes, edit out)
 }
 
 // A converted page, which owns its bytes. Each plane has the same layout.

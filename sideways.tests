@@ -1,3 +1,4 @@
+import sim
 import ./model
 
 test "a page needs all of its dots, but not its last row's padding" {
@@ -235,4 +236,19 @@ test "threads can convert bands of one page at the same time" {
   })
 
   expect out == model.unpack(bytes, layout).turned(:turn_left).pack(page.output_layout())
+}
+
+test "rows and bands take nothing from the heap, even when they're shared among cores" {
+  layout = Layout { width: 600, height: 2100, depth: each(Depth.all) }
+  bytes = List.filled(layout.size(), u8(0x5a))
+  page = Page.new(bytes, layout).turned(each(Orientation.half_turn, :turn_left))
+  format = Format { is_planar: each(false, true) }
+  var out = List.filled(page.output_size(page.height(), format), u8(0))
+  var bands = page.bands(64, format)
+  allocated = sim.bytes_allocated(() => {
+    for count in [1, 64, page.height()] { page.convert_rows(0, count, edit out, format) }
+    while bands.advance() {}
+  })
+
+  expect allocated == 0
 }
