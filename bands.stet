@@ -18,13 +18,10 @@ pub type Bands {
 // Returns the result as bands from top to bottom. The last may have fewer than `band_height` rows.
 pub fn Page.bands(self, band_height: PositiveSize, format: Format = Format {}) -> Bands
     fails Misfit {
-  // Turning part of a strip costs as much as turning all of it, so thin bands share one.
-  bands_per_batch = if @orientation.swaps_axes {
-    max(1, blocks.strip_height(@source.depth) / band_height)
-  } else {
-    1
-  }
-
+  // Thin bands are converted several at a time, which reads less and keeps more cores busy.
+  row_size = max(1, @plane_count(format) * @output_layout(format).stride())
+  bands_per_batch =
+    max(1, sharing.ample_height(@source.depth, @orientation, row_size) / band_height)
   batch_height = bands_per_batch * band_height
   batch = List.filled(@output_size(min(batch_height, @height()), format), u8(0))
   Bands { page: self, format, band_height, batch_height, batch }

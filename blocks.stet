@@ -43,7 +43,7 @@ pub fn convert(
   }
 }
 
-// A job of few rows gets narrower strips, so that little is transposed in vain.
+// If the last strip would be half empty, it's made narrower, so that little is transposed in vain.
 fn convert_dots<bits>(
   job: Job,
   bytes: [u8],
@@ -52,18 +52,37 @@ fn convert_dots<bits>(
   edit fours: [u8],
   edit eights: [u8],
 ) {
-  match (job.target.height * job.source.depth.bits).ceil_div(64) {
-    1 => convert_strips<bits, 1>(job, bytes, edit ones, edit twos, edit fours, edit eights)
-    2 => convert_strips<bits, 2>(job, bytes, edit ones, edit twos, edit fours, edit eights)
-    3..=4 => convert_strips<bits, 4>(job, bytes, edit ones, edit twos, edit fours, edit eights)
-    5..=8 => convert_strips<bits, 8>(job, bytes, edit ones, edit twos, edit fours, edit eights)
-    else =>
-      convert_strips<bits, strip_words>(job, bytes, edit ones, edit twos, edit fours, edit eights)
+  count = job.target.height * job.plane_count()
+  wide_words = (job.words_across() + strip_words / 2 - 1).round_down(strip_words)
+  middle = min(count, wide_words * (64 / bits))
+  rest = (middle, count)
+  if middle > 0 {
+    convert_strips<bits, strip_words>(
+      job,
+      (0, middle),
+      bytes,
+      edit ones,
+      edit twos,
+      edit fours,
+      edit eights,
+    )
+  }
+
+  match job.words_across() - wide_words {
+    1 => convert_strips<bits, 1>(job, rest, bytes, edit ones, edit twos, edit fours, edit eights)
+    2 => convert_strips<bits, 2>(job, rest, bytes, edit ones, edit twos, edit fours, edit eights)
+    3..=4 =>
+      convert_strips<bits, 4>(job, rest, bytes, edit ones, edit twos, edit fours, edit eights)
+    5..=8 =>
+      convert_strips<bits, 8>(job, rest, bytes, edit ones, edit twos, edit fours, edit eights)
+    else => {}
   }
 }
 
+// Converts a range of the source columns that the job reads, counting from the leftmost.
 fn convert_strips<bits, words>(
   job: Job,
+  columns: (Int, Int),
   bytes: [u8],
   edit ones: [u8],
   edit twos: [u8],
@@ -73,8 +92,7 @@ fn convert_strips<bits, words>(
   hint.no_inline()  // Or every job would take stack space for the widest block.
   (per_byte, strip_width, block_height) = (8 / bits, words * 64 / bits, line_bits / bits)
   (plane_count, stride) = (job.plane_count(), job.target.stride())
-  (first_column, column_count) =
-    (first_source_column(job) * plane_count, job.target.height * plane_count)
+  first_column = first_source_column(job) * plane_count
   (source_top, source_step) = job.source_rows(0)
   (target_top, target_step) = if job.orientation.reverses_x {
     (ones.size - stride, -stride)
@@ -89,7 +107,7 @@ fn convert_strips<bits, words>(
   }
 
   var block = [blank_line; words * 64 / bits]
-  for column in 0..column_count by strip_width {
+  for column in columns.0..columns.1 by strip_width {
     for x in 0..job.target.width by block_height {
       window = Window {
         start: source_top + x * source_step + (first_column + column) / per_byte,
@@ -102,7 +120,7 @@ fn convert_strips<bits, words>(
         start: target_top + column / plane_count * target_step + x / per_byte,
         step: target_step,
         size: min(line_size, stride - x / per_byte),
-        columns: min(strip_width, column_count - column),
+        columns: min(strip_width, columns.1 - column),
         skipped,
         plane_shift: plane_count.trailing_zeros(),
         source_order: job.source.order,

@@ -13,6 +13,9 @@ pub fn Job.plane_count(self) -> Size { @source.depth.bits / @target.depth.bits }
 
 pub fn Job.plane_size(self) -> Size { @target.height * @target.stride() }
 
+// How many words of each source row hold the job's dots, if the source's columns become its rows.
+pub fn Job.words_across(self) -> Size { (@target.height * @source.depth.bits).ceil_div(64) }
+
 // Whether buffers of these sizes hold all of the source's dots, and exactly the target.
 pub fn Job.fits(self, source_size: Size, target_size: Size) -> Bool {
   (@source.height - 1) * @source.stride() + @source.row_size() <= source_size

@@ -79,10 +79,10 @@ inline fn transpose_within_bytes<bits>(edit stack: [Line], order: BitOrder) {
 inline fn store_whole_lines(lines: [Line; 8], start: Int, step: Int, lead: Int, edit out: [u8]) {
   require 0 <= start <= out.size - line_size, 0 <= start + 7 * step <= out.size - line_size
 
-  // A line's start shares a cache line with the end of the one before, so only its end is fetched.
-  ahead = start + lead + line_size - 1
+  ahead = start + lead
   for i in 0..8 {
-    out.prefetch(ahead + i * step)
+    out.prefetch(ahead + i * step)  // A line usually straddles two cache lines.
+    out.prefetch(ahead + i * step + line_size - 1)
     store_line(lines[i], edit out[start + i * step..][..line_size])
   }
 }

@@ -2,26 +2,63 @@
 import parallel
 import ./blocks
 import ./job { Job }
+import ./layout { Depth }
 import ./lines { line_size }
+import ./orientation { Orientation }
 import ./rows
 
-// Handing work to another core takes about as long as converting this many bytes.
-const least_part_size = 8192
-const most_parts = 64
+// Calling on other cores takes microseconds, so each should get at least this many bytes.
+const least_part_size = 16 * 1024
+
+// A package can't ask how many cores there are. A job that's shared at all keeps four busy, and a
+// large one has parts to spare, so that a slow core doesn't hold up the rest.
+const few_parts = 4
+const many_parts = 64
+
+// Jobs gain little from being larger than these. A turn needs more, to give each core a strip.
+const ample_row_job_size = 512 * 1024
+const ample_turn_size = 32 * 1024 * 1024
 
 pub fn convert(job: Job, bytes: [u8], edit out: [u8]) {
   require job.fits(bytes.size, out.size)
 
-  convert_in_parts(job, part_height(job), bytes, edit out)
+  if work_size(job) < few_parts * least_part_size {
+    convert_here(job, bytes, edit out)
+  } else {
+    convert_in_parts(job, part_height(job), bytes, edit out)
+  }
+}
+
+// How many rows are worth converting at once, if each takes `row_size` bytes in all of its planes.
+pub fn ample_height(source_depth: Depth, orientation: Orientation, row_size: Int) -> Size {
+  require row_size > 0
+
+  if not orientation.swaps_axes { return ample_row_job_size / row_size }
+  strip = blocks.strip_height(source_depth)
+  max(strip / 2, min(few_parts * strip, ample_turn_size / row_size))
+}
+
+// About how many bytes a job reads. A turn reads whole words, however few rows it's asked for.
+fn work_size(job: Job) -> Int {
+  if job.orientation.swaps_axes {
+    job.source.height * 8 * job.words_across()
+  } else {
+    job.target.height * job.source.row_size()
+  }
 }
 
 fn part_height(job: Job) -> Size {
-  least = least_part_size.ceil_div(job.plane_count() * job.target.row_size())
-  height = max(least, job.target.height.ceil_div(most_parts))
-  if job.orientation.swaps_axes {
-    height.round_up(blocks.strip_height(job.source.depth))
+  height = job.target.height
+  if not job.orientation.swaps_axes {
+    return height.ceil_div(min(many_parts, work_size(job) / least_part_size).round_down(few_parts))
+  }
+
+  // Whole strips are the fastest, unless there are too few of them to share evenly.
+  strip = blocks.strip_height(job.source.depth)
+  if height >= 2 * few_parts * strip {
+    height.ceil_div(many_parts).round_up(strip)
   } else {
-    height
+    max(strip / 2, height.ceil_div(few_parts).round_up(64 / job.source.depth.bits))
   }
 }
 

@@ -1,13 +1,10 @@
-import ./layout { BitOrder, Depth, Layout }
+import ./layout { BitOrder, Layout }
 import ./model
-import ./orientation { Orientation }
 
 type Side = Int where 1 <= it <= 90
 
-// A generated job, which asks for a page's rows from some point on.
+// All of a generated job but its page's size. It asks for the page's rows from some point on.
 data Sample {
-  width: Side,
-  height: Side,
   depth: Depth,
   orders: (BitOrder, BitOrder),
   alignment: Side,
@@ -16,9 +13,14 @@ data Sample {
   skipped: u8,
 }
 
-fn Sample.job(self) -> Job {
-  source = Layout { width: @width, height: @height, depth: @depth, order: @orders.0 }
-  (width, height) = if @orientation.swaps_axes { (@height, @width) } else { (@width, @height) }
+fn Sample.job(self, source_width: Size, source_height: Size) -> Job {
+  source = Layout { width: source_width, height: source_height, depth: @depth, order: @orders.0 }
+  (width, height) = if @orientation.swaps_axes {
+    (source_height, source_width)
+  } else {
+    (source_width, source_height)
+  }
+
   first_row = Int(@skipped) % height
   target = Layout {
     width,
@@ -42,8 +44,34 @@ fn expect_model_result(job: Job, work: fn([u8], edit [u8])) {
   }
 }
 
-test "a job can be cut into parts of any height" (sample: Sample, extra_rows: u8) {
-  job = sample.job()
+test "a job can be cut into parts of any height" (
+  sample: Sample,
+  sides: (Side, Side),
+  extra_rows: u8,
+) {
+  job = sample.job(sides.0, sides.1)
   height = 1 + Int(extra_rows) % job.target.height
   expect_model_result(job, (bytes, edit out) => convert_in_parts(job, height, bytes, edit out))
+}
+
+test "jobs that are large enough to share match the model" {
+  set_time_limit(120s)
+  (width, height, orientation) = each(
+    (2101, 64, Orientation.half_turn),
+    (2101, 64, Orientation.turn_left),
+    (701, 190, Orientation.turn_right),
+  )
+
+  sample = Sample {
+    depth: :four,
+    orders: (:msb_first, :lsb_first),
+    alignment: 4,
+    orientation,
+    is_planar: each(false, true),
+    skipped: 1,
+  }
+
+  job = sample.job(width, height)
+  expect work_size(job) >= few_parts * least_part_size and part_height(job) < job.target.height
+  expect_model_result(job, (bytes, edit out) => convert(job, bytes, edit out))
 }

@@ -4,7 +4,6 @@ pub module
 
 part bands
 
-import ./blocks
 import ./job { Job }
 import ./layout as layouts
 import ./orientation as orientations

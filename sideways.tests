@@ -216,13 +216,25 @@ test "the bands make up the page" (
 }
 
 test "thin and thick bands make up a page of several strips" {
-  layout = Layout { width: 1101, height: 11, depth: each(Depth.all) }
+  layout = Layout { width: each(1101, 4203), height: 11, depth: each(Depth.all) }
   bytes = model.noise(layout)
   page = Page.new(bytes, layout).turned(each(Orientation.turn_right, :turn_left))
   format = Format { padding: :align(4), is_planar: each(false, true) }
   for band_height in [1, 7, 128, 512, 513, 1101, 1 << 56] {
     expect_bands_make_page(page, band_height, format)
   }
+}
+
+test "bands make up a page of several batches" {
+  set_time_limit(120s)
+  (width, height, orientation) =
+    each((4203, 3, Orientation.turn_left), (4203, 300, Orientation.half_turn))
+  layout = Layout { width, height, depth: :four }
+  bytes = model.noise(layout)
+  page = Page.new(bytes, layout).turned(orientation)
+  format = Format { padding: :align(4), is_planar: each(false, true) }
+  expect page.bands(7, format).batch_height < page.height()
+  expect_bands_make_page(page, 7, format)
 }
 
 test "threads can convert bands of one page at the same time" {
