@@ -28,6 +28,18 @@ pub fn Job.rows(self, first: Size, count: Size) -> Job {
   Job { ..self, first_row: @first_row + first, target: Layout { ..@target, height } }
 }
 
+// The part of the job that makes up to `size` bytes of each row, from byte `first` on, as rows of
+// that size. It's returned with the offset at which its source starts.
+pub fn Job.columns(self, first: Size, size: Size) -> (Job, Size) {
+  per_byte = 8 / @target.depth.bits
+  x = first * per_byte
+  width = min(size * per_byte, @target.width - x)
+  top = if @orientation.reverses_y { @source.height - x - width } else { x }
+  source = Layout { ..@source, height: width }
+  target = Layout { ..@target, width, padding: :stride(size) }
+  (Job { ..self, source, target }, top * @source.stride())
+}
+
 // Where the source's row starts that's read after `skipped` others, and the distance to the next.
 pub fn Job.source_rows(self, skipped: Size) -> (Size, RowStep) {
   stride = @source.stride()

@@ -1,4 +1,9 @@
-// Shares a job among the cores, by giving each some of the target's rows.
+// Shares a job among the cores.
+//
+// Usually each core gets a *part*, which is some of the target's rows. But a few rows of a turned
+// page all come from the same cache lines, so every core would have to read all of them. There each
+// gets a *piece*, which is some of the target's columns, and so some of the source's rows.
+import hint
 import parallel
 import ./blocks
 import ./job { Job }
@@ -19,11 +24,17 @@ const many_parts = 64
 const ample_row_job_size = 512 * 1024
 const ample_turn_size = 32 * 1024 * 1024
 
+// A turn that reads up to this many words of each source row is cut into pieces.
+const thin_words = 8
+const piece_size = 32 * 1024
+
 pub fn convert(job: Job, bytes: [u8], edit out: [u8]) {
   require job.fits(bytes.size, out.size)
 
   if work_size(job) < few_parts * least_part_size {
     convert_here(job, bytes, edit out)
+  } else if job.orientation.swaps_axes and job.words_across() <= thin_words {
+    convert_in_pieces(job, piece_width(job), bytes, edit out)
   } else {
     convert_in_parts(job, part_height(job), bytes, edit out)
   }
@@ -86,6 +97,48 @@ fn convert_in_parts(job: Job, height: Size, bytes: [u8], edit out: [u8]) {
       })
     }
   })
+}
+
+// The bytes in each row of a piece. That's whole lines, and about the same in every round.
+fn piece_width(job: Job) -> Size {
+  row_size = job.target.row_size()
+  widest = (piece_size / (job.plane_count() * job.target.height)).round_down(line_size)
+  row_size.ceil_div(row_size.ceil_div(widest).round_up(few_parts)).round_up(line_size)
+}
+
+// A parallel loop can't edit columns. So in each round, the cores convert a piece each into scratch
+// space, and then each copies some rows of all the pieces to the target.
+fn convert_in_pieces(job: Job, width: Size, bytes: [u8], edit out: [u8]) {
+  hint.no_inline()  // Or every job would take this much of the stack.
+  var scratch = [u8(0); few_parts * piece_size]
+  (row_size, stride) = (job.target.row_size(), job.target.stride())
+  row_count = job.plane_count() * job.target.height
+  for left in 0..row_size by few_parts * width {
+    count = min(few_parts, (row_size - left).ceil_div(width))
+    edit pieces = scratch[..count * row_count * width]
+    parallel.each_index(count, k => {
+      (piece, start) = job.columns(left + k * width, width)
+      convert_here(piece, bytes[start..], edit pieces.chunk(k, row_count * width))
+    })
+
+    out.parallel_chunks(row_count.ceil_div(few_parts) * stride, (start, edit some_rows) => {
+      for k in 0..count {
+        piece_rows = pieces[(k * row_count + start / stride) * width..]
+        paste(piece_rows, width, left + k * width, stride, edit some_rows)
+      }
+    })
+  }
+
+  written = row_size.round_up(width)
+  if written < stride { clear_from(written, stride, edit out) }
+}
+
+// Copies rows of `width` bytes to byte `left` of each row of `out`, as far as they fit.
+fn paste(piece: [u8], width: Size, left: Size, stride: Size, edit out: [u8]) {
+  size = min(width, stride - left)
+  for y in 0..out.size / stride {
+    out[y * stride + left..][..size].copy_from(piece[y * width..][..size])
+  }
 }
 
 // Does a job on this core.

@@ -54,12 +54,30 @@ test "a job can be cut into parts of any height" (
   expect_model_result(job, (bytes, edit out) => convert_in_parts(job, height, bytes, edit out))
 }
 
+test "a turn can be cut into pieces of any width" (
+  sample: Sample,
+  sides: (Side, Side),
+  extra_bytes: u8,
+) {
+  orientation = if sample.orientation.swaps_axes {
+    sample.orientation
+  } else {
+    sample.orientation.then(:transpose)
+  }
+
+  job = Sample { ..sample, orientation }.job(sides.0, sides.1)
+  width = 1 + Int(extra_bytes) % (job.target.row_size() + 1)
+  expect_model_result(job, (bytes, edit out) => convert_in_pieces(job, width, bytes, edit out))
+}
+
 test "jobs that are large enough to share match the model" {
   set_time_limit(120s)
   (width, height, orientation) = each(
     (2101, 64, Orientation.half_turn),
     (2101, 64, Orientation.turn_left),
     (701, 190, Orientation.turn_right),
+    (129, 2101, Orientation.turn_right),
+    (6, 9001, Orientation.turn_left),
   )
 
   sample = Sample {
@@ -72,6 +90,8 @@ test "jobs that are large enough to share match the model" {
   }
 
   job = sample.job(width, height)
-  expect work_size(job) >= few_parts * least_part_size and part_height(job) < job.target.height
+  expect work_size(job) >= few_parts * least_part_size
+  expect job.words_across() <= thin_words and orientation.swaps_axes
+    or part_height(job) < job.target.height
   expect_model_result(job, (bytes, edit out) => convert(job, bytes, edit out))
 }
