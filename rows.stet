@@ -162,13 +162,16 @@ fn slide_for(source: Layout) -> Slide {
 }
 
 // The bits of a row's last line that hold dots.
-fn last_line_mask(layout: Layout) -> Line {
-  last = (layout.row_size() - 1) % line_size
-  var mask = [u8(0); line_size]
-  mask[..last].fill(0xff)
-  mask[last] = match layout.order {
+inline fn last_line_mask(layout: Layout) -> Line {
+  last = u8((layout.row_size() - 1) % line_size)
+  last_byte = match layout.order {
     :msb_first => u8(0xff) <<% spare_bits(layout)
     :lsb_first => u8(0xff) >> spare_bits(layout)
+  }
+
+  var mask = [u8(0); line_size]
+  for k in 0..line_size {
+    mask[k] = if u8(k) < last { 0xff } else if u8(k) == last { last_byte } else { 0 }
   }
 
   line_of(mask)
