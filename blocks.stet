@@ -10,7 +10,6 @@
 // one bit per dot, and each of its columns is stored in the plane that it belongs to.
 //
 // Here and in gather.stet and scatter.stet, `bits` is the width of a dot in the target.
-import hint
 import ./gather { Window }
 import ./job { Job }
 import ./layout { Depth }
@@ -89,7 +88,6 @@ fn convert_strips<bits, words>(
   edit fours: [u8],
   edit eights: [u8],
 ) {
-  hint.no_inline()  // Or every job would take stack space for the widest block.
   (per_byte, strip_width, block_height) = (8 / bits, words * 64 / bits, line_bits / bits)
   (plane_count, stride) = (job.plane_count(), job.target.stride())
   first_column = first_source_column(job) * plane_count

@@ -1,7 +1,5 @@
 // Moves bytes between buffers and vector registers, a line at a time.
 
-import hint
-
 // Eight words that are worked on side by side. That's a cache line, and one or more vectors.
 pub type Line = [u64; 8]
 
@@ -10,7 +8,6 @@ pub const line_size = 64
 
 // Copies the bytes from `at` on into `out`, leaving out any that are beyond either end of `bytes`.
 pub fn copy_overlap(bytes: [u8], at: Int, edit out: [u8]) {
-  hint.no_inline()
   (start, end) = (max(at, 0), min(at + out.size, bytes.size))
   if start < end { out[start - at..end - at].copy_from(bytes[start..end]) }
 }

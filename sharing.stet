@@ -3,7 +3,6 @@
 // Usually each core gets a *part*, which is some of the target's rows. But a few rows of a turned
 // page all come from the same cache lines, so every core would have to read all of them. There each
 // gets a *piece*, which is some of the target's columns, and so some of the source's rows.
-import hint
 import parallel
 import ./blocks
 import ./job { Job }
@@ -109,7 +108,6 @@ fn piece_width(job: Job) -> Size {
 // A parallel loop can't edit columns. So in each round, the cores convert a piece each into scratch
 // space, and then each copies some rows of all the pieces to the target.
 fn convert_in_pieces(job: Job, width: Size, bytes: [u8], edit out: [u8]) {
-  hint.no_inline()  // Or every job would take this much of the stack.
   var scratch = [u8(0); few_parts * piece_size]
   (row_size, stride) = (job.target.row_size(), job.target.stride())
   row_count = job.plane_count() * job.target.height
