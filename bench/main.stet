@@ -11,6 +11,7 @@ type Side = Size where it >= 1
 data Case { name: Text, orientation: Orientation, format: Format = Format {} }
 
 data WrongDot { name: Text, x: Int, y: Int }
+data WrongBand { name: Text, first_row: Int }
 
 const planar = Format { is_planar: true }
 
@@ -43,6 +44,7 @@ fn time_cases(layout: Layout) {
     var out = List.filled(page.output_size(page.height(), case.format), u8(0xff))
     whole = speed(bytes.size, () => page.convert_rows(0, page.height(), edit out, case.format))
     check_samples(case, bytes, layout, out, page.output_layout(case.format))
+    check_bands(case, page, out)
     banded = speed(bytes.size, () => {
       var bands = page.bands(16, case.format)
       while bands.advance() {}
@@ -83,6 +85,22 @@ fn check_samples(case: Case, bytes: [u8], source: Layout, out: [u8], target: Lay
     }
 
     if dot != dot_at(bytes, source, x, y) { fail WrongDot { name: case.name, x, y } }
+  }
+}
+
+// Tests run parallel loops in order, so this is where the ways of sharing a job meet real threads.
+fn check_bands(case: Case, page: Page, whole: [u8]) {
+  var bands = page.bands(64, case.format)
+  var rows = List.filled(page.output_size(64, case.format), u8(0xff))
+  while bands.advance() {
+    page.convert_rows(bands.first_row, bands.row_count, edit rows, case.format)
+    (start, size) = (bands.first_row * bands.layout().stride(), bands.layout().size())
+    for number in 0..bands.plane_count() {
+      expected = whole.chunk(number, whole.size / bands.plane_count())[start..][..size]
+      if bands.plane(number) != expected or rows.chunk(number, size) != expected {
+        fail WrongBand { name: case.name, first_row: bands.first_row }
+      }
+    }
   }
 }
 
