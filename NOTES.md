@@ -2,6 +2,7 @@
 
 ## Open questions
 - **What does "either bit order" mean at two and four bits per dot?** Here it's the order of the dots in a byte, and a dot's own bits keep their weights. So a first dot of value 1 at two bits is `01......` or `......01`. TIFF's FillOrder 2, which reverses the whole byte, is the same only at one bit per dot.
+- **May `convert_rows` and `advance` use other cores?** They do, since the ticket asks for speed first, and it makes most large calls two or three times as fast. They still allocate nothing themselves, but the runtime does when it starts its threads, so a caller can no longer prove `claim never allocates` of code that calls them. To get that back, have `write_rows` call `convert_here` in sharing.stet for those two.
 
 ## Rules that must always hold
 1. My result is what I'd get by moving the dots one at a time, whatever the width, height, depth and bit order.

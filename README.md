@@ -51,35 +51,34 @@ from row 2: low 00010000, high 00000000
 - A `Format` gives the result's `order` and `padding`. By default it keeps the page's order, and is tight. With `is_planar: true`, the result is split into planes of one bit per dot, which lie one after another, lowest bit first.
 - A layout that doesn't fit its buffer fails with a `Misfit`. Asking for a row or a plane that doesn't exist panics.
 
-`convert` allocates its result. To reuse a buffer, or to use several cores, call `convert_rows`:
-```stet
-stride = page.output_layout().stride()
-var out = List.filled(page.output_size(page.height()), u8(0))
-out.parallel_chunks(512 * max(stride, 1), (start, edit band) => {
-  page.convert_rows(start / stride, band.size / stride, edit band)
-})
-```
+`convert` allocates its result. To reuse a buffer, call `convert_rows`.
 
 ## Speed and memory
-Masked swaps transpose tiles that are one word wide, eight at a time (swaps.stet). The tiles are arranged in blocks that are one cache line wide (blocks.stet), with at most 36 KB of scratch space on the stack. A turn, a flip, a change of bit order and a split all happen in a single pass over the page.
+Masked swaps transpose tiles that are one word wide, eight at a time (swaps.stet). The tiles are arranged in blocks that are up to two cache lines wide (blocks.stet). A turn, a flip, a change of bit order and a split all happen in a single pass over the page.
 
-A quarter turn makes 512 rows at a time at one bit per dot, 256 at two and 128 at four. So give `convert_rows` about that many or more. `bands` is fast at any height, since it keeps up to that many rows, or one band if that's larger.
+A call that reads 64 KB or more shares its work among the cores (sharing.stet). To limit that, set `STET_CORES` or call `cores.at_most`. The result is the same on any number.
 
-These are the speeds that bench/ measured for an A0 page at 1200 dpi (39,733 by 56,173 dots, or 279 MB to 1.1 GB), on one core of a Xeon with AVX-512. With only AVX2, quarter turns are 10 to 25% slower.
+- **Give `convert_rows` many rows of a quarter turn, or use `bands`.** Each call visits every row of the source, and reaches full speed at 4,096 rows at one bit per dot, 2,048 at two and 1,024 at four.
+- **`bands` is fast at any height,** since it converts several bands at once. For a quarter turn it keeps up to that many rows, which is 29 MB for an A0 page at 1200 dpi. If they'd take over 32 MB, it keeps as few as an eighth of them. For other pages it keeps up to 512 KB. It always keeps at least one band.
+- **Scratch space** is on the stack, and is at most 160 KB for the caller and 64 KB for each other core.
 
-| GB/s | Into a whole page's buffer | In bands of 16 rows |
-|-|-|-|
-| Plain copy, or the other bit order | 7 to 9 | 12 to 16 |
-| Half turn | 6 to 7 | 7 to 8 |
-| Split | 6 | 7 to 8 |
-| Quarter turn, with or without a split | 2.5 to 2.8 | 3.2 to 3.8 |
+bench/print_run.stet converts 139 GB of office pages, posters and press sheets. On a shared Xeon with AVX-512, that takes about 17 s on four cores, 20 s with only AVX2, and 48 s on one core. These are its typical speeds on four. bench/odd_jobs.stet times tiny and unusual jobs.
+
+| GB/s | As a new page | In bands of 64 rows | 64 rows at a time, by `convert_rows` |
+|-|-|-|-|
+| Office page, upright or mirrored | 17 to 21 | 20 to 25 | 9 to 23 |
+| Poster or sheet, upright or mirrored | 11 to 14 | 22 to 30 | 22 to 29 |
+| Office page, quarter turn | 9 to 11 | 9 to 13 | 2.5 to 5 |
+| Poster or sheet, quarter turn | 4 to 7 | 10 to 12 | 1.5 to 4.5 |
+
+A split makes little difference. About half of the time for a large new page goes to the system, which has to clear its memory.
 
 ## What's proved
 - Any chain of turns and flips reduces to one orientation that takes every position to the same place as the chain does. Four quarter turns reduce to none, and so do a step and its inverse. This is about positions, and not about the code that moves the bytes.
 - The check behind `Page.new` accepts a layout only if its rows don't overlap and lie inside the bytes, and accepts every such layout whose padding is there too.
 - `convert_rows` fails exactly when the stride or the buffer is too small, and then writes nothing. Otherwise it leaves the rest of the buffer alone.
 - Each band's row numbers start where the last one's ended, and the bands stop only at the bottom of the page.
-- `turned`, `convert_rows` and `advance` never allocate, in a native build.
+- In a native build, `turned` never allocates, and nor does the code that moves one core's share of the bits.
 
 ## What's only tested
 The code that moves the bits isn't proved, and keeps its bounds checks at run time. It's compared with a model that moves one dot at a time (model.tests), on generated pages and at the edges of bytes, tiles and blocks. The tests check that:
@@ -87,5 +86,7 @@ The code that moves the bits isn't proved, and keeps its bounds checks at run ti
 - Padding never reaches the result.
 - Four quarter turns that each move the data restore the page.
 - The bands' bytes make up the whole result.
+- A job gives the same result however it's cut up for the cores.
+- `convert_rows` and `advance` take nothing from the heap. That leaves out Stet's runtime, which allocates once, when it starts its threads.
 
-test/large.sh checks random dots of the optimized build's results, on the A0 pages and on very thin ones.
+test/large.sh checks random dots of the optimized build's results, on the A0 pages and on very thin ones, and compares their bands and rows with the whole result. It's the only test that runs on real threads.
