@@ -128,6 +128,17 @@ test "a page with no dots converts at once, however long its other side" {
   expect page.turned(each(Orientation.all)).convert().bytes.is_empty()
 }
 
+test "rows with no dots still have their padding cleared" {
+  bytes = List<u8>()
+  (width, height, orientation) = each((0, 3, Orientation.half_turn), (3, 0, Orientation.turn_left))
+  page = Page.new(bytes, Layout { width, height, depth: :two }).turned(orientation)
+  format = Format { padding: :stride(4), is_planar: each(false, true) }
+  size = if format.is_planar { 16 } else { 8 }
+  var out = List.filled(size + 1, u8(9))
+  page.convert_rows(1, 2, edit out, format)
+  expect out == List.filled(size, u8(0)) + [9]
+}
+
 test "a page of one row can have the largest stride" {
   (orientation, depth) = (each(Orientation.all), each(Depth.all))
   layout = Layout { width: 1500, height: 1, depth }
