@@ -18,12 +18,20 @@ pub type Bands {
 // Returns the result as bands from top to bottom. The last may have fewer than `band_height` rows.
 pub fn Page.bands(self, band_height: PositiveSize, format: Format = Format {}) -> Bands
     fails Misfit {
+  // It keeps one band, or else no more than README.md says.
+  spec row = @plane_count(format) * @output_layout(format).stride()
+  spec limit = sharing.most_kept(@source.depth, @orientation, row)
+
+  claim if succeeds { result.batch.size <= max(band_height * row, limit) }
+
   // Thin bands are converted several at a time, which reads less and keeps more cores busy.
   row_size = max(1, @plane_count(format) * @output_layout(format).stride())
-  bands_per_batch =
-    max(1, sharing.ample_height(@source.depth, @orientation, row_size) / band_height)
-  batch_height = bands_per_batch * band_height
+  ample = sharing.ample_height(@source.depth, @orientation, row_size)
+  batch_height = max(1, ample / band_height) * band_height
   batch = List.filled(@output_size(min(batch_height, @height()), format), u8(0))
+  prove batch.size == min(batch_height, @height()) * row
+  prove batch_height <= max(band_height, ample)
+  proof mul_monotonic(min(batch_height, @height()), max(band_height, ample), row)
   Bands { page: self, format, band_height, batch_height, batch }
 }
 

@@ -43,9 +43,23 @@ pub fn convert(job: Job, bytes: [u8], edit out: [u8]) {
 pub fn ample_height(source_depth: Depth, orientation: Orientation, row_size: Int) -> Size {
   require row_size > 0
 
+  claim result * row_size <= most_kept(source_depth, orientation, row_size)
+
   if not orientation.swaps_axes { return ample_row_job_size / row_size }
   strip = blocks.strip_height(source_depth)
   max(strip / 2, min(few_parts * strip, ample_turn_size / row_size))
+}
+
+// The bytes that README.md lets `bands` keep. Its numbers are written out, so that they check the
+// constants above.
+pub spec fn most_kept(source_depth: Depth, orientation: Orientation, row_size: Int) -> Int {
+  (full, eighth) = match source_depth {
+    :one => (4096 * row_size, 512 * row_size)
+    :two => (2048 * row_size, 256 * row_size)
+    :four => (1024 * row_size, 128 * row_size)
+  }
+
+  if orientation.swaps_axes { min(full, max(32 << 20, eighth)) } else { 512 << 10 }
 }
 
 // About how many bytes a job reads. A turn reads whole words, however few rows it's asked for.

@@ -248,6 +248,31 @@ test "bands make up a page of several batches" {
   expect_bands_make_page(page, 7, format)
 }
 
+// The rows that `bands` keeps of a long page, if each takes `stride` bytes.
+fn rows_kept(
+  orientation: Orientation,
+  depth: Depth,
+  stride: Size,
+  band_height: PositiveSize,
+) -> Int {
+  (width, height) = if orientation.swaps_axes { (9000, 1) } else { (1, 9000) }
+  layout = Layout { width, height, depth }
+  bytes = List.filled(layout.size(), u8(0))
+  page = Page.new(bytes, layout).turned(orientation)
+  page.bands(band_height, Format { padding: :stride(stride) }).batch.size / stride
+}
+
+test rows_kept {
+  :turn_left, :one, 100, 64     => 4096
+  :turn_left, :two, 100, 64     => 2048
+  :turn_left, :four, 100, 100   => 1000
+  :turn_left, :four, 1 << 16, 1 => 512  // 32 MB
+  :turn_left, :four, 300_000, 1 => 128  // An eighth
+  :turn_left, :four, 100, 5000  => 5000
+  :half_turn, :four, 1024, 64   => 512  // 512 KB
+  :half_turn, :four, 1 << 20, 2 => 2
+}
+
 test "threads can convert bands of one page at the same time" {
   layout = Layout { width: 301, height: 70, depth: :two }
   bytes = model.noise(layout)
