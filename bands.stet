@@ -14,6 +14,23 @@ pub type Bands {
   batch_height: PositiveSize,
   batch: List<u8>,
 }
+  claim @page.output_layout(@format).row_size() <= @page.output_layout(@format).stride()
+  claim @batch_height % @band_height == 0
+  claim @first_row + @row_count <= @page.height()
+  claim @first_row % @band_height == 0 or @first_row == @page.height()
+  claim @row_count == min(@band_height, @page.height() - @first_row) or @first_row + @row_count == 0
+  claim @batch.size
+    == @page.plane_count(@format) * (
+      batch_rows(@first_row, @batch_height, @page.height()) * @page.output_layout(@format).stride()
+    )
+
+// The number of rows in the batch that has row `y` of the page. The last batch is kept at the end.
+spec fn batch_rows(y: Int, batch_height: Int, height: Int) -> Int {
+  require batch_height > 0
+
+  top = y - y % batch_height
+  min(batch_height, if top < height { height - top } else { height })
+}
 
 // Returns the result as bands from top to bottom. The last may have fewer than `band_height` rows.
 pub fn Page.bands(self, band_height: PositiveSize, format: Format = Format {}) -> Bands
@@ -43,15 +60,17 @@ pub fn Bands.advance(edit self) -> Bool {
   claim result == (@first_row < @page.height())
   claim @page.height() == (old @page).height() and @band_height == old @band_height
 
+  proof band_is_in_batch(@first_row, @row_count, @band_height, @batch_height, @page.height())
   @first_row += @row_count
   rows_left = @page.height() - @first_row
   @row_count = min(@band_height, rows_left)
   if rows_left == 0 { return false }
 
   if @first_row % @batch_height == 0 {
-    batch_rows = min(@batch_height, rows_left)
-    @batch.truncate(@plane_count() * batch_rows * @layout().stride())  // The last may be short.
-    @page.write_rows(@first_row, batch_rows, edit @batch, @format)
+    (rows, stride) = (min(@batch_height, rows_left), @page.output_layout(@format).stride())
+    proof mul_monotonic(rows, batch_rows(old @first_row, @batch_height, @page.height()), stride)
+    @batch.truncate(@page.plane_count(@format) * (rows * stride))  // The last may be short.
+    @page.write_rows(@first_row, rows, edit @batch, @format)
   }
 
   true
@@ -69,6 +88,40 @@ pub fn Bands.plane(self, number: Size) -> [u8] {
   require number < @plane_count()
 
   stride = @layout().stride()
+  spec rows = batch_rows(@first_row, @batch_height, @page.height())
+  proof band_is_in_batch(@first_row, @row_count, @band_height, @batch_height, @page.height())
+  proof mul_monotonic(@first_row % @batch_height + @row_count, rows, stride)
+  prove @batch.size / @plane_count() == rows * stride
   batch_plane = @batch.chunk(number, @batch.size / @plane_count())
   batch_plane[(@first_row % @batch_height) * stride..][..@row_count * stride]
+}
+
+// A band lies within one batch, and the next one either starts a batch or follows it in the same.
+proof fn band_is_in_batch(top: Int, count: Int, band_height: Int, batch_height: Int, height: Int) {
+  require band_height > 0, batch_height > 0, batch_height % band_height == 0
+  require 0 <= top, top % band_height == 0 or top == height, top + count <= height
+  require top <= height, count == 0 or count == min(band_height, height - top)
+
+  spec (offset, next) = (top % batch_height, top + count)
+
+  claim offset + count <= batch_rows(top, batch_height, height)
+  claim next % band_height == 0 or next == height
+  claim next % batch_height == if offset + count == batch_height { 0 } else { offset + count }
+
+  if count > 0 {
+    (bands, batches) = (batch_height / band_height, top / batch_height)
+    number = top / band_height - batches * bands
+    prove offset == number * band_height
+    prove number < bands
+    grid.row_is_inside(band_height, number, bands)
+    if count == band_height {
+      division_is_unique(next, band_height, top / band_height + 1, 0)
+    }
+
+    if offset + count == batch_height {
+      division_is_unique(next, batch_height, batches + 1, 0)
+    } else {
+      division_is_unique(next, batch_height, batches, offset + count)
+    }
+  }
 }

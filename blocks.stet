@@ -11,7 +11,8 @@
 //
 // Here and in gather.stet and scatter.stet, `bits` is the width of a dot in the target.
 import ./gather { Window }
-import ./job { Job }
+import ./grid
+import ./job as jobs { Job }
 import ./layout { Depth }
 import ./lines { blank_line, in_every_byte, line_size }
 import ./scatter { Placement }
@@ -32,8 +33,8 @@ pub fn convert(
   edit fours: [u8],
   edit eights: [u8],
 ) {
-  require job.orientation.swaps_axes,
-    job.fits(bytes.size, ones.size + twos.size + fours.size + eights.size)
+  proved require job.orientation.swaps_axes, job.fits_planes(bytes, ones, twos, fours, eights)
+  claim never panics
 
   match job.target.depth {
     :one => convert_dots<1>(job, bytes, edit ones, edit twos, edit fours, edit eights)
@@ -51,6 +52,10 @@ fn convert_dots<bits>(
   edit fours: [u8],
   edit eights: [u8],
 ) {
+  proved require job.orientation.swaps_axes, bits == job.target.depth.bits
+  proved require job.fits_planes(bytes, ones, twos, fours, eights)
+  claim never panics
+
   count = job.target.height * job.plane_count()
   wide_words = (job.words_across() + strip_words / 2 - 1).round_down(strip_words)
   middle = min(count, wide_words * (64 / bits))
@@ -88,6 +93,13 @@ fn convert_strips<bits, words>(
   edit fours: [u8],
   edit eights: [u8],
 ) {
+  proved require job.orientation.swaps_axes, bits == job.target.depth.bits
+  proved require job.fits_planes(bytes, ones, twos, fours, eights)
+  proved require 0 <= columns.0 <= columns.1 <= job.target.height * job.plane_count()
+  proved require columns.0 % (64 / bits) == 0
+  claim never panics
+
+  proof grid.row_is_inside(job.target.stride(), 0, job.target.height)
   (per_byte, strip_width, block_height) = (8 / bits, words * 64 / bits, line_bits / bits)
   (plane_count, stride) = (job.plane_count(), job.target.stride())
   first_column = first_source_column(job) * plane_count
@@ -107,6 +119,15 @@ fn convert_strips<bits, words>(
   var block = [blank_line; words * 64 / bits]
   for column in columns.0..columns.1 by strip_width {
     for x in 0..job.target.width by block_height {
+      proof block_fits(
+        job,
+        bytes.size,
+        column,
+        min(strip_width, columns.1 - column),
+        x,
+        min(block_height, job.target.width - x),
+      )
+      prove source_top + x * source_step == job.source_start(x)
       window = Window {
         start: source_top + x * source_step + (first_column + column) / per_byte,
         step: source_step,
@@ -133,9 +154,49 @@ fn convert_strips<bits, words>(
 
 // The leftmost of the source's columns that become the job's rows.
 fn first_source_column(job: Job) -> Size {
+  proved require job.first_row + job.target.height <= job.source.width
+
   if job.orientation.reverses_x {
     job.source.width - job.first_row - job.target.height
   } else {
     job.first_row
   }
+}
+
+// Where the target's row starts that the job's source column `column` goes to, in its plane.
+spec fn target_start(job: Job, column: Int) -> Int {
+  require job.plane_count() > 0
+
+  row = column / job.plane_count()
+  (if job.orientation.reverses_x { job.target.height - 1 - row } else { row }) * job.target.stride()
+}
+
+// A block's corners are inside the source and the target.
+proof fn block_fits(job: Job, size: Int, column: Int, width: Int, x: Int, height: Int) {
+  require job.can_read(size), job.orientation.swaps_axes
+  require 0 <= column, 0 < width, column + width <= job.target.height * job.plane_count()
+  require 0 <= x, 0 < height, x + height <= job.target.width
+
+  spec last_source = size - job.source.row_size()
+  spec last_target = (job.target.height - 1) * job.target.stride()
+
+  claim 0 <= job.source_start(x) <= last_source
+  claim 0 <= job.source_start(x + height - 1) <= last_source
+  claim 0 <= target_start(job, column) <= last_target
+  claim 0 <= target_start(job, column + width - 1) <= last_target
+
+  jobs.source_row_fits(job, size, x)
+  jobs.source_row_fits(job, size, x + height - 1)
+  target_row_fits(job, column)
+  target_row_fits(job, column + width - 1)
+}
+
+proof fn target_row_fits(job: Job, column: Int) {
+  require job.plane_count() > 0, 0 <= column < job.target.height * job.plane_count()
+
+  claim 0 <= target_start(job, column) <= (job.target.height - 1) * job.target.stride()
+
+  (row, last) = (column / job.plane_count(), job.target.height - 1)
+  grid.lies_between(job.target.stride(), row, last)
+  grid.lies_between(job.target.stride(), last - row, last)
 }

@@ -2,6 +2,7 @@
 //
 // The block ends up as its stacks, one after another. Word k of a stack's line y is row y of its
 // tile k, so the eight tiles can be transposed at once, each in its own lane.
+import ./grid
 import ./job { RowStep }
 import ./lines { Line, blank_line, blend, copy_overlap, line_size }
 import ./swaps { transpose_words }
@@ -20,9 +21,18 @@ pub data Window {
   borrowed: u64,
 }
 
+// Whether each of its rows starts inside a buffer of this size.
+pub spec fn Window.fits(self, size: Int) -> Bool {
+  @rows >= 1 and @start <= size and 0 <= @start + (@rows - 1) * @step <= size
+}
+
 // Rows past the page's edge are read as zeros, and become the target's padding bits. A row may run
 // on into its padding or the next row, since those columns are never stored.
 pub fn load_block<bits, words>(bytes: [u8], window: Window, edit block: [Line; words * 64 / bits]) {
+  proved require bits is 1 | 2 | 4, words is 1 | 2 | 4 | 8 | 16
+  proved require window.fits(bytes.size), window.rows <= 8 * 64 / bits
+  claim never panics
+
   if window.rows < 8 * 64 / bits { block.fill(blank_line) }
   if words < 8 {
     load_squares<bits, words, 1>(bytes, window, edit block)
@@ -35,11 +45,19 @@ pub fn load_block<bits, words>(bytes: [u8], window: Window, edit block: [Line; w
 // a square, which is then transposed, so that each word goes to its own stack.
 simd fn load_squares<bits, n, runs>(bytes: [u8], window: Window, edit block: [Line]) {
   require block.size == runs * n * 64 / bits
+  proved require window.fits(bytes.size), window.rows <= 8 * 64 / bits
+  claim never panics
 
   per_word = 64 / bits
   last_start = max(window.start, window.start + (window.rows - 1) * window.step)
   is_near_end = last_start + 8 * n * runs >= bytes.size
   for tile in 0..min(8, window.rows.ceil_div(per_word)) {
+    proof grid.lies_between(window.step, tile * per_word, window.rows - 1)
+    proof grid.lies_between(
+      window.step,
+      min((tile + 1) * per_word, window.rows) - 1,
+      window.rows - 1,
+    )
     top = window.start + tile * per_word * window.step
     tile_window = Window {
       ..window,
@@ -69,10 +87,17 @@ simd fn load_squares<bits, n, runs>(bytes: [u8], window: Window, edit block: [Li
 }
 
 inline fn copy_rows<bits, n, runs>(bytes: [u8], window: Window, tile: Int, edit block: [Line]) {
+  proved require block.size == runs * n * 64 / bits, 0 <= tile < 8
+  proved require window.rows <= 64 / bits, window.fits(bytes.size - 8 * n * runs - 1)
+  claim never panics
+
   size = 8 * n * runs
   lead = lines_to_prefetch / runs * window.step
   var at: Int = window.start
   for row in 0..window.rows {
+    invariant at == window.start + row * window.step
+
+    proof grid.lies_between(window.step, row, window.rows - 1)
     source = bytes[at..at + size + 1]
     for run in 0..runs { bytes.prefetch(at + lead + run * line_size) }
     bytes.prefetch(at + lead + size - Int(window.borrowed == 0))  // It may end in one more line.
@@ -88,8 +113,13 @@ inline fn copy_last_rows<bits, n, runs>(
   tile: Int,
   edit block: [Line],
 ) {
+  proved require block.size == runs * n * 64 / bits, 0 <= tile < 8
+  proved require window.rows <= 64 / bits, window.fits(bytes.size)
+  claim never panics
+
   var spare = [u8(0); 8 * n * runs + 1]
   for row in 0..window.rows {
+    proof grid.lies_between(window.step, row, window.rows - 1)
     at = window.start + row * window.step
     is_inside = at <= bytes.size - spare.size
     if not is_inside { copy_overlap(bytes, at, edit spare) }
@@ -106,6 +136,8 @@ inline fn copy_row<bits, n, runs>(
   edit block: [Line],
 ) {
   require source.size > 8 * n * runs
+  proved require block.size == runs * n * 64 / bits, 0 <= tile < 8, 0 <= row < 64 / bits
+  claim never panics
 
   for run in 0..runs {
     var words = [u64(0); n]

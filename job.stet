@@ -1,6 +1,8 @@
 // One conversion, as it's handed to the code that moves the bits.
+import ./grid
 import ./layout { Layout }
 import ./orientation { Orientation }
+import ./planes
 
 // Asks for `target.height` rows of the turned page, from `first_row` on. Neither layout is empty.
 pub data Job { source: Layout, orientation: Orientation, first_row: Size, target: Layout }
@@ -11,19 +13,61 @@ pub type RowStep = Int where -(1 << 56) <= it <= 1 << 56
 // A target with fewer bits per dot than the source gets a plane for each bit, one after another.
 pub fn Job.plane_count(self) -> Size { @source.depth.bits / @target.depth.bits }
 
-pub fn Job.plane_size(self) -> Size { @target.height * @target.stride() }
+pub fn Job.plane_size(self) -> Size {
+  proved require @target.height * @target.stride() <= 1 << 48
+
+  @target.height * @target.stride()
+}
 
 // How many words of each source row hold the job's dots, if the source's columns become its rows.
 pub fn Job.words_across(self) -> Size { (@target.height * @source.depth.bits).ceil_div(64) }
 
-// Whether buffers of these sizes hold all of the source's dots, and exactly the target.
-pub fn Job.fits(self, source_size: Size, target_size: Size) -> Bool {
-  (@source.height - 1) * @source.stride() + @source.row_size() <= source_size
-    and @plane_count() * @plane_size() == target_size
+// Whether it asks for rows that the turned page has, and a source of this size holds all its dots.
+pub spec fn Job.can_read(self, source_size: Int) -> Bool {
+  (width, height) = if @orientation.swaps_axes {
+    (@source.height, @source.width)
+  } else {
+    (@source.width, @source.height)
+  }
+
+  @target.width == width > 0
+    and @target.height > 0
+    and @first_row + @target.height <= height
+    and (@target.depth == @source.depth or @target.depth is :one)
+    and @target.row_size() <= @target.stride()
+    and @source.fits(source_size)
+    and source_size <= 1 << 48
+}
+
+// Whether it can read its source, and `out` holds exactly the target.
+pub spec fn Job.fits(self, bytes: [u8], out: [u8]) -> Bool {
+  @can_read(bytes.size) and out.size == @plane_count() * (@target.height * @target.stride())
+}
+
+// The same, for a target that's given as its planes.
+pub spec fn Job.fits_planes(
+  self,
+  bytes: [u8],
+  ones: [u8],
+  twos: [u8],
+  fours: [u8],
+  eights: [u8],
+) -> Bool {
+  @can_read(bytes.size)
+    and planes.have_size(
+      @plane_count(),
+      @target.height * @target.stride(),
+      ones,
+      twos,
+      fours,
+      eights,
+    )
 }
 
 // The part of the job that makes up to `count` of its rows, from `first` on.
 pub fn Job.rows(self, first: Size, count: Size) -> Job {
+  proved require first <= @target.height, @first_row + @target.height <= 1 << 56
+
   height = min(count, @target.height - first)
   Job { ..self, first_row: @first_row + first, target: Layout { ..@target, height } }
 }
@@ -31,10 +75,20 @@ pub fn Job.rows(self, first: Size, count: Size) -> Job {
 // The part of the job that makes up to `size` bytes of each row, from byte `first` on, as rows of
 // that size. It's returned with the offset at which its source starts.
 pub fn Job.columns(self, first: Size, size: Size) -> (Job, Size) {
+  proved require @can_read(1 << 48), @orientation.swaps_axes, first < @target.row_size(), size > 0
+  claim never panics
+  claim every bytes_size: Size {
+    if @can_read(bytes_size) {
+      result.1 <= bytes_size and result.0.can_read(bytes_size - result.1)
+    }
+  }
+
   per_byte = 8 / @target.depth.bits
   x = first * per_byte
   width = min(size * per_byte, @target.width - x)
   top = if @orientation.reverses_y { @source.height - x - width } else { x }
+  proof grid.lies_between(@source.stride(), top, @source.height - 1)
+  proof grid.lies_between(@source.stride(), top + width - 1, @source.height - 1)
   source = Layout { ..@source, height: width }
   target = Layout { ..@target, width, padding: :stride(size) }
   (Job { ..self, source, target }, top * @source.stride())
@@ -42,10 +96,29 @@ pub fn Job.columns(self, first: Size, size: Size) -> (Job, Size) {
 
 // Where the source's row starts that's read after `skipped` others, and the distance to the next.
 pub fn Job.source_rows(self, skipped: Size) -> (Size, RowStep) {
+  proved require @can_read(1 << 48), skipped < @source.height
+  claim never panics
+  claim result.0 == @source_start(skipped)
+  claim result.1 == if @orientation.reverses_y { -@source.stride() } else { @source.stride() }
+
+  proof source_row_fits(self, 1 << 48, skipped)
   stride = @source.stride()
   if @orientation.reverses_y {
     ((@source.height - 1 - skipped) * stride, -stride)
   } else {
     (skipped * stride, stride)
   }
+}
+
+pub spec fn Job.source_start(self, skipped: Int) -> Int {
+  (if @orientation.reverses_y { @source.height - 1 - skipped } else { skipped }) * @source.stride()
+}
+
+pub proof fn source_row_fits(job: Job, size: Int, skipped: Int) {
+  require job.can_read(size), 0 <= skipped < job.source.height
+
+  claim 0 <= job.source_start(skipped) <= size - job.source.row_size()
+
+  grid.lies_between(job.source.stride(), skipped, job.source.height - 1)
+  grid.lies_between(job.source.stride(), job.source.height - 1 - skipped, job.source.height - 1)
 }

@@ -78,6 +78,11 @@ internal fn total_size(count: Size, size: Size) -> Size fails Misfit {
   Size.of(product) else fail :too_large
 }
 
+// Whether its rows don't overlap, and `size` bytes hold all of their dots.
+pub spec fn Layout.fits(self, size: Int) -> Bool {
+  @row_size() <= @stride() and (@height == 0 or (@height - 1) * @stride() + @row_size() <= size)
+}
+
 // Fails unless `given` bytes hold every dot. The last row's padding may be missing, as it is when a
 // page is a window on the bottom right of a larger one.
 internal fn Layout.check_source(self, given: Size) fails Misfit {
@@ -89,6 +94,7 @@ internal fn Layout.check_source(self, given: Size) fails Misfit {
 
   // Nothing is refused that has room for all of its rows.
   claim if @row_size() <= @stride() and @height * @stride() <= given { succeeds }
+  claim if given <= 1 << 48 { succeeds == @fits(given) }
 
   size = @size()
   needed = if @height == 0 { 0 } else { size - @stride() + @row_size() }

@@ -8,6 +8,8 @@ pub const line_size = 64
 
 // Copies the bytes from `at` on into `out`, leaving out any that are beyond either end of `bytes`.
 pub fn copy_overlap(bytes: [u8], at: Int, edit out: [u8]) {
+  proved require -(1 << 60) <= at <= 1 << 60
+
   (start, end) = (max(at, 0), min(at + out.size, bytes.size))
   if start < end { out[start - at..end - at].copy_from(bytes[start..end]) }
 }

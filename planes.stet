@@ -4,6 +4,21 @@ import ./layout { BitOrder }
 import ./lines { Line, bytes_of, line_of, line_size }
 import ./swaps { swap_fields }
 
+// Whether the first `count` planes have this size, and the others are empty.
+pub spec fn have_size(
+  count: Int,
+  size: Int,
+  ones: [u8],
+  twos: [u8],
+  fours: [u8],
+  eights: [u8],
+) -> Bool {
+  ones.size == size
+    and twos.size == (if count >= 2 { size } else { 0 })
+    and fours.size == (if count == 4 { size } else { 0 })
+    and eights.size == fours.size
+}
+
 // Turns n lines of dots with n bits each into a line for each plane, in the same bit order.
 pub inline fn split<n>(edit lines: [Line; 4], order: BitOrder) {
   var a = lines[0], b = lines[1], c = lines[2], d = lines[3]

@@ -1,6 +1,7 @@
 // Converts a page whose rows stay rows: a copy, a flip or a half turn. Each line of a row is
 // mirrored, reordered and split in registers, so the page is read and written just once.
-import ./job { Job }
+import ./grid
+import ./job as jobs { Job }
 import ./layout { BitOrder, Layout }
 import ./lines {
   Line, blank_line, blend, in_every_byte, line_of, line_size, copy_overlap, store_line,
@@ -26,8 +27,8 @@ pub fn convert(
   edit fours: [u8],
   edit eights: [u8],
 ) {
-  require not job.orientation.swaps_axes,
-    job.fits(bytes.size, ones.size + twos.size + fours.size + eights.size)
+  proved require not job.orientation.swaps_axes, job.fits_planes(bytes, ones, twos, fours, eights)
+  claim never panics
 
   match job.plane_count() {
     2 => convert_lines<2>(job, bytes, edit ones, edit twos, edit fours, edit eights)
@@ -45,6 +46,10 @@ simd fn convert_lines<n>(
   edit fours: [u8],
   edit eights: [u8],
 ) {
+  proved require not job.orientation.swaps_axes, n == job.plane_count()
+  proved require job.fits_planes(bytes, ones, twos, fours, eights)
+  claim never panics
+
   (source_size, stride) = (job.source.row_size(), job.target.stride())
   (first_start, row_step) = job.source_rows(job.first_row)
   (recipe, last_mask) = (recipe_for(job), last_line_mask(job.target))
@@ -59,10 +64,15 @@ simd fn convert_lines<n>(
     (0, line_size)
   }
 
+  prove 1 <= prefetch_distance.ceil_div(n * span) <= 32
+  proof grid.lies_between(row_step, prefetch_distance.ceil_div(n * span), 32)
   lead = prefetch_distance.ceil_div(n * span) * row_step + first_fetch
 
   var spare = [u8(0); n * line_size + 1]
   for y in 0..job.target.height {
+    proof jobs.source_row_fits(job, bytes.size, job.first_row + y)
+    proof grid.row_is_inside(stride, y, job.target.height)
+    prove first_start + y * row_step == job.source_start(job.first_row + y)
     (row_start, start) = (first_start + y * row_step, y * stride)
     (row, ahead) = (bytes[row_start..][..source_size], row_start + lead)
     edit a = ones[start..][..stride]

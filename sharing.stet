@@ -5,8 +5,9 @@
 // gets a *piece*, which is some of the target's columns, and so some of the source's rows.
 import parallel
 import ./blocks
+import ./grid
 import ./job { Job }
-import ./layout { Depth }
+import ./layout { Depth, PositiveSize }
 import ./lines { line_size }
 import ./orientation { Orientation }
 import ./rows
@@ -28,7 +29,8 @@ const thin_words = 8
 const piece_size = 32 * 1024
 
 pub fn convert(job: Job, bytes: [u8], edit out: [u8]) {
-  require job.fits(bytes.size, out.size)
+  proved require job.fits(bytes, out)
+  claim never panics
 
   if work_size(job) < few_parts * least_part_size {
     convert_here(job, bytes, edit out)
@@ -64,14 +66,24 @@ pub spec fn most_kept(source_depth: Depth, orientation: Orientation, row_size: I
 
 // About how many bytes a job reads. A turn reads whole words, however few rows it's asked for.
 fn work_size(job: Job) -> Int {
+  proved require job.can_read(1 << 48)
+  claim never panics
+
+  proof mul_monotonic(job.source.row_size(), job.source.stride(), job.source.height - 1)
   if job.orientation.swaps_axes {
+    proof mul_monotonic(job.words_across(), job.source.row_size(), job.source.height)
     job.source.height * 8 * job.words_across()
   } else {
+    proof mul_monotonic(job.target.height, job.source.height, job.source.row_size())
     job.target.height * job.source.row_size()
   }
 }
 
 fn part_height(job: Job) -> Size {
+  proved require job.can_read(1 << 48), work_size(job) >= few_parts * least_part_size
+  claim never panics
+  claim result > 0
+
   height = job.target.height
   if not job.orientation.swaps_axes {
     return height.ceil_div(min(many_parts, work_size(job) / least_part_size).round_down(few_parts))
@@ -88,17 +100,23 @@ fn part_height(job: Job) -> Size {
 
 // A parallel loop has to name each plane that it edits, so there's one for each number of planes.
 fn convert_in_parts(job: Job, height: Size, bytes: [u8], edit out: [u8]) {
+  proved require job.fits(bytes, out), height > 0
+  claim never panics
+
   if job.target.height <= height { return convert_here(job, bytes, edit out) }
+  proof mul_monotonic(height, job.target.height, job.target.stride())
   (count, size) = (job.target.height.ceil_div(height), height * job.target.stride())
   with_planes(edit out, job.plane_size(), (edit ones, edit twos, edit fours, edit eights) => {
     match job.plane_count() {
       2 => parallel.each_index(count, k => {
+        proof part_fits(job, height, k)
         edit a = ones.chunk_up_to(k, size)
         edit b = twos.chunk_up_to(k, size)
         var c = List<u8>(), d = List<u8>()
         convert_planes(job.rows(k * height, height), bytes, edit a, edit b, edit c, edit d)
       })
       4 => parallel.each_index(count, k => {
+        proof part_fits(job, height, k)
         edit a = ones.chunk_up_to(k, size)
         edit b = twos.chunk_up_to(k, size)
         edit c = fours.chunk_up_to(k, size)
@@ -106,6 +124,7 @@ fn convert_in_parts(job: Job, height: Size, bytes: [u8], edit out: [u8]) {
         convert_planes(job.rows(k * height, height), bytes, edit a, edit b, edit c, edit d)
       })
       else => parallel.each_index(count, k => {
+        proof part_fits(job, height, k)
         convert_here(job.rows(k * height, height), bytes, edit ones.chunk_up_to(k, size))
       })
     }
@@ -113,48 +132,129 @@ fn convert_in_parts(job: Job, height: Size, bytes: [u8], edit out: [u8]) {
 }
 
 // The bytes in each row of a piece. That's whole lines, and about the same in every round.
-fn piece_width(job: Job) -> Size {
+fn piece_width(job: Job) -> PositiveSize {
+  proved require job.can_read(1 << 48), job.words_across() <= thin_words
+  claim never panics
+  claim job.plane_count() * job.target.height * result <= piece_size
+
   row_size = job.target.row_size()
   widest = (piece_size / (job.plane_count() * job.target.height)).round_down(line_size)
-  row_size.ceil_div(row_size.ceil_div(widest).round_up(few_parts)).round_up(line_size)
+  prove 0 < job.plane_count() * job.target.height <= 512
+  prove widest >= line_size
+  count = row_size.ceil_div(widest).round_up(few_parts)
+  proof mul_monotonic(row_size.ceil_div(widest), count, widest)
+  prove row_size.ceil_div(count) <= widest
+  width = row_size.ceil_div(count).round_up(line_size)
+  proof mul_monotonic(
+    width,
+    piece_size / (job.plane_count() * job.target.height),
+    job.plane_count() * job.target.height,
+  )
+  width
 }
 
 // A parallel loop can't edit columns. So in each round, the cores convert a piece each into scratch
 // space, and then each copies some rows of all the pieces to the target.
-fn convert_in_pieces(job: Job, width: Size, bytes: [u8], edit out: [u8]) {
+fn convert_in_pieces(job: Job, width: PositiveSize, bytes: [u8], edit out: [u8]) {
+  proved require job.fits(bytes, out), job.orientation.swaps_axes
+  proved require job.plane_count() * job.target.height * width <= piece_size
+  claim never panics
+
   var scratch = [u8(0); few_parts * piece_size]
   (row_size, stride) = (job.target.row_size(), job.target.stride())
   row_count = job.plane_count() * job.target.height
   for left in 0..row_size by few_parts * width {
     count = min(few_parts, (row_size - left).ceil_div(width))
-    edit pieces = scratch[..count * row_count * width]
-    parallel.each_index(count, k => {
-      (piece, start) = job.columns(left + k * width, width)
-      convert_here(piece, bytes[start..], edit pieces.chunk(k, row_count * width))
-    })
-
-    out.parallel_chunks(row_count.ceil_div(few_parts) * stride, (start, edit some_rows) => {
-      for k in 0..count {
-        piece_rows = pieces[(k * row_count + start / stride) * width..]
-        paste(piece_rows, width, left + k * width, stride, edit some_rows)
-      }
-    })
+    proof mul_monotonic(count, few_parts, row_count * width)
+    proof mul_monotonic(count - 1, (row_size - left).ceil_div(width) - 1, width)
+    edit pieces = scratch[..count * (row_count * width)]
+    round = Round { left, width, count, row_count }
+    make_pieces(job, round, bytes, edit pieces)
+    paste_pieces(pieces, round, stride, edit out)
   }
 
   written = row_size.round_up(width)
   if written < stride { clear_from(written, stride, edit out) }
 }
 
+// Some neighboring pieces, from byte `left` of the rows of all the planes.
+data Round { left: Size, width: PositiveSize, count: Size, row_count: PositiveSize }
+
+// Whether `pieces` holds exactly its pieces, and each of them starts before byte `end` of a row.
+spec fn Round.fits(self, pieces: [u8], end: Int) -> Bool {
+  pieces.size == @count * (@row_count * @width) and @left + (@count - 1) * @width < end
+}
+
+fn make_pieces(job: Job, round: Round, bytes: [u8], edit pieces: [u8]) {
+  proved require job.can_read(bytes.size), job.orientation.swaps_axes
+  proved require round.fits(pieces, job.target.row_size())
+  proved require round.row_count == job.plane_count() * job.target.height
+  claim never panics
+
+  Round { left, width, count, row_count } = round
+  parallel.each_index(count, k => {
+    proof grid.row_is_inside(row_count * width, k, count)
+    proof grid.row_is_inside(width, k, count)
+    (piece, start) = job.columns(left + k * width, width)
+    convert_here(piece, bytes[start..], edit pieces.chunk(k, row_count * width))
+  })
+}
+
+fn paste_pieces(pieces: [u8], round: Round, stride: PositiveSize, edit out: [u8]) {
+  proved require round.fits(pieces, stride), out.size == round.row_count * stride
+  claim never panics
+
+  height = round.row_count.ceil_div(few_parts)
+  proof mul_monotonic(height, round.row_count, stride)
+  out.parallel_chunks(height * stride, (start, edit some_rows) => {
+    spec top = start / (height * stride) * height
+    prove start == top * stride
+    prove some_rows.size == min(height, round.row_count - top) * stride
+    proof division_is_unique(start, stride, top, 0)
+    proof division_is_unique(some_rows.size, stride, min(height, round.row_count - top), 0)
+    paste_rows(pieces, round, start / stride, stride, edit some_rows)
+  })
+}
+
+// Copies the rows of each piece from `top` on, as many as `out` has.
+fn paste_rows(pieces: [u8], round: Round, top: Size, stride: PositiveSize, edit out: [u8]) {
+  proved require round.fits(pieces, stride), out.size % stride == 0
+  proved require top + out.size / stride <= round.row_count
+  claim never panics
+
+  Round { left, width, count, row_count } = round
+  proof mul_monotonic(top + out.size / stride, row_count, width)
+  for k in 0..count {
+    proof grid.row_is_inside(row_count * width, k, count)
+    proof grid.row_is_inside(width, k, count)
+    paste(
+      pieces[k * (row_count * width) + top * width..],
+      width,
+      left + k * width,
+      stride,
+      edit out,
+    )
+  }
+}
+
 // Copies rows of `width` bytes to byte `left` of each row of `out`, as far as they fit.
 fn paste(piece: [u8], width: Size, left: Size, stride: Size, edit out: [u8]) {
+  proved require left < stride, out.size % stride == 0, out.size / stride * width <= piece.size
+  claim never panics
+
   size = min(width, stride - left)
   for y in 0..out.size / stride {
+    proof grid.row_is_inside(stride, y, out.size / stride)
+    proof grid.row_is_inside(width, y, out.size / stride)
     out[y * stride + left..][..size].copy_from(piece[y * width..][..size])
   }
 }
 
 // Does a job on this core.
 fn convert_here(job: Job, bytes: [u8], edit out: [u8]) {
+  proved require job.fits(bytes, out)
+  claim never panics
+
   with_planes(edit out, job.plane_size(), (edit ones, edit twos, edit fours, edit eights) => {
     convert_planes(job, bytes, edit ones, edit twos, edit fours, edit eights)
   })
@@ -168,6 +268,8 @@ fn convert_planes(
   edit fours: [u8],
   edit eights: [u8],
 ) {
+  proved require job.fits_planes(bytes, ones, twos, fours, eights)
+  claim never panics
   claim never allocates
 
   if job.orientation.swaps_axes {
@@ -186,8 +288,14 @@ fn convert_planes(
   }
 }
 
-fn clear_from(offset: Size, stride: Size, edit plane: [u8]) {
-  for start in 0..plane.size by stride { plane[start + offset..start + stride].fill(0) }
+fn clear_from(offset: Size, stride: PositiveSize, edit plane: [u8]) {
+  proved require offset <= stride, plane.size % stride == 0
+  claim never panics
+
+  for y in 0..plane.size / stride {
+    proof grid.row_is_inside(stride, y, plane.size / stride)
+    plane[y * stride..][offset..stride].fill(0)
+  }
 }
 
 // Calls `write` with the four planes of `out`. Those that it doesn't have are empty.
@@ -200,4 +308,18 @@ inline fn with_planes(
     middle = high.size / 2
     write(edit low[..plane_size], edit low[plane_size..], edit high[..middle], edit high[middle..])
   })
+}
+
+// Part k of a job is a chunk of each plane.
+proof fn part_fits(job: Job, height: Int, k: Int) {
+  require job.target.stride() > 0, height > 0, 0 <= k < job.target.height.ceil_div(height)
+
+  spec (stride, size) = (job.target.stride(), job.target.height * job.target.stride())
+
+  claim k <= k * height < job.target.height <= size and 0 <= k * (height * stride) < size
+  claim min(height * stride, size - k * (height * stride))
+    == min(height, job.target.height - k * height) * stride
+
+  grid.row_is_inside(height, k, job.target.height.ceil_div(height))
+  grid.row_is_inside(stride, k * height, job.target.height)
 }

@@ -2,8 +2,11 @@
 
 pub module
 
+must not panic
+
 part bands
 
+import ./grid
 import ./job { Job }
 import ./layout as layouts
 import ./orientation as orientations
@@ -31,9 +34,17 @@ pub data Format {
 // A view of the caller's bytes, in some orientation. It borrows them, so it's cheap to make and to
 // turn.
 pub type Page { bytes: [u8], source: Layout, pub readonly orientation: Orientation }
+  claim @source.fits(@bytes.size)
 
 pub fn Page.new(bytes: [u8], layout: Layout) -> Page fails Misfit {
   from bytes
+
+  claim succeeds == layout.fits(bytes.size)
+  claim if succeeds {
+    result.bytes == bytes and result.source == layout and result.orientation is :upright
+  }
+
+  claim never allocates
 
   layout.check_source(bytes.size)
   Page { bytes, source: layout, orientation: :upright }
@@ -110,6 +121,11 @@ pub fn Page.convert_rows(
 
 // Like convert_rows, once `out` is known to have exactly the right size.
 fn Page.write_rows(self, first_row: Size, row_count: Size, edit out: [u8], format: Format) {
+  spec layout = @output_layout(format)
+
+  proved require first_row + row_count <= @height(), layout.row_size() <= layout.stride()
+  proved require out.size == @plane_count(format) * (row_count * layout.stride())
+
   if @width() == 0 or row_count == 0 { return out.fill(0) }
   target = Layout { ..@output_layout(format), height: row_count }
   job = Job { source: @source, orientation: @orientation, first_row, target }
