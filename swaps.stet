@@ -3,11 +3,26 @@
 // To transpose a square, exchange its top right and bottom left quarters, and then do the same
 // inside all four quarters at once, and so on down to single cells. Each round swaps one bit of a
 // cell's row number with the same bit of its column number, so the rounds can run in any order.
-import ./lines { Line, blank_line, blend }
+import ./lines { Line, blank_line, blend, line_bit, line_size }
 
 // Takes each word as fields of `size` bits, and exchanges the odd fields of `top` with the even
 // fields of `bottom`. Field 0 is the lowest.
 pub inline fn swap_fields<size>(top: Line, bottom: Line) -> (Line, Line) {
+  proved require size is 1 | 2 | 4 | 8 | 16 | 32
+  claim every k in 0..8 {
+    every j in 0..64 {
+      has_bit(result.0[k], j)
+        == if j / size % 2 == 0 { has_bit(top[k], j) } else { has_bit(bottom[k], j - size) }
+    }
+  }
+
+  claim every k in 0..8 {
+    every j in 0..64 {
+      has_bit(result.1[k], j)
+        == if j / size % 2 == 0 { has_bit(top[k], j + size) } else { has_bit(bottom[k], j) }
+    }
+  }
+
   var new_top = blank_line, new_bottom = blank_line
   for k in 0..8 {
     new_top[k] = blend(even_fields<size>(), top[k], bottom[k] <<% size)
@@ -19,6 +34,14 @@ pub inline fn swap_fields<size>(top: Line, bottom: Line) -> (Line, Line) {
 
 // Exchanges each even field of `size` bits with the odd one above it.
 pub inline fn swap_neighbors<size>(edit line: Line) {
+  proved require size is 1 | 2 | 4
+  claim every i in 0..line_size {
+    every k in 0..8 {
+      line_bit(line, i, k)
+        == line_bit(old line, i, if k / size % 2 == 0 { k + size } else { k - size })
+    }
+  }
+
   for k in 0..8 {
     line[k] = blend(even_fields<size>(), line[k] >> size, line[k] <<% size)
   }
@@ -28,6 +51,16 @@ inline fn even_fields<size>() -> u64 { u64.max_value() / ((u64(1) << size) + 1) 
 
 // Transposes each of the n by n squares that lie side by side in n lines. A cell has `bits` bits.
 pub inline fn transpose_squares<n, bits>(edit lines: [Line; n]) {
+  proved require n is 2 | 4 | 8, n * bits == 8 or n * bits == 64 and n == 8
+  claim every y in 0..n {
+    every k in 0..8 {
+      every j in 0..64 {
+        has_bit(lines[y][k], j)
+          == has_bit((old lines)[j / bits % n][k], j + (y - j / bits % n) * bits)
+      }
+    }
+  }
+
   if n >= 8 { swap_quarters<n, bits, 4>(edit lines) }
   if n >= 4 { swap_quarters<n, bits, 2>(edit lines) }
   swap_quarters<n, bits, 1>(edit lines)
@@ -45,6 +78,11 @@ inline fn swap_quarters<n, bits, gap>(edit lines: [Line; n]) {
 // Transposes each of the n by n squares of whole words that lie side by side in n lines. Written as
 // rounds, it compiles to vector shuffles.
 pub inline fn transpose_words<n>(edit lines: [Line; n]) {
+  proved require n is 1 | 2 | 4 | 8
+  claim every y in 0..n {
+    every k in 0..8 { lines[y][k] == (old lines)[k % n][k - k % n + y] }
+  }
+
   swap_word_quarters<n, 4>(edit lines)
   swap_word_quarters<n, 2>(edit lines)
   swap_word_quarters<n, 1>(edit lines)
