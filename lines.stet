@@ -17,6 +17,8 @@ pub spec fn line_byte(line: Line, i: Int) -> u8 {
 
 // Bit `k` of that byte.
 pub spec fn line_bit(line: Line, i: Int, k: Int) -> Bool {
+  opaque
+
   0 <= i < line_size and has_bit(line_byte(line, i), k)
 }
 
@@ -69,6 +71,12 @@ pub inline fn bytes_of(line: Line) -> [u8; line_size] {
 }
 
 // Takes the bits of `ones` where `mask` has ones, and those of `zeros` elsewhere.
-pub inline fn blend(mask: u64, ones: u64, zeros: u64) -> u64 { zeros ^ ((zeros ^ ones) & mask) }
+pub inline fn blend(mask: u64, ones: u64, zeros: u64) -> u64 {
+  claim every j in 0..64 {
+    has_bit(result, j) == has_bit(if has_bit(mask, j) { ones } else { zeros }, j)
+  }
+
+  zeros ^ ((zeros ^ ones) & mask)
+}
 
 pub inline fn in_every_byte(byte: u8) -> u64 { u64(byte) * 0x0101_0101_0101_0101 }

@@ -1,7 +1,8 @@
 // Splits a run of dots into bit planes. Like a transposition, that takes a few masked swaps, here
 // between the two or four neighboring bytes that hold eight dots.
+import ./dots
 import ./layout { BitOrder }
-import ./lines { Line, bytes_of, line_of, line_size }
+import ./lines { Line, bits_are_in_words, bytes_of, line_bit, line_of, line_size }
 import ./swaps { swap_fields }
 
 // Whether the first `count` planes have this size, and the others are empty.
@@ -19,34 +20,133 @@ pub spec fn have_size(
     and eights.size == fours.size
 }
 
+// The byte and the bit, in a run of dots with n bits each, that become bit `k` of a plane's byte
+// `i`.
+pub spec fn origin(n: Int, order: BitOrder, plane: Int, i: Int, k: Int) -> (Int, Int) {
+  dot = if order is :lsb_first { k } else { 7 - k }
+  (n * i + dot * n / 8, dots.shift_of(dot, n, order) + plane)
+}
+
+// A bit of some lines that lie end to end.
+pub spec fn run_bit(lines: [Line; 4], place: (Int, Int)) -> Bool {
+  0 <= place.0 < 4 * line_size
+    and line_bit(lines[place.0 / line_size], place.0 % line_size, place.1)
+}
+
 // Turns n lines of dots with n bits each into a line for each plane, in the same bit order.
 pub inline fn split<n>(edit lines: [Line; 4], order: BitOrder) {
-  var a = lines[0], b = lines[1], c = lines[2], d = lines[3]
+  proved require n is 1 | 2 | 4
+  claim every plane in 0..n {
+    every i in 0..line_size {
+      every k in 0..8 {
+        line_bit(lines[plane], i, k) == run_bit(old lines, origin(n, order, plane, i, k))
+      }
+    }
+  } by {
+    cases order, k
+  }
 
   // Eight dots are taken as one number, with its lowest byte in `a`, the next in `b`, and so on.
   if n == 2 {
-    (a, b) = deal_bytes(a, b)
+    var (a, b) = deal_bytes(lines[0], lines[1])
+    prove is_dealt(a, lines, 2, 0) and is_dealt(b, lines, 2, 1)
     if order is :msb_first { (a, b) = (b, a) }
-    (a, b) = swap_fields<4>(a, b)
-    (a, b) = swap_fields<2>(a, b)
-    (lines[0], lines[1]) = swap_fields<1>(a, b)
+    (lines[0], lines[1]) = split_two(a, b)
   } else if n == 4 {
-    (a, b) = deal_bytes(a, b)
-    (c, d) = deal_bytes(c, d)
+    var (a, b) = deal_bytes(lines[0], lines[1]), (c, d) = deal_bytes(lines[2], lines[3])
     (a, c) = deal_bytes(a, c)
     (b, d) = deal_bytes(b, d)
+    prove is_dealt(a, lines, 4, 0) and is_dealt(b, lines, 4, 1)
+    prove is_dealt(c, lines, 4, 2) and is_dealt(d, lines, 4, 3)
     if order is :msb_first { (a, b, c, d) = (d, c, b, a) }
-    (a, c) = swap_fields<4>(a, c)
-    (b, d) = swap_fields<4>(b, d)
-    (a, b) = swap_fields<2>(a, b)
-    (c, d) = swap_fields<2>(c, d)
-    (lines[0], lines[1]) = swap_fields<1>(a, c)
-    (lines[2], lines[3]) = swap_fields<1>(b, d)
+    lines = split_four([a, b, c, d])
   }
+}
+
+// Whether a line has every nth byte of the run, from `first` on.
+spec fn is_dealt(line: Line, run: [Line; 4], n: Int, first: Int) -> Bool {
+  every i in 0..line_size {
+    every k in 0..8 { line_bit(line, i, k) == run_bit(run, (n * i + first, k)) }
+  }
+}
+
+inline fn split_two(low: Line, high: Line) -> (Line, Line) {
+  claim every i in 0..line_size {
+    every k in 0..8 {
+      line_bit(result.0, i, k) == line_bit(if k < 4 { low } else { high }, i, k % 4 * 2)
+        and line_bit(result.1, i, k) == line_bit(if k < 4 { low } else { high }, i, k % 4 * 2 + 1)
+    }
+  } by {
+    cases k
+  }
+
+  var (a, b) = swap_in_bytes<4>(low, high)
+  (a, b) = swap_in_bytes<2>(a, b)
+  swap_in_bytes<1>(a, b)
+}
+
+inline fn split_four(lines: [Line; 4]) -> [Line; 4] {
+  claim every plane in 0..4 {
+    every i in 0..line_size {
+      every k in 0..8 {
+        line_bit(result[plane], i, k) == line_bit(lines[k / 2], i, k % 2 * 4 + plane)
+      }
+    }
+  } by {
+    cases plane, k
+  }
+
+  var (a, c) = swap_in_bytes<4>(lines[0], lines[2]), (b, d) = swap_in_bytes<4>(lines[1], lines[3])
+  (a, b) = swap_in_bytes<2>(a, b)
+  (c, d) = swap_in_bytes<2>(c, d)
+  (ones, twos) = swap_in_bytes<1>(a, c)
+  (fours, eights) = swap_in_bytes<1>(b, d)
+  [ones, twos, fours, eights]
+}
+
+// This is swap_fields, with its claims stated by bytes.
+inline fn swap_in_bytes<size>(top: Line, bottom: Line) -> (Line, Line) {
+  claim every i in 0..line_size {
+    every k in 0..8 {
+      line_bit(result.0, i, k)
+        == if k / size % 2 == 0 { line_bit(top, i, k) } else { line_bit(bottom, i, k - size) }
+    }
+  }
+
+  claim every i in 0..line_size {
+    every k in 0..8 {
+      line_bit(result.1, i, k)
+        == if k / size % 2 == 0 { line_bit(top, i, k + size) } else { line_bit(bottom, i, k) }
+    }
+  }
+
+  swapped = swap_fields<size>(top, bottom)
+  proof {
+    bits_are_in_words(top)
+    bits_are_in_words(bottom)
+    bits_are_in_words(swapped.0)
+    bits_are_in_words(swapped.1)
+  }
+
+  swapped
 }
 
 // Returns the even bytes of two lines, and their odd bytes.
 inline fn deal_bytes(first: Line, second: Line) -> (Line, Line) {
+  claim every i in 0..line_size {
+    every k in 0..8 {
+      line_bit(result.0, i, k)
+        == line_bit(if i < 32 { first } else { second }, 2 * i % line_size, k)
+    }
+  }
+
+  claim every i in 0..line_size {
+    every k in 0..8 {
+      line_bit(result.1, i, k)
+        == line_bit(if i < 32 { first } else { second }, 2 * i % line_size + 1, k)
+    }
+  }
+
   (left, right) = (bytes_of(first), bytes_of(second))
   var even = [u8(0); line_size], odd = [u8(0); line_size]
   for k in 0..line_size {

@@ -1,10 +1,12 @@
 // Converts a page whose rows stay rows: a copy, a flip or a half turn. Each line of a row is
 // mirrored, reordered and split in registers, so the page is read and written just once.
+import ./dots
 import ./grid
 import ./job as jobs { Job }
 import ./layout { BitOrder, Layout }
 import ./lines {
-  Line, blank_line, blend, in_every_byte, line_of, line_size, copy_overlap, store_line,
+  Line, bits_are_in_words, blank_line, blend, in_every_byte, line_bit, line_byte, line_of,
+  line_size, copy_overlap, store_line,
 }
 import ./planes
 import ./swaps { swap_neighbors }
@@ -15,6 +17,43 @@ const prefetch_distance = 2048
 // Moves each byte's dots to the right, and fills the gap from the byte before it. A row is slid
 // over its padding bits before it's mirrored, or they would come out at the left edge.
 data Slide { own_bits: u64, own_rotation: Int, neighbor_rotation: Int }
+
+// How far up a byte each of its bits is fetched from. It's negative if the lowest bit comes first.
+spec fn Slide.distance(self) -> Int {
+  if @own_rotation > 8 { 64 - @own_rotation } else { -@own_rotation }
+}
+
+spec fn Slide.is_valid(self) -> Bool {
+  (0 <= @own_rotation < 8 or 56 < @own_rotation <= 64)
+    and @neighbor_rotation
+      == (if @own_rotation > 8 { @own_rotation - 56 } else { @own_rotation + 56 })
+    and every j in 0..64 { has_bit(@own_bits, j) == (0 <= j % 8 + @distance() < 8) }
+}
+
+// The byte and the bit that are slid to bit `k` of byte `i`.
+spec fn Slide.origin(self, i: Int, k: Int) -> (Int, Int) {
+  from = k + @distance()
+  if 0 <= from < 8 { (i, from) } else { (i - 1, (from + 8) % 8) }
+}
+
+inline fn Slide.apply(self, word: u64, before: u64) -> u64 {
+  proved require @is_valid()
+  claim every j in 0..64 {
+    has_bit(result, j)
+      == if 0 <= j % 8 + @distance() < 8 {
+        has_bit(word, j + @distance())
+      } else {
+        has_bit(before, j - j % 8 + (j + @distance() + 8) % 8)
+      }
+  }
+
+  proof {
+    rotation_moves_bits(word, @own_rotation)
+    rotation_moves_bits(before, @neighbor_rotation)
+  }
+
+  blend(@own_bits, word.rotate_left(@own_rotation), before.rotate_left(@neighbor_rotation))
+}
 
 // What's done to every line of a job.
 data Recipe { is_mirrored: Bool, slide: Slide, field_size: Int, order: BitOrder }
@@ -106,6 +145,14 @@ inline fn step_start<n>(step: Int, row_size: Size, recipe: Recipe) -> Int {
 
 inline fn convert_step<n>(source: [u8], recipe: Recipe) -> [Line; 4] {
   require source.size > n * line_size
+  proved require recipe.slide.is_valid(), recipe.field_size is 1 | 2 | 4 | 8
+  claim every plane in 0..n {
+    every i in 0..line_size {
+      every k in 0..8 {
+        line_bit(result[plane], i, k) == bit_at(source, recipe.origin(n, plane, i, k))
+      }
+    }
+  }
 
   var lines = [blank_line; 4]
   for i in 0..n {
@@ -116,9 +163,22 @@ inline fn convert_step<n>(source: [u8], recipe: Recipe) -> [Line; 4] {
     }
   }
 
+  prove every i in 0..n * line_size {
+    every k in 0..8 {
+      planes.run_bit(lines, (i, k)) == bit_at(source, recipe.loaded_from(n, i, k))
+    }
+  }
+
   if recipe.field_size < 8 {
     for i in 0..n {
       reverse_fields(edit lines[i], if n > 1 { n } else { recipe.field_size })
+    }
+  }
+
+  prove every i in 0..n * line_size {
+    every k in 0..8 {
+      planes.run_bit(lines, (i, k))
+        == bit_at(source, recipe.loaded_from(n, i, recipe.reordered(n, k)))
     }
   }
 
@@ -156,6 +216,10 @@ fn recipe_for(job: Job) -> Recipe {
 fn spare_bits(layout: Layout) -> Int { (-layout.width * layout.depth.bits).floor_mod(8) }
 
 fn slide_for(source: Layout) -> Slide {
+  claim result.is_valid()
+  claim result.distance()
+    == if source.order is :msb_first { spare_bits(source) } else { -spare_bits(source) }
+
   count = spare_bits(source)
   match source.order {
     :msb_first => Slide {
@@ -173,6 +237,19 @@ fn slide_for(source: Layout) -> Slide {
 
 // The bits of a row's last line that hold dots.
 inline fn last_line_mask(layout: Layout) -> Line {
+  proved require layout.width > 0
+  claim every i in 0..line_size {
+    every k in 0..8 {
+      line_bit(result, i, k)
+        == (dots.column_at(
+          (layout.row_size() - 1) / line_size * line_size + i,
+          k,
+          layout.depth.bits,
+          layout.order,
+        ) < layout.width)
+    }
+  }
+
   last = u8((layout.row_size() - 1) % line_size)
   last_byte = match layout.order {
     :msb_first => u8(0xff) <<% spare_bits(layout)
@@ -196,23 +273,96 @@ fn reversed_field_size(job: Job) -> Int {
 
 // Slides the line that starts one byte into `source`, and reverses its bytes.
 inline fn mirror(source: [u8], slide: Slide) -> Line {
+  proved require source.size > line_size, slide.is_valid()
+  claim every i in 0..line_size {
+    every k in 0..8 {
+      line_bit(result, i, k) == bit_at(source, slide.origin(line_size - i, k))
+    }
+  }
+
   (before, line) = (line_of(source), line_of(source[1..]))
   var slid = blank_line, mirrored = blank_line
-  for k in 0..8 {
-    slid[k] = blend(
-      slide.own_bits,
-      line[k].rotate_left(slide.own_rotation),
-      before[k].rotate_left(slide.neighbor_rotation),
-    )
+  for k in 0..8 { slid[k] = slide.apply(line[k], before[k]) }
+
+  prove every i in 0..line_size {
+    every k in 0..8 {
+      line_bit(slid, i, k) == bit_at(source, slide.origin(i + 1, k))
+    }
+  } by {
+    bits_are_in_words(slid)
+    bits_are_in_words(line)
+    bits_are_in_words(before)
   }
 
   for k in 0..8 { mirrored[k] = slid[7 - k].swap_bytes() }
+  prove every i in 0..line_size {
+    line_byte(mirrored, i) == line_byte(slid, line_size - 1 - i)
+  } by {
+    prove mirrored[i / 8] == slid[7 - i / 8].swap_bytes()
+    swap_moves_bytes(slid[7 - i / 8])
+    unfold line_byte(mirrored, i)
+    unfold line_byte(slid, line_size - 1 - i)
+  }
+
+  prove every i in 0..line_size {
+    every k in 0..8 {
+      line_bit(mirrored, i, k) == line_bit(slid, line_size - 1 - i, k)
+    }
+  }
+
   mirrored
 }
 
 // Reverses the order of each byte's fields, by swapping ever smaller halves.
 inline fn reverse_fields(edit line: Line, size: Int) {
+  proved require size is 1 | 2 | 4
+  claim every i in 0..line_size {
+    every k in 0..8 {
+      line_bit(line, i, k) == line_bit(old line, i, reversed(k, size))
+    }
+  }
+
   if size <= 4 { swap_neighbors<4>(edit line) }
   if size <= 2 { swap_neighbors<2>(edit line) }
   if size <= 1 { swap_neighbors<1>(edit line) }
+}
+
+// Where bit `k` of a byte goes if the order of its fields is reversed.
+spec fn reversed(k: Int, size: Int) -> Int {
+  match size {
+    1 => 7 - k
+    2 => 6 - k + 2 * (k % 2)
+    4 => (k + 4) % 8
+    else => k
+  }
+}
+
+spec fn bit_at(bytes: [u8], place: (Int, Int)) -> Bool {
+  0 <= place.0 < bytes.size and has_bit(bytes[place.0], place.1)
+}
+
+spec fn Recipe.loaded_from(self, n: Int, i: Int, k: Int) -> (Int, Int) {
+  if @is_mirrored { @slide.origin(n * line_size - i, k) } else { (i, k) }
+}
+
+spec fn Recipe.reordered(self, n: Int, k: Int) -> Int {
+  reversed(k, if n > 1 and @field_size < 8 { n } else { @field_size })
+}
+
+// The byte and the bit of a step's source that become bit `k` of byte `i` in a plane's line.
+spec fn Recipe.origin(self, n: Int, plane: Int, i: Int, k: Int) -> (Int, Int) {
+  (byte, bit) = planes.origin(n, @order, plane, i, k)
+  @loaded_from(n, byte, @reordered(n, bit))
+}
+
+proof fn rotation_moves_bits(word: u64, count: Int) {
+  require 0 <= count <= 64
+
+  claim every j in 0..64 {
+    has_bit(word.rotate_left(count), j) == has_bit(word, (j + 64 - count) % 64)
+  }
+}
+
+proof fn swap_moves_bytes(word: u64) {
+  claim every i in 0..8 { byte_of(word.swap_bytes(), i) == byte_of(word, 7 - i) }
 }
