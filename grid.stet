@@ -1,4 +1,37 @@
-// Lemmas about rows that lie at even steps in a buffer.
+// Terms and lemmas for proofs about rows that lie at even steps in a buffer.
+
+// The row that byte `at` of a buffer is in.
+pub spec fn row_of(at: Int, stride: Int) -> Int {
+  opaque
+
+  claim if at >= 0 { result >= 0 }
+
+  if stride > 0 { at / stride } else { 0 }
+}
+
+// How far it is from the start of that row.
+pub spec fn offset_of(at: Int, stride: Int) -> Int {
+  opaque
+
+  claim if at >= 0 and stride > 0 { 0 <= result < stride }
+
+  if stride > 0 { at % stride } else { 0 }
+}
+
+// Which bytes are above row `y`, and which are in it.
+pub proof fn locate_row(stride: Int, y: Int) {
+  require stride > 0, y >= 0
+
+  claim y * stride >= 0
+  claim every at: Size {
+    (row_of(at, stride) < y) == (at < y * stride)
+      and (row_of(at, stride) == y) == (y * stride <= at < y * stride + stride)
+      and if row_of(at, stride) == y { offset_of(at, stride) == at - y * stride }
+  } by {
+    quotient_bound(at, stride, y)
+    quotient_bound(at, stride, y + 1)
+  }
+}
 
 // Row `y` starts somewhere between rows 0 and `last`, whichever way they run.
 pub proof fn lies_between(step: Int, y: Int, last: Int) {

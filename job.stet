@@ -1,6 +1,7 @@
 // One conversion, as it's handed to the code that moves the bits.
-import ./grid
-import ./layout { Layout }
+import ./dots
+import ./grid { offset_of, row_of }
+import ./layout { BitOrder, Depth, Layout }
 import ./orientation { Orientation }
 import ./planes
 
@@ -62,6 +63,66 @@ pub spec fn Job.fits_planes(
       fours,
       eights,
     )
+}
+
+// What's left of a job when its rows and its padding are left out.
+pub spec data Goal { source: Layout, orientation: Orientation, depth: Depth, order: BitOrder }
+
+pub spec fn Job.goal(self) -> Goal {
+  Goal { source: @source, orientation: @orientation, depth: @target.depth, order: @target.order }
+}
+
+// Whether the turned page's dot at (x, y) has the bit that's worth 2^bit. Padding has none.
+pub spec fn Goal.has_dot_bit(self, bytes: [u8], x: Int, y: Int, bit: Int) -> Bool {
+  (across, down) = if @orientation.swaps_axes { (y, x) } else { (x, y) }
+  source_x = if @orientation.reverses_x { @source.width - 1 - across } else { across }
+  source_y = if @orientation.reverses_y { @source.height - 1 - down } else { down }
+  x < (if @orientation.swaps_axes { @source.height } else { @source.width })
+    and dots.has_dot_bit(bytes, @source, source_x, source_y, bit)
+}
+
+// Bit `k` of byte `i` in row `y` of one of the result's planes.
+pub spec fn Goal.bit(self, bytes: [u8], plane: Int, y: Int, i: Int, k: Int) -> Bool {
+  opaque
+
+  @has_dot_bit(bytes, dots.column_at(i, k, @depth.bits, @order), y, plane + k % @depth.bits)
+}
+
+pub spec fn Goal.is_byte(self, bytes: [u8], plane: Int, y: Int, i: Int, byte: u8) -> Bool {
+  opaque
+
+  every k in 0..8 { has_bit(byte, k) == @bit(bytes, plane, y, i, k) }
+}
+
+// Whether byte `at` of one of the job's planes is right.
+pub spec fn Job.is_right(self, bytes: [u8], plane: Int, at: Int, byte: u8) -> Bool {
+  stride = @target.stride()
+  @goal().is_byte(bytes, plane, @first_row + row_of(at, stride), offset_of(at, stride), byte)
+}
+
+// Whether a plane's first `height` rows are right, up to the end of the last line that has dots.
+pub spec fn Job.has_lines(self, bytes: [u8], plane: Int, out: [u8], height: Int) -> Bool {
+  stride = @target.stride()
+  every at in 0..out.size {
+    if row_of(at, stride) < height and offset_of(at, stride) / 64 <= (@target.row_size() - 1) / 64 {
+      @is_right(bytes, plane, at, out[at])
+    }
+  }
+}
+
+pub spec fn Job.has_all_lines(
+  self,
+  bytes: [u8],
+  ones: [u8],
+  twos: [u8],
+  fours: [u8],
+  eights: [u8],
+  height: Int,
+) -> Bool {
+  @has_lines(bytes, 0, ones, height)
+    and @has_lines(bytes, 1, twos, height)
+    and @has_lines(bytes, 2, fours, height)
+    and @has_lines(bytes, 3, eights, height)
 }
 
 // The part of the job that makes up to `count` of its rows, from `first` on.

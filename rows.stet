@@ -1,5 +1,8 @@
 // Converts a page whose rows stay rows: a copy, a flip or a half turn. Each line of a row is
 // mirrored, reordered and split in registers, so the page is read and written just once.
+
+part proofs/rows
+
 import ./dots
 import ./grid
 import ./job as jobs { Job }
@@ -68,6 +71,7 @@ pub fn convert(
 ) {
   proved require not job.orientation.swaps_axes, job.fits_planes(bytes, ones, twos, fours, eights)
   claim never panics
+  claim job.has_all_lines(bytes, ones, twos, fours, eights, job.target.height)
 
   match job.plane_count() {
     2 => convert_lines<2>(job, bytes, edit ones, edit twos, edit fours, edit eights)
@@ -88,6 +92,7 @@ simd fn convert_lines<n>(
   proved require not job.orientation.swaps_axes, n == job.plane_count()
   proved require job.fits_planes(bytes, ones, twos, fours, eights)
   claim never panics
+  claim job.has_all_lines(bytes, ones, twos, fours, eights, job.target.height)
 
   (source_size, stride) = (job.source.row_size(), job.target.stride())
   (first_start, row_step) = job.source_rows(job.first_row)
@@ -109,6 +114,9 @@ simd fn convert_lines<n>(
 
   var spare = [u8(0); n * line_size + 1]
   for y in 0..job.target.height {
+    invariant job.has_all_lines(bytes, ones, twos, fours, eights, y)
+
+    spec before = (ones, twos, fours, eights)
     proof jobs.source_row_fits(job, bytes.size, job.first_row + y)
     proof grid.row_is_inside(stride, y, job.target.height)
     prove first_start + y * row_step == job.source_start(job.first_row + y)
@@ -119,8 +127,19 @@ simd fn convert_lines<n>(
     edit c = if n == 4 { fours[start..][..stride] } else { fours[..0] }
     edit d = if n == 4 { eights[start..][..stride] } else { eights[..0] }
     for step in 0..last {
+      invariant has_row_starts(job, bytes, y, step * line_size, a, b, c, d)
+
       for i in 0..n { bytes.prefetch(ahead + (n * step + i) * fetch_step) }
       lines = convert_step<n>(row[step_start<n>(step, source_size, recipe)..], recipe)
+      proof inner_step_is_right(
+        job,
+        bytes,
+        recipe,
+        y,
+        step,
+        row[step_start<n>(step, source_size, recipe)..],
+        lines,
+      )
       store_lines<n>(lines, step * line_size, line_size, edit a, edit b, edit c, edit d)
     }
 
@@ -129,12 +148,18 @@ simd fn convert_lines<n>(
     at = row_start + step_start<n>(last, source_size, recipe)
     is_inside = 0 <= at <= bytes.size - spare.size
     if not is_inside { copy_overlap(bytes, at, edit spare) }
-    var lines = convert_step<n>(if is_inside { bytes[at..] } else { spare[..] }, recipe)
-    for i in 0..n {
-      for k in 0..8 { lines[i][k] &= last_mask[k] }
-    }
-
+    source = if is_inside { bytes[at..] } else { spare[..] }
+    unmasked = convert_step<n>(source, recipe)
+    lines = masked<n>(unmasked, last_mask)
+    proof last_step_is_right(job, bytes, recipe, y, last, source, unmasked, lines)
     store_lines<n>(lines, last * line_size, last_size, edit a, edit b, edit c, edit d)
+    prove has_row_starts(job, bytes, y, span, a, b, c, d)
+    proof {
+      row_is_added(job, bytes, 0, y, before.0, ones)
+      row_is_added(job, bytes, 1, y, before.1, twos)
+      row_is_added(job, bytes, 2, y, before.2, fours)
+      row_is_added(job, bytes, 3, y, before.3, eights)
+    }
   }
 }
 
@@ -186,6 +211,25 @@ inline fn convert_step<n>(source: [u8], recipe: Recipe) -> [Line; 4] {
   lines
 }
 
+inline fn masked<n>(lines: [Line; 4], mask: Line) -> [Line; 4] {
+  claim every plane in 0..n {
+    every i in 0..line_size {
+      every k in 0..8 {
+        line_bit(result[plane], i, k) == (line_bit(lines[plane], i, k) and line_bit(mask, i, k))
+      }
+    }
+  } by {
+    bits_are_in_words(mask)
+  }
+
+  var kept = copy lines
+  for i in 0..n {
+    for k in 0..8 { kept[i][k] &= mask[k] }
+  }
+
+  kept
+}
+
 inline fn store_lines<n>(
   lines: [Line; 4],
   at: Size,
@@ -195,6 +239,13 @@ inline fn store_lines<n>(
   edit fours: [u8],
   edit eights: [u8],
 ) {
+  proved require size <= line_size, at + size <= ones.size
+  proved require planes.have_size(n, ones.size, ones, twos, fours, eights)
+  claim is_stored(lines[0], at, size, old ones, ones)
+    and is_stored(lines[1], at, size, old twos, twos)
+  claim is_stored(lines[2], at, size, old fours, fours)
+    and is_stored(lines[3], at, size, old eights, eights)
+
   store_line(lines[0], edit ones[at..at + size])
   if n >= 2 { store_line(lines[1], edit twos[at..at + size]) }
   if n == 4 {
@@ -204,6 +255,8 @@ inline fn store_lines<n>(
 }
 
 fn recipe_for(job: Job) -> Recipe {
+  claim result.is_for(job)
+
   Recipe {
     is_mirrored: job.orientation.reverses_x,
     slide: slide_for(job.source),
@@ -325,44 +378,4 @@ inline fn reverse_fields(edit line: Line, size: Int) {
   if size <= 4 { swap_neighbors<4>(edit line) }
   if size <= 2 { swap_neighbors<2>(edit line) }
   if size <= 1 { swap_neighbors<1>(edit line) }
-}
-
-// Where bit `k` of a byte goes if the order of its fields is reversed.
-spec fn reversed(k: Int, size: Int) -> Int {
-  match size {
-    1 => 7 - k
-    2 => 6 - k + 2 * (k % 2)
-    4 => (k + 4) % 8
-    else => k
-  }
-}
-
-spec fn bit_at(bytes: [u8], place: (Int, Int)) -> Bool {
-  0 <= place.0 < bytes.size and has_bit(bytes[place.0], place.1)
-}
-
-spec fn Recipe.loaded_from(self, n: Int, i: Int, k: Int) -> (Int, Int) {
-  if @is_mirrored { @slide.origin(n * line_size - i, k) } else { (i, k) }
-}
-
-spec fn Recipe.reordered(self, n: Int, k: Int) -> Int {
-  reversed(k, if n > 1 and @field_size < 8 { n } else { @field_size })
-}
-
-// The byte and the bit of a step's source that become bit `k` of byte `i` in a plane's line.
-spec fn Recipe.origin(self, n: Int, plane: Int, i: Int, k: Int) -> (Int, Int) {
-  (byte, bit) = planes.origin(n, @order, plane, i, k)
-  @loaded_from(n, byte, @reordered(n, bit))
-}
-
-proof fn rotation_moves_bits(word: u64, count: Int) {
-  require 0 <= count <= 64
-
-  claim every j in 0..64 {
-    has_bit(word.rotate_left(count), j) == has_bit(word, (j + 64 - count) % 64)
-  }
-}
-
-proof fn swap_moves_bytes(word: u64) {
-  claim every i in 0..8 { byte_of(word.swap_bytes(), i) == byte_of(word, 7 - i) }
 }
