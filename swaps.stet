@@ -59,6 +59,8 @@ pub inline fn transpose_squares<n, bits>(edit lines: [Line; n]) {
           == has_bit((old lines)[j / bits % n][k], j + (y - j / bits % n) * bits)
       }
     }
+  } by {
+    cases y, j / bits % n
   }
 
   if n >= 8 { swap_quarters<n, bits, 4>(edit lines) }
@@ -68,6 +70,18 @@ pub inline fn transpose_squares<n, bits>(edit lines: [Line; n]) {
 
 // One round, for quarters that are `gap` cells on a side.
 inline fn swap_quarters<n, bits, gap>(edit lines: [Line; n]) {
+  proved require n % (2 * gap) == 0, gap * bits is 1 | 2 | 4 | 8 | 16 | 32
+  claim every y in 0..n {
+    every k in 0..8 {
+      every j in 0..64 {
+        move = j / (gap * bits) % 2 - y / gap % 2
+        has_bit(lines[y][k], j) == has_bit((old lines)[y + move * gap][k], j - move * gap * bits)
+      }
+    }
+  } by {
+    cases y
+  }
+
   for i in 0..n {
     if (i & gap) == 0 {
       (lines[i], lines[i + gap]) = swap_fields<gap * bits>(lines[i], lines[i + gap])
