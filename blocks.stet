@@ -10,12 +10,17 @@
 // one bit per dot, and each of its columns is stored in the plane that it belongs to.
 //
 // Here and in gather.stet and scatter.stet, `bits` is the width of a dot in the target.
+
+part proofs/blocks
+
+import ./dots
 import ./gather { Window }
-import ./grid
-import ./job as jobs { Job }
-import ./layout { Depth }
-import ./lines { blank_line, in_every_byte, line_size }
-import ./scatter { Placement }
+import ./grid { offset_of, row_of }
+import ./job as jobs { Job, RowStep }
+import ./layout { BitOrder, Depth }
+import ./lines { Line, blank_line, in_every_byte, line_size }
+import ./planes { Planes }
+import ./scatter { Placement, field_of }
 
 const line_bits = 8 * line_size
 
@@ -35,6 +40,7 @@ pub fn convert(
 ) {
   proved require job.orientation.swaps_axes, job.fits_planes(bytes, ones, twos, fours, eights)
   claim never panics
+  claim job.has_all_lines(bytes, ones, twos, fours, eights, job.target.height)
 
   match job.target.depth {
     :one => convert_dots<1>(job, bytes, edit ones, edit twos, edit fours, edit eights)
@@ -55,7 +61,9 @@ fn convert_dots<bits>(
   proved require job.orientation.swaps_axes, bits == job.target.depth.bits
   proved require job.fits_planes(bytes, ones, twos, fours, eights)
   claim never panics
+  claim job.has_all_lines(bytes, ones, twos, fours, eights, job.target.height)
 
+  proof strips_start(job, bytes, (ones, twos, fours, eights))
   count = job.target.height * job.plane_count()
   wide_words = (job.words_across() + strip_words / 2 - 1).round_down(strip_words)
   middle = min(count, wide_words * (64 / bits))
@@ -81,6 +89,8 @@ fn convert_dots<bits>(
       convert_strips<bits, 8>(job, rest, bytes, edit ones, edit twos, edit fours, edit eights)
     else => {}
   }
+
+  proof strips_end(job, bytes, (ones, twos, fours, eights))
 }
 
 // Converts a range of the source columns that the job reads, counting from the leftmost.
@@ -97,59 +107,125 @@ fn convert_strips<bits, words>(
   proved require job.fits_planes(bytes, ones, twos, fours, eights)
   proved require 0 <= columns.0 <= columns.1 <= job.target.height * job.plane_count()
   proved require columns.0 % (64 / bits) == 0
+  proved require has_all_blocks(job, bytes, (ones, twos, fours, eights), (columns.0, columns.0), 0)
   claim never panics
+  claim has_all_blocks(job, bytes, (ones, twos, fours, eights), (columns.1, columns.1), 0)
 
-  proof grid.row_is_inside(job.target.stride(), 0, job.target.height)
-  (per_byte, strip_width, block_height) = (8 / bits, words * 64 / bits, line_bits / bits)
+  (strip_width, block_height) = (words * 64 / bits, line_bits / bits)
+  corner = Corner.of<bits>(job)
+  var block = [blank_line; words * 64 / bits]
+  for column in columns.0..columns.1 by strip_width {
+    invariant has_all_blocks(job, bytes, (ones, twos, fours, eights), (column, column), 0)
+
+    width = min(strip_width, columns.1 - column)
+    proof strip_starts(job, bytes, (ones, twos, fours, eights), (column, column + width))
+    for x in 0..job.target.width by block_height {
+      invariant has_all_blocks(job, bytes, (ones, twos, fours, eights), (column, column + width), x)
+
+      (window, place) = corner.block<bits>(job, column, width, x)
+      proof block_is_inside(job, bytes.size, column, x, window, place)
+      gather.load_block<bits, words>(bytes, window, edit block)
+      spec (loaded, before) = (block[..], (ones, twos, fours, eights))
+      scatter.store_block<bits>(edit block, place, edit ones, edit twos, edit fours, edit eights)
+      proof block_is_in_planes(
+        job,
+        bytes,
+        column,
+        x,
+        window,
+        place,
+        loaded,
+        before,
+        (ones, twos, fours, eights),
+      )
+    }
+
+    proof strip_ends(job, bytes, (ones, twos, fours, eights), (column, column + width))
+  }
+}
+
+// Where a job's first block is, and what all of its blocks share.
+data Corner {
+  source_top: Size,
+  source_step: RowStep,
+  target_top: Size,
+  target_step: RowStep,
+  first_column: Size,
+  plane_count: Size,
+  borrowed: u64,
+}
+
+inline fn Corner.of<bits>(job: Job) -> Corner {
+  proved require job.orientation.swaps_axes, bits == job.target.depth.bits, job.can_read(1 << 48)
+  proved require job.target.height * job.target.stride() <= 1 << 48
+  claim never panics
+  claim result.is_for(job)
+
   (plane_count, stride) = (job.plane_count(), job.target.stride())
+  proof grid.row_is_inside(stride, 0, job.target.height)
   first_column = first_source_column(job) * plane_count
   (source_top, source_step) = job.source_rows(0)
   (target_top, target_step) = if job.orientation.reverses_x {
-    (ones.size - stride, -stride)
+    (job.plane_size() - stride, -stride)
   } else {
     (0, stride)
   }
 
-  skipped = first_column % per_byte
-  kept = match job.source.order {
-    :msb_first => u8(0xff) >> (skipped * bits)
-    :lsb_first => u8(0xff) <<% (skipped * bits)
+  borrowed = first_dots_mask<bits>(first_column % (8 / bits), job.source.order)
+  Corner { source_top, source_step, target_top, target_step, first_column, plane_count, borrowed }
+}
+
+// The block of `width` source columns from `column` on, which become their rows' dots from `x` on.
+inline fn Corner.block<bits>(
+  self,
+  job: Job,
+  column: Int,
+  width: Int,
+  x: Int,
+) -> (Window, Placement) {
+  proved require @is_for(job), job.orientation.swaps_axes, bits == job.target.depth.bits
+  proved require job.can_read(1 << 48), job.target.height * job.target.stride() <= 1 << 48
+  proved require 0 <= column < column + width <= job.target.height * job.plane_count()
+  proved require 0 <= x < job.target.width, x % (line_bits / bits) == 0, column % (64 / bits) == 0
+  claim never panics
+  claim is_block(job, column, x, result.0, result.1) and result.1.columns == width
+
+  proof block_fits(job, 1 << 48, column, width, x, 1)
+  prove @source_top + x * @source_step == job.source_start(x)
+  prove @target_top + column / @plane_count * @target_step == target_start(job, column)
+  per_byte = 8 / bits
+  window = Window {
+    start: @source_top + x * @source_step + (@first_column + column) / per_byte,
+    step: @source_step,
+    rows: min(line_bits / bits, job.target.width - x),
+    borrowed: @borrowed,
   }
 
-  var block = [blank_line; words * 64 / bits]
-  for column in columns.0..columns.1 by strip_width {
-    for x in 0..job.target.width by block_height {
-      proof block_fits(
-        job,
-        bytes.size,
-        column,
-        min(strip_width, columns.1 - column),
-        x,
-        min(block_height, job.target.width - x),
-      )
-      prove source_top + x * source_step == job.source_start(x)
-      window = Window {
-        start: source_top + x * source_step + (first_column + column) / per_byte,
-        step: source_step,
-        rows: min(block_height, job.target.width - x),
-        borrowed: in_every_byte(~kept),
-      }
-
-      place = Placement {
-        start: target_top + column / plane_count * target_step + x / per_byte,
-        step: target_step,
-        size: min(line_size, stride - x / per_byte),
-        columns: min(strip_width, columns.1 - column),
-        skipped,
-        plane_shift: plane_count.trailing_zeros(),
-        source_order: job.source.order,
-        target_order: job.target.order,
-      }
-
-      gather.load_block<bits, words>(bytes, window, edit block)
-      scatter.store_block<bits>(edit block, place, edit ones, edit twos, edit fours, edit eights)
-    }
+  place = Placement {
+    start: @target_top + column / @plane_count * @target_step + x / per_byte,
+    step: @target_step,
+    size: min(line_size, @target_step.abs() - x / per_byte),
+    columns: width,
+    skipped: @first_column % per_byte,
+    plane_shift: @plane_count.trailing_zeros(),
+    source_order: job.source.order,
+    target_order: job.target.order,
   }
+
+  (window, place)
+}
+
+// The mask of the first `count` dots in every byte.
+inline fn first_dots_mask<bits>(count: Int, order: BitOrder) -> u64 {
+  proved require 0 <= count < 8 / bits
+  claim is_first_dots_mask(result, count, bits, order)
+
+  kept = match order {
+    :msb_first => u8(0xff) >> (count * bits)
+    :lsb_first => u8(0xff) <<% (count * bits)
+  }
+
+  in_every_byte(~kept)
 }
 
 // The leftmost of the source's columns that become the job's rows.
@@ -161,42 +237,4 @@ fn first_source_column(job: Job) -> Size {
   } else {
     job.first_row
   }
-}
-
-// Where the target's row starts that the job's source column `column` goes to, in its plane.
-spec fn target_start(job: Job, column: Int) -> Int {
-  require job.plane_count() > 0
-
-  row = column / job.plane_count()
-  (if job.orientation.reverses_x { job.target.height - 1 - row } else { row }) * job.target.stride()
-}
-
-// A block's corners are inside the source and the target.
-proof fn block_fits(job: Job, size: Int, column: Int, width: Int, x: Int, height: Int) {
-  require job.can_read(size), job.orientation.swaps_axes
-  require 0 <= column, 0 < width, column + width <= job.target.height * job.plane_count()
-  require 0 <= x, 0 < height, x + height <= job.target.width
-
-  spec last_source = size - job.source.row_size()
-  spec last_target = (job.target.height - 1) * job.target.stride()
-
-  claim 0 <= job.source_start(x) <= last_source
-  claim 0 <= job.source_start(x + height - 1) <= last_source
-  claim 0 <= target_start(job, column) <= last_target
-  claim 0 <= target_start(job, column + width - 1) <= last_target
-
-  jobs.source_row_fits(job, size, x)
-  jobs.source_row_fits(job, size, x + height - 1)
-  target_row_fits(job, column)
-  target_row_fits(job, column + width - 1)
-}
-
-proof fn target_row_fits(job: Job, column: Int) {
-  require job.plane_count() > 0, 0 <= column < job.target.height * job.plane_count()
-
-  claim 0 <= target_start(job, column) <= (job.target.height - 1) * job.target.stride()
-
-  (row, last) = (column / job.plane_count(), job.target.height - 1)
-  grid.lies_between(job.target.stride(), row, last)
-  grid.lies_between(job.target.stride(), last - row, last)
 }

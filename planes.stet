@@ -5,6 +5,9 @@ import ./layout { BitOrder }
 import ./lines { Line, bits_are_in_words, bytes_of, line_bit, line_of, line_size }
 import ./swaps { swap_fields }
 
+// A result's four planes, as proofs pass them around.
+pub type Planes = ([u8], [u8], [u8], [u8])
+
 // Whether the first `count` planes have this size, and the others are empty.
 pub spec fn have_size(
   count: Int,
