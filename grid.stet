@@ -49,3 +49,34 @@ pub proof fn row_is_inside(stride: Int, y: Int, height: Int) {
 
   mul_monotonic(y + 1, height, stride)
 }
+
+// A byte keeps its place in its row if `top` more rows are put above it.
+pub proof fn move_down(stride: Int, top: Int, at: Int) {
+  require stride > 0, top >= 0, at >= 0
+
+  claim row_of(top * stride + at, stride) == top + row_of(at, stride)
+  claim offset_of(top * stride + at, stride) == offset_of(at, stride)
+  claim at == row_of(at, stride) * stride + offset_of(at, stride)
+
+  index_splits(top + at / stride, at % stride, stride)
+}
+
+// Where byte `i` of row `y` is.
+pub proof fn locate_byte(stride: Int, y: Int, i: Int) {
+  require y >= 0, 0 <= i < stride
+
+  claim y * stride >= 0
+    and row_of(y * stride + i, stride) == y
+    and offset_of(y * stride + i, stride) == i
+
+  index_splits(y, i, stride)
+}
+
+pub proof fn is_above(stride: Int, y: Int, at: Int) {
+  require stride > 0, at >= 0
+
+  claim (row_of(at, stride) < y) == (at < y * stride)
+  claim at == row_of(at, stride) * stride + offset_of(at, stride)
+
+  quotient_bound(at, stride, y)
+}

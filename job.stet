@@ -96,8 +96,35 @@ pub spec fn Goal.is_byte(self, bytes: [u8], plane: Int, y: Int, i: Int, byte: u8
 
 // Whether byte `at` of one of the job's planes is right.
 pub spec fn Job.is_right(self, bytes: [u8], plane: Int, at: Int, byte: u8) -> Bool {
+  opaque
+
   stride = @target.stride()
   @goal().is_byte(bytes, plane, @first_row + row_of(at, stride), offset_of(at, stride), byte)
+}
+
+// Whether all the bytes of a span are right, if it starts at byte `start` of one of the planes.
+pub spec fn Job.has_span(self, bytes: [u8], plane: Int, start: Int, span: [u8]) -> Bool {
+  every at in 0..span.size { @is_right(bytes, plane, start + at, span[at]) }
+}
+
+// Whether byte `i` of a row is right. The rows are counted through all the planes.
+pub spec fn Job.is_right_in_row(self, bytes: [u8], row: Int, i: Int, byte: u8) -> Bool {
+  (plane, y) = (row_of(row, @target.height), offset_of(row, @target.height))
+  @goal().is_byte(bytes, plane, @first_row + y, i, byte)
+}
+
+// Whether each row of `out` is right up to byte `end`.
+pub spec fn Job.has_columns(self, bytes: [u8], out: [u8], end: Int) -> Bool {
+  stride = @target.stride()
+  every at in 0..out.size {
+    offset_of(at, stride) >= end
+      or @is_right_in_row(bytes, row_of(at, stride), offset_of(at, stride), out[at])
+  }
+}
+
+// Whether every byte of `out` is right.
+pub spec fn Job.is_done(self, bytes: [u8], out: [u8]) -> Bool {
+  @has_columns(bytes, out, @target.stride())
 }
 
 // Whether a plane's first `height` rows are right, up to the end of the last line that has dots.
@@ -182,4 +209,36 @@ pub proof fn source_row_fits(job: Job, size: Int, skipped: Int) {
 
   grid.lies_between(job.source.stride(), skipped, job.source.height - 1)
   grid.lies_between(job.source.stride(), job.source.height - 1 - skipped, job.source.height - 1)
+}
+
+pub proof fn padding_is_zero(job: Job, bytes: [u8], plane: Int, y: Int, i: Int) {
+  require job.can_read(bytes.size), i >= job.target.row_size()
+
+  claim job.goal().is_byte(bytes, plane, y, i, 0)
+
+  prove every k in 0..8 { not job.goal().bit(bytes, plane, y, i, k) } by {
+    prove dots.column_at(i, k, job.target.depth.bits, job.target.order) >= job.target.width by {
+      cases job.target.depth
+    }
+
+    unfold job.goal().bit(bytes, plane, y, i, k)
+  }
+
+  unfold job.goal().is_byte(bytes, plane, y, i, 0)
+}
+
+// A byte of a plane, as a byte of the whole target.
+pub proof fn locate_in_plane(job: Job, plane: Int, at: Int) {
+  spec (stride, height) = (job.target.stride(), job.target.height)
+  spec whole_at = plane * (height * stride) + at
+
+  require stride > 0, plane >= 0, 0 <= at < height * stride
+
+  claim offset_of(whole_at, stride) == offset_of(at, stride)
+  claim row_of(row_of(whole_at, stride), height) == plane
+  claim offset_of(row_of(whole_at, stride), height) == row_of(at, stride)
+
+  grid.move_down(stride, plane * height, at)
+  grid.is_above(stride, height, at)
+  grid.locate_byte(height, plane, row_of(at, stride))
 }

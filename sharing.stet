@@ -3,13 +3,17 @@
 // Usually each core gets a *part*, which is some of the target's rows. But a few rows of a turned
 // page all come from the same cache lines, so every core would have to read all of them. There each
 // gets a *piece*, which is some of the target's columns, and so some of the source's rows.
+
+part proofs/sharing
+
 import parallel
 import ./blocks
-import ./grid
-import ./job { Job }
+import ./grid { offset_of, row_of }
+import ./job as jobs { Job }
 import ./layout { Depth, PositiveSize }
 import ./lines { line_size }
 import ./orientation { Orientation }
+import ./planes
 import ./rows
 
 // Calling on other cores takes microseconds, so each should get at least this many bytes.
@@ -98,37 +102,100 @@ fn part_height(job: Job) -> Size {
   }
 }
 
-// A parallel loop has to name each plane that it edits, so there's one for each number of planes.
 fn convert_in_parts(job: Job, height: Size, bytes: [u8], edit out: [u8]) {
   proved require job.fits(bytes, out), height > 0
   claim never panics
+  claim job.is_done(bytes, out)
 
   if job.target.height <= height { return convert_here(job, bytes, edit out) }
+  with_planes(edit out, job.plane_size(), (edit ones, edit twos, edit fours, edit eights) => {
+    share_parts(job, height, bytes, edit ones, edit twos, edit fours, edit eights)
+  })
+
+  proof planes_make_result(job, bytes, out)
+}
+
+// A parallel loop has to name each plane that it edits, so there's one for each number of planes.
+fn share_parts(
+  job: Job,
+  height: Size,
+  bytes: [u8],
+  edit ones: [u8],
+  edit twos: [u8],
+  edit fours: [u8],
+  edit eights: [u8],
+) {
+  proved require job.fits_planes(bytes, ones, twos, fours, eights), 0 < height < job.target.height
+  claim never panics
+  claim job.has_span(bytes, 0, 0, ones) and job.has_span(bytes, 1, 0, twos)
+  claim job.has_span(bytes, 2, 0, fours) and job.has_span(bytes, 3, 0, eights)
+
   proof mul_monotonic(height, job.target.height, job.target.stride())
   (count, size) = (job.target.height.ceil_div(height), height * job.target.stride())
-  with_planes(edit out, job.plane_size(), (edit ones, edit twos, edit fours, edit eights) => {
-    match job.plane_count() {
-      2 => parallel.each_index(count, k => {
-        proof part_fits(job, height, k)
-        edit a = ones.chunk_up_to(k, size)
-        edit b = twos.chunk_up_to(k, size)
-        var c = List<u8>(), d = List<u8>()
-        convert_planes(job.rows(k * height, height), bytes, edit a, edit b, edit c, edit d)
-      })
-      4 => parallel.each_index(count, k => {
-        proof part_fits(job, height, k)
-        edit a = ones.chunk_up_to(k, size)
-        edit b = twos.chunk_up_to(k, size)
-        edit c = fours.chunk_up_to(k, size)
-        edit d = eights.chunk_up_to(k, size)
-        convert_planes(job.rows(k * height, height), bytes, edit a, edit b, edit c, edit d)
-      })
-      else => parallel.each_index(count, k => {
-        proof part_fits(job, height, k)
-        convert_here(job.rows(k * height, height), bytes, edit ones.chunk_up_to(k, size))
-      })
-    }
-  })
+  proof mul_monotonic(job.target.height, count * height, job.target.stride())
+  match job.plane_count() {
+    2 => parallel.each_index(count, k => {
+      invariant has_start(job, bytes, 0, ones, k * size)
+      invariant has_start(job, bytes, 1, twos, k * size)
+
+      proof part_fits(job, height, k)
+      edit a = ones.chunk_up_to(k, size)
+      edit b = twos.chunk_up_to(k, size)
+      var c = List<u8>(), d = List<u8>()
+      convert_part(job, k * height, height, bytes, edit a, edit b, edit c, edit d)
+    })
+    4 => parallel.each_index(count, k => {
+      invariant has_start(job, bytes, 0, ones, k * size)
+      invariant has_start(job, bytes, 1, twos, k * size)
+      invariant has_start(job, bytes, 2, fours, k * size)
+      invariant has_start(job, bytes, 3, eights, k * size)
+
+      proof part_fits(job, height, k)
+      edit a = ones.chunk_up_to(k, size)
+      edit b = twos.chunk_up_to(k, size)
+      edit c = fours.chunk_up_to(k, size)
+      edit d = eights.chunk_up_to(k, size)
+      convert_part(job, k * height, height, bytes, edit a, edit b, edit c, edit d)
+    })
+    else => parallel.each_index(count, k => {
+      invariant has_start(job, bytes, 0, ones, k * size)
+
+      proof part_fits(job, height, k)
+      edit a = ones.chunk_up_to(k, size)
+      var b = List<u8>(), c = List<u8>(), d = List<u8>()
+      convert_part(job, k * height, height, bytes, edit a, edit b, edit c, edit d)
+    })
+  }
+}
+
+// Converts up to `count` of a job's rows from `first` on, into just those rows of each plane.
+fn convert_part(
+  job: Job,
+  first: Size,
+  count: Size,
+  bytes: [u8],
+  edit ones: [u8],
+  edit twos: [u8],
+  edit fours: [u8],
+  edit eights: [u8],
+) {
+  spec start = first * job.target.stride()
+  spec size = min(count, job.target.height - first) * job.target.stride()
+
+  proved require job.can_read(bytes.size), first < job.target.height, count > 0
+  proved require planes.have_size(job.plane_count(), size, ones, twos, fours, eights)
+  claim never panics
+  claim job.has_span(bytes, 0, start, ones) and job.has_span(bytes, 1, start, twos)
+  claim job.has_span(bytes, 2, start, fours) and job.has_span(bytes, 3, start, eights)
+
+  part = job.rows(first, count)
+  convert_planes(part, bytes, edit ones, edit twos, edit fours, edit eights)
+  proof {
+    part_is_span(job, part, bytes, 0, ones)
+    part_is_span(job, part, bytes, 1, twos)
+    part_is_span(job, part, bytes, 2, fours)
+    part_is_span(job, part, bytes, 3, eights)
+  }
 }
 
 // The bytes in each row of a piece. That's whole lines, and about the same in every round.
@@ -254,10 +321,13 @@ fn paste(piece: [u8], width: Size, left: Size, stride: Size, edit out: [u8]) {
 fn convert_here(job: Job, bytes: [u8], edit out: [u8]) {
   proved require job.fits(bytes, out)
   claim never panics
+  claim job.is_done(bytes, out)
 
   with_planes(edit out, job.plane_size(), (edit ones, edit twos, edit fours, edit eights) => {
     convert_planes(job, bytes, edit ones, edit twos, edit fours, edit eights)
   })
+
+  proof planes_make_result(job, bytes, out)
 }
 
 fn convert_planes(
@@ -271,6 +341,8 @@ fn convert_planes(
   proved require job.fits_planes(bytes, ones, twos, fours, eights)
   claim never panics
   claim never allocates
+  claim job.has_span(bytes, 0, 0, ones) and job.has_span(bytes, 1, 0, twos)
+  claim job.has_span(bytes, 2, 0, fours) and job.has_span(bytes, 3, 0, eights)
 
   if job.orientation.swaps_axes {
     blocks.convert(job, bytes, edit ones, edit twos, edit fours, edit eights)
@@ -280,19 +352,31 @@ fn convert_planes(
 
   // Those write each row in whole lines, which leaves any padding that's beyond its last one.
   (written, stride) = (job.target.row_size().round_up(line_size), job.target.stride())
+  spec before = (ones, twos, fours, eights)
   if written < stride {
     clear_from(written, stride, edit ones)
     clear_from(written, stride, edit twos)
     clear_from(written, stride, edit fours)
     clear_from(written, stride, edit eights)
   }
+
+  proof {
+    lines_are_padded(job, bytes, 0, before.0, ones)
+    lines_are_padded(job, bytes, 1, before.1, twos)
+    lines_are_padded(job, bytes, 2, before.2, fours)
+    lines_are_padded(job, bytes, 3, before.3, eights)
+  }
 }
 
 fn clear_from(offset: Size, stride: PositiveSize, edit plane: [u8]) {
   proved require offset <= stride, plane.size % stride == 0
   claim never panics
+  claim is_cleared(old plane, plane, offset, stride, plane.size)
 
   for y in 0..plane.size / stride {
+    invariant is_cleared(old plane, plane, offset, stride, y * stride)
+
+    proof grid.locate_row(stride, y)
     proof grid.row_is_inside(stride, y, plane.size / stride)
     plane[y * stride..][offset..stride].fill(0)
   }
@@ -308,18 +392,4 @@ inline fn with_planes(
     middle = high.size / 2
     write(edit low[..plane_size], edit low[plane_size..], edit high[..middle], edit high[middle..])
   })
-}
-
-// Part k of a job is a chunk of each plane.
-proof fn part_fits(job: Job, height: Int, k: Int) {
-  require job.target.stride() > 0, height > 0, 0 <= k < job.target.height.ceil_div(height)
-
-  spec (stride, size) = (job.target.stride(), job.target.height * job.target.stride())
-
-  claim k <= k * height < job.target.height <= size and 0 <= k * (height * stride) < size
-  claim min(height * stride, size - k * (height * stride))
-    == min(height, job.target.height - k * height) * stride
-
-  grid.row_is_inside(height, k, job.target.height.ceil_div(height))
-  grid.row_is_inside(stride, k * height, job.target.height)
 }
