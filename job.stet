@@ -171,6 +171,8 @@ pub fn Job.columns(self, first: Size, size: Size) -> (Job, Size) {
     }
   }
 
+  claim @has_piece(first, size, result.0, result.1)
+
   per_byte = 8 / @target.depth.bits
   x = first * per_byte
   width = min(size * per_byte, @target.width - x)
@@ -180,6 +182,18 @@ pub fn Job.columns(self, first: Size, size: Size) -> (Job, Size) {
   source = Layout { ..@source, height: width }
   target = Layout { ..@target, width, padding: :stride(size) }
   (Job { ..self, source, target }, top * @source.stride())
+}
+
+pub spec fn Job.has_piece(self, first: Int, size: Size, piece: Job, start: Int) -> Bool {
+  per_byte = 8 / @target.depth.bits
+  (x, width) = (first * per_byte, piece.target.width)
+  piece.first_row == @first_row
+    and piece.orientation == @orientation
+    and piece.source == Layout { ..@source, height: width }
+    and piece.target == Layout { ..@target, width, padding: :stride(size) }
+    and width == min(size * per_byte, @target.width - x)
+    and start
+      == (if @orientation.reverses_y { @source.height - x - width } else { x }) * @source.stride()
 }
 
 // Where the source's row starts that's read after `skipped` others, and the distance to the next.

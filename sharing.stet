@@ -8,6 +8,7 @@ part proofs/sharing
 
 import parallel
 import ./blocks
+import ./dots
 import ./grid { offset_of, row_of }
 import ./job as jobs { Job }
 import ./layout { Depth, PositiveSize }
@@ -35,6 +36,7 @@ const piece_size = 32 * 1024
 pub fn convert(job: Job, bytes: [u8], edit out: [u8]) {
   proved require job.fits(bytes, out)
   claim never panics
+  claim job.is_done(bytes, out)
 
   if work_size(job) < few_parts * least_part_size {
     convert_here(job, bytes, edit out)
@@ -226,22 +228,31 @@ fn convert_in_pieces(job: Job, width: PositiveSize, bytes: [u8], edit out: [u8])
   proved require job.fits(bytes, out), job.orientation.swaps_axes
   proved require job.plane_count() * job.target.height * width <= piece_size
   claim never panics
+  claim job.is_done(bytes, out)
 
   var scratch = [u8(0); few_parts * piece_size]
   (row_size, stride) = (job.target.row_size(), job.target.stride())
   row_count = job.plane_count() * job.target.height
-  for left in 0..row_size by few_parts * width {
+  var left: Size = 0
+  while left < row_size {
+    invariant job.has_columns(bytes, out, left)
+    decreases row_size - left
+
     count = min(few_parts, (row_size - left).ceil_div(width))
     proof mul_monotonic(count, few_parts, row_count * width)
     proof mul_monotonic(count - 1, (row_size - left).ceil_div(width) - 1, width)
     edit pieces = scratch[..count * (row_count * width)]
     round = Round { left, width, count, row_count }
     make_pieces(job, round, bytes, edit pieces)
+    spec before = out
     paste_pieces(pieces, round, stride, edit out)
+    proof round_is_added(job, bytes, round, pieces, before, out)
+    left += count * width
   }
 
-  written = row_size.round_up(width)
-  if written < stride { clear_from(written, stride, edit out) }
+  spec unpadded = out
+  if left < stride { clear_from(left, stride, edit out) }
+  proof rows_are_padded(job, bytes, left, unpadded, out)
 }
 
 // Some neighboring pieces, from byte `left` of the rows of all the planes.
@@ -249,7 +260,9 @@ data Round { left: Size, width: PositiveSize, count: Size, row_count: PositiveSi
 
 // Whether `pieces` holds exactly its pieces, and each of them starts before byte `end` of a row.
 spec fn Round.fits(self, pieces: [u8], end: Int) -> Bool {
-  pieces.size == @count * (@row_count * @width) and @left + (@count - 1) * @width < end
+  @count > 0
+    and pieces.size == @count * (@row_count * @width)
+    and @left + (@count - 1) * @width < end
 }
 
 fn make_pieces(job: Job, round: Round, bytes: [u8], edit pieces: [u8]) {
@@ -257,62 +270,84 @@ fn make_pieces(job: Job, round: Round, bytes: [u8], edit pieces: [u8]) {
   proved require round.fits(pieces, job.target.row_size())
   proved require round.row_count == job.plane_count() * job.target.height
   claim never panics
+  claim round.has_pieces(job, bytes, pieces, pieces.size)
 
-  Round { left, width, count, row_count } = round
-  parallel.each_index(count, k => {
-    proof grid.row_is_inside(row_count * width, k, count)
-    proof grid.row_is_inside(width, k, count)
-    (piece, start) = job.columns(left + k * width, width)
-    convert_here(piece, bytes[start..], edit pieces.chunk(k, row_count * width))
+  proof grid.row_is_inside(round.row_count * round.width, 0, round.count)
+  size = round.row_count * round.width
+  parallel.each_index(round.count, k => {
+    invariant round.has_pieces(job, bytes, pieces, k * size)
+
+    proof grid.row_is_inside(size, k, round.count)
+    proof grid.row_is_inside(round.width, k, round.count)
+    make_piece(job, round, k, bytes, edit pieces.chunk(k, size))
   })
+}
+
+fn make_piece(job: Job, round: Round, k: Size, bytes: [u8], edit out: [u8]) {
+  proved require job.can_read(bytes.size), job.orientation.swaps_axes
+  proved require round.left + k * round.width < job.target.row_size()
+  proved require round.row_count == job.plane_count() * job.target.height,
+    out.size == round.row_count * round.width
+  claim never panics
+  claim every at in 0..out.size { round.is_right(job, bytes, k * out.size + at, out[at]) }
+
+  (piece, start) = job.columns(round.left + k * round.width, round.width)
+  convert_here(piece, bytes[start..], edit out)
+  proof piece_is_right(job, bytes, round, k, piece, start, out)
 }
 
 fn paste_pieces(pieces: [u8], round: Round, stride: PositiveSize, edit out: [u8]) {
   proved require round.fits(pieces, stride), out.size == round.row_count * stride
   claim never panics
+  claim round.is_pasted(pieces, stride, 0, old out, out, out.size)
 
   height = round.row_count.ceil_div(few_parts)
   proof mul_monotonic(height, round.row_count, stride)
   out.parallel_chunks(height * stride, (start, edit some_rows) => {
-    spec top = start / (height * stride) * height
-    prove start == top * stride
-    prove some_rows.size == min(height, round.row_count - top) * stride
-    proof division_is_unique(start, stride, top, 0)
-    proof division_is_unique(some_rows.size, stride, min(height, round.row_count - top), 0)
-    paste_rows(pieces, round, start / stride, stride, edit some_rows)
+    invariant round.is_pasted(pieces, stride, 0, old out, out, start)
+
+    proof chunk_is_rows(stride, height, round.row_count, start)
+    paste_rows(pieces, round, start, stride, edit some_rows)
   })
 }
 
-// Copies the rows of each piece from `top` on, as many as `out` has.
-fn paste_rows(pieces: [u8], round: Round, top: Size, stride: PositiveSize, edit out: [u8]) {
-  proved require round.fits(pieces, stride), out.size % stride == 0
-  proved require top + out.size / stride <= round.row_count
+// Copies each piece's share of some rows, which begin at byte `start` of the target.
+fn paste_rows(pieces: [u8], round: Round, start: Size, stride: PositiveSize, edit out: [u8]) {
+  proved require round.fits(pieces, stride), start % stride == 0, out.size % stride == 0
+  proved require start / stride + out.size / stride <= round.row_count
   claim never panics
+  claim round.is_pasted(pieces, stride, start, old out, out, out.size)
 
   Round { left, width, count, row_count } = round
+  top = start / stride
   proof mul_monotonic(top + out.size / stride, row_count, width)
   for k in 0..count {
+    invariant round.is_partly_pasted(pieces, stride, top, old out, out, k)
+
     proof grid.row_is_inside(row_count * width, k, count)
     proof grid.row_is_inside(width, k, count)
-    paste(
-      pieces[k * (row_count * width) + top * width..],
-      width,
-      left + k * width,
-      stride,
-      edit out,
-    )
+    piece = pieces[k * (row_count * width) + top * width..]
+    spec before = out
+    paste(piece, width, left + k * width, stride, edit out)
+    proof piece_is_pasted(round, pieces, stride, top, k, old out, before, out)
   }
+
+  proof rows_are_pasted(round, pieces, stride, top, old out, out)
 }
 
 // Copies rows of `width` bytes to byte `left` of each row of `out`, as far as they fit.
 fn paste(piece: [u8], width: Size, left: Size, stride: Size, edit out: [u8]) {
   proved require left < stride, out.size % stride == 0, out.size / stride * width <= piece.size
   claim never panics
+  claim has_pasted_rows(piece, width, left, stride, old out, out, out.size)
 
   size = min(width, stride - left)
   for y in 0..out.size / stride {
+    invariant has_pasted_rows(piece, width, left, stride, old out, out, y * stride)
+
     proof grid.row_is_inside(stride, y, out.size / stride)
     proof grid.row_is_inside(width, y, out.size / stride)
+    proof grid.locate_row(stride, y)
     out[y * stride + left..][..size].copy_from(piece[y * width..][..size])
   }
 }

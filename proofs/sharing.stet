@@ -85,3 +85,341 @@ proof fn planes_make_result(job: Job, bytes: [u8], out: [u8]) {
     jobs.locate_in_plane(job, plane, at - plane * size)
   }
 }
+
+// Whether byte `at` of a round's pieces is right.
+spec fn Round.is_right(self, job: Job, bytes: [u8], at: Int, byte: u8) -> Bool {
+  opaque
+
+  row = row_of(at, @width)
+  i = @left + row_of(row, @row_count) * @width + offset_of(at, @width)
+  job.is_right_in_row(bytes, offset_of(row, @row_count), i, byte)
+}
+
+spec fn Round.has_pieces(self, job: Job, bytes: [u8], pieces: [u8], end: Int) -> Bool {
+  every at in 0..min(end, pieces.size) { @is_right(job, bytes, at, pieces[at]) }
+}
+
+proof fn piece_is_right(
+  job: Job,
+  bytes: [u8],
+  round: Round,
+  k: Int,
+  piece: Job,
+  start: Int,
+  out: [u8],
+) {
+  require job.can_read(bytes.size), job.orientation.swaps_axes, k >= 0, 0 <= start <= bytes.size
+  require job.has_piece(round.left + k * round.width, round.width, piece, start)
+  require out.size == round.row_count * round.width, piece.is_done(bytes[start..], out)
+
+  claim every at in 0..out.size { round.is_right(job, bytes, k * out.size + at, out[at]) } by {
+    (row, i) = (row_of(at, round.width), offset_of(at, round.width))
+    grid.move_down(round.width, k * round.row_count, at)
+    grid.is_above(round.width, round.row_count, at)
+    grid.locate_byte(round.row_count, k, row)
+    (plane, y) = (row_of(row, job.target.height), job.first_row + offset_of(row, job.target.height))
+    piece_has_byte(
+      job,
+      bytes,
+      round.left + k * round.width,
+      round.width,
+      piece,
+      start,
+      plane,
+      y,
+      i,
+      out[at],
+    )
+    unfold round.is_right(job, bytes, k * out.size + at, out[at])
+  }
+}
+
+// A piece has the same dots as its place in the job.
+proof fn piece_has_byte(
+  job: Job,
+  bytes: [u8],
+  left: Int,
+  width: Size,
+  piece: Job,
+  start: Int,
+  plane: Int,
+  y: Int,
+  i: Int,
+  byte: u8,
+) {
+  require job.can_read(bytes.size),
+    job.orientation.swaps_axes,
+    job.has_piece(left, width, piece, start)
+  require left >= 0, 0 <= start <= bytes.size, 0 <= y < job.source.width, 0 <= i < width
+  require piece.goal().is_byte(bytes[start..], plane, y, i, byte)
+
+  claim job.goal().is_byte(bytes, plane, y, left + i, byte)
+
+  (bits, order) = (job.target.depth.bits, job.target.order)
+  prove every k in 0..8 {
+    piece.goal().bit(bytes[start..], plane, y, i, k) == job.goal().bit(bytes, plane, y, left + i, k)
+  } by {
+    x = dots.column_at(i, k, bits, order)
+    prove dots.column_at(left + i, k, bits, order) == left * (8 / bits) + x
+        and 0 <= x < width * (8 / bits) by {
+      cases job.target.depth
+    }
+
+    piece_has_dot(job, bytes, left, width, piece, start, x, y, plane + k % bits)
+    unfold piece.goal().bit(bytes[start..], plane, y, i, k)
+    unfold job.goal().bit(bytes, plane, y, left + i, k)
+  }
+
+  unfold piece.goal().is_byte(bytes[start..], plane, y, i, byte)
+  unfold job.goal().is_byte(bytes, plane, y, left + i, byte)
+}
+
+proof fn piece_has_dot(
+  job: Job,
+  bytes: [u8],
+  left: Int,
+  width: Size,
+  piece: Job,
+  start: Int,
+  x: Int,
+  y: Int,
+  bit: Int,
+) {
+  spec job_x = left * (8 / job.target.depth.bits) + x
+
+  require job.target.width == job.source.height,
+    job.orientation.swaps_axes,
+    job.has_piece(left, width, piece, start)
+  require 0 <= start <= bytes.size,
+    0 <= y < job.source.width,
+    0 <= x < width * (8 / job.target.depth.bits)
+
+  claim piece.goal().has_dot_bit(bytes[start..], x, y, bit)
+    == job.goal().has_dot_bit(bytes, job_x, y, bit)
+
+  prove (x < piece.source.height) == (job_x < job.source.height)
+  if x < piece.source.height {
+    column = if job.orientation.reverses_x { job.source.width - 1 - y } else { y }
+    row = if job.orientation.reverses_y { piece.source.height - 1 - x } else { x }
+    top = if job.orientation.reverses_y { job.source.height - 1 - job_x - row } else { job_x - row }
+    prove start == top * job.source.stride() and piece.source.stride() == job.source.stride()
+    dots.window_has_dot(bytes, job.source, piece.source, top, column, row, bit)
+  }
+}
+
+// Where the pieces have byte `i` of a row, counting from the round's left edge.
+spec fn Round.index(self, row: Int, i: Int) -> Int {
+  opaque
+
+  (row_of(i, @width) * @row_count + row) * @width + offset_of(i, @width)
+}
+
+// What byte `i` of a row is once the first `count` pieces are pasted, if it was `before`.
+spec fn Round.pasted(self, pieces: [u8], count: Int, row: Int, i: Int, before: u8) -> u8 {
+  if 0 <= i - @left < count * @width { pieces.get(@index(row, i - @left)) else 0 } else { before }
+}
+
+// Whether some rows of the target, from row `top` on, have the first `count` pieces.
+spec fn Round.is_partly_pasted(
+  self,
+  pieces: [u8],
+  stride: Int,
+  top: Int,
+  before: [u8],
+  after: [u8],
+  count: Int,
+) -> Bool {
+  after.size == before.size and every at in 0..after.size {
+    after[at] == @pasted(pieces, count, top + row_of(at, stride), offset_of(at, stride), before[at])
+  }
+}
+
+// What byte `at` of the target is once they all are.
+spec fn Round.final_byte(self, pieces: [u8], stride: Int, at: Int, before: u8) -> u8 {
+  opaque
+
+  @pasted(pieces, @count, row_of(at, stride), offset_of(at, stride), before)
+}
+
+// Whether a span of the target, from byte `start` on, has every piece in its first `size` bytes.
+spec fn Round.is_pasted(
+  self,
+  pieces: [u8],
+  stride: Int,
+  start: Int,
+  before: [u8],
+  after: [u8],
+  size: Int,
+) -> Bool {
+  after.size == before.size and every at in 0..after.size {
+    after[at]
+      == if at < size { @final_byte(pieces, stride, start + at, before[at]) } else { before[at] }
+  }
+}
+
+// Whether `paste` has done the rows before byte `end`, and nothing else.
+spec fn has_pasted_rows(
+  piece: [u8],
+  width: Int,
+  left: Int,
+  stride: Int,
+  before: [u8],
+  after: [u8],
+  end: Int,
+) -> Bool {
+  after.size == before.size and every at in 0..after.size {
+    i = offset_of(at, stride) - left
+    after[at]
+      == if at < end and 0 <= i < width {
+        piece.get(row_of(at, stride) * width + i) else 0
+      } else {
+        before[at]
+      }
+  }
+}
+
+proof fn piece_is_pasted(
+  round: Round,
+  pieces: [u8],
+  stride: Int,
+  top: Int,
+  k: Int,
+  original: [u8],
+  before: [u8],
+  after: [u8],
+) {
+  spec start = k * (round.row_count * round.width) + top * round.width
+
+  require stride > 0, k >= 0, 0 <= start <= pieces.size
+  require round.is_partly_pasted(pieces, stride, top, original, before, k)
+  require has_pasted_rows(
+    pieces[start..],
+    round.width,
+    round.left + k * round.width,
+    stride,
+    before,
+    after,
+    after.size,
+  )
+
+  claim round.is_partly_pasted(pieces, stride, top, original, after, k + 1)
+
+  prove every at in 0..after.size {
+    after[at]
+      == round.pasted(pieces, k + 1, top + row_of(at, stride), offset_of(at, stride), original[at])
+  } by {
+    (y, i) = (row_of(at, stride), offset_of(at, stride) - round.left - k * round.width)
+    mul_nonnegative(k, round.width)
+    if 0 <= i < round.width {
+      grid.locate_byte(round.width, k, i)
+      mul_nonnegative(y, round.width)
+      prove round.index(top + y, k * round.width + i) == start + y * round.width + i by {
+        unfold round.index(top + y, k * round.width + i)
+      }
+    }
+  }
+}
+
+proof fn rows_are_pasted(
+  round: Round,
+  pieces: [u8],
+  stride: Int,
+  top: Int,
+  before: [u8],
+  after: [u8],
+) {
+  require stride > 0,
+    top >= 0,
+    round.is_partly_pasted(pieces, stride, top, before, after, round.count)
+
+  claim every at in 0..after.size {
+    after[at] == round.final_byte(pieces, stride, top * stride + at, before[at])
+  } by {
+    grid.move_down(stride, top, at)
+    unfold round.final_byte(pieces, stride, top * stride + at, before[at])
+  }
+}
+
+// A chunk of `height` rows starts and ends at the edge of a row.
+proof fn chunk_is_rows(stride: Int, height: Int, row_count: Int, start: Int) {
+  require stride > 0, height > 0, 0 <= start < row_count * stride, start % (height * stride) == 0
+
+  spec size = min(height * stride, row_count * stride - start)
+
+  claim start % stride == 0 and size % stride == 0 and start / stride + size / stride <= row_count
+
+  top = start / (height * stride) * height
+  division_is_unique(start, stride, top, 0)
+  prove size == min(height, row_count - top) * stride
+  division_is_unique(size, stride, min(height, row_count - top), 0)
+}
+
+proof fn round_is_added(
+  job: Job,
+  bytes: [u8],
+  round: Round,
+  pieces: [u8],
+  before: [u8],
+  after: [u8],
+) {
+  spec stride = job.target.stride()
+
+  require round.fits(pieces, stride), stride > 0, after.size == round.row_count * stride
+  require round.has_pieces(job, bytes, pieces, pieces.size),
+    job.has_columns(bytes, before, round.left)
+  require round.is_pasted(pieces, stride, 0, before, after, after.size)
+
+  claim job.has_columns(bytes, after, round.left + round.count * round.width)
+
+  prove every at in 0..after.size {
+    (row, i) = (row_of(at, stride), offset_of(at, stride))
+    i >= round.left + round.count * round.width or job.is_right_in_row(bytes, row, i, after[at])
+  } by {
+    (row, i) = (row_of(at, stride), offset_of(at, stride) - round.left)
+    unfold round.final_byte(pieces, stride, at, before[at])
+    grid.is_above(stride, round.row_count, at)
+    if i >= 0 { pieces_have_byte(job, bytes, round, pieces, row, i) }
+  }
+}
+
+proof fn pieces_have_byte(job: Job, bytes: [u8], round: Round, pieces: [u8], row: Int, i: Int) {
+  require pieces.size == round.count * (round.row_count * round.width),
+    round.has_pieces(job, bytes, pieces, pieces.size)
+  require 0 <= row < round.row_count, 0 <= i < round.count * round.width
+
+  claim job.is_right_in_row(bytes, row, round.left + i, pieces.get(round.index(row, i)) else 0)
+
+  k = row_of(i, round.width)
+  grid.is_above(round.width, round.count, i)
+  grid.row_is_inside(round.row_count, k, round.count)
+  grid.row_is_inside(round.width, k * round.row_count + row, round.count * round.row_count)
+  grid.locate_byte(round.width, k * round.row_count + row, offset_of(i, round.width))
+  grid.locate_byte(round.row_count, k, row)
+  unfold round.index(row, i)
+  prove 0 <= round.index(row, i) < pieces.size
+  unfold round.is_right(job, bytes, round.index(row, i), pieces[round.index(row, i)])
+}
+
+proof fn rows_are_padded(job: Job, bytes: [u8], written: Int, before: [u8], after: [u8]) {
+  spec (stride, height) = (job.target.stride(), job.target.height)
+
+  require job.can_read(bytes.size),
+    written >= job.target.row_size(),
+    job.has_columns(bytes, before, written)
+  require is_cleared(before, after, written, stride, after.size)
+
+  claim every at in 0..after.size {
+    job.is_right_in_row(bytes, row_of(at, stride), offset_of(at, stride), after[at])
+  } by {
+    (row, i) = (row_of(at, stride), offset_of(at, stride))
+    if i >= written {
+      jobs.padding_is_zero(
+        job,
+        bytes,
+        row_of(row, height),
+        job.first_row + offset_of(row, height),
+        i,
+      )
+    }
+  }
+}
