@@ -57,6 +57,12 @@ pub fn Layout.row_size(self) -> Size {
 
 // The number of bytes from the start of one row to the start of the next.
 pub fn Layout.stride(self) -> Size {
+  claim match @padding {
+    :tight => result == @row_size()
+    :align(multiple) => result % multiple == 0 and 0 <= result - @row_size() < multiple
+    :stride(stride) => result == stride
+  }
+
   match @padding {
     :tight => @row_size()
     :align(multiple) => @row_size().round_up(multiple)

@@ -61,11 +61,11 @@ pub proof fn four_quarter_turns_change_nothing(start: Orientation, turn: Orienta
 }
 
 // A dot's position, and the size of the page that it's on.
-spec data Place { x: Int, y: Int, width: Int, height: Int }
+pub spec data Place { x: Int, y: Int, width: Int, height: Int }
 
 // Where an operation takes a dot. This defines each name without the table's columns, so that the
 // claims check those too.
-spec fn moved(place: Place, orientation: Orientation) -> Place {
+pub spec fn moved(place: Place, orientation: Orientation) -> Place {
   Place { x, y, width, height } = place
   (from_right, from_bottom) = (width - 1 - x, height - 1 - y)
   match orientation {

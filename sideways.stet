@@ -4,12 +4,13 @@ pub module
 
 must not panic
 
-part bands
+part bands, proofs/sideways
 
+import ./dots
 import ./grid
-import ./job { Job }
+import ./job as jobs { Job }
 import ./layout as layouts
-import ./orientation as orientations
+import ./orientation as orientations { Place, moved }
 import ./sharing
 
 pub type Orientation = orientations.Orientation
@@ -36,12 +37,58 @@ pub data Format {
 pub type Page { bytes: [u8], source: Layout, pub readonly orientation: Orientation }
   claim @source.fits(@bytes.size)
 
+// Whether the dot at (x, y) of the page, as it's now turned, has the bit that's worth 2^bit.
+pub spec fn Page.has_dot_bit(self, x: Int, y: Int, bit: Int) -> Bool {
+  from = moved(Place { x, y, width: @width(), height: @height() }, @orientation.inverse())
+  dots.has_dot_bit(@bytes, @source, from.x, from.y, bit)
+}
+
+// Whether `plane` is exactly some rows of one of the result's planes, from `first_row` on. Each dot
+// is the page's, or the page's bit `number` in a split, and all of the padding is zeros.
+pub spec fn Page.has_plane(self, number: Int, first_row: Int, layout: Layout, plane: [u8]) -> Bool {
+  bits = layout.depth.bits
+  plane.size == layout.height * layout.stride() and every y in 0..layout.height {
+    every x in 0..8 * layout.stride() / bits {
+      every bit in 0..bits {
+        dots.has_dot_bit(plane, layout, x, y, bit)
+          == (x < @width() and @has_dot_bit(x, first_row + y, number + bit))
+      }
+    }
+  }
+}
+
+// Whether `out` starts with each plane of some rows of the result, one after another.
+pub spec fn Page.has_rows(
+  self,
+  first_row: Int,
+  row_count: Size,
+  format: Format,
+  out: [u8],
+) -> Bool {
+  layout = Layout { ..@output_layout(format), height: row_count }
+  size = row_count * layout.stride()
+  every number in 0..@plane_count(format) {
+    0 <= number * size <= number * size + size <= out.size
+      and @has_plane(number, first_row, layout, out[number * size..][..size])
+  }
+}
+
 pub fn Page.new(bytes: [u8], layout: Layout) -> Page fails Misfit {
   from bytes
 
   claim succeeds == layout.fits(bytes.size)
   claim if succeeds {
     result.bytes == bytes and result.source == layout and result.orientation is :upright
+  }
+
+  claim if succeeds {
+    every x: Int {
+      every y: Int {
+        every bit: Int {
+          result.has_dot_bit(x, y, bit) == dots.has_dot_bit(bytes, layout, x, y, bit)
+        }
+      }
+    }
   }
 
   claim never allocates
@@ -54,6 +101,22 @@ pub fn Page.new(bytes: [u8], layout: Layout) -> Page fails Misfit {
 pub fn Page.turned(self, step: Orientation) -> Page {
   claim result.orientation == @orientation.then(step)
   claim result.bytes == @bytes and result.source == @source
+
+  // Every dot goes where the step takes it, so a chain has the effect of its steps.
+  claim every x in 0..@width() {
+    every y in 0..@height() {
+      every bit in 0..4 {
+        to = moved(Place { x, y, width: @width(), height: @height() }, step)
+        result.has_dot_bit(to.x, to.y, bit) == @has_dot_bit(x, y, bit)
+      }
+    }
+  } by {
+    cases @orientation, step
+  }
+
+  claim (result.width(), result.height())
+    == if step.swaps_axes { (@height(), @width()) } else { (@width(), @height()) }
+
   claim never allocates
 
   Page { ..self, orientation: @orientation.then(step) }
@@ -84,12 +147,30 @@ fn Page.plane_count(self, format: Format) -> Size {
 
 // The number of bytes that `row_count` rows of the result take, in all of its planes.
 pub fn Page.output_size(self, row_count: Size, format: Format = Format {}) -> Size fails Misfit {
+  spec layout = @output_layout(format)
+  spec size = @plane_count(format) * (row_count * layout.stride())
+
+  claim succeeds == (layout.row_size() <= layout.stride() and size <= 1 << 56)
+  claim if succeeds { result == size }
+
   plane_size = Layout { ..@output_layout(format), height: row_count }.size()
   layouts.total_size(@plane_count(format), plane_size)
 }
 
 // Converts the whole page into new memory.
 pub fn Page.convert(self, format: Format = Format {}) -> Bitmap fails Misfit {
+  spec layout = @output_layout(format)
+  spec size = @plane_count(format) * (@height() * layout.stride())
+
+  claim succeeds == (layout.row_size() <= layout.stride() and size <= 1 << 56)
+  claim if succeeds {
+    result.layout == layout
+      and result.plane_count == @plane_count(format)
+      and result.bytes.size == size
+  }
+
+  claim if succeeds { @has_rows(0, @height(), format, result.bytes) }
+
   var bytes = List.filled(@output_size(@height(), format), u8(0))
   @write_rows(0, @height(), edit bytes, format)
   Bitmap { layout: @output_layout(format), plane_count: @plane_count(format), bytes }
@@ -110,6 +191,7 @@ pub fn Page.convert_rows(
 
   claim succeeds == (layout.row_size() <= layout.stride() and size <= out.size)
   claim if fails { out == old out } else { out[size..] == (old out)[size..] }
+  claim if succeeds { @has_rows(first_row, row_count, format, out[..size]) }
 
   needed = @output_size(row_count, format)
   if out.size < needed {
@@ -125,11 +207,18 @@ fn Page.write_rows(self, first_row: Size, row_count: Size, edit out: [u8], forma
 
   proved require first_row + row_count <= @height(), layout.row_size() <= layout.stride()
   proved require out.size == @plane_count(format) * (row_count * layout.stride())
+  claim @has_rows(first_row, row_count, format, out)
 
-  if @width() == 0 or row_count == 0 { return out.fill(0) }
+  if @width() == 0 or row_count == 0 {
+    out.fill(0)
+    proof blank_has_rows(self, first_row, row_count, format, out)
+    return
+  }
+
   target = Layout { ..@output_layout(format), height: row_count }
   job = Job { source: @source, orientation: @orientation, first_row, target }
   sharing.convert(job, @bytes, edit out)
+  proof job_has_rows(self, job, format, out)
 }
 
 // A converted page, which owns its bytes. Each plane has the same layout.
@@ -138,5 +227,10 @@ pub data Bitmap { layout: Layout, plane_count: Size = 1, bytes: List<u8> }
 pub fn Bitmap.plane(self, number: Size) -> [u8] {
   require number < @plane_count
 
+  spec size = @layout.height * @layout.stride()
+
+  claim if @bytes.size == @plane_count * size { result == @bytes[number * size..][..size] }
+
+  proof grid.row_is_inside(size, number, @plane_count)
   @bytes.chunk(number, @bytes.size / @plane_count)
 }
