@@ -19,10 +19,26 @@ pub type Bands {
   claim @first_row + @row_count <= @page.height()
   claim @first_row % @band_height == 0 or @first_row == @page.height()
   claim @row_count == min(@band_height, @page.height() - @first_row) or @first_row + @row_count == 0
-  claim @batch.size
-    == @page.plane_count(@format) * (
-      batch_rows(@first_row, @batch_height, @page.height()) * @page.output_layout(@format).stride()
-    )
+  claim is_batch(@page, @format, @first_row, @batch_height, @batch, is_filled: @row_count > 0)
+
+// Whether it hands out this page in this format.
+pub spec fn Bands.is_of(self, page: Page, band_height: Int, format: Format) -> Bool {
+  identical(@page, page) and @band_height == band_height and @format == format
+}
+
+// Whether `batch` is the size of the batch that has row `y`, and if it's filled, has its rows.
+spec fn is_batch(
+  page: Page,
+  format: Format,
+  y: Size,
+  batch_height: PositiveSize,
+  batch: [u8],
+  is_filled: Bool,
+) -> Bool {
+  rows = batch_rows(y, batch_height, page.height())
+  batch.size == page.plane_count(format) * (rows * page.output_layout(format).stride())
+    and (not is_filled or page.has_rows(y - y % batch_height, rows, format, batch))
+}
 
 // The number of rows in the batch that has row `y` of the page. The last batch is kept at the end.
 spec fn batch_rows(y: Int, batch_height: Int, height: Int) -> Int {
@@ -35,20 +51,39 @@ spec fn batch_rows(y: Int, batch_height: Int, height: Int) -> Int {
 // Returns the result as bands from top to bottom. The last may have fewer than `band_height` rows.
 pub fn Page.bands(self, band_height: PositiveSize, format: Format = Format {}) -> Bands
     fails Misfit {
-  // It keeps one band, or else no more than README.md says.
-  spec row = @plane_count(format) * @output_layout(format).stride()
+  spec layout = @output_layout(format)
+  spec row = @plane_count(format) * layout.stride()
   spec limit = sharing.most_kept(@source.depth, @orientation, row)
 
+  // It only refuses a stride that's too small, or a band or a batch that's too large to count.
+  claim if layout.row_size() > layout.stride() { fails }
+  claim if layout.row_size() <= layout.stride()
+      and min(@height() * row, max(band_height * row, limit)) <= 1 << 56 {
+    succeeds
+  }
+
+  claim if succeeds {
+    result.is_of(self, band_height, format) and result.first_row == 0 and result.row_count == 0
+  }
+
+  // It keeps one band, or else no more than README.md says.
   claim if succeeds { result.batch.size <= max(band_height * row, limit) }
 
   // Thin bands are converted several at a time, which reads less and keeps more cores busy.
   row_size = max(1, @plane_count(format) * @output_layout(format).stride())
   ample = sharing.ample_height(@source.depth, @orientation, row_size)
   batch_height = max(1, ample / band_height) * band_height
-  batch = List.filled(@output_size(min(batch_height, @height()), format), u8(0))
-  prove batch.size == min(batch_height, @height()) * row
+  spec rows = min(batch_height, @height())
   prove batch_height <= max(band_height, ample)
-  proof mul_monotonic(min(batch_height, @height()), max(band_height, ample), row)
+  proof {
+    mul_monotonic(rows, max(band_height, ample), row)
+    mul_monotonic(rows, @height(), row)
+  }
+
+  prove @plane_count(format) * (rows * layout.stride())
+    == rows * row
+    <= max(band_height * row, limit)
+  batch = List.filled(@output_size(min(batch_height, @height()), format), u8(0))
   Bands { page: self, format, band_height, batch_height, batch }
 }
 
@@ -58,7 +93,10 @@ pub fn Bands.advance(edit self) -> Bool {
   claim @first_row == old @first_row + old @row_count
   claim @row_count == min(@band_height, @page.height() - @first_row)
   claim result == (@first_row < @page.height())
-  claim @page.height() == (old @page).height() and @band_height == old @band_height
+  claim @is_of(old @page, old @band_height, old @format)
+
+  // The batch never grows.
+  claim @batch.size <= (old @batch).size
 
   proof band_is_in_batch(@first_row, @row_count, @band_height, @batch_height, @page.height())
   @first_row += @row_count
@@ -87,41 +125,27 @@ pub fn Bands.plane_count(self) -> Size { @page.plane_count(@format) }
 pub fn Bands.plane(self, number: Size) -> [u8] {
   require number < @plane_count()
 
+  claim @page.has_plane(number, @first_row, @layout(), result)
+
   stride = @layout().stride()
   spec rows = batch_rows(@first_row, @batch_height, @page.height())
   proof band_is_in_batch(@first_row, @row_count, @band_height, @batch_height, @page.height())
   proof mul_monotonic(@first_row % @batch_height + @row_count, rows, stride)
   prove @batch.size / @plane_count() == rows * stride
   batch_plane = @batch.chunk(number, @batch.size / @plane_count())
-  batch_plane[(@first_row % @batch_height) * stride..][..@row_count * stride]
-}
-
-// A band lies within one batch, and the next one either starts a batch or follows it in the same.
-proof fn band_is_in_batch(top: Int, count: Int, band_height: Int, batch_height: Int, height: Int) {
-  require band_height > 0, batch_height > 0, batch_height % band_height == 0
-  require 0 <= top, top % band_height == 0 or top == height, top + count <= height
-  require top <= height, count == 0 or count == min(band_height, height - top)
-
-  spec (offset, next) = (top % batch_height, top + count)
-
-  claim offset + count <= batch_rows(top, batch_height, height)
-  claim next % band_height == 0 or next == height
-  claim next % batch_height == if offset + count == batch_height { 0 } else { offset + count }
-
-  if count > 0 {
-    (bands, batches) = (batch_height / band_height, top / batch_height)
-    number = top / band_height - batches * bands
-    prove offset == number * band_height
-    prove number < bands
-    grid.row_is_inside(band_height, number, bands)
-    if count == band_height {
-      division_is_unique(next, band_height, top / band_height + 1, 0)
-    }
-
-    if offset + count == batch_height {
-      division_is_unique(next, batch_height, batches + 1, 0)
-    } else {
-      division_is_unique(next, batch_height, batches, offset + count)
-    }
+  spec offset = @first_row % @batch_height
+  proof grid.row_is_inside(rows * stride, number, @plane_count())
+  proof if @row_count > 0 {
+    band_has_rows(
+      @page,
+      number,
+      @first_row - offset,
+      Layout { ..@layout(), height: rows },
+      batch_plane,
+      offset,
+      @row_count,
+    )
   }
+
+  batch_plane[(@first_row % @batch_height) * stride..][..@row_count * stride]
 }

@@ -1,4 +1,4 @@
-// Why a job's bytes are the page's dots.
+// Why a job's bytes, and a band's, are the page's dots.
 
 part of sideways
 
@@ -97,5 +97,73 @@ proof fn goal_is_page(page: Page, job: Job, x: Int, y: Int, bit: Int) {
   claim job.goal().has_dot_bit(page.bytes, x, y, bit)
       == (x < page.width() and page.has_dot_bit(x, y, bit)) by {
     cases page.orientation
+  }
+}
+
+// A band lies within one batch, and the next one either starts a batch or follows it in the same.
+proof fn band_is_in_batch(top: Int, count: Int, band_height: Int, batch_height: Int, height: Int) {
+  require band_height > 0, batch_height > 0, batch_height % band_height == 0
+  require 0 <= top, top % band_height == 0 or top == height, top + count <= height
+  require top <= height, count == 0 or count == min(band_height, height - top)
+
+  spec (offset, next) = (top % batch_height, top + count)
+
+  claim offset + count <= batch_rows(top, batch_height, height)
+  claim next % band_height == 0 or next == height
+  claim next % batch_height == if offset + count == batch_height { 0 } else { offset + count }
+
+  if count > 0 {
+    (bands, batches) = (batch_height / band_height, top / batch_height)
+    number = top / band_height - batches * bands
+    prove offset == number * band_height
+    prove number < bands
+    grid.row_is_inside(band_height, number, bands)
+    if count == band_height {
+      division_is_unique(next, band_height, top / band_height + 1, 0)
+    }
+
+    if offset + count == batch_height {
+      division_is_unique(next, batch_height, batches + 1, 0)
+    } else {
+      division_is_unique(next, batch_height, batches, offset + count)
+    }
+  }
+}
+
+// Some rows that are cut from a plane are those rows of the result.
+proof fn band_has_rows(
+  page: Page,
+  number: Int,
+  top: Int,
+  layout: Layout,
+  plane: [u8],
+  offset: Int,
+  count: Size,
+) {
+  spec (stride, bits) = (layout.stride(), layout.depth.bits)
+
+  require page.has_plane(number, top, layout, plane), 0 <= offset, offset + count <= layout.height
+
+  claim 0 <= offset * stride <= offset * stride + count * stride <= plane.size
+    and page.has_plane(
+      number,
+      top + offset,
+      Layout { ..layout, height: count },
+      plane[offset * stride..][..count * stride],
+    )
+
+  mul_monotonic(offset + count, layout.height, stride)
+  (band, rows) = (Layout { ..layout, height: count }, plane[offset * stride..][..count * stride])
+  prove band.stride() == stride
+  prove every y in 0..count {
+    every x in 0..8 * stride / bits {
+      every bit in 0..bits {
+        dots.has_dot_bit(rows, band, x, y, bit)
+          == dots.has_dot_bit(plane, layout, x, offset + y, bit)
+      }
+    }
+  } by {
+    prove 0 <= x * bits / 8 < stride by { cases layout.depth }
+    grid.row_is_inside(stride, y, count)
   }
 }
