@@ -1,0 +1,194 @@
+// Rules about several calls. Each function makes the real calls, as a user would, and nothing runs
+// it.
+import ./dots
+import ./grid
+import ./sideways { Bitmap, Format, Layout, Orientation, Page, PositiveSize }
+
+// Two pages with the same dots give the same bytes, whatever is in their padding or after them.
+pub fn padding_is_ignored(
+  first: [u8],
+  second: [u8],
+  layout: Layout,
+  step: Orientation,
+  format: Format,
+) -> (Bitmap, Bitmap) {
+  claim if succeeds and have_same_dots(first, layout, second, layout) {
+    result.0.layout == result.1.layout and every number in 0..result.0.plane_count {
+      result.0.plane(number) == result.1.plane(number)
+    }
+  }
+
+  (one, other) = (Page.new(first, layout).turned(step), Page.new(second, layout).turned(step))
+  (left, right) = (one.convert(format), other.convert(format))
+  proof if have_same_dots(first, layout, second, layout) {
+    prove look_alike(one, other, layout.depth.bits) by { cases step }
+    prove every number in 0..left.plane_count { left.plane(number) == right.plane(number) } by {
+      prove one.has_plane(number, 0, left.layout, left.plane(number))
+      prove other.has_plane(number, 0, left.layout, right.plane(number))
+      prove number + left.layout.depth.bits <= layout.depth.bits
+      rows_agree(
+        one,
+        other,
+        number,
+        left.layout,
+        left.plane(number),
+        0,
+        left.layout.height,
+        right.plane(number),
+      )
+    }
+  }
+
+  (left, right)
+}
+
+// Four quarter turns, each of which moves the data, give back every dot.
+pub fn turn_four_times(bytes: [u8], layout: Layout, turn: Orientation, format: Format) -> Bitmap {
+  require turn is :turn_right | :turn_left, not format.is_planar
+
+  claim if succeeds { have_same_dots(bytes, layout, result.bytes, result.layout) }
+
+  first = turn_once(bytes, layout, turn, format)
+  second = turn_once(first.bytes, first.layout, turn, format)
+  third = turn_once(second.bytes, second.layout, turn, format)
+  turn_once(third.bytes, third.layout, turn, format)
+}
+
+// A quarter turn, in the words of someone who holds the page.
+fn turn_once(bytes: [u8], layout: Layout, turn: Orientation, format: Format) -> Bitmap {
+  require turn is :turn_right | :turn_left, not format.is_planar
+
+  claim if succeeds {
+    (result.layout.width, result.layout.height, result.layout.depth)
+      == (layout.height, layout.width, layout.depth)
+  }
+
+  claim if succeeds {
+    every y in 0..layout.width {
+      every x in 0..layout.height {
+        every bit in 0..layout.depth.bits {
+          (from_x, from_y) = if turn is :turn_right {
+            (y, layout.height - 1 - x)
+          } else {
+            (layout.width - 1 - y, x)
+          }
+
+          dots.has_dot_bit(result.bytes, result.layout, x, y, bit)
+            == dots.has_dot_bit(bytes, layout, from_x, from_y, bit)
+        }
+      }
+    }
+  }
+
+  page = Page.new(bytes, layout).turned(turn)
+  bitmap = page.convert(format)
+  prove page.has_plane(0, 0, bitmap.layout, bitmap.bytes)
+  prove layout.height <= 8 * bitmap.layout.stride() / layout.depth.bits by { cases layout.depth }
+  bitmap
+}
+
+// The bands of a plane, laid end to end, are that plane of the whole result, byte for byte.
+pub fn join_bands(
+  page: Page,
+  band_height: PositiveSize,
+  format: Format,
+  number: Size,
+) -> (List<u8>, Bitmap) {
+  claim if succeeds { result.0 == result.1.plane(number) }
+
+  whole = page.convert(format)
+  (plane, stride) = (whole.plane(number), whole.layout.stride())
+  prove page.has_plane(number, 0, whole.layout, plane)
+  var bands = page.bands(band_height, format), joined = List<u8>()
+  loop {
+    invariant bands.is_of(page, band_height, format)
+    invariant joined.size == (bands.first_row + bands.row_count) * stride <= plane.size
+      and joined == plane[..joined.size]
+
+    if not bands.advance() { break }
+    band = bands.plane(number)
+    prove bands.layout() == Layout { ..whole.layout, height: bands.row_count }
+    proof rows_agree(
+      page, page, number, whole.layout, plane, bands.first_row, bands.row_count, band,
+    )
+    joined.extend(band)
+  }
+
+  (joined, whole)
+}
+
+spec fn have_same_dots(bytes: [u8], layout: Layout, other_bytes: [u8], other: Layout) -> Bool {
+  (layout.width, layout.height, layout.depth) == (other.width, other.height, other.depth)
+    and every y in 0..layout.height {
+      every x in 0..layout.width {
+        every bit in 0..layout.depth.bits {
+          dots.has_dot_bit(bytes, layout, x, y, bit)
+            == dots.has_dot_bit(other_bytes, other, x, y, bit)
+        }
+      }
+    }
+}
+
+// Whether two pages have the same size, and the same lowest bits in each dot.
+spec fn look_alike(page: Page, other: Page, bits: Int) -> Bool {
+  page.width() == other.width()
+    and page.height() == other.height()
+    and every y in 0..page.height() {
+      every x in 0..page.width() {
+        every bit in 0..bits { page.has_dot_bit(x, y, bit) == other.has_dot_bit(x, y, bit) }
+      }
+    }
+}
+
+// `has_plane` leaves no bit open, so some rows that meet it are just those of the whole plane.
+proof fn rows_agree(
+  page: Page,
+  other: Page,
+  number: Int,
+  layout: Layout,
+  whole: [u8],
+  top: Int,
+  count: Size,
+  rows: [u8],
+) {
+  spec (stride, bits) = (layout.stride(), layout.depth.bits)
+
+  require number >= 0,
+    look_alike(page, other, number + bits),
+    0 <= top,
+    top + count <= layout.height == page.height()
+  require page.has_plane(number, 0, layout, whole),
+    other.has_plane(number, top, Layout { ..layout, height: count }, rows)
+
+  claim 0 <= top * stride
+    and top * stride + count * stride <= whole.size
+    and rows == whole[top * stride..][..count * stride]
+
+  band = Layout { ..layout, height: count }
+  mul_monotonic(top + count, layout.height, stride)
+  prove band.stride() == stride
+  prove every at in 0..rows.size { rows[at] == whole[top * stride + at] } by {
+    (y, i) = (grid.row_of(at, stride), grid.offset_of(at, stride))
+    grid.is_above(stride, count, at)
+    prove every k in 0..8 { has_bit(rows[at], k) == has_bit(whole[top * stride + at], k) } by {
+      (x, bit) = (dots.column_at(i, k, bits, layout.order), k % bits)
+      prove x * bits / 8 == i
+          and dots.shift_of(x, bits, layout.order) + bit == k
+          and 0 <= x < 8 * stride / bits
+          and 0 <= bit < bits by {
+        cases layout.depth, layout.order
+      }
+
+      prove dots.has_dot_bit(rows, band, x, y, bit)
+        == dots.has_dot_bit(whole, layout, x, top + y, bit)
+    }
+
+    bits_make_byte(rows[at], whole[top * stride + at])
+  }
+}
+
+proof fn bits_make_byte(a: u8, b: u8) {
+  require every k in 0..8 { has_bit(a, k) == has_bit(b, k) }
+
+  claim a == b by bits
+}
