@@ -94,10 +94,24 @@ pub fn Bands.advance(edit self) -> Bool {
   claim @row_count == min(@band_height, @page.height() - @first_row)
   claim result == (@first_row < @page.height())
   claim @is_of(old @page, old @band_height, old @format)
-
-  // The batch never grows.
   claim @batch.size <= (old @batch).size
 
+  @advance_on<all_cores>()
+}
+
+// Like advance, for code that has to prove that it never allocates.
+pub fn Bands.advance_on_one_core(edit self) -> Bool {
+  claim @first_row == old @first_row + old @row_count
+  claim @row_count == min(@band_height, @page.height() - @first_row)
+  claim result == (@first_row < @page.height())
+  claim @is_of(old @page, old @band_height, old @format)
+  claim @batch.size <= (old @batch).size
+  claim never allocates
+
+  @advance_on<one_core>()
+}
+
+inline fn Bands.advance_on<cores>(edit self) -> Bool {
   proof band_is_in_batch(@first_row, @row_count, @band_height, @batch_height, @page.height())
   @first_row += @row_count
   rows_left = @page.height() - @first_row
@@ -108,7 +122,7 @@ pub fn Bands.advance(edit self) -> Bool {
     (rows, stride) = (min(@batch_height, rows_left), @page.output_layout(@format).stride())
     proof mul_monotonic(rows, batch_rows(old @first_row, @batch_height, @page.height()), stride)
     @batch.truncate(@page.plane_count(@format) * (rows * stride))  // The last may be short.
-    @page.write_rows(@first_row, rows, edit @batch, @format)
+    @page.write_rows<cores>(@first_row, rows, edit @batch, @format)
   }
 
   true
@@ -126,6 +140,7 @@ pub fn Bands.plane(self, number: Size) -> [u8] {
   require number < @plane_count()
 
   claim @page.has_plane(number, @first_row, @layout(), result)
+  claim never allocates
 
   stride = @layout().stride()
   spec rows = batch_rows(@first_row, @batch_height, @page.height())

@@ -74,6 +74,7 @@ pub spec fn most_kept(source_depth: Depth, orientation: Orientation, row_size: I
 fn work_size(job: Job) -> Int {
   proved require job.can_read(1 << 48)
   claim never panics
+  claim never allocates
 
   proof mul_monotonic(job.source.row_size(), job.source.stride(), job.source.height - 1)
   if job.orientation.swaps_axes {
@@ -88,6 +89,7 @@ fn work_size(job: Job) -> Int {
 fn part_height(job: Job) -> Size {
   proved require job.can_read(1 << 48), work_size(job) >= few_parts * least_part_size
   claim never panics
+  claim never allocates
   claim result > 0
 
   height = job.target.height
@@ -187,6 +189,7 @@ fn convert_part(
   proved require job.can_read(bytes.size), first < job.target.height, count > 0
   proved require planes.have_size(job.plane_count(), size, ones, twos, fours, eights)
   claim never panics
+  claim never allocates
   claim job.has_span(bytes, 0, start, ones) and job.has_span(bytes, 1, start, twos)
   claim job.has_span(bytes, 2, start, fours) and job.has_span(bytes, 3, start, eights)
 
@@ -204,6 +207,7 @@ fn convert_part(
 fn piece_width(job: Job) -> PositiveSize {
   proved require job.can_read(1 << 48), job.words_across() <= thin_words
   claim never panics
+  claim never allocates
   claim job.plane_count() * job.target.height * result <= piece_size
 
   row_size = job.target.row_size()
@@ -289,6 +293,7 @@ fn make_piece(job: Job, round: Round, k: Size, bytes: [u8], edit out: [u8]) {
   proved require round.row_count == job.plane_count() * job.target.height,
     out.size == round.row_count * round.width
   claim never panics
+  claim never allocates
   claim every at in 0..out.size { round.is_right(job, bytes, k * out.size + at, out[at]) }
 
   (piece, start) = job.columns(round.left + k * round.width, round.width)
@@ -316,6 +321,7 @@ fn paste_rows(pieces: [u8], round: Round, start: Size, stride: PositiveSize, edi
   proved require round.fits(pieces, stride), start % stride == 0, out.size % stride == 0
   proved require start / stride + out.size / stride <= round.row_count
   claim never panics
+  claim never allocates
   claim round.is_pasted(pieces, stride, start, old out, out, out.size)
 
   Round { left, width, count, row_count } = round
@@ -353,9 +359,10 @@ fn paste(piece: [u8], width: Size, left: Size, stride: Size, edit out: [u8]) {
 }
 
 // Does a job on this core.
-fn convert_here(job: Job, bytes: [u8], edit out: [u8]) {
+pub fn convert_here(job: Job, bytes: [u8], edit out: [u8]) {
   proved require job.fits(bytes, out)
   claim never panics
+  claim never allocates
   claim job.is_done(bytes, out)
 
   with_planes(edit out, job.plane_size(), (edit ones, edit twos, edit fours, edit eights) => {
@@ -406,6 +413,7 @@ fn convert_planes(
 fn clear_from(offset: Size, stride: PositiveSize, edit plane: [u8]) {
   proved require offset <= stride, plane.size % stride == 0
   claim never panics
+  claim never allocates
   claim is_cleared(old plane, plane, offset, stride, plane.size)
 
   for y in 0..plane.size / stride {

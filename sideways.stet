@@ -172,7 +172,7 @@ pub fn Page.convert(self, format: Format = Format {}) -> Bitmap fails Misfit {
   claim if succeeds { @has_rows(0, @height(), format, result.bytes) }
 
   var bytes = List.filled(@output_size(@height(), format), u8(0))
-  @write_rows(0, @height(), edit bytes, format)
+  @write_rows<all_cores>(0, @height(), edit bytes, format)
   Bitmap { layout: @output_layout(format), plane_count: @plane_count(format), bytes }
 }
 
@@ -193,16 +193,53 @@ pub fn Page.convert_rows(
   claim if fails { out == old out } else { out[size..] == (old out)[size..] }
   claim if succeeds { @has_rows(first_row, row_count, format, out[..size]) }
 
+  @try_rows<all_cores>(first_row, row_count, edit out, format)
+}
+
+// Like convert_rows, for code that has to prove that it never allocates. Stet's runtime allocates
+// when it first starts its threads, so this does without them.
+pub fn Page.convert_rows_on_one_core(
+  self,
+  first_row: Size,
+  row_count: Size,
+  edit out: [u8],
+  format: Format = Format {},
+) fails Misfit {
+  require first_row + row_count <= @height()
+
+  spec layout = @output_layout(format)
+  spec size = @plane_count(format) * (row_count * layout.stride())
+
+  claim succeeds == (layout.row_size() <= layout.stride() and size <= out.size)
+  claim if fails { out == old out } else { out[size..] == (old out)[size..] }
+  claim if succeeds { @has_rows(first_row, row_count, format, out[..size]) }
+  claim never allocates
+
+  @try_rows<one_core>(first_row, row_count, edit out, format)
+}
+
+// The two kinds of call share all of their code but `write_rows`'s choice. It's made as they're
+// built, so what's proved of `one_core` isn't spoiled by the other branch.
+const one_core = 1
+const all_cores = 0
+
+inline fn Page.try_rows<cores>(
+  self,
+  first_row: Size,
+  row_count: Size,
+  edit out: [u8],
+  format: Format,
+) fails Misfit {
   needed = @output_size(row_count, format)
   if out.size < needed {
     fail :output_too_small(Shortfall { needed, given: out.size })
   }
 
-  @write_rows(first_row, row_count, edit out[..needed], format)
+  @write_rows<cores>(first_row, row_count, edit out[..needed], format)
 }
 
 // Like convert_rows, once `out` is known to have exactly the right size.
-fn Page.write_rows(self, first_row: Size, row_count: Size, edit out: [u8], format: Format) {
+fn Page.write_rows<cores>(self, first_row: Size, row_count: Size, edit out: [u8], format: Format) {
   spec layout = @output_layout(format)
 
   proved require first_row + row_count <= @height(), layout.row_size() <= layout.stride()
@@ -217,7 +254,12 @@ fn Page.write_rows(self, first_row: Size, row_count: Size, edit out: [u8], forma
 
   target = Layout { ..@output_layout(format), height: row_count }
   job = Job { source: @source, orientation: @orientation, first_row, target }
-  sharing.convert(job, @bytes, edit out)
+  if cores == one_core {
+    sharing.convert_here(job, @bytes, edit out)
+  } else {
+    sharing.convert(job, @bytes, edit out)
+  }
+
   proof job_has_rows(self, job, format, out)
 }
 

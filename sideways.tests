@@ -273,6 +273,29 @@ test rows_kept {
   :half_turn, :four, 1 << 20, 2 => 2
 }
 
+test "the calls for one core give the same rows and bands" (
+  sample: Sample,
+  orientation: Orientation,
+  extra_rows: Side,
+  is_planar: Bool,
+) {
+  bytes = sample.bytes()
+  page = Page.new(bytes, sample.layout()).turned(orientation)
+  format = Format { padding: :align(4), is_planar }
+  var bands = page.bands(1 + extra_rows, format), others = page.bands(1 + extra_rows, format)
+  while bands.advance() {
+    expect others.advance_on_one_core()
+    var out = List.filled(page.output_size(bands.row_count, format), u8(0xff))
+    page.convert_rows_on_one_core(bands.first_row, bands.row_count, edit out, format)
+    for number in 0..bands.plane_count() {
+      expect others.plane(number) == bands.plane(number)
+      expect out.chunk(number, bands.layout().size()) == bands.plane(number)
+    }
+  }
+
+  expect not others.advance_on_one_core()
+}
+
 test "threads can convert bands of one page at the same time" {
   layout = Layout { width: 301, height: 70, depth: :two }
   bytes = model.noise(layout)
