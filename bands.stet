@@ -73,16 +73,7 @@ pub fn Page.bands(self, band_height: PositiveSize, format: Format = Format {}) -
   row_size = max(1, @plane_count(format) * @output_layout(format).stride())
   ample = sharing.ample_height(@source.depth, @orientation, row_size)
   batch_height = max(1, ample / band_height) * band_height
-  spec rows = min(batch_height, @height())
-  prove batch_height <= max(band_height, ample)
-  proof {
-    mul_monotonic(rows, max(band_height, ample), row)
-    mul_monotonic(rows, @height(), row)
-  }
-
-  prove @plane_count(format) * (rows * layout.stride())
-    == rows * row
-    <= max(band_height * row, limit)
+  proof mul_monotonic(min(batch_height, @height()), max(band_height, ample), row)
   batch = List.filled(@output_size(min(batch_height, @height()), format), u8(0))
   Bands { page: self, format, band_height, batch_height, batch }
 }
@@ -145,11 +136,8 @@ pub fn Bands.plane(self, number: Size) -> [u8] {
   stride = @layout().stride()
   spec rows = batch_rows(@first_row, @batch_height, @page.height())
   proof band_is_in_batch(@first_row, @row_count, @band_height, @batch_height, @page.height())
-  proof mul_monotonic(@first_row % @batch_height + @row_count, rows, stride)
-  prove @batch.size / @plane_count() == rows * stride
   batch_plane = @batch.chunk(number, @batch.size / @plane_count())
   spec offset = @first_row % @batch_height
-  proof grid.row_is_inside(rows * stride, number, @plane_count())
   proof if @row_count > 0 {
     band_has_rows(
       @page,

@@ -63,7 +63,6 @@ fn convert_dots<bits>(
   claim never panics
   claim job.has_all_lines(bytes, ones, twos, fours, eights, job.target.height)
 
-  proof strips_start(job, bytes, (ones, twos, fours, eights))
   count = job.target.height * job.plane_count()
   wide_words = (job.words_across() + strip_words / 2 - 1).round_down(strip_words)
   middle = min(count, wide_words * (64 / bits))
@@ -115,11 +114,13 @@ fn convert_strips<bits, words>(
   corner = Corner.of<bits>(job)
   var block = [blank_line; words * 64 / bits]
   for column in columns.0..columns.1 by strip_width {
+    // Every column before this strip has become its row.
     invariant has_all_blocks(job, bytes, (ones, twos, fours, eights), (column, column), 0)
 
     width = min(strip_width, columns.1 - column)
     proof strip_starts(job, bytes, (ones, twos, fours, eights), (column, column + width))
     for x in 0..job.target.width by block_height {
+      // So have the strip's own, up to dot x.
       invariant has_all_blocks(job, bytes, (ones, twos, fours, eights), (column, column + width), x)
 
       (window, place) = corner.block<bits>(job, column, width, x)

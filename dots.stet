@@ -44,7 +44,4 @@ pub proof fn window_has_dot(
 
   claim has_dot_bit(bytes[top * layout.stride()..], window, x, y, bit)
     == has_dot_bit(bytes, layout, x, top + y, bit)
-
-  mul_nonnegative(y, layout.stride())
-  mul_nonnegative(x, layout.depth.bits)
 }

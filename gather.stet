@@ -103,12 +103,6 @@ simd fn load_squares<bits, n, runs>(bytes: [u8], window: Window, edit block: [Li
       }
     }
 
-    proof grid.lies_between(window.step, tile * per_word, window.rows - 1)
-    proof grid.lies_between(
-      window.step,
-      min((tile + 1) * per_word, window.rows) - 1,
-      window.rows - 1,
-    )
     top = window.start + tile * per_word * window.step
     tile_window = Window {
       ..window,
@@ -216,7 +210,6 @@ inline fn copy_rows<bits, n, runs>(bytes: [u8], window: Window, tile: Int, edit 
     invariant at == window.start + row * window.step
     invariant has_tile_rows(old block, block, bytes, window, n, 64 / bits, tile, row)
 
-    proof grid.lies_between(window.step, row, window.rows - 1)
     source = bytes[at..at + size + 1]
     for run in 0..runs { bytes.prefetch(at + lead + run * line_size) }
     bytes.prefetch(at + lead + size - Int(window.borrowed == 0))  // It may end in one more line.
@@ -242,7 +235,6 @@ inline fn copy_last_rows<bits, n, runs>(
   for row in 0..window.rows {
     invariant has_tile_rows(old block, block, bytes, window, n, 64 / bits, tile, row)
 
-    proof grid.lies_between(window.step, row, window.rows - 1)
     at = window.start + row * window.step
     is_inside = at <= bytes.size - spare.size
     if not is_inside { copy_overlap(bytes, at, edit spare) }

@@ -27,9 +27,6 @@ pub proof fn locate_row(stride: Int, y: Int) {
     (row_of(at, stride) < y) == (at < y * stride)
       and (row_of(at, stride) == y) == (y * stride <= at < y * stride + stride)
       and if row_of(at, stride) == y { offset_of(at, stride) == at - y * stride }
-  } by {
-    quotient_bound(at, stride, y)
-    quotient_bound(at, stride, y + 1)
   }
 }
 
@@ -38,16 +35,12 @@ pub proof fn lies_between(step: Int, y: Int, last: Int) {
   require 0 <= y <= last
 
   claim min(0, last * step) <= y * step <= max(0, last * step)
-
-  if step >= 0 { mul_monotonic(y, last, step) } else { mul_monotonic(y, last, -step) }
 }
 
 pub proof fn row_is_inside(stride: Int, y: Int, height: Int) {
   require 0 <= stride, 0 <= y < height
 
   claim 0 <= y * stride and y * stride + stride <= height * stride
-
-  mul_monotonic(y + 1, height, stride)
 }
 
 // A byte keeps its place in its row if `top` more rows are put above it.
@@ -57,8 +50,6 @@ pub proof fn move_down(stride: Int, top: Int, at: Int) {
   claim row_of(top * stride + at, stride) == top + row_of(at, stride)
   claim offset_of(top * stride + at, stride) == offset_of(at, stride)
   claim at == row_of(at, stride) * stride + offset_of(at, stride)
-
-  index_splits(top + at / stride, at % stride, stride)
 }
 
 // Where byte `i` of row `y` is.
@@ -68,8 +59,6 @@ pub proof fn locate_byte(stride: Int, y: Int, i: Int) {
   claim y * stride >= 0
     and row_of(y * stride + i, stride) == y
     and offset_of(y * stride + i, stride) == i
-
-  index_splits(y, i, stride)
 }
 
 pub proof fn is_above(stride: Int, y: Int, at: Int) {
@@ -77,6 +66,4 @@ pub proof fn is_above(stride: Int, y: Int, at: Int) {
 
   claim (row_of(at, stride) < y) == (at < y * stride)
   claim at == row_of(at, stride) * stride + offset_of(at, stride)
-
-  quotient_bound(at, stride, y)
 }

@@ -203,7 +203,6 @@ pub fn Job.source_rows(self, skipped: Size) -> (Size, RowStep) {
   claim result.0 == @source_start(skipped)
   claim result.1 == if @orientation.reverses_y { -@source.stride() } else { @source.stride() }
 
-  proof source_row_fits(self, 1 << 48, skipped)
   stride = @source.stride()
   if @orientation.reverses_y {
     ((@source.height - 1 - skipped) * stride, -stride)
@@ -220,25 +219,12 @@ pub proof fn source_row_fits(job: Job, size: Int, skipped: Int) {
   require job.can_read(size), 0 <= skipped < job.source.height
 
   claim 0 <= job.source_start(skipped) <= size - job.source.row_size()
-
-  grid.lies_between(job.source.stride(), skipped, job.source.height - 1)
-  grid.lies_between(job.source.stride(), job.source.height - 1 - skipped, job.source.height - 1)
 }
 
 pub proof fn padding_is_zero(job: Job, bytes: [u8], plane: Int, y: Int, i: Int) {
   require job.can_read(bytes.size), i >= job.target.row_size()
 
   claim job.goal().is_byte(bytes, plane, y, i, 0)
-
-  prove every k in 0..8 { not job.goal().bit(bytes, plane, y, i, k) } by {
-    prove dots.column_at(i, k, job.target.depth.bits, job.target.order) >= job.target.width by {
-      cases job.target.depth
-    }
-
-    unfold job.goal().bit(bytes, plane, y, i, k)
-  }
-
-  unfold job.goal().is_byte(bytes, plane, y, i, 0)
 }
 
 // A byte of a plane, as a byte of the whole target.
@@ -251,8 +237,4 @@ pub proof fn locate_in_plane(job: Job, plane: Int, at: Int) {
   claim offset_of(whole_at, stride) == offset_of(at, stride)
   claim row_of(row_of(whole_at, stride), height) == plane
   claim offset_of(row_of(whole_at, stride), height) == row_of(at, stride)
-
-  grid.move_down(stride, plane * height, at)
-  grid.is_above(stride, height, at)
-  grid.locate_byte(height, plane, row_of(at, stride))
 }

@@ -45,21 +45,19 @@ pub inline fn split<n>(edit lines: [Line; 4], order: BitOrder) {
         line_bit(lines[plane], i, k) == run_bit(old lines, origin(n, order, plane, i, k))
       }
     }
-  } by {
-    cases order, k
   }
 
   // Eight dots are taken as one number, with its lowest byte in `a`, the next in `b`, and so on.
   if n == 2 {
     var (a, b) = deal_bytes(lines[0], lines[1])
-    prove is_dealt(a, lines, 2, 0) and is_dealt(b, lines, 2, 1)
+    prove is_dealt(a, lines, 2, 0) and is_dealt(b, lines, 2, 1)  // The even and the odd bytes
     if order is :msb_first { (a, b) = (b, a) }
     (lines[0], lines[1]) = split_two(a, b)
   } else if n == 4 {
     var (a, b) = deal_bytes(lines[0], lines[1]), (c, d) = deal_bytes(lines[2], lines[3])
     (a, c) = deal_bytes(a, c)
     (b, d) = deal_bytes(b, d)
-    prove is_dealt(a, lines, 4, 0) and is_dealt(b, lines, 4, 1)
+    prove is_dealt(a, lines, 4, 0) and is_dealt(b, lines, 4, 1)  // Each has every fourth byte.
     prove is_dealt(c, lines, 4, 2) and is_dealt(d, lines, 4, 3)
     if order is :msb_first { (a, b, c, d) = (d, c, b, a) }
     lines = split_four([a, b, c, d])
@@ -79,8 +77,6 @@ inline fn split_two(low: Line, high: Line) -> (Line, Line) {
       line_bit(result.0, i, k) == line_bit(if k < 4 { low } else { high }, i, k % 4 * 2)
         and line_bit(result.1, i, k) == line_bit(if k < 4 { low } else { high }, i, k % 4 * 2 + 1)
     }
-  } by {
-    cases k
   }
 
   var (a, b) = swap_in_bytes<4>(low, high)
@@ -95,8 +91,6 @@ inline fn split_four(lines: [Line; 4]) -> [Line; 4] {
         line_bit(result[plane], i, k) == line_bit(lines[k / 2], i, k % 2 * 4 + plane)
       }
     }
-  } by {
-    cases plane, k
   }
 
   var (a, c) = swap_in_bytes<4>(lines[0], lines[2]), (b, d) = swap_in_bytes<4>(lines[1], lines[3])

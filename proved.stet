@@ -21,11 +21,10 @@ pub fn padding_is_ignored(
   (one, other) = (Page.new(first, layout).turned(step), Page.new(second, layout).turned(step))
   (left, right) = (one.convert(format), other.convert(format))
   proof if have_same_dots(first, layout, second, layout) {
-    prove look_alike(one, other, layout.depth.bits) by { cases step }
+    prove look_alike(one, other, layout.depth.bits)
     prove every number in 0..left.plane_count { left.plane(number) == right.plane(number) } by {
       prove one.has_plane(number, 0, left.layout, left.plane(number))
       prove other.has_plane(number, 0, left.layout, right.plane(number))
-      prove number + left.layout.depth.bits <= layout.depth.bits
       rows_agree(
         one,
         other,
@@ -98,16 +97,13 @@ pub fn join_bands(
 
   whole = page.convert(format)
   (plane, stride) = (whole.plane(number), whole.layout.stride())
-  prove page.has_plane(number, 0, whole.layout, plane)
   var bands = page.bands(band_height, format), joined = List<u8>()
   loop {
-    invariant bands.is_of(page, band_height, format)
     invariant joined.size == (bands.first_row + bands.row_count) * stride <= plane.size
       and joined == plane[..joined.size]
 
     if not bands.advance() { break }
     band = bands.plane(number)
-    prove bands.layout() == Layout { ..whole.layout, height: bands.row_count }
     proof rows_agree(
       page, page, number, whole.layout, plane, bands.first_row, bands.row_count, band,
     )
@@ -166,29 +162,18 @@ proof fn rows_agree(
 
   band = Layout { ..layout, height: count }
   mul_monotonic(top + count, layout.height, stride)
-  prove band.stride() == stride
   prove every at in 0..rows.size { rows[at] == whole[top * stride + at] } by {
     (y, i) = (grid.row_of(at, stride), grid.offset_of(at, stride))
     grid.is_above(stride, count, at)
     prove every k in 0..8 { has_bit(rows[at], k) == has_bit(whole[top * stride + at], k) } by {
       (x, bit) = (dots.column_at(i, k, bits, layout.order), k % bits)
       prove x * bits / 8 == i
-          and dots.shift_of(x, bits, layout.order) + bit == k
-          and 0 <= x < 8 * stride / bits
-          and 0 <= bit < bits by {
-        cases layout.depth, layout.order
-      }
+        and dots.shift_of(x, bits, layout.order) + bit == k
+        and 0 <= x < 8 * stride / bits
+        and 0 <= bit < bits
 
       prove dots.has_dot_bit(rows, band, x, y, bit)
         == dots.has_dot_bit(whole, layout, x, top + y, bit)
     }
-
-    bits_make_byte(rows[at], whole[top * stride + at])
   }
-}
-
-proof fn bits_make_byte(a: u8, b: u8) {
-  require every k in 0..8 { has_bit(a, k) == has_bit(b, k) }
-
-  claim a == b by bits
 }

@@ -343,8 +343,6 @@ inline fn mirror(source: [u8], slide: Slide) -> Line {
     }
   } by {
     bits_are_in_words(slid)
-    bits_are_in_words(line)
-    bits_are_in_words(before)
   }
 
   for k in 0..8 { mirrored[k] = slid[7 - k].swap_bytes() }
@@ -353,8 +351,6 @@ inline fn mirror(source: [u8], slide: Slide) -> Line {
   } by {
     prove mirrored[i / 8] == slid[7 - i / 8].swap_bytes()
     swap_moves_bytes(slid[7 - i / 8])
-    unfold line_byte(mirrored, i)
-    unfold line_byte(slid, line_size - 1 - i)
   }
 
   prove every i in 0..line_size {

@@ -133,6 +133,8 @@ pub simd fn store_block<bits>(
   step = (per_byte >> place.plane_shift) * place.step
   for number in 0..place.columns.ceil_div(per_word) {
     invariant every y in number * per_word..block.size { block[y] == (old block)[y] }
+
+    // Each plane has the earlier stacks, and is otherwise as it was.
     invariant place.is_stored(old block, bits, 0, old ones, ones, number * per_word, 0)
     invariant place.is_stored(old block, bits, 1, old twos, twos, number * per_word, 0)
     invariant place.is_stored(old block, bits, 2, old fours, fours, number * per_word, 0)
@@ -204,9 +206,6 @@ inline fn transpose_within_bytes<bits>(edit stack: [Line], order: BitOrder) {
     for i in 0..8 / bits { lines[i] = stack[first + field_in_byte<bits>(i, order)] }
     prove every i in 0..8 / bits { lines[i] == (old stack)[first + field_of(i, bits, order)] }
     transpose_squares<8 / bits, bits>(edit lines)
-    prove every i in 0..8 / bits { has_fields(old stack, bits, order, first + i, lines[i]) } by {
-      unfold has_fields(old stack, bits, order, first + i, lines[i])
-    }
 
     for i in 0..8 / bits { stack[first + i] = lines[i] }
   }
@@ -219,7 +218,6 @@ inline fn transpose_bytes<bits>(stack: [Line], field: Int) -> [Line; 8] {
 
   var lines = [blank_line; 8]
   for i in 0..8 { lines[i] = stack[i * (8 / bits) + field] }
-  prove every i in 0..8 { lines[i] == stack[i * (8 / bits) + field] }
   transpose_squares<8, 8>(edit lines)
   lines
 }
@@ -247,10 +245,7 @@ inline fn store_lines(
     for i in 0..8 {
       invariant has_lines(old out, out, lines, min(count, i), start, step, size)
 
-      if i < count {
-        proof grid.lies_between(step, i, min(count, 8) - 1)
-        store_line(lines[i], edit out[start + i * step..][..size])
-      }
+      if i < count { store_line(lines[i], edit out[start + i * step..][..size]) }
     }
   }
 }
@@ -262,8 +257,6 @@ inline fn store_whole_lines(lines: [Line; 8], start: Int, step: Int, lead: Int, 
 
   ahead = start + lead
   for i in 0..8 {
-    invariant has_lines(old out, out, lines, i, start, step, line_size)
-
     out.prefetch(ahead + i * step)  // A line usually straddles two cache lines.
     out.prefetch(ahead + i * step + line_size - 1)
     store_line(lines[i], edit out[start + i * step..][..line_size])

@@ -76,12 +76,9 @@ fn work_size(job: Job) -> Int {
   claim never panics
   claim never allocates
 
-  proof mul_monotonic(job.source.row_size(), job.source.stride(), job.source.height - 1)
   if job.orientation.swaps_axes {
-    proof mul_monotonic(job.words_across(), job.source.row_size(), job.source.height)
     job.source.height * 8 * job.words_across()
   } else {
-    proof mul_monotonic(job.target.height, job.source.height, job.source.row_size())
     job.target.height * job.source.row_size()
   }
 }
@@ -134,27 +131,19 @@ fn share_parts(
   claim job.has_span(bytes, 0, 0, ones) and job.has_span(bytes, 1, 0, twos)
   claim job.has_span(bytes, 2, 0, fours) and job.has_span(bytes, 3, 0, eights)
 
-  proof mul_monotonic(height, job.target.height, job.target.stride())
   (count, size) = (job.target.height.ceil_div(height), height * job.target.stride())
-  proof mul_monotonic(job.target.height, count * height, job.target.stride())
   match job.plane_count() {
     2 => parallel.each_index(count, k => {
+      // The earlier parts have made each plane right up to this one.
       invariant has_start(job, bytes, 0, ones, k * size)
       invariant has_start(job, bytes, 1, twos, k * size)
 
-      proof part_fits(job, height, k)
       edit a = ones.chunk_up_to(k, size)
       edit b = twos.chunk_up_to(k, size)
       var c = List<u8>(), d = List<u8>()
       convert_part(job, k * height, height, bytes, edit a, edit b, edit c, edit d)
     })
     4 => parallel.each_index(count, k => {
-      invariant has_start(job, bytes, 0, ones, k * size)
-      invariant has_start(job, bytes, 1, twos, k * size)
-      invariant has_start(job, bytes, 2, fours, k * size)
-      invariant has_start(job, bytes, 3, eights, k * size)
-
-      proof part_fits(job, height, k)
       edit a = ones.chunk_up_to(k, size)
       edit b = twos.chunk_up_to(k, size)
       edit c = fours.chunk_up_to(k, size)
@@ -162,9 +151,6 @@ fn share_parts(
       convert_part(job, k * height, height, bytes, edit a, edit b, edit c, edit d)
     })
     else => parallel.each_index(count, k => {
-      invariant has_start(job, bytes, 0, ones, k * size)
-
-      proof part_fits(job, height, k)
       edit a = ones.chunk_up_to(k, size)
       var b = List<u8>(), c = List<u8>(), d = List<u8>()
       convert_part(job, k * height, height, bytes, edit a, edit b, edit c, edit d)
@@ -212,18 +198,9 @@ fn piece_width(job: Job) -> PositiveSize {
 
   row_size = job.target.row_size()
   widest = (piece_size / (job.plane_count() * job.target.height)).round_down(line_size)
-  prove 0 < job.plane_count() * job.target.height <= 512
-  prove widest >= line_size
   count = row_size.ceil_div(widest).round_up(few_parts)
-  proof mul_monotonic(row_size.ceil_div(widest), count, widest)
   prove row_size.ceil_div(count) <= widest
-  width = row_size.ceil_div(count).round_up(line_size)
-  proof mul_monotonic(
-    width,
-    piece_size / (job.plane_count() * job.target.height),
-    job.plane_count() * job.target.height,
-  )
-  width
+  row_size.ceil_div(count).round_up(line_size)
 }
 
 // A parallel loop can't edit columns. So in each round, the cores convert a piece each into scratch
@@ -244,7 +221,6 @@ fn convert_in_pieces(job: Job, width: PositiveSize, bytes: [u8], edit out: [u8])
 
     count = min(few_parts, (row_size - left).ceil_div(width))
     proof mul_monotonic(count, few_parts, row_count * width)
-    proof mul_monotonic(count - 1, (row_size - left).ceil_div(width) - 1, width)
     edit pieces = scratch[..count * (row_count * width)]
     round = Round { left, width, count, row_count }
     make_pieces(job, round, bytes, edit pieces)
@@ -254,9 +230,7 @@ fn convert_in_pieces(job: Job, width: PositiveSize, bytes: [u8], edit out: [u8])
     left += count * width
   }
 
-  spec unpadded = out
   if left < stride { clear_from(left, stride, edit out) }
-  proof rows_are_padded(job, bytes, left, unpadded, out)
 }
 
 // Some neighboring pieces, from byte `left` of the rows of all the planes.
@@ -276,13 +250,9 @@ fn make_pieces(job: Job, round: Round, bytes: [u8], edit pieces: [u8]) {
   claim never panics
   claim round.has_pieces(job, bytes, pieces, pieces.size)
 
-  proof grid.row_is_inside(round.row_count * round.width, 0, round.count)
   size = round.row_count * round.width
   parallel.each_index(round.count, k => {
-    invariant round.has_pieces(job, bytes, pieces, k * size)
-
     proof grid.row_is_inside(size, k, round.count)
-    proof grid.row_is_inside(round.width, k, round.count)
     make_piece(job, round, k, bytes, edit pieces.chunk(k, size))
   })
 }
@@ -307,11 +277,9 @@ fn paste_pieces(pieces: [u8], round: Round, stride: PositiveSize, edit out: [u8]
   claim round.is_pasted(pieces, stride, 0, old out, out, out.size)
 
   height = round.row_count.ceil_div(few_parts)
-  proof mul_monotonic(height, round.row_count, stride)
   out.parallel_chunks(height * stride, (start, edit some_rows) => {
     invariant round.is_pasted(pieces, stride, 0, old out, out, start)
 
-    proof chunk_is_rows(stride, height, round.row_count, start)
     paste_rows(pieces, round, start, stride, edit some_rows)
   })
 }
@@ -326,12 +294,11 @@ fn paste_rows(pieces: [u8], round: Round, start: Size, stride: PositiveSize, edi
 
   Round { left, width, count, row_count } = round
   top = start / stride
-  proof mul_monotonic(top + out.size / stride, row_count, width)
   for k in 0..count {
+    // The first k pieces are in place, and no other byte has been touched.
     invariant round.is_partly_pasted(pieces, stride, top, old out, out, k)
 
     proof grid.row_is_inside(row_count * width, k, count)
-    proof grid.row_is_inside(width, k, count)
     piece = pieces[k * (row_count * width) + top * width..]
     spec before = out
     paste(piece, width, left + k * width, stride, edit out)
@@ -345,15 +312,10 @@ fn paste_rows(pieces: [u8], round: Round, start: Size, stride: PositiveSize, edi
 fn paste(piece: [u8], width: Size, left: Size, stride: Size, edit out: [u8]) {
   proved require left < stride, out.size % stride == 0, out.size / stride * width <= piece.size
   claim never panics
-  claim has_pasted_rows(piece, width, left, stride, old out, out, out.size)
+  claim has_pasted_rows(piece, width, left, stride, old out, out)
 
   size = min(width, stride - left)
   for y in 0..out.size / stride {
-    invariant has_pasted_rows(piece, width, left, stride, old out, out, y * stride)
-
-    proof grid.row_is_inside(stride, y, out.size / stride)
-    proof grid.row_is_inside(width, y, out.size / stride)
-    proof grid.locate_row(stride, y)
     out[y * stride + left..][..size].copy_from(piece[y * width..][..size])
   }
 }
@@ -414,15 +376,9 @@ fn clear_from(offset: Size, stride: PositiveSize, edit plane: [u8]) {
   proved require offset <= stride, plane.size % stride == 0
   claim never panics
   claim never allocates
-  claim is_cleared(old plane, plane, offset, stride, plane.size)
+  claim is_cleared(old plane, plane, offset, stride)
 
-  for y in 0..plane.size / stride {
-    invariant is_cleared(old plane, plane, offset, stride, y * stride)
-
-    proof grid.locate_row(stride, y)
-    proof grid.row_is_inside(stride, y, plane.size / stride)
-    plane[y * stride..][offset..stride].fill(0)
-  }
+  for y in 0..plane.size / stride { plane[y * stride..][offset..stride].fill(0) }
 }
 
 // Calls `write` with the four planes of `out`. Those that it doesn't have are empty.

@@ -246,12 +246,7 @@ fn Page.write_rows<cores>(self, first_row: Size, row_count: Size, edit out: [u8]
   proved require out.size == @plane_count(format) * (row_count * layout.stride())
   claim @has_rows(first_row, row_count, format, out)
 
-  if @width() == 0 or row_count == 0 {
-    out.fill(0)
-    proof blank_has_rows(self, first_row, row_count, format, out)
-    return
-  }
-
+  if @width() == 0 or row_count == 0 { return out.fill(0) }
   target = Layout { ..@output_layout(format), height: row_count }
   job = Job { source: @source, orientation: @orientation, first_row, target }
   if cores == one_core {
@@ -273,6 +268,5 @@ pub fn Bitmap.plane(self, number: Size) -> [u8] {
 
   claim if @bytes.size == @plane_count * size { result == @bytes[number * size..][..size] }
 
-  proof grid.row_is_inside(size, number, @plane_count)
   @bytes.chunk(number, @bytes.size / @plane_count)
 }

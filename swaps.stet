@@ -59,8 +59,6 @@ pub inline fn transpose_squares<n, bits>(edit lines: [Line; n]) {
           == has_bit((old lines)[j / bits % n][k], j + (y - j / bits % n) * bits)
       }
     }
-  } by {
-    cases y, j / bits % n
   }
 
   if n >= 8 { swap_quarters<n, bits, 4>(edit lines) }

@@ -23,21 +23,6 @@ proof fn block_fits(job: Job, size: Int, column: Int, width: Int, x: Int, height
   claim 0 <= job.source_start(x + height - 1) <= last_source
   claim 0 <= target_start(job, column) <= last_target
   claim 0 <= target_start(job, column + width - 1) <= last_target
-
-  jobs.source_row_fits(job, size, x)
-  jobs.source_row_fits(job, size, x + height - 1)
-  target_row_fits(job, column)
-  target_row_fits(job, column + width - 1)
-}
-
-proof fn target_row_fits(job: Job, column: Int) {
-  require job.plane_count() > 0, 0 <= column < job.target.height * job.plane_count()
-
-  claim 0 <= target_start(job, column) <= (job.target.height - 1) * job.target.stride()
-
-  (row, last) = (column / job.plane_count(), job.target.height - 1)
-  grid.lies_between(job.target.stride(), row, last)
-  grid.lies_between(job.target.stride(), last - row, last)
 }
 
 spec fn is_first_dots_mask(mask: u64, count: Int, bits: Int, order: BitOrder) -> Bool {
@@ -97,17 +82,10 @@ spec fn has_all_blocks(job: Job, bytes: [u8], out: Planes, strip: (Int, Int), x:
     and has_blocks(job, bytes, 3, out.3, strip, end)
 }
 
-proof fn strips_start(job: Job, bytes: [u8], out: Planes) {
-  claim has_all_blocks(job, bytes, out, (0, 0), 0)
-}
-
 proof fn strip_starts(job: Job, bytes: [u8], out: Planes, strip: (Int, Int)) {
   require job.target.stride() > 0, has_all_blocks(job, bytes, out, (strip.0, strip.0), 0)
 
   claim has_all_blocks(job, bytes, out, strip, 0)
-
-  unfold has_all_blocks(job, bytes, out, (strip.0, strip.0), 0)
-  unfold has_all_blocks(job, bytes, out, strip, 0)
 }
 
 proof fn strip_ends(job: Job, bytes: [u8], out: Planes, strip: (Int, Int)) {
@@ -117,10 +95,6 @@ proof fn strip_ends(job: Job, bytes: [u8], out: Planes, strip: (Int, Int)) {
   require job.target.width > 0, job.target.stride() > 0, has_all_blocks(job, bytes, out, strip, x)
 
   claim has_all_blocks(job, bytes, out, (strip.1, strip.1), 0)
-
-  prove x / (8 / bits) == (job.target.row_size() - 1) / 64 * 64 + 64 by { cases job.target.depth }
-  unfold has_all_blocks(job, bytes, out, strip, x)
-  unfold has_all_blocks(job, bytes, out, (strip.1, strip.1), 0)
 }
 
 proof fn strips_end(job: Job, bytes: [u8], out: Planes) {
@@ -132,23 +106,6 @@ proof fn strips_end(job: Job, bytes: [u8], out: Planes) {
   claim job.has_all_lines(bytes, out.0, out.1, out.2, out.3, job.target.height)
 
   unfold has_all_blocks(job, bytes, out, (count, count), 0)
-  blocks_are_lines(job, bytes, 0, out.0)
-  blocks_are_lines(job, bytes, 1, out.1)
-  blocks_are_lines(job, bytes, 2, out.2)
-  blocks_are_lines(job, bytes, 3, out.3)
-}
-
-proof fn blocks_are_lines(job: Job, bytes: [u8], plane: Int, out: [u8]) {
-  spec count = job.target.height * job.plane_count()
-
-  require job.can_read(bytes.size), has_blocks(job, bytes, plane, out, (count, count), 0)
-  require out.size == 0
-    or 0 <= plane < job.plane_count() and out.size == job.target.height * job.target.stride()
-
-  claim job.has_lines(bytes, plane, out, job.target.height)
-
-  grid.locate_row(job.target.stride(), job.target.height)
-  prove out.size == 0 or every y in 0..job.target.height { 0 <= column_for(job, plane, y) < count }
 }
 
 spec fn Corner.is_for(self, job: Job) -> Bool {
@@ -215,6 +172,16 @@ proof fn block_is_inside(
   unfold is_block(job, column, x, window, place)
   block_fits(job, size, column, place.columns, x, window.rows)
   start_is_located(job, size, column, x, window, place)
+
+  // These two keep the search short.
+  last = column + place.columns - 1
+  prove last / job.plane_count()
+      == column / job.plane_count() + ((place.columns - 1) >> place.plane_shift) by {
+    cases job.source.depth, job.target.depth
+  }
+
+  prove place.start + ((place.columns - 1) >> place.plane_shift) * place.step
+    == target_start(job, last) + x / (8 / job.target.depth.bits)
 }
 
 proof fn start_is_located(
@@ -233,10 +200,7 @@ proof fn start_is_located(
   claim row_of(place.start, stride) == y
     and offset_of(place.start, stride) == x / (8 / job.target.depth.bits)
 
-  unfold is_block(job, column, x, window, place)
-  prove 0 <= y and 0 <= x / (8 / job.target.depth.bits) < stride by {
-    cases job.source.depth, job.target.depth
-  }
+  prove 0 <= y and 0 <= x / (8 / job.target.depth.bits) < stride
 
   grid.locate_row(stride, y)
 }
@@ -265,16 +229,10 @@ proof fn block_is_in_planes(
 
   claim has_all_blocks(job, bytes, after, strip, x + line_bits / bits)
 
-  unfold has_all_blocks(job, bytes, before, strip, x)
   block_is_added(job, bytes, column, x, window, place, block, 0, before.0, after.0)
   block_is_added(job, bytes, column, x, window, place, block, 1, before.1, after.1)
   block_is_added(job, bytes, column, x, window, place, block, 2, before.2, after.2)
   block_is_added(job, bytes, column, x, window, place, block, 3, before.3, after.3)
-  prove (x + line_bits / bits) / (8 / bits) == x / (8 / bits) + line_size by {
-    cases job.target.depth
-  }
-
-  unfold has_all_blocks(job, bytes, after, strip, x + line_bits / bits)
 }
 
 proof fn block_is_added(
@@ -304,7 +262,6 @@ proof fn block_is_added(
 
   claim has_blocks(job, bytes, plane, after, strip, left + line_size)
 
-  unfold is_block(job, column, x, window, place)
   prove every at in 0..after.size {
     (from, i) =
       (column_for(job, plane, row_of(at, job.target.stride())), offset_of(at, job.target.stride()))
@@ -353,13 +310,9 @@ proof fn byte_is_located(
 
   claim place.byte_at(at) == i
   claim place.column_at(plane, at)
-      == if 0 <= from < place.columns and 0 <= i < line_size { from } else { -1 } by {
-    cases job.source.depth, job.target.depth
-  }
+    == if 0 <= from < place.columns and 0 <= i < line_size { from } else { -1 }
 
-  unfold is_block(job, column, x, window, place)
   start_is_located(job, size, column, x, window, place)
-  unfold place.column_at(plane, at)
 }
 
 proof fn byte_is_right(
@@ -394,11 +347,8 @@ proof fn byte_is_right(
     row = dots.column_at(i, k, bits, place.target_order)
     bit_is_loaded(bytes, window, place, block, bits, from, i, k)
     prove dots.column_at(x / (8 / bits) + i, k, bits, place.target_order) == x + row
-        and 0 <= row < line_bits / bits by {
-      cases job.target.depth
-    }
+      and 0 <= row < line_bits / bits
 
-    unfold job.goal().bit(bytes, plane, job.first_row + y, x / (8 / bits) + i, k)
     if row < window.rows {
       jobs.source_row_fits(job, bytes.size, x + row)
       column_is_dot(job, column, plane, y)
@@ -406,9 +356,6 @@ proof fn byte_is_right(
         == job.source_start(x + row) + (left_edge(job) + column) / (8 / bits)
     }
   }
-
-  unfold place.is_byte(block, bits, from, i, byte)
-  unfold job.goal().is_byte(bytes, plane, job.first_row + y, x / (8 / bits) + i, byte)
 }
 
 // Where each bit of a block's column was in the source.
@@ -441,33 +388,19 @@ proof fn bit_is_loaded(
   j = column % per_word / per_byte * 8
     + field_of(dot % per_byte, bits, place.source_order) * bits
     + k % bits
-  prove 0 <= y < block.size and 0 <= j < 64 by { cases bits }
-  prove place.bit(block, bits, column, i, k) == has_bit(block[y][i / 8], j) by {
-    unfold place.bit(block, bits, column, i, k)
-  }
+  prove 0 <= y < block.size and 0 <= j < 64
+  prove place.bit(block, bits, column, i, k) == has_bit(block[y][i / 8], j)
 
-  prove i / 8 * per_word + y % per_word == row and y / per_word == column / per_word by {
-    cases bits
-  }
+  prove i / 8 * per_word + y % per_word == row and y / per_word == column / per_word
 
-  prove window.has_word(bytes, row, column / per_word, block[y][i / 8])
   prove has_bit(window.borrowed, j) == (dot % per_byte < place.skipped) by {
-    unfold is_first_dots_mask(window.borrowed, place.skipped, bits, place.source_order)
-    prove field_of(j % 8 / bits, bits, place.source_order) == dot % per_byte by { cases bits }
+    prove field_of(j % 8 / bits, bits, place.source_order) == dot % per_byte
   }
 
   prove 8 * (column / per_word) + j / 8 + (if has_bit(window.borrowed, j) { 1 } else { 0 })
-      == dot / per_byte by {
-    cases bits
-  }
+    == dot / per_byte
 
-  prove j % 8 == dots.shift_of(dot, bits, place.source_order) + k % bits by { cases bits }
-  unfold gather.is_loaded(
-    bytes,
-    window.start + row * window.step + 8 * (column / per_word),
-    window.borrowed,
-    block[y][i / 8],
-  )
+  prove j % 8 == dots.shift_of(dot, bits, place.source_order) + k % bits
 }
 
 // A column of a block is the right bits of the right dot in each source row.
@@ -487,9 +420,7 @@ proof fn column_is_dot(job: Job, column: Int, plane: Int, y: Int) {
   }
 
   claim (left_edge(job) + column) / (8 / bits) + dot / (8 / bits) == x * source_bits / 8
-      and 0 <= x * source_bits / 8 < job.source.row_size()
-      and dots.shift_of(dot, bits, job.source.order)
-        == dots.shift_of(x, source_bits, job.source.order) + plane by {
-    cases job.source.depth, job.target.depth, job.source.order, job.orientation.reverses_x
-  }
+    and 0 <= x * source_bits / 8 < job.source.row_size()
+    and dots.shift_of(dot, bits, job.source.order)
+      == dots.shift_of(x, source_bits, job.source.order) + plane
 }

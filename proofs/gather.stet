@@ -60,8 +60,6 @@ proof fn words_are_loaded(bytes: [u8], at: Int, source: [u8], borrowed: u64, cou
   } by {
     word_has_bits(source, 8 * number)
     word_has_bits(source, 8 * number + 1)
-    unfold word_of(source, borrowed, number)
-    unfold is_loaded(bytes, at + 8 * number, borrowed, word_of(source, borrowed, number))
   }
 }
 
@@ -70,8 +68,5 @@ proof fn word_has_bits(bytes: [u8], at: Int) {
 
   claim every j in 0..64 {
     has_bit(bytes.load_le64(at), j) == has_bit(bytes[at + j / 8], j % 8)
-  } by {
-    loaded_word_has_bytes(bytes, at)
-    prove has_bit(bytes.load_le64(at), j) == has_bit(byte_of(bytes.load_le64(at), j / 8), j % 8)
   }
 }

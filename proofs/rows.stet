@@ -86,8 +86,6 @@ proof fn row_is_added(job: Job, bytes: [u8], plane: Int, y: Int, before: [u8], a
       and has_row_start(job, bytes, plane, y, span, after[y * stride..][..stride])
 
   claim job.has_lines(bytes, plane, after, y + 1)
-
-  grid.locate_row(stride, y)
 }
 
 spec fn Recipe.is_for(self, job: Job) -> Bool {
@@ -176,7 +174,6 @@ proof fn inner_step_is_right(
       }
     }
   } by {
-    prove is_in_picture(job.target, step * line_size + i, k) by { cases job.target.depth }
     bit_is_right(job, bytes, recipe, y, step, source, lines, plane, i, k)
   }
 
@@ -237,13 +234,6 @@ proof fn bits_make_lines(job: Job, bytes: [u8], y: Int, step: Int, lines: [Line;
       job.goal()
         .is_byte(bytes, plane, job.first_row + y, step * line_size + i, line_byte(lines[plane], i))
     }
-  } by {
-    prove every k in 0..8 {
-      has_bit(line_byte(lines[plane], i), k) == line_bit(lines[plane], i, k)
-    }
-
-    unfold job.goal()
-      .is_byte(bytes, plane, job.first_row + y, step * line_size + i, line_byte(lines[plane], i))
   }
 }
 
@@ -265,7 +255,6 @@ proof fn bit_is_right(
   claim job.goal().bit(bytes, plane, job.first_row + y, step * line_size + i, k)
     == (line_bit(lines[plane], i, k) and is_in_picture(job.target, step * line_size + i, k))
 
-  unfold job.goal().bit(bytes, plane, job.first_row + y, step * line_size + i, k)
   if is_in_picture(job.target, step * line_size + i, k) {
     jobs.source_row_fits(job, bytes.size, job.first_row + y)
     origin_is_dot(job, recipe, step, plane, i, k)
@@ -287,14 +276,8 @@ proof fn origin_is_dot(job: Job, recipe: Recipe, step: Int, plane: Int, i: Int, 
   spec origin = recipe.origin(job.plane_count(), plane, i, k)
 
   claim 0 <= origin.0 <= job.plane_count() * line_size
-      and first_byte(job, step) + origin.0 == source_x * bits / 8
-      and 0 <= source_x * bits / 8 < job.source.row_size()
-      and origin.1
-        == dots.shift_of(source_x, bits, job.source.order) + plane + k % job.target.depth.bits by {
-    cases job.source.depth,
-      job.target.depth,
-      job.source.order,
-      job.target.order,
-      job.orientation.reverses_x
-  }
+    and first_byte(job, step) + origin.0 == source_x * bits / 8
+    and 0 <= source_x * bits / 8 < job.source.row_size()
+    and origin.1
+      == dots.shift_of(source_x, bits, job.source.order) + plane + k % job.target.depth.bits
 }

@@ -14,9 +14,7 @@ proof fn pass_fits(place: Placement, size: Int, per_byte: Int, column: Int, step
 
   (row, last_row) = (column >> place.plane_shift, (place.columns - 1) >> place.plane_shift)
   end_row = row + last * (per_byte >> place.plane_shift)
-  prove row <= end_row <= last_row by { cases per_byte, place.plane_shift }
-  grid.lies_between(place.step, row, last_row)
-  grid.lies_between(place.step, end_row, last_row)
+  prove row <= end_row <= last_row
 }
 
 // Whether this is line `y` of a stack once the dots within its bytes have been transposed.
@@ -115,19 +113,10 @@ proof fn lines_are_columns(
       }
     }
   } by {
-    bits_are_in_words(lines[y])
     row = i % 8 * (8 / bits) + field
     prove has_bit(line_byte(lines[y], i), k) == line_bit(lines[y], i, k)
-    prove line_bit(lines[y], i, k) == has_bit(stack[row][i / 8], 8 * y + k) by { cases bits }
+    prove line_bit(lines[y], i, k) == has_bit(stack[row][i / 8], 8 * y + k)
     bit_is_in_column(place, block, bits, first, column, stack[row], y, i, k)
-  }
-
-  prove every y in 0..8 {
-    every i in 0..line_size {
-      place.is_byte(block, bits, column + y * (8 / bits), i, line_byte(lines[y], i))
-    }
-  } by {
-    unfold place.is_byte(block, bits, column + y * (8 / bits), i, line_byte(lines[y], i))
   }
 }
 
@@ -263,11 +252,9 @@ proof fn column_is_line(place: Placement, pass: Pass, size: Int, plane: Int, at:
   claim plane == pass.plane(place) and covers(pass.start, pass.step, place.size, y, at)
   claim place.byte_at(at) == at - (pass.start + y * pass.step)
 
-  prove place.column_at(plane, at) < place.columns by { unfold place.column_at(plane, at) }
+  prove place.column_at(plane, at) < place.columns
   prove 0 <= y < min(pass.count, 8)
-      and place.column_at(plane, at) == pass.column + y * (8 / pass.bits) by {
-    cases pass.bits
-  }
+    and place.column_at(plane, at) == pass.column + y * (8 / pass.bits)
 
   line_is_column(place, pass, size, plane, y, at)
 }
@@ -282,7 +269,6 @@ proof fn other_byte_is_kept(place: Placement, pass: Pass, size: Int, plane: Int,
   claim every y in 0..min(pass.count, 8) {
     plane != pass.plane(place) or not covers(pass.start, pass.step, place.size, y, at)
   } by {
-    prove pass.has(pass.column + y * (8 / pass.bits)) by { cases pass.bits }
     line_is_column(place, pass, size, plane, y, at)
   }
 }
@@ -294,14 +280,12 @@ proof fn line_is_column(place: Placement, pass: Pass, size: Int, plane: Int, y: 
 
   spec is_covered = plane == pass.plane(place) and covers(pass.start, pass.step, place.size, y, at)
 
-  claim is_covered == (place.column_at(plane, at) == pass.column + y * (8 / pass.bits)) by {
-    cases pass.bits, place.plane_shift, place.source_order
-  }
+  claim is_covered == (place.column_at(plane, at) == pass.column + y * (8 / pass.bits))
 
   claim if is_covered { place.byte_at(at) == at - (pass.start + y * pass.step) }
 
   row = (pass.column >> place.plane_shift) + y * ((8 / pass.bits) >> place.plane_shift)
-  prove pass.column + y * (8 / pass.bits) < place.columns by { cases pass.bits }
+  prove pass.column + y * (8 / pass.bits) < place.columns
   prove pass.start + y * pass.step == place.start + row * place.step
   prove 0 <= row <= (place.columns - 1) >> place.plane_shift by {
     cases pass.bits, place.plane_shift
@@ -309,7 +293,6 @@ proof fn line_is_column(place: Placement, pass: Pass, size: Int, plane: Int, y: 
 
   grid.lies_between(place.step, row, (place.columns - 1) >> place.plane_shift)
   locate(place, row, at)
-  unfold place.column_at(plane, at)
 }
 
 proof fn locate(place: Placement, row: Int, at: Size) {
@@ -320,11 +303,4 @@ proof fn locate(place: Placement, row: Int, at: Size) {
   claim (start <= at < start + place.size)
     == (place.row_at(at) == row and 0 <= place.byte_at(at) < place.size)
   claim if place.row_at(at) == row { place.byte_at(at) == at - start }
-
-  top = row_of(place.start, stride)
-  y = if place.step > 0 { top + row } else { top - row }
-  grid.locate_row(stride, top)
-  prove start == y * stride + offset_of(place.start, stride)
-  prove y >= 0
-  grid.locate_row(stride, y)
 }

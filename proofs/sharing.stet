@@ -2,20 +2,6 @@
 
 part of sharing
 
-// Part k of a job is a chunk of each plane.
-proof fn part_fits(job: Job, height: Int, k: Int) {
-  require job.target.stride() > 0, height > 0, 0 <= k < job.target.height.ceil_div(height)
-
-  spec (stride, size) = (job.target.stride(), job.target.height * job.target.stride())
-
-  claim k <= k * height < job.target.height <= size and 0 <= k * (height * stride) < size
-  claim min(height * stride, size - k * (height * stride))
-    == min(height, job.target.height - k * height) * stride
-
-  grid.row_is_inside(height, k, job.target.height.ceil_div(height))
-  grid.row_is_inside(stride, k * height, job.target.height)
-}
-
 // Whether a plane is right up to byte `end`.
 spec fn has_start(job: Job, bytes: [u8], plane: Int, out: [u8], end: Int) -> Bool {
   every at in 0..min(end, out.size) { job.is_right(bytes, plane, at, out[at]) }
@@ -32,10 +18,10 @@ proof fn part_is_span(job: Job, part: Job, bytes: [u8], plane: Int, span: [u8]) 
   }
 }
 
-// Whether a plane is as it was, but that its rows before byte `end` have zeros from `offset` on.
-spec fn is_cleared(before: [u8], after: [u8], offset: Int, stride: Int, end: Int) -> Bool {
+// Whether a plane is as it was, but that its rows have zeros from `offset` on.
+spec fn is_cleared(before: [u8], after: [u8], offset: Int, stride: Int) -> Bool {
   after.size == before.size and every at in 0..after.size {
-    after[at] == if at < end and offset_of(at, stride) >= offset { 0 } else { before[at] }
+    after[at] == if offset_of(at, stride) >= offset { 0 } else { before[at] }
   }
 }
 
@@ -43,21 +29,9 @@ proof fn lines_are_padded(job: Job, bytes: [u8], plane: Int, before: [u8], after
   spec (stride, written) = (job.target.stride(), job.target.row_size().round_up(line_size))
 
   require job.can_read(bytes.size), job.has_lines(bytes, plane, before, job.target.height)
-  require after.size <= job.target.height * stride,
-    is_cleared(before, after, written, stride, after.size)
+  require after.size <= job.target.height * stride, is_cleared(before, after, written, stride)
 
-  claim every at in 0..after.size { job.is_right(bytes, plane, at, after[at]) } by {
-    grid.is_above(stride, job.target.height, at)
-    if offset_of(at, stride) >= written {
-      jobs.padding_is_zero(
-        job,
-        bytes,
-        plane,
-        job.first_row + row_of(at, stride),
-        offset_of(at, stride),
-      )
-    }
-  }
+  claim every at in 0..after.size { job.is_right(bytes, plane, at, after[at]) }
 }
 
 // Whether one of the planes that lie end to end in `out` is right, if there is such a plane.
@@ -115,7 +89,6 @@ proof fn piece_is_right(
   claim every at in 0..out.size { round.is_right(job, bytes, k * out.size + at, out[at]) } by {
     (row, i) = (row_of(at, round.width), offset_of(at, round.width))
     grid.move_down(round.width, k * round.row_count, at)
-    grid.is_above(round.width, round.row_count, at)
     grid.locate_byte(round.row_count, k, row)
     (plane, y) = (row_of(row, job.target.height), job.first_row + offset_of(row, job.target.height))
     piece_has_byte(
@@ -130,7 +103,6 @@ proof fn piece_is_right(
       i,
       out[at],
     )
-    unfold round.is_right(job, bytes, k * out.size + at, out[at])
   }
 }
 
@@ -161,17 +133,10 @@ proof fn piece_has_byte(
   } by {
     x = dots.column_at(i, k, bits, order)
     prove dots.column_at(left + i, k, bits, order) == left * (8 / bits) + x
-        and 0 <= x < width * (8 / bits) by {
-      cases job.target.depth
-    }
+      and 0 <= x < width * (8 / bits)
 
     piece_has_dot(job, bytes, left, width, piece, start, x, y, plane + k % bits)
-    unfold piece.goal().bit(bytes[start..], plane, y, i, k)
-    unfold job.goal().bit(bytes, plane, y, left + i, k)
   }
-
-  unfold piece.goal().is_byte(bytes[start..], plane, y, i, byte)
-  unfold job.goal().is_byte(bytes, plane, y, left + i, byte)
 }
 
 proof fn piece_has_dot(
@@ -197,7 +162,6 @@ proof fn piece_has_dot(
   claim piece.goal().has_dot_bit(bytes[start..], x, y, bit)
     == job.goal().has_dot_bit(bytes, job_x, y, bit)
 
-  prove (x < piece.source.height) == (job_x < job.source.height)
   if x < piece.source.height {
     column = if job.orientation.reverses_x { job.source.width - 1 - y } else { y }
     row = if job.orientation.reverses_y { piece.source.height - 1 - x } else { x }
@@ -257,7 +221,7 @@ spec fn Round.is_pasted(
   }
 }
 
-// Whether `paste` has done the rows before byte `end`, and nothing else.
+// Whether `paste` has copied each row of a piece, and changed nothing else.
 spec fn has_pasted_rows(
   piece: [u8],
   width: Int,
@@ -265,16 +229,11 @@ spec fn has_pasted_rows(
   stride: Int,
   before: [u8],
   after: [u8],
-  end: Int,
 ) -> Bool {
   after.size == before.size and every at in 0..after.size {
     i = offset_of(at, stride) - left
     after[at]
-      == if at < end and 0 <= i < width {
-        piece.get(row_of(at, stride) * width + i) else 0
-      } else {
-        before[at]
-      }
+      == if 0 <= i < width { piece.get(row_of(at, stride) * width + i) else 0 } else { before[at] }
   }
 }
 
@@ -299,25 +258,9 @@ proof fn piece_is_pasted(
     stride,
     before,
     after,
-    after.size,
   )
 
   claim round.is_partly_pasted(pieces, stride, top, original, after, k + 1)
-
-  prove every at in 0..after.size {
-    after[at]
-      == round.pasted(pieces, k + 1, top + row_of(at, stride), offset_of(at, stride), original[at])
-  } by {
-    (y, i) = (row_of(at, stride), offset_of(at, stride) - round.left - k * round.width)
-    mul_nonnegative(k, round.width)
-    if 0 <= i < round.width {
-      grid.locate_byte(round.width, k, i)
-      mul_nonnegative(y, round.width)
-      prove round.index(top + y, k * round.width + i) == start + y * round.width + i by {
-        unfold round.index(top + y, k * round.width + i)
-      }
-    }
-  }
 }
 
 proof fn rows_are_pasted(
@@ -334,24 +277,7 @@ proof fn rows_are_pasted(
 
   claim every at in 0..after.size {
     after[at] == round.final_byte(pieces, stride, top * stride + at, before[at])
-  } by {
-    grid.move_down(stride, top, at)
-    unfold round.final_byte(pieces, stride, top * stride + at, before[at])
   }
-}
-
-// A chunk of `height` rows starts and ends at the edge of a row.
-proof fn chunk_is_rows(stride: Int, height: Int, row_count: Int, start: Int) {
-  require stride > 0, height > 0, 0 <= start < row_count * stride, start % (height * stride) == 0
-
-  spec size = min(height * stride, row_count * stride - start)
-
-  claim start % stride == 0 and size % stride == 0 and start / stride + size / stride <= row_count
-
-  top = start / (height * stride) * height
-  division_is_unique(start, stride, top, 0)
-  prove size == min(height, row_count - top) * stride
-  division_is_unique(size, stride, min(height, row_count - top), 0)
 }
 
 proof fn round_is_added(
@@ -376,8 +302,6 @@ proof fn round_is_added(
     i >= round.left + round.count * round.width or job.is_right_in_row(bytes, row, i, after[at])
   } by {
     (row, i) = (row_of(at, stride), offset_of(at, stride) - round.left)
-    unfold round.final_byte(pieces, stride, at, before[at])
-    grid.is_above(stride, round.row_count, at)
     if i >= 0 { pieces_have_byte(job, bytes, round, pieces, row, i) }
   }
 }
@@ -394,32 +318,4 @@ proof fn pieces_have_byte(job: Job, bytes: [u8], round: Round, pieces: [u8], row
   grid.row_is_inside(round.row_count, k, round.count)
   grid.row_is_inside(round.width, k * round.row_count + row, round.count * round.row_count)
   grid.locate_byte(round.width, k * round.row_count + row, offset_of(i, round.width))
-  grid.locate_byte(round.row_count, k, row)
-  unfold round.index(row, i)
-  prove 0 <= round.index(row, i) < pieces.size
-  unfold round.is_right(job, bytes, round.index(row, i), pieces[round.index(row, i)])
-}
-
-proof fn rows_are_padded(job: Job, bytes: [u8], written: Int, before: [u8], after: [u8]) {
-  spec (stride, height) = (job.target.stride(), job.target.height)
-
-  require job.can_read(bytes.size),
-    written >= job.target.row_size(),
-    job.has_columns(bytes, before, written)
-  require is_cleared(before, after, written, stride, after.size)
-
-  claim every at in 0..after.size {
-    job.is_right_in_row(bytes, row_of(at, stride), offset_of(at, stride), after[at])
-  } by {
-    (row, i) = (row_of(at, stride), offset_of(at, stride))
-    if i >= written {
-      jobs.padding_is_zero(
-        job,
-        bytes,
-        row_of(row, height),
-        job.first_row + offset_of(row, height),
-        i,
-      )
-    }
-  }
 }

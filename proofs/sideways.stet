@@ -2,24 +2,6 @@
 
 part of sideways
 
-proof fn blank_has_rows(page: Page, first_row: Int, row_count: Size, format: Format, out: [u8]) {
-  spec size = row_count * page.output_layout(format).stride()
-
-  require page.width() == 0 or row_count == 0, out.size == page.plane_count(format) * size
-  require every at in 0..out.size { out[at] == 0 }
-
-  claim page.has_rows(first_row, row_count, format, out)
-
-  layout = Layout { ..page.output_layout(format), height: row_count }
-  prove every number in 0..page.plane_count(format) {
-    0 <= number * size <= number * size + size <= out.size
-      and page.has_plane(number, first_row, layout, out[number * size..][..size])
-  } by {
-    grid.row_is_inside(size, number, page.plane_count(format))
-    zero_has_no_bits()
-  }
-}
-
 spec fn is_job_for(job: Job, page: Page) -> Bool {
   job.source == page.source
     and job.orientation == page.orientation
@@ -35,12 +17,10 @@ proof fn job_has_rows(page: Page, job: Job, format: Format, out: [u8]) {
 
   claim page.has_rows(job.first_row, job.target.height, format, out)
 
-  prove job.plane_count() == page.plane_count(format)
   prove every number in 0..page.plane_count(format) {
     0 <= number * size <= number * size + size <= out.size
       and page.has_plane(number, job.first_row, job.target, out[number * size..][..size])
   } by {
-    grid.row_is_inside(size, number, job.plane_count())
     job_has_plane(page, job, out, number)
   }
 }
@@ -64,13 +44,8 @@ proof fn job_has_plane(page: Page, job: Job, out: [u8], number: Int) {
     }
   } by {
     i = x * bits / 8
-    prove 0 <= i < stride by { cases job.target.depth }
-    grid.row_is_inside(stride, y, job.target.height)
-    grid.locate_byte(stride, y, i)
     jobs.locate_in_plane(job, number, y * stride + i)
-    prove job.goal().is_byte(page.bytes, number, job.first_row + y, i, plane[y * stride + i])
     byte_has_dot(job, page.bytes, number, x, job.first_row + y, bit, plane[y * stride + i])
-    goal_is_page(page, job, x, job.first_row + y, number + bit)
   }
 }
 
@@ -81,23 +56,6 @@ proof fn byte_has_dot(job: Job, bytes: [u8], number: Int, x: Int, y: Int, bit: I
   require x >= 0, 0 <= bit < bits, job.goal().is_byte(bytes, number, y, i, byte)
 
   claim has_bit(byte, k) == job.goal().has_dot_bit(bytes, x, y, number + bit)
-
-  prove 0 <= k < 8 and dots.column_at(i, k, bits, order) == x and k % bits == bit by {
-    cases job.target.depth
-  }
-
-  unfold job.goal().is_byte(bytes, number, y, i, byte)
-  unfold job.goal().bit(bytes, number, y, i, k)
-}
-
-// The table's columns, which the code goes by, give each dot the place that `moved` does.
-proof fn goal_is_page(page: Page, job: Job, x: Int, y: Int, bit: Int) {
-  require job.source == page.source, job.orientation == page.orientation
-
-  claim job.goal().has_dot_bit(page.bytes, x, y, bit)
-      == (x < page.width() and page.has_dot_bit(x, y, bit)) by {
-    cases page.orientation
-  }
 }
 
 // A band lies within one batch, and the next one either starts a batch or follows it in the same.
@@ -116,17 +74,6 @@ proof fn band_is_in_batch(top: Int, count: Int, band_height: Int, batch_height: 
     (bands, batches) = (batch_height / band_height, top / batch_height)
     number = top / band_height - batches * bands
     prove offset == number * band_height
-    prove number < bands
-    grid.row_is_inside(band_height, number, bands)
-    if count == band_height {
-      division_is_unique(next, band_height, top / band_height + 1, 0)
-    }
-
-    if offset + count == batch_height {
-      division_is_unique(next, batch_height, batches + 1, 0)
-    } else {
-      division_is_unique(next, batch_height, batches, offset + count)
-    }
   }
 }
 
@@ -152,9 +99,7 @@ proof fn band_has_rows(
       plane[offset * stride..][..count * stride],
     )
 
-  mul_monotonic(offset + count, layout.height, stride)
   (band, rows) = (Layout { ..layout, height: count }, plane[offset * stride..][..count * stride])
-  prove band.stride() == stride
   prove every y in 0..count {
     every x in 0..8 * stride / bits {
       every bit in 0..bits {
