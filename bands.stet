@@ -68,6 +68,7 @@ pub fn Page.bands(self, band_height: PositiveSize, format: Format = Format {}) -
 
   // It keeps one band, or else no more than README.md says.
   claim if succeeds { result.batch.size <= max(band_height * row, limit) }
+  claim never panics
 
   // Thin bands are converted several at a time, which reads less and keeps more cores busy.
   row_size = max(1, @plane_count(format) * @output_layout(format).stride())
@@ -86,6 +87,7 @@ pub fn Bands.advance(edit self) -> Bool {
   claim result == (@first_row < @page.height())
   claim @is_of(old @page, old @band_height, old @format)
   claim @batch.size <= (old @batch).size
+  claim never panics
 
   @advance_on<all_cores>()
 }
@@ -97,6 +99,7 @@ pub fn Bands.advance_on_one_core(edit self) -> Bool {
   claim result == (@first_row < @page.height())
   claim @is_of(old @page, old @band_height, old @format)
   claim @batch.size <= (old @batch).size
+  claim never panics
   claim never allocates
 
   @advance_on<one_core>()
@@ -131,6 +134,7 @@ pub fn Bands.plane(self, number: Size) -> [u8] {
   require number < @plane_count()
 
   claim @page.has_plane(number, @first_row, @layout(), result)
+  claim never panics
   claim never allocates
 
   stride = @layout().stride()

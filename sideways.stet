@@ -82,6 +82,10 @@ pub fn Page.new(bytes: [u8], layout: Layout) -> Page fails Misfit {
   }
 
   claim if succeeds {
+    result.width() == layout.width and result.height() == layout.height
+  }
+
+  claim if succeeds {
     every x: Int {
       every y: Int {
         every bit: Int {
@@ -99,6 +103,8 @@ pub fn Page.new(bytes: [u8], layout: Layout) -> Page fails Misfit {
 
 // Returns the page after one more turn or flip. No data moves.
 pub fn Page.turned(self, step: Orientation) -> Page {
+  spec corner = moved(Place { x: 0, y: 0, width: @width(), height: @height() }, step)
+
   claim result.orientation == @orientation.then(step)
   claim result.bytes == @bytes and result.source == @source
 
@@ -114,8 +120,7 @@ pub fn Page.turned(self, step: Orientation) -> Page {
     cases @orientation, step
   }
 
-  claim (result.width(), result.height())
-    == if step.swaps_axes { (@height(), @width()) } else { (@width(), @height()) }
+  claim result.width() == corner.width and result.height() == corner.height
 
   claim never allocates
 
@@ -170,6 +175,7 @@ pub fn Page.convert(self, format: Format = Format {}) -> Bitmap fails Misfit {
   }
 
   claim if succeeds { @has_rows(0, @height(), format, result.bytes) }
+  claim never panics
 
   var bytes = List.filled(@output_size(@height(), format), u8(0))
   @write_rows<all_cores>(0, @height(), edit bytes, format)
@@ -192,6 +198,7 @@ pub fn Page.convert_rows(
   claim succeeds == (layout.row_size() <= layout.stride() and size <= out.size)
   claim if fails { out == old out } else { out[size..] == (old out)[size..] }
   claim if succeeds { @has_rows(first_row, row_count, format, out[..size]) }
+  claim never panics
 
   @try_rows<all_cores>(first_row, row_count, edit out, format)
 }
@@ -213,6 +220,7 @@ pub fn Page.convert_rows_on_one_core(
   claim succeeds == (layout.row_size() <= layout.stride() and size <= out.size)
   claim if fails { out == old out } else { out[size..] == (old out)[size..] }
   claim if succeeds { @has_rows(first_row, row_count, format, out[..size]) }
+  claim never panics
   claim never allocates
 
   @try_rows<one_core>(first_row, row_count, edit out, format)
@@ -245,6 +253,7 @@ fn Page.write_rows<cores>(self, first_row: Size, row_count: Size, edit out: [u8]
   proved require first_row + row_count <= @height(), layout.row_size() <= layout.stride()
   proved require out.size == @plane_count(format) * (row_count * layout.stride())
   claim @has_rows(first_row, row_count, format, out)
+  claim never panics
 
   if @width() == 0 or row_count == 0 { return out.fill(0) }
   target = Layout { ..@output_layout(format), height: row_count }
