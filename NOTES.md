@@ -2,7 +2,7 @@
 
 ## Open questions
 - **What does "either bit order" mean at two and four bits per dot?** Here it's the order of the dots in a byte, and a dot's own bits keep their weights. So a first dot of value 1 at two bits is `01......` or `......01`. TIFF's FillOrder 2, which reverses the whole byte, is the same only at one bit per dot.
-- **May `convert_rows` and `advance` use other cores?** They do, since the ticket asks for speed first, and it makes most large calls two or three times as fast. They still allocate nothing themselves, but the runtime does when it starts its threads, so a caller can no longer prove `claim never allocates` of code that calls them. To get that back, have `write_rows` call `convert_here` in sharing.stet for those two.
+- **Should `convert_rows` and `advance` use other cores by default?** They do, since it makes most large calls two or three times as fast. But the runtime allocates when it starts its threads, so a caller who has to prove `claim never allocates` needs `convert_rows_on_one_core` and `advance_on_one_core`. Those two were added just for that.
 
 ## Rules that must always hold
 1. My result is what I'd get by moving the dots one at a time, whatever the width, height, depth and bit order.
@@ -12,6 +12,7 @@
 5. Each plane holds exactly one bit of every dot.
 6. The bands, laid end to end, are the whole page, with no row lost or repeated.
 7. A call that doesn't fit its buffers is refused before it writes anything.
+8. Once my page is accepted, converting it never panics.
 
 ## Other rules
 - A result's padding is all zeros, both the spare bits and the spare bytes. So `convert_rows` overwrites each row's whole stride, and can't paint into a window of a wider picture.

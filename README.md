@@ -51,7 +51,7 @@ from row 2: low 00010000, high 00000000
 - A `Format` gives the result's `order` and `padding`. By default it keeps the page's order, and is tight. With `is_planar: true`, the result is split into planes of one bit per dot, which lie one after another, lowest bit first.
 - A layout that doesn't fit its buffer fails with a `Misfit`. Asking for a row or a plane that doesn't exist panics.
 
-`convert` allocates its result. To reuse a buffer, call `convert_rows`.
+`convert` allocates its result. To reuse a buffer, call `convert_rows`. If your code has to prove `claim never allocates`, call `convert_rows_on_one_core` and `advance_on_one_core`, which give the same results without the other cores.
 
 ## Speed and memory
 Masked swaps transpose tiles that are one word wide, eight at a time (swaps.stet). The tiles are arranged in blocks that are up to two cache lines wide (blocks.stet). A turn, a flip, a change of bit order and a split all happen in a single pass over the page.
@@ -74,19 +74,29 @@ bench/print_run.stet converts 139 GB of office pages, posters and press sheets. 
 A split makes little difference. About half of the time for a large new page goes to the system, which has to clear its memory.
 
 ## What's proved
-- Any chain of turns and flips reduces to one orientation that takes every position to the same place as the chain does. Four quarter turns reduce to none, and so do a step and its inverse. This is about positions, and not about the code that moves the bytes.
-- The check behind `Page.new` accepts a layout only if its rows don't overlap and lie inside the bytes, and accepts every such layout whose padding is there too.
-- `convert_rows` fails exactly when the stride or the buffer is too small, and then writes nothing. Otherwise it leaves the rest of the buffer alone.
-- Each band's row numbers start where the last one's ended, and the bands stop only at the bottom of the page.
-- In a native build, `turned` never allocates, and nor does the code that moves one core's share of the bits.
+These hold for every width, height, depth, bit order, padding and orientation, and they're proved of the tuned code itself.
+- **Every bit of a result is right.** From `convert`, `convert_rows` and each band, every dot is the one that the turns and flips take there, each plane has just its own bit of that dot, and all of the padding is zeros. That's so whatever the buffer held before, and however the job is cut up for the cores.
+- **Padding never leaks.** Two sources with the same layout and the same dots give the same bytes.
+- **A chain has the effect of its steps.** It reduces to one orientation, which takes every dot to the same place as the steps would. A step and its inverse reduce to none.
+- **Four quarter turns give back every dot,** whether they're chained or each one moves the data.
+- **The bands, laid end to end, are the whole result,** byte for byte in each plane. They stop only at the bottom of the page.
+- **Only a misfit is refused.** `Page.new` accepts a layout exactly when its rows don't overlap and its dots lie inside the bytes. `convert_rows` fails exactly when the stride or the buffer is too small, and then writes nothing. Otherwise it leaves the rest of the buffer alone. `convert` and `bands` fail only if the stride is too small, or what they may keep is over 2^56 bytes.
+- **No call panics,** unless it asks for a row or a plane that doesn't exist.
+- **`bands` keeps no more** than Speed and memory says.
+- **These never allocate,** in a native build: `Page.new`, `turned`, `convert_rows_on_one_core`, `advance_on_one_core` and a band's `plane`. `convert_rows` and `advance` run the same code as their twins, up to where a job is shared. From there on, it's proved of the work that each core is given, and only tested of the loops that hand it out.
+
+The claims are on the calls in sideways.stet and bands.stet, and those about several calls are in proved.stet. The files in proofs/ only help the prover.
+
+### Where the proofs stop
+- They take some things as definitions: where a dot is in the bytes (dots.stet), where each step takes it (`moved` in orientation.stet), and the layout and the number of planes that a `Format` asks for (`output_layout` and `plane_count`). Tests check those against a model and against pages that were worked by hand.
+- They assume that a parallel loop gives a plain loop's result. It's the compiler that keeps two cores from writing the same byte.
+- They're about the source code, and not the machine code that it's built into.
+- They don't cover running out of memory or stack, or how long a call takes.
+- Many bounds checks are still made at run time, though none can fail. That's also why your own `must not panic` rejects the calls that convert. Write `claim never panics` on your function instead, which can be proved.
 
 ## What's only tested
-The code that moves the bits isn't proved, and keeps its bounds checks at run time. It's compared with a model that moves one dot at a time (model.tests), on generated pages and at the edges of bytes, tiles and blocks. The tests check that:
-- Whole pages and planes match the model, in every orientation, depth and bit order.
-- Padding never reaches the result.
-- Four quarter turns that each move the data restore the page.
-- The bands' bytes make up the whole result.
-- A job gives the same result however it's cut up for the cores.
-- `convert_rows` and `advance` take nothing from the heap. That leaves out Stet's runtime, which allocates once, when it starts its threads.
+- `convert_rows` and `advance` take nothing from the heap while they share a job. test/heap.sh counts that on real threads. It leaves out Stet's runtime, which allocates when it first starts them.
+- The optimized build is right on real threads. test/threads.sh checks every bit of whole pages, rows and bands, in every orientation, depth and bit order, with and without padding and AVX-512. test/large.sh checks random dots of A0 pages and of very thin ones.
+- A `Misfit` has the right case and numbers.
 
-test/large.sh checks random dots of the optimized build's results, on the A0 pages and on very thin ones, and compares their bands and rows with the whole result. It's the only test that runs on real threads.
+The other tests compare the package with a model that moves one dot at a time (model.tests), on generated pages and at the edges of bytes, tiles and blocks. The speeds and the sizes of the scratch space are neither proved nor tested.
