@@ -65,6 +65,12 @@ pub spec fn Job.fits_planes(
     )
 }
 
+// The part of `fits` that's about the buffers, in a form that can be checked as the program runs.
+pub fn Job.has_room(self, source_size: Size, target_size: Size) -> Bool {
+  i128(@source.height - 1) * @source.stride() + @source.row_size() <= source_size
+    and @plane_count() * (i128(@target.height) * @target.stride()) == target_size
+}
+
 // What's left of a job when its rows and its padding are left out.
 pub spec data Goal { source: Layout, orientation: Orientation, depth: Depth, order: BitOrder }
 

@@ -35,6 +35,7 @@ const piece_size = 32 * 1024
 
 pub fn convert(job: Job, bytes: [u8], edit out: [u8]) {
   proved require job.fits(bytes, out)
+  require job.has_room(bytes.size, out.size)  // Tests call this too, and theirs aren't proved.
   claim never panics
   claim job.is_done(bytes, out)
 
