@@ -168,6 +168,21 @@ test "planes, worked by hand" {
   expect bitmap.bytes == [0b10001_000, 0b01001_000, 0b00101_000, 0b00011_000]
 }
 
+test "a bitmap finds its planes in a buffer that has bytes to spare" {
+  bytes: List<u8> = [0b11_10_01_00, 0b01_01_10_10, 0b11_01_00_00]
+  page = Page.new(bytes, Layout { width: 4, height: 3, depth: :two })
+  format = Format { is_planar: true }
+
+  // The last row is left in a buffer that was made for two.
+  var out = List.filled(page.output_size(2, format), u8(0))
+  page.convert_rows(0, 2, edit out, format)
+  page.convert_rows(2, 1, edit out, format)
+  layout = Layout { ..page.output_layout(format), height: 1 }
+  bitmap = Bitmap { layout, plane_count: 2, bytes: out }
+  expect bitmap.plane(1) == [0b1000_0000]
+  expect bitmap.plane(0) == [0b1100_0000]
+}
+
 fn expect_model_planes(layout: Layout, seed: u64, format: Format) {
   bytes = model.noise(layout, seed)
   for orientation in Orientation.all {
