@@ -275,7 +275,7 @@ pub fn Bitmap.plane(self, number: Size) -> [u8] {
 
   spec size = @layout.height * @layout.stride()
 
-  claim if @bytes.size == @plane_count * size { result == @bytes[number * size..][..size] }
+  claim result.size == size and result == @bytes[number * size..][..size]
 
   @bytes.chunk(number, @bytes.size / @plane_count)
 }
