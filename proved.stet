@@ -113,6 +113,19 @@ pub fn join_bands(
   (joined, whole)
 }
 
+// Every plane that `convert` counts can be read, and has all of the page's rows.
+pub fn has_whole_planes(page: Page, format: Format) -> Bool {
+  claim if succeeds { result }
+  claim never panics
+
+  bitmap = page.convert(format)
+  for number in 0..bitmap.plane_count {
+    if bitmap.plane(number).size != page.height() * bitmap.layout.stride() { return false }
+  }
+
+  true
+}
+
 spec fn have_same_dots(bytes: [u8], layout: Layout, other_bytes: [u8], other: Layout) -> Bool {
   (layout.width, layout.height, layout.depth) == (other.width, other.height, other.depth)
     and every y in 0..layout.height {

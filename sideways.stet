@@ -270,12 +270,14 @@ fn Page.write_rows<cores>(self, first_row: Size, row_count: Size, edit out: [u8]
 // A converted page, which owns its bytes. Each plane has the same layout.
 pub data Bitmap { layout: Layout, plane_count: Size = 1, bytes: List<u8> }
 
+// One of the planes, all of which has to be in `bytes`. Any bytes after the last are ignored.
 pub fn Bitmap.plane(self, number: Size) -> [u8] {
-  require number < @plane_count
+  require number < @plane_count, @layout.height * @layout.stride() <= @bytes.size / (number + 1)
 
   spec size = @layout.height * @layout.stride()
 
   claim result.size == size and result == @bytes[number * size..][..size]
+  claim never panics
 
-  @bytes.chunk(number, @bytes.size / @plane_count)
+  @bytes.chunk(number, @layout.height * @layout.stride())
 }

@@ -1,4 +1,5 @@
 import sim
+import tasks
 import ./model
 
 test "a page needs all of its dots, but not its last row's padding" {
@@ -181,6 +182,14 @@ test "a bitmap finds its planes in a buffer that has bytes to spare" {
   bitmap = Bitmap { layout, plane_count: 2, bytes: out }
   expect bitmap.plane(1) == [0b1000_0000]
   expect bitmap.plane(0) == [0b1100_0000]
+}
+
+test "a bitmap doesn't hand out a plane that's cut short" {
+  layout = Layout { width: 8, height: 2, depth: :one }
+  bitmap = Bitmap { layout, plane_count: 2, bytes: [1, 2, 3] }
+  expect bitmap.plane(0) == [1, 2]
+  sim.allow_panics(1)
+  expect tasks.isolated(() => bitmap.plane(1).size) fails
 }
 
 fn expect_model_planes(layout: Layout, seed: u64, format: Format) {
