@@ -137,6 +137,13 @@ pub fn Page.height(self) -> Size {
 
 // The layout of the whole result, or of each of its planes.
 pub fn Page.output_layout(self, format: Format = Format {}) -> Layout {
+  claim result.width == @width() and result.height == @height()
+  claim result.depth.bits == if format.is_planar { 1 } else { @source.depth.bits }
+
+  // It's packed as the caller asks, split or not. Only the order is ever taken from the source.
+  claim format.order == result.order or format.order is none and result.order == @source.order
+  claim result.padding == format.padding
+
   Layout {
     width: @width(),
     height: @height(),
@@ -147,6 +154,9 @@ pub fn Page.output_layout(self, format: Format = Format {}) -> Layout {
 }
 
 fn Page.plane_count(self, format: Format) -> Size {
+  // Between them, the planes have every bit of a dot.
+  claim result * @output_layout(format).depth.bits == @source.depth.bits
+
   if format.is_planar { @source.depth.bits } else { 1 }
 }
 

@@ -81,6 +81,52 @@ test "a chain matches moving every dot at every step" (
   expect page.convert(Format { order, padding }) == Bitmap { layout, bytes: picture.pack(layout) }
 }
 
+test "every kind of format is obeyed, whatever the source's order and padding" {
+  paddings = [Padding.tight, :align(4), :stride(7)]
+  (depth, order) = (each(Depth.all), each(BitOrder.all))
+  source = Layout { width: 11, height: 5, depth, order, padding: each(paddings) }
+  bytes = model.noise(source)
+  format = Format {
+    order: if each(false, true) { each(BitOrder.all) } else { none },
+    padding: each(paddings),
+    is_planar: each(false, true),
+  }
+
+  for orientation in Orientation.all {
+    picture = model.unpack(bytes, source).turned(orientation)
+    layout = Layout {
+      width: picture.width,
+      height: picture.height,
+      depth: if format.is_planar { :one } else { depth },
+      order: format.order else order,
+      padding: format.padding,
+    }
+
+    planes: List<model.Picture> = if format.is_planar {
+      List.filled_by(depth.bits, number => picture.plane(number))
+    } else {
+      [picture]
+    }
+
+    expect Page.new(bytes, source).turned(orientation).convert(format) == Bitmap {
+      layout,
+      plane_count: planes.size,
+      bytes: planes.flat_map(plane => plane.pack(layout)),
+    }
+  }
+}
+
+test "by default a result is tight and keeps the page's order, worked by hand" {
+  // 1 2 3                    0 1
+  // 0 0 2   turns right to   0 2
+  //                          2 3
+  bytes: List<u8> = [0b11_11_10_01, 0xff, 0b11_10_00_00]
+  layout = Layout { width: 3, height: 2, depth: :two, order: :lsb_first, padding: :align(2) }
+  page = Page.new(bytes, layout).turned(:turn_right)
+  expect page.convert().bytes == [0b01_00, 0b10_00, 0b11_10]
+  expect page.convert(Format { is_planar: true }).bytes == [0b10, 0b00, 0b10, 0b00, 0b10, 0b11]
+}
+
 test "a blank page stays blank, though its padding is all ones" (sample: Sample) {
   layout = sample.layout()
   ink = List.filled(layout.width * layout.height, u8((1 << layout.depth.bits) - 1))
