@@ -81,6 +81,7 @@ These hold for every width, height, depth, bit order, padding and orientation, a
 - **Four quarter turns give back every dot,** whether they're chained or each one moves the data.
 - **The bands, laid end to end, are the whole result,** byte for byte in each plane. They stop only at the bottom of the page.
 - **Only a misfit is refused.** `Page.new` accepts a layout exactly when its rows don't overlap and its dots lie inside the bytes. `convert_rows` fails exactly when the stride or the buffer is too small, and then writes nothing. Otherwise it leaves the rest of the buffer alone. `convert` and `bands` fail only if the stride is too small, or what they may keep is over 2^56 bytes.
+- **A `Misfit` has the right case and numbers.** The size that it says is needed is the least that would do.
 - **No call panics,** unless it asks for a row or a plane that doesn't exist.
 - **`bands` keeps no more** than Speed and memory says.
 - **These never allocate,** in a native build: `Page.new`, `turned`, `convert_rows_on_one_core`, `advance_on_one_core` and a band's `plane`. `convert_rows` and `advance` run the same code as their twins, up to where a job is shared. From there on, it's proved of the work that each core is given, and only tested of the loops that hand it out.
@@ -97,6 +98,6 @@ The claims are on the calls in sideways.stet and bands.stet, and those about sev
 ## What's only tested
 - `convert_rows` and `advance` take nothing from the heap while they share a job. test/heap.sh counts that on real threads. It leaves out Stet's runtime, which allocates when it first starts them.
 - The optimized build is right on real threads. test/threads.sh checks every bit of whole pages, rows and bands, in every orientation, depth and bit order, with and without padding and AVX-512. test/large.sh checks random dots of A0 pages and of very thin ones.
-- A `Misfit` has the right case and numbers.
+- The words of a `Misfit`'s message.
 
 The other tests compare the package with a model that moves one dot at a time (model.tests), on generated pages and at the edges of bytes, tiles and blocks. The speeds and the sizes of the scratch space are neither proved nor tested.

@@ -62,6 +62,7 @@ pub fn Page.bands(self, band_height: PositiveSize, format: Format = Format {}) -
     succeeds
   }
 
+  claim if fails misfit { layout.has_output_misfit(misfit, @height() * row, none) }
   claim if succeeds {
     result.is_of(self, band_height, format) and result.first_row == 0 and result.row_count == 0
   }

@@ -89,6 +89,29 @@ pub spec fn Layout.fits(self, size: Int) -> Bool {
   @row_size() <= @stride() and (@height == 0 or (@height - 1) * @stride() + @row_size() <= size)
 }
 
+// Whether a misfit is the truth about a source of `given` bytes. The size that it asks for is the
+// least that would do.
+pub spec fn Layout.has_source_misfit(self, misfit: Misfit, given: Int) -> Bool {
+  match misfit {
+    :stride_too_small(size) => size.given == @stride() < @row_size() == size.needed
+    :source_too_small(size) =>
+      size.given == given < size.needed and @fits(size.needed) and not @fits(size.needed - 1)
+    :output_too_small(_) => false
+    :too_large => @height * @stride() > 1 << 56
+  }
+}
+
+// The same, for rows of a result that take `needed` bytes. `given` is none if they go to new
+// memory.
+pub spec fn Layout.has_output_misfit(self, misfit: Misfit, needed: Int, given: Size?) -> Bool {
+  match misfit {
+    :stride_too_small(size) => size.given == @stride() < @row_size() == size.needed
+    :source_too_small(_) => false
+    :output_too_small(size) => given == size.given and size.given < needed == size.needed
+    :too_large => needed > 1 << 56
+  }
+}
+
 // Fails unless `given` bytes hold every dot. The last row's padding may be missing, as it is when a
 // page is a window on the bottom right of a larger one.
 internal fn Layout.check_source(self, given: Size) fails Misfit {

@@ -77,6 +77,7 @@ pub fn Page.new(bytes: [u8], layout: Layout) -> Page fails Misfit {
   from bytes
 
   claim succeeds == layout.fits(bytes.size)
+  claim if fails misfit { layout.has_source_misfit(misfit, bytes.size) }
   claim if succeeds {
     result.bytes == bytes and result.source == layout and result.orientation is :upright
   }
@@ -166,6 +167,7 @@ pub fn Page.output_size(self, row_count: Size, format: Format = Format {}) -> Si
   spec size = @plane_count(format) * (row_count * layout.stride())
 
   claim succeeds == (layout.row_size() <= layout.stride() and size <= 1 << 56)
+  claim if fails misfit { layout.has_output_misfit(misfit, size, none) }
   claim if succeeds { result == size }
 
   plane_size = Layout { ..@output_layout(format), height: row_count }.size()
@@ -178,6 +180,7 @@ pub fn Page.convert(self, format: Format = Format {}) -> Bitmap fails Misfit {
   spec size = @plane_count(format) * (@height() * layout.stride())
 
   claim succeeds == (layout.row_size() <= layout.stride() and size <= 1 << 56)
+  claim if fails misfit { layout.has_output_misfit(misfit, size, none) }
   claim if succeeds {
     result.layout == layout
       and result.plane_count == @plane_count(format)
@@ -206,6 +209,7 @@ pub fn Page.convert_rows(
   spec size = @plane_count(format) * (row_count * layout.stride())
 
   claim succeeds == (layout.row_size() <= layout.stride() and size <= out.size)
+  claim if fails misfit { layout.has_output_misfit(misfit, size, out.size) }
   claim if fails { out == old out } else { out[size..] == (old out)[size..] }
   claim if succeeds { @has_rows(first_row, row_count, format, out[..size]) }
   claim never panics
@@ -228,6 +232,7 @@ pub fn Page.convert_rows_on_one_core(
   spec size = @plane_count(format) * (row_count * layout.stride())
 
   claim succeeds == (layout.row_size() <= layout.stride() and size <= out.size)
+  claim if fails misfit { layout.has_output_misfit(misfit, size, out.size) }
   claim if fails { out == old out } else { out[size..] == (old out)[size..] }
   claim if succeeds { @has_rows(first_row, row_count, format, out[..size]) }
   claim never panics
