@@ -83,6 +83,7 @@ These hold for every width, height, depth, bit order, padding and orientation, a
 - **Only a misfit is refused.** `Page.new` accepts a layout exactly when its rows don't overlap and its dots lie inside the bytes. `convert_rows` fails exactly when the stride or the buffer is too small, and then writes nothing. Otherwise it leaves the rest of the buffer alone. `convert` and `bands` fail only if the stride is too small, or what they may keep is over 2^56 bytes.
 - **A `Misfit` has the right case and numbers.** The size that it says is needed is the least that would do.
 - **No call panics,** unless it asks for a row or a plane that doesn't exist.
+- **No conversion hangs.** Each call that converts comes to an end, and so does a loop over the bands.
 - **`bands` keeps no more** than Speed and memory says.
 - **These never allocate,** in a native build: `Page.new`, `turned`, `convert_rows_on_one_core`, `advance_on_one_core` and a band's `plane`. `convert_rows` and `advance` run the same code as their twins, up to where a job is shared. From there on, it's proved of the work that each core is given, and only tested of the loops that hand it out.
 

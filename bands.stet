@@ -70,6 +70,7 @@ pub fn Page.bands(self, band_height: PositiveSize, format: Format = Format {}) -
   // It keeps one band, or else no more than README.md says.
   claim if succeeds { result.batch.size <= max(band_height * row, limit) }
   claim never panics
+  claim terminates
 
   // Thin bands are converted several at a time, which reads less and keeps more cores busy.
   row_size = max(1, @plane_count(format) * @output_layout(format).stride())
@@ -89,6 +90,7 @@ pub fn Bands.advance(edit self) -> Bool {
   claim @is_of(old @page, old @band_height, old @format)
   claim @batch.size <= (old @batch).size
   claim never panics
+  claim terminates
 
   @advance_on<all_cores>()
 }
@@ -101,6 +103,7 @@ pub fn Bands.advance_on_one_core(edit self) -> Bool {
   claim @is_of(old @page, old @band_height, old @format)
   claim @batch.size <= (old @batch).size
   claim never panics
+  claim terminates
   claim never allocates
 
   @advance_on<one_core>()

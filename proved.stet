@@ -94,6 +94,7 @@ pub fn join_bands(
   number: Size,
 ) -> (List<u8>, Bitmap) {
   claim if succeeds { result.0 == result.1.plane(number) }
+  claim terminates
 
   whole = page.convert(format)
   (plane, stride) = (whole.plane(number), whole.layout.stride())
@@ -101,6 +102,7 @@ pub fn join_bands(
   loop {
     invariant joined.size == (bands.first_row + bands.row_count) * stride <= plane.size
       and joined == plane[..joined.size]
+    decreases page.height() - bands.first_row - bands.row_count
 
     if not bands.advance() { break }
     band = bands.plane(number)

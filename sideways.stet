@@ -189,6 +189,7 @@ pub fn Page.convert(self, format: Format = Format {}) -> Bitmap fails Misfit {
 
   claim if succeeds { @has_rows(0, @height(), format, result.bytes) }
   claim never panics
+  claim terminates
 
   var bytes = List.filled(@output_size(@height(), format), u8(0))
   @write_rows<all_cores>(0, @height(), edit bytes, format)
@@ -213,6 +214,7 @@ pub fn Page.convert_rows(
   claim if fails { out == old out } else { out[size..] == (old out)[size..] }
   claim if succeeds { @has_rows(first_row, row_count, format, out[..size]) }
   claim never panics
+  claim terminates
 
   @try_rows<all_cores>(first_row, row_count, edit out, format)
 }
@@ -236,6 +238,7 @@ pub fn Page.convert_rows_on_one_core(
   claim if fails { out == old out } else { out[size..] == (old out)[size..] }
   claim if succeeds { @has_rows(first_row, row_count, format, out[..size]) }
   claim never panics
+  claim terminates
   claim never allocates
 
   @try_rows<one_core>(first_row, row_count, edit out, format)
