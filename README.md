@@ -49,14 +49,14 @@ from row 2: low 00010000, high 00000000
 - A `Layout` has a `width` and `height` in dots, a `depth` (`:one`, `:two` or `:four`), an `order` (`:msb_first` by default, or `:lsb_first`) and a `padding` (`:tight` by default, `:align(bytes)` or `:stride(bytes)`).
 - A step is an `Orientation`: `:upright`, `:turn_right` (clockwise), `:half_turn`, `:turn_left`, `:flip_left_right`, `:flip_top_bottom`, `:transpose` or `:transverse`. `a.then(b)`, `a.inverse()` and `Orientation.of_chain(steps)` work without a page.
 - A `Format` gives the result's `order` and `padding`. By default it keeps the page's order, and is tight. With `is_planar: true`, the result is split into planes of one bit per dot, which lie one after another, lowest bit first.
-- A layout that doesn't fit its buffer fails with a `Misfit`. Asking for a row or a plane that doesn't exist panics.
+- A layout that doesn't fit its buffer fails with a `Misfit`. Asking for a row or a plane that doesn't exist panics. So does a negative size, or a band height or an alignment of zero, which their types rule out.
 
-`convert` allocates its result. To reuse a buffer, call `convert_rows`. If your code has to prove `claim never allocates`, call `convert_rows_on_one_core` and `advance_on_one_core`, which give the same results without the other cores.
+`convert` allocates its result and `bands` its buffer, and either stops the program if memory runs out. So if a size or a padding comes from outside, check `page.output_size(page.height(), format)` first. To reuse a buffer, call `convert_rows`. If your code has to prove `claim never allocates`, call `convert_rows_on_one_core` and `advance_on_one_core`, which give the same results without the other cores.
 
 ## Speed and memory
 Masked swaps transpose tiles that are one word wide, eight at a time (swaps.stet). The tiles are arranged in blocks that are up to two cache lines wide (blocks.stet). A turn, a flip, a change of bit order and a split all happen in a single pass over the page.
 
-A call that reads 64 KB or more shares its work among the cores (sharing.stet). To limit that, set `STET_CORES` or call `cores.at_most`. The result is the same on any number.
+A call that reads 64 KB or more shares its work among the cores (sharing.stet). In a server's request, Stet keeps it on one. To limit it elsewhere, set `STET_CORES` or call `cores.at_most`. The result is the same on any number.
 
 - **Give `convert_rows` many rows of a quarter turn, or use `bands`.** Each call visits every row of the source, and reaches full speed at 4,096 rows at one bit per dot, 2,048 at two and 1,024 at four.
 - **`bands` is fast at any height,** since it converts several bands at once. For a quarter turn it keeps up to that many rows, which is 29 MB for an A0 page at 1200 dpi. If they'd take over 32 MB, it keeps as few as an eighth of them. For other pages it keeps up to 512 KB. It always keeps at least one band.
@@ -80,9 +80,9 @@ These hold for every width, height, depth, bit order, padding and orientation, a
 - **A chain has the effect of its steps.** It reduces to one orientation, which takes every dot to the same place as the steps would. A step and its inverse reduce to none.
 - **Four quarter turns give back every dot,** whether they're chained or each one moves the data.
 - **The bands, laid end to end, are the whole result,** byte for byte in each plane. They stop only at the bottom of the page.
-- **Only a misfit is refused.** `Page.new` accepts a layout exactly when its rows don't overlap and its dots lie inside the bytes. `convert_rows` fails exactly when the stride or the buffer is too small, and then writes nothing. Otherwise it leaves the rest of the buffer alone. `convert` and `bands` fail only if the stride is too small, or what they may keep is over 2^56 bytes.
+- **Only a misfit is refused.** `Page.new` accepts a layout exactly when its stride holds a row, and the bytes hold everything but the last row's padding. `convert_rows` fails exactly when the stride or the buffer is too small, and then writes nothing. Otherwise it leaves the rest of the buffer alone. `convert` and `bands` fail only if the stride is too small, or what they may keep is over 2^56 bytes.
 - **A `Misfit` has the right case and numbers.** The size that it says is needed is the least that would do.
-- **No call panics,** unless it asks for a row or a plane that doesn't exist.
+- **No call panics,** unless it asks for a row or a plane that doesn't exist, or a number is outside its type.
 - **No conversion hangs.** Each call that converts comes to an end, and so does a loop over the bands.
 - **`bands` keeps no more** than Speed and memory says.
 - **These never allocate,** in a native build: `Page.new`, `turned`, `convert_rows_on_one_core`, `advance_on_one_core` and a band's `plane`. `convert_rows` and `advance` run the same code as their twins, up to where a job is shared. From there on, it's proved of the work that each core is given, and only tested of the loops that hand it out.
@@ -90,11 +90,12 @@ These hold for every width, height, depth, bit order, padding and orientation, a
 The claims are on the calls in sideways.stet and bands.stet, and those about several calls are in proved.stet. The files in proofs/ only help the prover.
 
 ### Where the proofs stop
-- They take some things as definitions: where a dot is in the bytes (dots.stet), where each step takes it (`moved` in orientation.stet), and the layout and the number of planes that a `Format` asks for (`output_layout` and `plane_count`). Tests check those against a model and against pages that were worked by hand.
+- They take some things as definitions: how many bits a dot has (`Depth`), where it is in the bytes (dots.stet), where each step takes it (`moved` in orientation.stet), and the defaults of a `Layout` and a `Format`. Tests check those against a model and against pages that were worked by hand.
 - They assume that a parallel loop gives a plain loop's result. It's the compiler that keeps two cores from writing the same byte.
 - They're about the source code, and not the machine code that it's built into.
 - They don't cover running out of memory or stack, or how long a call takes.
-- Many bounds checks are still made at run time, though none can fail. That's also why your own `must not panic` rejects the calls that convert. Write `claim never panics` on your function instead, which can be proved.
+- Many bounds checks are still made at run time, though none can fail.
+- Your own `must not panic` rejects the calls that convert (NOTES.md says why). Write `must only panic explicitly`, and `claim never panics` on your function, which can be proved.
 
 ## What's only tested
 - `convert_rows` and `advance` take nothing from the heap while they share a job. test/heap.sh counts that on real threads. It leaves out Stet's runtime, which allocates when it first starts them.

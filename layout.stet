@@ -84,7 +84,7 @@ internal fn total_size(count: Size, size: Size) -> Size fails Misfit {
   Size.of(product) else fail :too_large
 }
 
-// Whether its rows don't overlap, and `size` bytes hold all of their dots.
+// Whether its stride holds a row, and `size` bytes hold everything but the last row's padding.
 pub spec fn Layout.fits(self, size: Int) -> Bool {
   @row_size() <= @stride() and (@height == 0 or (@height - 1) * @stride() + @row_size() <= size)
 }
@@ -101,8 +101,7 @@ pub spec fn Layout.has_source_misfit(self, misfit: Misfit, given: Int) -> Bool {
   }
 }
 
-// The same, for rows of a result that take `needed` bytes. `given` is none if they go to new
-// memory.
+// The same, for rows of a result that take `needed` bytes. `given` is none for new memory.
 pub spec fn Layout.has_output_misfit(self, misfit: Misfit, needed: Int, given: Size?) -> Bool {
   match misfit {
     :stride_too_small(size) => size.given == @stride() < @row_size() == size.needed

@@ -16,6 +16,17 @@ test "rows can't overlap" {
   expect Page.new([1, 2, 3, 4], layout) fails :stride_too_small(Shortfall { needed: 2, given: 1 })
 }
 
+test "a stride has to hold a row, even if there's no second row to overlap" {
+  layout = Layout { width: 9, height: each(0, 1), depth: :one, padding: :stride(1) }
+  expect Page.new([1, 2], layout) fails :stride_too_small(Shortfall { needed: 2, given: 1 })
+}
+
+test "rows with no dots still need the padding between them" {
+  layout = Layout { width: 0, height: 3, depth: :one, padding: :stride(2) }
+  expect Page.new([1, 2, 3, 4], layout) succeeds
+  expect Page.new([1, 2, 3], layout) fails :source_too_small(Shortfall { needed: 4, given: 3 })
+}
+
 test "a page keeps its turns as one orientation" {
   bytes: List<u8> = [0, 0]
   page = Page.new(bytes, Layout { width: 3, height: 2, depth: :one })
