@@ -19,7 +19,7 @@
 ## Other rules
 - A result's padding is all zeros, both the spare bits and the spare bytes. So `convert_rows` overwrites each row's whole stride, and can't paint into a window of a wider picture.
 - A source's last row needn't have its padding bytes, and any bytes after it are ignored. So a source can be a window on a larger page, if it starts on a byte.
-- A `Bitmap` that a caller builds finds its planes by its layout, and ignores any bytes after them. A plane that isn't all there, padding included, doesn't exist.
+- A `Bitmap` that a caller builds finds its planes by its layout, and ignores any bytes after them. If its bytes end early, so does the plane.
 - A page may have a width or a height of zero. Its stride still has to hold a row, and its bytes the padding between its rows.
 - Splitting a page of one bit per dot gives one plane.
 - A result always goes to other memory. Nothing is converted in place.

@@ -95,7 +95,7 @@ The claims are on the calls in sideways.stet and bands.stet, and those about sev
 - They're about the source code, and not the machine code that it's built into.
 - They don't cover running out of memory or stack, or how long a call takes.
 - Many bounds checks are still made at run time, though none can fail.
-- Your own `must not panic` rejects the calls that convert (NOTES.md says why). Write `must only panic explicitly`, and `claim never panics` on your function, which can be proved.
+- Your own `must not panic` rejects the calls that convert (NOTES.md says why). Write `claim never panics` on your function instead, which can be proved. slow/importer.sh checks that.
 
 ## What's only tested
 - `convert_rows` and `advance` take nothing from the heap while they share a job. test/heap.sh counts that on real threads. It leaves out Stet's runtime, which allocates when it first starts them.

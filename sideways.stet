@@ -288,14 +288,18 @@ fn Page.write_rows<cores>(self, first_row: Size, row_count: Size, edit out: [u8]
 // A converted page, which owns its bytes. Each plane has the same layout.
 pub data Bitmap { layout: Layout, plane_count: Size = 1, bytes: List<u8> }
 
-// One of the planes, all of which has to be in `bytes`. Any bytes after the last are ignored.
+// One of the planes, as far as `bytes` goes. As with a source, any bytes after the last are
+// ignored, and its last row needn't have its padding.
 pub fn Bitmap.plane(self, number: Size) -> [u8] {
-  require number < @plane_count, @layout.height * @layout.stride() <= @bytes.size / (number + 1)
+  require number < @plane_count
 
   spec size = @layout.height * @layout.stride()
 
-  claim result.size == size and result == @bytes[number * size..][..size]
+  claim result == @bytes[min(number * size, @bytes.size)..min(number * size + size, @bytes.size)]
   claim never panics
 
-  @bytes.chunk(number, @layout.height * @layout.stride())
+  // A caller's layout may be far larger than its bytes.
+  plane_size = Size(min(i128(@layout.height) * @layout.stride(), @bytes.size))
+  start = Size(min(i128(number) * plane_size, @bytes.size))
+  @bytes[start..].first_items(plane_size)
 }

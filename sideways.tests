@@ -1,5 +1,4 @@
 import sim
-import tasks
 import ./model
 
 test "a page needs all of its dots, but not its last row's padding" {
@@ -241,12 +240,11 @@ test "a bitmap finds its planes in a buffer that has bytes to spare" {
   expect bitmap.plane(0) == [0b1100_0000]
 }
 
-test "a bitmap doesn't hand out a plane that's cut short" {
-  layout = Layout { width: 8, height: 2, depth: :one }
-  bitmap = Bitmap { layout, plane_count: 2, bytes: [1, 2, 3] }
-  expect bitmap.plane(0) == [1, 2]
-  sim.allow_panics(1)
-  expect tasks.isolated(() => bitmap.plane(1).size) fails
+test "a bitmap finds its planes if its last row has no padding" {
+  layout = Layout { width: 8, height: 2, depth: :one, padding: :stride(2) }
+  bitmap = Bitmap { layout, plane_count: 2, bytes: [1, 0, 2, 0, 3, 0, 4] }
+  expect bitmap.plane(0) == [1, 0, 2, 0]
+  expect bitmap.plane(1) == [3, 0, 4]
 }
 
 fn expect_model_planes(layout: Layout, seed: u64, format: Format) {
