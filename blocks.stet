@@ -165,7 +165,7 @@ inline fn Corner.of<bits>(job: Job) -> Corner {
   (plane_count, stride) = (job.plane_count(), job.target.stride())
   proof grid.row_is_inside(stride, 0, job.target.height)
   first_column = first_source_column(job) * plane_count
-  (source_top, source_step) = job.source_rows(0)
+  (source_top, source_step) = job.source_rows(job.first_column)
   (target_top, target_step) = if job.orientation.reverses_x {
     (job.plane_size() - stride, -stride)
   } else {
@@ -192,7 +192,7 @@ inline fn Corner.block<bits>(
   claim is_block(job, column, x, result.0, result.1) and result.1.columns == width
 
   proof block_fits(job, 1 << 48, column, width, x, 1)
-  prove @source_top + x * @source_step == job.source_start(x)
+  prove @source_top + x * @source_step == job.source_start(job.first_column + x)
   prove @target_top + column / @plane_count * @target_step == target_start(job, column)
   per_byte = 8 / bits
   window = Window {

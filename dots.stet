@@ -26,22 +26,3 @@ pub spec fn column_at(i: Int, k: Int, bits: Int, order: BitOrder) -> Int {
     :msb_first => (8 * i + 7 - k) / bits
   }
 }
-
-// A dot is the same in a window that leaves out the first `top` rows.
-pub proof fn window_has_dot(
-  bytes: [u8],
-  layout: Layout,
-  window: Layout,
-  top: Int,
-  x: Int,
-  y: Int,
-  bit: Int,
-) {
-  require window.depth == layout.depth,
-    window.order == layout.order,
-    window.stride() == layout.stride()
-  require 0 <= top * layout.stride() <= bytes.size, x >= 0, y >= 0
-
-  claim has_dot_bit(bytes[top * layout.stride()..], window, x, y, bit)
-    == has_dot_bit(bytes, layout, x, top + y, bit)
-}

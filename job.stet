@@ -5,8 +5,15 @@ import ./layout { BitOrder, Depth, Layout }
 import ./orientation { Orientation }
 import ./planes
 
-// Asks for `target.height` rows of the turned page, from `first_row` on. Neither layout is empty.
-pub data Job { source: Layout, orientation: Orientation, first_row: Size, target: Layout }
+// Asks for a rectangle of the turned source, which is the size of the target and has its top left
+// dot at (`first_column`, `first_row`). Neither layout is empty.
+pub data Job {
+  source: Layout,
+  orientation: Orientation,
+  first_column: Size = 0,
+  first_row: Size,
+  target: Layout,
+}
 
 // The distance from one row to the next. It's negative if the rows are taken upward.
 pub type RowStep = Int where -(1 << 56) <= it <= 1 << 56
@@ -23,7 +30,7 @@ pub fn Job.plane_size(self) -> Size {
 // How many words of each source row hold the job's dots, if the source's columns become its rows.
 pub fn Job.words_across(self) -> Size { (@target.height * @source.depth.bits).ceil_div(64) }
 
-// Whether it asks for rows that the turned page has, and a source of this size holds all its dots.
+// Whether it asks for dots that the turned source has, and this many bytes hold that source.
 pub spec fn Job.can_read(self, source_size: Int) -> Bool {
   (width, height) = if @orientation.swaps_axes {
     (@source.height, @source.width)
@@ -31,8 +38,9 @@ pub spec fn Job.can_read(self, source_size: Int) -> Bool {
     (@source.width, @source.height)
   }
 
-  @target.width == width > 0
+  @target.width > 0
     and @target.height > 0
+    and @first_column + @target.width <= width
     and @first_row + @target.height <= height
     and (@target.depth == @source.depth or @target.depth is :one)
     and @target.row_size() <= @target.stride()
@@ -72,19 +80,37 @@ pub fn Job.has_room(self, source_size: Size, target_size: Size) -> Bool {
 }
 
 // What's left of a job when its rows and its padding are left out.
-pub spec data Goal { source: Layout, orientation: Orientation, depth: Depth, order: BitOrder }
-
-pub spec fn Job.goal(self) -> Goal {
-  Goal { source: @source, orientation: @orientation, depth: @target.depth, order: @target.order }
+pub spec data Goal {
+  source: Layout,
+  orientation: Orientation,
+  first_column: Int,
+  width: Int,
+  depth: Depth,
+  order: BitOrder,
 }
 
-// Whether the turned page's dot at (x, y) has the bit that's worth 2^bit. Padding has none.
+pub spec fn Job.goal(self) -> Goal {
+  Goal {
+    source: @source,
+    orientation: @orientation,
+    first_column: @first_column,
+    width: @target.width,
+    depth: @target.depth,
+    order: @target.order,
+  }
+}
+
+// Whether dot `x` of the result's row `y` has the bit that's worth 2^bit. Padding has none.
 pub spec fn Goal.has_dot_bit(self, bytes: [u8], x: Int, y: Int, bit: Int) -> Bool {
-  (across, down) = if @orientation.swaps_axes { (y, x) } else { (x, y) }
+  (across, down) = if @orientation.swaps_axes {
+    (y, @first_column + x)
+  } else {
+    (@first_column + x, y)
+  }
+
   source_x = if @orientation.reverses_x { @source.width - 1 - across } else { across }
   source_y = if @orientation.reverses_y { @source.height - 1 - down } else { down }
-  x < (if @orientation.swaps_axes { @source.height } else { @source.width })
-    and dots.has_dot_bit(bytes, @source, source_x, source_y, bit)
+  x < @width and dots.has_dot_bit(bytes, @source, source_x, source_y, bit)
 }
 
 // Bit `k` of byte `i` in row `y` of one of the result's planes.
@@ -167,39 +193,15 @@ pub fn Job.rows(self, first: Size, count: Size) -> Job {
 }
 
 // The part of the job that makes up to `size` bytes of each row, from byte `first` on, as rows of
-// that size. It's returned with the offset at which its source starts.
-pub fn Job.columns(self, first: Size, size: Size) -> (Job, Size) {
-  proved require @can_read(1 << 48), @orientation.swaps_axes, first < @target.row_size(), size > 0
-  claim never panics
-  claim every bytes_size: Size {
-    if @can_read(bytes_size) {
-      result.1 <= bytes_size and result.0.can_read(bytes_size - result.1)
-    }
-  }
-
-  claim @has_piece(first, size, result.0, result.1)
+// that size.
+pub fn Job.columns(self, first: Size, size: Size) -> Job {
+  proved require @can_read(1 << 48), first < @target.row_size()
 
   per_byte = 8 / @target.depth.bits
   x = first * per_byte
   width = min(size * per_byte, @target.width - x)
-  top = if @orientation.reverses_y { @source.height - x - width } else { x }
-  proof grid.lies_between(@source.stride(), top, @source.height - 1)
-  proof grid.lies_between(@source.stride(), top + width - 1, @source.height - 1)
-  source = Layout { ..@source, height: width }
   target = Layout { ..@target, width, padding: :stride(size) }
-  (Job { ..self, source, target }, top * @source.stride())
-}
-
-pub spec fn Job.has_piece(self, first: Int, size: Size, piece: Job, start: Int) -> Bool {
-  per_byte = 8 / @target.depth.bits
-  (x, width) = (first * per_byte, piece.target.width)
-  piece.first_row == @first_row
-    and piece.orientation == @orientation
-    and piece.source == Layout { ..@source, height: width }
-    and piece.target == Layout { ..@target, width, padding: :stride(size) }
-    and width == min(size * per_byte, @target.width - x)
-    and start
-      == (if @orientation.reverses_y { @source.height - x - width } else { x }) * @source.stride()
+  Job { ..self, first_column: @first_column + x, target }
 }
 
 // Where the source's row starts that's read after `skipped` others, and the distance to the next.

@@ -60,6 +60,17 @@ pub fn Picture.turned(self, orientation: Orientation) -> Picture {
   Picture { width, height, dots }
 }
 
+pub fn Picture.cropped(self, left: Size, top: Size, width: Size, height: Size) -> Picture {
+  require left + width <= @width, top + height <= @height
+
+  var dots = List<u8>()
+  for y in top..top + height {
+    for x in left..left + width { dots.push(@dots[y * @width + x]) }
+  }
+
+  Picture { width, height, dots }
+}
+
 // The picture of each dot's bit that's worth 2^number.
 pub fn Picture.plane(self, number: Int) -> Picture {
   Picture { width: @width, height: @height, dots: @dots.map(dot => (dot >> number) & 1) }
@@ -106,5 +117,6 @@ test "the model, worked by hand" {
   picture = unpack([0b01_10_11_11, 0b00_00_10_11], layout)
   expect picture.dots == [1, 2, 3, 0, 0, 2]
   expect picture.turned(:turn_right) == Picture { width: 2, height: 3, dots: [0, 1, 0, 2, 2, 3] }
+  expect picture.cropped(1, 1, 2, 1) == Picture { width: 2, height: 1, dots: [0, 2] }
   expect picture.pack(Layout { ..layout, order: :lsb_first }) == [0b00_11_10_01, 0b00_10_00_00]
 }

@@ -1,5 +1,5 @@
 // Converts a page whose rows stay rows: a copy, a flip or a half turn. Each line of a row is
-// mirrored, reordered and split in registers, so the page is read and written just once.
+// slid, mirrored, reordered and split in registers, so the page is read and written just once.
 
 part proofs/rows
 
@@ -18,7 +18,7 @@ import ./swaps { swap_neighbors }
 const prefetch_distance = 2048
 
 // Moves each byte's dots to the right, and fills the gap from the byte before it. A row is slid
-// over its padding bits before it's mirrored, or they would come out at the left edge.
+// until the dot that will come first is at the edge of a byte.
 data Slide { own_bits: u64, own_rotation: Int, neighbor_rotation: Int }
 
 // How far up a byte each of its bits is fetched from. It's negative if the lowest bit comes first.
@@ -59,7 +59,7 @@ inline fn Slide.apply(self, word: u64, before: u64) -> u64 {
 }
 
 // What's done to every line of a job.
-data Recipe { is_mirrored: Bool, slide: Slide, field_size: Int, order: BitOrder }
+data Recipe { is_mirrored: Bool, is_slid: Bool, slide: Slide, field_size: Int, order: BitOrder }
 
 pub fn convert(
   job: Job,
@@ -94,10 +94,10 @@ simd fn convert_lines<n>(
   claim never panics
   claim job.has_all_lines(bytes, ones, twos, fours, eights, job.target.height)
 
-  (source_size, stride) = (job.source.row_size(), job.target.stride())
+  ((offset, source_size), stride) = (source_bytes(job), job.target.stride())
   (first_start, row_step) = job.source_rows(job.first_row)
   (recipe, last_mask) = (recipe_for(job), last_line_mask(job.target))
-  last = (source_size - 1) / (n * line_size)
+  last = (job.target.row_size() - 1) / line_size
   (span, last_size) = ((last + 1) * line_size, min(line_size, stride - last * line_size))
 
   // A later row is fetched meanwhile, in the direction that the rows go, even if it's to be read in
@@ -120,7 +120,7 @@ simd fn convert_lines<n>(
     proof jobs.source_row_fits(job, bytes.size, job.first_row + y)
     proof grid.row_is_inside(stride, y, job.target.height)
     prove first_start + y * row_step == job.source_start(job.first_row + y)
-    (row_start, start) = (first_start + y * row_step, y * stride)
+    (row_start, start) = (first_start + y * row_step + offset, y * stride)
     (row, ahead) = (bytes[row_start..][..source_size], row_start + lead)
     edit a = ones[start..][..stride]
     edit b = if n >= 2 { twos[start..][..stride] } else { twos[..0] }
@@ -183,6 +183,8 @@ inline fn convert_step<n>(source: [u8], recipe: Recipe) -> [Line; 4] {
   for i in 0..n {
     lines[i] = if recipe.is_mirrored {
       mirror(source[(n - 1 - i) * line_size..], recipe.slide)
+    } else if recipe.is_slid {
+      slide_line(source[i * line_size..], recipe.slide)
     } else {
       line_of(source[i * line_size..])
     }
@@ -254,12 +256,39 @@ inline fn store_lines<n>(
   }
 }
 
+// Where the job's dots start and end in a row of the source, in bits.
+fn source_bits(job: Job) -> (Int, Int) {
+  width = job.target.width
+  left = if job.orientation.reverses_x {
+    job.source.width - job.first_column - width
+  } else {
+    job.first_column
+  }
+
+  (left * job.source.depth.bits, (left + width) * job.source.depth.bits)
+}
+
+// The offset and the size of the bytes that hold those bits.
+fn source_bytes(job: Job) -> (Size, Size) {
+  proved require job.first_column + job.target.width <= job.source.width
+
+  (start, end) = source_bits(job)
+  (start / 8, (end + 7) / 8 - start / 8)
+}
+
+// How many bits each row is slid by.
+fn slide_count(job: Job) -> Int {
+  (start, end) = source_bits(job)
+  (if job.orientation.reverses_x { -end } else { -start }).floor_mod(8)
+}
+
 fn recipe_for(job: Job) -> Recipe {
   claim result.is_for(job)
 
   Recipe {
     is_mirrored: job.orientation.reverses_x,
-    slide: slide_for(job.source),
+    is_slid: slide_count(job) > 0,
+    slide: slide_for(slide_count(job), job.source.order),
     field_size: reversed_field_size(job),
     order: job.target.order,
   }
@@ -268,13 +297,12 @@ fn recipe_for(job: Job) -> Recipe {
 // The number of padding bits in a row's last byte of dots.
 fn spare_bits(layout: Layout) -> Int { (-layout.width * layout.depth.bits).floor_mod(8) }
 
-fn slide_for(source: Layout) -> Slide {
+fn slide_for(count: Int, order: BitOrder) -> Slide {
+  proved require 0 <= count < 8
   claim result.is_valid()
-  claim result.distance()
-    == if source.order is :msb_first { spare_bits(source) } else { -spare_bits(source) }
+  claim result.distance() == if order is :msb_first { count } else { -count }
 
-  count = spare_bits(source)
-  match source.order {
+  match order {
     :msb_first => Slide {
       own_bits: in_every_byte(0xff >> count),
       own_rotation: 64 - count,
@@ -324,7 +352,23 @@ fn reversed_field_size(job: Job) -> Int {
   if job.orientation.reverses_x == is_reordered { 8 } else { job.source.depth.bits }
 }
 
-// Slides the line that starts one byte into `source`, and reverses its bytes.
+// Slides the line that starts one byte into `source`.
+inline fn slide_line(source: [u8], slide: Slide) -> Line {
+  proved require source.size > line_size, slide.is_valid()
+  claim every i in 0..line_size {
+    every k in 0..8 {
+      line_bit(result, i, k) == bit_at(source, slide.origin(i + 1, k))
+    }
+  }
+
+  (before, line) = (line_of(source), line_of(source[1..]))
+  var slid = blank_line
+  for k in 0..8 { slid[k] = slide.apply(line[k], before[k]) }
+  proof bits_are_in_words(slid)
+  slid
+}
+
+// Slides that line, and reverses its bytes.
 inline fn mirror(source: [u8], slide: Slide) -> Line {
   proved require source.size > line_size, slide.is_valid()
   claim every i in 0..line_size {
@@ -333,18 +377,8 @@ inline fn mirror(source: [u8], slide: Slide) -> Line {
     }
   }
 
-  (before, line) = (line_of(source), line_of(source[1..]))
-  var slid = blank_line, mirrored = blank_line
-  for k in 0..8 { slid[k] = slide.apply(line[k], before[k]) }
-
-  prove every i in 0..line_size {
-    every k in 0..8 {
-      line_bit(slid, i, k) == bit_at(source, slide.origin(i + 1, k))
-    }
-  } by {
-    bits_are_in_words(slid)
-  }
-
+  slid = slide_line(source, slide)
+  var mirrored = blank_line
   for k in 0..8 { mirrored[k] = slid[7 - k].swap_bytes() }
   prove every i in 0..line_size {
     line_byte(mirrored, i) == line_byte(slid, line_size - 1 - i)

@@ -34,3 +34,26 @@ test "a row that's split in pieces has no seams" {
     }
   }
 }
+
+test "a row can start and end anywhere in a byte, on either side of a line's end" {
+  orientation = each(Orientation.upright, :half_turn)
+  (depth, order, target_order) = (each(Depth.all), each(BitOrder.all), each(BitOrder.all))
+  target_depth = each(depth, Depth.one)
+  line_width = 8 * line_size / target_depth.bits
+  source = Layout { width: line_width + 8, height: 2, depth, order }
+  bytes = model.noise(source)
+  turned = model.unpack(bytes, source).turned(orientation)
+  for first_column in 0..8 {
+    for width in [1, line_width - 1, line_width, line_width + 1] {
+      target = Layout { width, height: 2, depth: target_depth, order: target_order }
+      job = Job { source, orientation, first_column, first_row: 0, target }
+      var out = List.filled(job.plane_count() * target.size(), u8(0xff))
+      sharing.convert(job, bytes, edit out)
+      cropped = turned.cropped(first_column, 0, width, 2)
+      for plane in 0..job.plane_count() {
+        picture = if target_depth == depth { cropped } else { cropped.plane(plane) }
+        expect out.chunk(plane, target.size()) == picture.pack(target)
+      }
+    }
+  }
+}

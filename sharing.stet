@@ -11,7 +11,7 @@ import ./blocks
 import ./dots
 import ./grid { offset_of, row_of }
 import ./job as jobs { Job }
-import ./layout { Depth, PositiveSize }
+import ./layout { Depth, Layout, PositiveSize }
 import ./lines { line_size }
 import ./orientation { Orientation }
 import ./planes
@@ -78,9 +78,9 @@ fn work_size(job: Job) -> Int {
   claim never allocates
 
   if job.orientation.swaps_axes {
-    job.source.height * 8 * job.words_across()
+    job.target.width * 8 * job.words_across()
   } else {
-    job.target.height * job.source.row_size()
+    job.target.height * Layout { ..job.source, width: job.target.width }.row_size()
   }
 }
 
@@ -267,9 +267,9 @@ fn make_piece(job: Job, round: Round, k: Size, bytes: [u8], edit out: [u8]) {
   claim never allocates
   claim every at in 0..out.size { round.is_right(job, bytes, k * out.size + at, out[at]) }
 
-  (piece, start) = job.columns(round.left + k * round.width, round.width)
-  convert_here(piece, bytes[start..], edit out)
-  proof piece_is_right(job, bytes, round, k, piece, start, out)
+  piece = job.columns(round.left + k * round.width, round.width)
+  convert_here(piece, bytes, edit out)
+  proof piece_is_right(job, bytes, round, k, piece, out)
 }
 
 fn paste_pieces(pieces: [u8], round: Round, stride: PositiveSize, edit out: [u8]) {

@@ -1,16 +1,16 @@
-import ./layout { BitOrder, Layout }
+import ./layout { BitOrder }
 import ./model
 
 type Side = Int where 1 <= it <= 90
 
-// All of a generated job but its page's size. It asks for the page's rows from some point on.
+// All of a generated job but its page's size. It asks for the page's dots from some corner on.
 data Sample {
   depth: Depth,
   orders: (BitOrder, BitOrder),
   alignment: Side,
   orientation: Orientation,
   is_planar: Bool,
-  skipped: u8,
+  skipped: (u8, u8),
 }
 
 fn Sample.job(self, source_width: Size, source_height: Size) -> Job {
@@ -21,26 +21,28 @@ fn Sample.job(self, source_width: Size, source_height: Size) -> Job {
     (source_width, source_height)
   }
 
-  first_row = Int(@skipped) % height
+  (first_column, first_row) = (Int(@skipped.0) % width, Int(@skipped.1) % height)
   target = Layout {
-    width,
+    width: width - first_column,
     height: height - first_row,
     depth: if @is_planar { :one } else { @depth },
     order: @orders.1,
     padding: :align(@alignment),
   }
 
-  Job { source, orientation: @orientation, first_row, target }
+  Job { source, orientation: @orientation, first_column, first_row, target }
 }
 
 fn expect_model_result(job: Job, work: fn([u8], edit [u8])) {
   bytes = model.noise(job.source)
   var out = List.filled(job.plane_count() * job.plane_size(), u8(0xff))
   work(bytes, edit out)
-  turned = model.unpack(bytes, job.source).turned(job.orientation)
+  turned = model.unpack(bytes, job.source)
+    .turned(job.orientation)
+    .cropped(job.first_column, job.first_row, job.target.width, job.target.height)
   for number in 0..job.plane_count() {
     picture = if job.plane_count() == 1 { turned } else { turned.plane(number) }
-    expect out.chunk(number, job.plane_size()) == picture.pack(job.target, job.first_row)
+    expect out.chunk(number, job.plane_size()) == picture.pack(job.target)
   }
 }
 
@@ -86,7 +88,7 @@ test "jobs that are large enough to share match the model" {
     alignment: 4,
     orientation,
     is_planar: each(false, true),
-    skipped: 1,
+    skipped: (each(0, 1), 1),
   }
 
   job = sample.job(width, height)

@@ -19,8 +19,8 @@ proof fn block_fits(job: Job, size: Int, column: Int, width: Int, x: Int, height
   spec last_source = size - job.source.row_size()
   spec last_target = (job.target.height - 1) * job.target.stride()
 
-  claim 0 <= job.source_start(x) <= last_source
-  claim 0 <= job.source_start(x + height - 1) <= last_source
+  claim 0 <= job.source_start(job.first_column + x) <= last_source
+  claim 0 <= job.source_start(job.first_column + x + height - 1) <= last_source
   claim 0 <= target_start(job, column) <= last_target
   claim 0 <= target_start(job, column + width - 1) <= last_target
 }
@@ -112,7 +112,7 @@ spec fn Corner.is_for(self, job: Job) -> Bool {
   opaque
 
   (bits, stride) = (job.target.depth.bits, job.target.stride())
-  @source_top == job.source_start(0)
+  @source_top == job.source_start(job.first_column)
     and @source_step
       == (if job.orientation.reverses_y { -job.source.stride() } else { job.source.stride() })
     and @target_top
@@ -135,7 +135,8 @@ spec fn is_block(job: Job, column: Int, x: Int, window: Window, place: Placement
     and column % (64 / bits) == 0
     and 0 <= x < job.target.width
     and x % (line_bits / bits) == 0
-    and window.start == job.source_start(x) + (left_edge(job) + column) / per_byte
+    and window.start
+      == job.source_start(job.first_column + x) + (left_edge(job) + column) / per_byte
     and window.step
       == (if job.orientation.reverses_y { -job.source.stride() } else { job.source.stride() })
     and window.rows == min(line_bits / bits, job.target.width - x)
@@ -350,10 +351,10 @@ proof fn byte_is_right(
       and 0 <= row < line_bits / bits
 
     if row < window.rows {
-      jobs.source_row_fits(job, bytes.size, x + row)
+      jobs.source_row_fits(job, bytes.size, job.first_column + x + row)
       column_is_dot(job, column, plane, y)
       prove window.start + row * window.step
-        == job.source_start(x + row) + (left_edge(job) + column) / (8 / bits)
+        == job.source_start(job.first_column + x + row) + (left_edge(job) + column) / (8 / bits)
     }
   }
 }

@@ -18,7 +18,13 @@ spec fn bit_at(bytes: [u8], place: (Int, Int)) -> Bool {
 
 // Where a bit of a step is read from, before its bytes are reordered and split.
 spec fn Recipe.loaded_from(self, n: Int, i: Int, k: Int) -> (Int, Int) {
-  if @is_mirrored { @slide.origin(n * line_size - i, k) } else { (i, k) }
+  if @is_mirrored {
+    @slide.origin(n * line_size - i, k)
+  } else if @is_slid {
+    @slide.origin(i + 1, k)
+  } else {
+    (i, k)
+  }
 }
 
 spec fn Recipe.reordered(self, n: Int, k: Int) -> Int {
@@ -89,10 +95,11 @@ proof fn row_is_added(job: Job, bytes: [u8], plane: Int, y: Int, before: [u8], a
 }
 
 spec fn Recipe.is_for(self, job: Job) -> Bool {
-  spare = spare_bits(job.source)
+  count = slide_count(job)
   @is_mirrored == job.orientation.reverses_x
+    and @is_slid == (count > 0)
     and @slide.is_valid()
-    and @slide.distance() == (if job.source.order is :msb_first { spare } else { -spare })
+    and @slide.distance() == (if job.source.order is :msb_first { count } else { -count })
     and @field_size == reversed_field_size(job)
     and @order == job.target.order
 }
@@ -100,10 +107,11 @@ spec fn Recipe.is_for(self, job: Job) -> Bool {
 // Where a step starts to read in its row.
 spec fn first_byte(job: Job, step: Int) -> Int {
   size = job.plane_count() * line_size
+  (start, end) = source_bits(job)
   if job.orientation.reverses_x {
-    job.source.row_size() - (step + 1) * size - 1
+    (end + 7) / 8 - (step + 1) * size - 1
   } else {
-    step * size
+    start / 8 + step * size
   }
 }
 
@@ -263,7 +271,7 @@ proof fn bit_is_right(
 
 // Each bit of a step comes from the right dot of the source's row.
 proof fn origin_is_dot(job: Job, recipe: Recipe, step: Int, plane: Int, i: Int, k: Int) {
-  require recipe.is_for(job), job.target.width == job.source.width
+  require recipe.is_for(job), job.first_column + job.target.width <= job.source.width
   require job.target.depth == job.source.depth or job.target.depth is :one
   require 0 <= step, 0 <= plane < job.plane_count(), 0 <= i < line_size, 0 <= k < 8
   require is_in_picture(job.target, step * line_size + i, k)
@@ -272,7 +280,8 @@ proof fn origin_is_dot(job: Job, recipe: Recipe, step: Int, plane: Int, i: Int, 
     job.source.depth.bits,
     dots.column_at(step * line_size + i, k, job.target.depth.bits, job.target.order),
   )
-  spec source_x = if job.orientation.reverses_x { job.source.width - 1 - x } else { x }
+  spec column = job.first_column + x
+  spec source_x = if job.orientation.reverses_x { job.source.width - 1 - column } else { column }
   spec origin = recipe.origin(job.plane_count(), plane, i, k)
 
   claim 0 <= origin.0 <= job.plane_count() * line_size

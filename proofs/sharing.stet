@@ -73,36 +73,29 @@ spec fn Round.has_pieces(self, job: Job, bytes: [u8], pieces: [u8], end: Int) ->
   every at in 0..min(end, pieces.size) { @is_right(job, bytes, at, pieces[at]) }
 }
 
-proof fn piece_is_right(
-  job: Job,
-  bytes: [u8],
-  round: Round,
-  k: Int,
-  piece: Job,
-  start: Int,
-  out: [u8],
-) {
-  require job.can_read(bytes.size), job.orientation.swaps_axes, k >= 0, 0 <= start <= bytes.size
-  require job.has_piece(round.left + k * round.width, round.width, piece, start)
-  require out.size == round.row_count * round.width, piece.is_done(bytes[start..], out)
+// Whether `piece` makes `size` bytes of each of the job's rows, from byte `left` on.
+spec fn is_piece(job: Job, left: Int, size: Size, piece: Job) -> Bool {
+  per_byte = 8 / job.target.depth.bits
+  piece.source == job.source
+    and piece.orientation == job.orientation
+    and piece.first_row == job.first_row
+    and piece.first_column == job.first_column + left * per_byte
+    and piece.target == Layout { ..job.target, width: piece.target.width, padding: :stride(size) }
+    and piece.target.width == min(size * per_byte, job.target.width - left * per_byte)
+}
+
+proof fn piece_is_right(job: Job, bytes: [u8], round: Round, k: Int, piece: Job, out: [u8]) {
+  spec left = round.left + k * round.width
+
+  require k >= 0, is_piece(job, left, round.width, piece)
+  require out.size == round.row_count * round.width, piece.is_done(bytes, out)
 
   claim every at in 0..out.size { round.is_right(job, bytes, k * out.size + at, out[at]) } by {
     (row, i) = (row_of(at, round.width), offset_of(at, round.width))
     grid.move_down(round.width, k * round.row_count, at)
     grid.locate_byte(round.row_count, k, row)
     (plane, y) = (row_of(row, job.target.height), job.first_row + offset_of(row, job.target.height))
-    piece_has_byte(
-      job,
-      bytes,
-      round.left + k * round.width,
-      round.width,
-      piece,
-      start,
-      plane,
-      y,
-      i,
-      out[at],
-    )
+    piece_has_byte(job, bytes, left, round.width, piece, plane, y, i, out[at])
   }
 }
 
@@ -113,61 +106,23 @@ proof fn piece_has_byte(
   left: Int,
   width: Size,
   piece: Job,
-  start: Int,
   plane: Int,
   y: Int,
   i: Int,
   byte: u8,
 ) {
-  require job.can_read(bytes.size),
-    job.orientation.swaps_axes,
-    job.has_piece(left, width, piece, start)
-  require left >= 0, 0 <= start <= bytes.size, 0 <= y < job.source.width, 0 <= i < width
-  require piece.goal().is_byte(bytes[start..], plane, y, i, byte)
+  require is_piece(job, left, width, piece), left >= 0, 0 <= i < width
+  require piece.goal().is_byte(bytes, plane, y, i, byte)
 
   claim job.goal().is_byte(bytes, plane, y, left + i, byte)
 
   (bits, order) = (job.target.depth.bits, job.target.order)
   prove every k in 0..8 {
-    piece.goal().bit(bytes[start..], plane, y, i, k) == job.goal().bit(bytes, plane, y, left + i, k)
+    piece.goal().bit(bytes, plane, y, i, k) == job.goal().bit(bytes, plane, y, left + i, k)
   } by {
     x = dots.column_at(i, k, bits, order)
     prove dots.column_at(left + i, k, bits, order) == left * (8 / bits) + x
       and 0 <= x < width * (8 / bits)
-
-    piece_has_dot(job, bytes, left, width, piece, start, x, y, plane + k % bits)
-  }
-}
-
-proof fn piece_has_dot(
-  job: Job,
-  bytes: [u8],
-  left: Int,
-  width: Size,
-  piece: Job,
-  start: Int,
-  x: Int,
-  y: Int,
-  bit: Int,
-) {
-  spec job_x = left * (8 / job.target.depth.bits) + x
-
-  require job.target.width == job.source.height,
-    job.orientation.swaps_axes,
-    job.has_piece(left, width, piece, start)
-  require 0 <= start <= bytes.size,
-    0 <= y < job.source.width,
-    0 <= x < width * (8 / job.target.depth.bits)
-
-  claim piece.goal().has_dot_bit(bytes[start..], x, y, bit)
-    == job.goal().has_dot_bit(bytes, job_x, y, bit)
-
-  if x < piece.source.height {
-    column = if job.orientation.reverses_x { job.source.width - 1 - y } else { y }
-    row = if job.orientation.reverses_y { piece.source.height - 1 - x } else { x }
-    top = if job.orientation.reverses_y { job.source.height - 1 - job_x - row } else { job_x - row }
-    prove start == top * job.source.stride() and piece.source.stride() == job.source.stride()
-    dots.window_has_dot(bytes, job.source, piece.source, top, column, row, bit)
   }
 }
 
