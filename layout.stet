@@ -28,14 +28,19 @@ pub data Layout {
   padding: Padding = :tight,
 }
 
-// Why a layout doesn't fit its bytes. The numbers count bytes.
+// Why a call is refused.
 pub type Misfit =
   | stride_too_small(Shortfall)
   | source_too_small(Shortfall)
   | output_too_small(Shortfall)
   | too_large
+  | crop_outside_page(PageSize)
 
+// The numbers count bytes.
 pub data Shortfall { needed: Size, given: Size }
+
+// In dots, as the page is now turned and cropped.
+pub data PageSize { width: Size, height: Size }
 
 Misfit is Shown {
   fn text(self) -> Text {
@@ -44,6 +49,8 @@ Misfit is Shown {
       :source_too_small(size) => "the page needs {size.needed} bytes, but has only {size.given}"
       :output_too_small(size) => "the output needs {size.needed} bytes, but has only {size.given}"
       :too_large => "the page would take more bytes than a list can hold"
+      :crop_outside_page(page) =>
+        "the crop reaches past the edge of the page, which is {page.width} by {page.height} dots"
     }
   }
 }
@@ -96,8 +103,8 @@ pub spec fn Layout.has_source_misfit(self, misfit: Misfit, given: Int) -> Bool {
     :stride_too_small(size) => size.given == @stride() < @row_size() == size.needed
     :source_too_small(size) =>
       size.given == given < size.needed and @fits(size.needed) and not @fits(size.needed - 1)
-    :output_too_small(_) => false
     :too_large => @height * @stride() > 1 << 56
+    else => false
   }
 }
 
@@ -105,9 +112,9 @@ pub spec fn Layout.has_source_misfit(self, misfit: Misfit, given: Int) -> Bool {
 pub spec fn Layout.has_output_misfit(self, misfit: Misfit, needed: Int, given: Size?) -> Bool {
   match misfit {
     :stride_too_small(size) => size.given == @stride() < @row_size() == size.needed
-    :source_too_small(_) => false
     :output_too_small(size) => given == size.given and size.given < needed == size.needed
     :too_large => needed > 1 << 56
+    else => false
   }
 }
 

@@ -1,4 +1,4 @@
-// Turns, flips and splits pages of packed dots, at one, two or four bits per dot.
+// Turns, flips, crops and splits pages of packed dots, at one, two or four bits per dot.
 
 pub module
 
@@ -21,6 +21,7 @@ pub type Padding = layouts.Padding
 pub type PositiveSize = layouts.PositiveSize
 pub type Misfit = layouts.Misfit
 pub type Shortfall = layouts.Shortfall
+pub type PageSize = layouts.PageSize
 
 // How a result is to be packed. Its padding is always filled with zeros.
 pub data Format {
@@ -32,14 +33,29 @@ pub data Format {
   is_planar: Bool = false,
 }
 
-// A view of the caller's bytes, in some orientation. It borrows them, so it's cheap to make and to
-// turn.
-pub type Page { bytes: [u8], source: Layout, pub readonly orientation: Orientation }
+// A view of the caller's bytes. It borrows them, so it's cheap to make, to turn and to crop. Any
+// chain of those is kept as one turn or flip, followed by one crop.
+pub type Page { bytes: [u8], source: Layout, pub readonly orientation: Orientation, area: Area }
   claim @source.fits(@bytes.size)
+  claim @area.left + @area.width <= turned_size(@source, @orientation).width
+  claim @area.top + @area.height <= turned_size(@source, @orientation).height
 
-// Whether the dot at (x, y) of the page, as it's now turned, has the bit that's worth 2^bit.
+// The rectangle of the turned source that a page keeps.
+data Area { left: Size, top: Size, width: Size, height: Size }
+
+fn turned_size(source: Layout, orientation: Orientation) -> PageSize {
+  if orientation.swaps_axes {
+    PageSize { width: source.height, height: source.width }
+  } else {
+    PageSize { width: source.width, height: source.height }
+  }
+}
+
+// Whether the dot at (x, y) of the page, as it's now turned and cropped, has the bit that's worth
+// 2^bit.
 pub spec fn Page.has_dot_bit(self, x: Int, y: Int, bit: Int) -> Bool {
-  from = moved(Place { x, y, width: @width(), height: @height() }, @orientation.inverse())
+  PageSize { width, height } = turned_size(@source, @orientation)
+  from = moved(Place { x: @area.left + x, y: @area.top + y, width, height }, @orientation.inverse())
   dots.has_dot_bit(@bytes, @source, from.x, from.y, bit)
 }
 
@@ -99,7 +115,8 @@ pub fn Page.new(bytes: [u8], layout: Layout) -> Page fails Misfit {
   claim never allocates
 
   layout.check_source(bytes.size)
-  Page { bytes, source: layout, orientation: :upright }
+  area = Area { left: 0, top: 0, width: layout.width, height: layout.height }
+  Page { bytes, source: layout, orientation: :upright, area }
 }
 
 // Returns the page after one more turn or flip. No data moves.
@@ -125,16 +142,59 @@ pub fn Page.turned(self, step: Orientation) -> Page {
 
   claim never allocates
 
-  Page { ..self, orientation: @orientation.then(step) }
+  Area { left, top, width, height } = @area
+  whole = turned_size(@source, @orientation)
+  x = if step.reverses_x { whole.width - left - width } else { left }
+  y = if step.reverses_y { whole.height - top - height } else { top }
+  area = if step.swaps_axes {
+    Area { left: y, top: x, width: height, height: width }
+  } else {
+    Area { left: x, top: y, width, height }
+  }
+
+  Page { ..self, orientation: @orientation.then(step), area }
 }
 
-pub fn Page.width(self) -> Size {
-  if @orientation.swaps_axes { @source.height } else { @source.width }
+// Returns a rectangle of the page, as it's now turned and cropped. No data moves.
+pub fn Page.cropped(self, left: Int, top: Int, width: Int, height: Int) -> Page fails Misfit {
+  claim succeeds
+    == (0 <= left <= left + width <= @width() and 0 <= top <= top + height <= @height())
+  claim if fails misfit {
+    misfit == :crop_outside_page(PageSize { width: @width(), height: @height() })
+  }
+
+  claim if succeeds {
+    result.bytes == @bytes and result.source == @source and result.orientation == @orientation
+  }
+
+  claim if succeeds { result.width() == width and result.height() == height }
+  claim if succeeds {
+    every x in 0..width {
+      every y in 0..height {
+        every bit in 0..4 {
+          result.has_dot_bit(x, y, bit) == @has_dot_bit(left + x, top + y, bit)
+        }
+      }
+    }
+  }
+
+  claim never panics
+  claim never allocates
+
+  if not (is_within(left, width, @width()) and is_within(top, height, @height())) {
+    fail :crop_outside_page(PageSize { width: @width(), height: @height() })
+  }
+
+  Page { ..self, area: Area { left: @area.left + left, top: @area.top + top, width, height } }
 }
 
-pub fn Page.height(self) -> Size {
-  if @orientation.swaps_axes { @source.width } else { @source.height }
+fn is_within(start: Int, length: Int, side: Size) -> Bool {
+  0 <= start and 0 <= length <= side - start
 }
+
+pub fn Page.width(self) -> Size { @area.width }
+
+pub fn Page.height(self) -> Size { @area.height }
 
 // The layout of the whole result, or of each of its planes.
 pub fn Page.output_layout(self, format: Format = Format {}) -> Layout {
@@ -275,7 +335,7 @@ fn Page.write_rows<cores>(self, first_row: Size, row_count: Size, edit out: [u8]
 
   if @width() == 0 or row_count == 0 { return out.fill(0) }
   target = Layout { ..@output_layout(format), height: row_count }
-  job = Job { source: @source, orientation: @orientation, first_row, target }
+  job = @job_at(0, first_row, target)
   if cores == one_core {
     sharing.convert_here(job, @bytes, edit out)
   } else {
@@ -283,6 +343,14 @@ fn Page.write_rows<cores>(self, first_row: Size, row_count: Size, edit out: [u8]
   }
 
   proof job_has_rows(self, job, format, out)
+}
+
+// The job that fills `target` with the page's dots from (x, y) on.
+fn Page.job_at(self, x: Size, y: Size, target: Layout) -> Job {
+  proved require x <= @width(), y <= @height()
+
+  (first_column, first_row) = (@area.left + x, @area.top + y)
+  Job { source: @source, orientation: @orientation, first_column, first_row, target }
 }
 
 // A converted page, which owns its bytes. Each plane has the same layout.

@@ -402,3 +402,90 @@ test "rows and bands take nothing from the heap, even when they're shared among 
 
   expect allocated == 0
 }
+
+// A letter F, whose rows are 3 2 1, 3 0 0, 3 2 0 and 3 0 0.
+const letter_f: List<u8> = [0xe7, 0xc3, 0xe3, 0xc3]
+const f_layout = Layout { width: 3, height: 4, depth: :two }
+
+test "a crop converts whole and in bands, worked by hand" {
+  page = Page.new(letter_f, f_layout).cropped(1, 0, 2, 3)
+  expect page.convert().bytes == [0x90, 0x00, 0x80]
+  var bands = page.bands(2, Format { is_planar: true })
+  expect bands.advance() and bands.plane(0) == [0x40, 0x00] and bands.plane(1) == [0x80, 0x00]
+  expect bands.advance() and bands.plane(0) == [0x00] and bands.plane(1) == [0x80]
+  expect not bands.advance()
+}
+
+test "a crop is measured on the page as it's now turned and cropped" {
+  page = Page.new(letter_f, f_layout).turned(:turn_right).cropped(1, 1, 3, 2)
+  expect page.convert().bytes == [0x88, 0x04]
+  expect page.turned(:flip_left_right).cropped(0, 0, 2, 2).convert().bytes == [0x80, 0x40]
+}
+
+test "a crop may be empty, but can't reach past an edge" {
+  page = Page.new(letter_f, f_layout)
+  expect page.cropped(1, 0, 3, 1) fails :crop_outside_page(PageSize { width: 3, height: 4 })
+  trimmed = page.cropped(1, 0, 2, 3)
+  expect trimmed.cropped(0, 0, 2, 4) fails :crop_outside_page(PageSize { width: 2, height: 3 })
+  empty = page.cropped(3, 4, 0, 0)
+  expect (empty.width(), empty.height()) == (0, 0) and empty.convert().bytes.is_empty()
+  for far in [-1, 5, Int.min_value(), Int.max_value()] {
+    expect page.cropped(far, 0, 0, 0) fails :crop_outside_page(_)
+    expect page.cropped(0, far, 0, 0) fails :crop_outside_page(_)
+    expect page.cropped(1, 1, far, 1) fails :crop_outside_page(_)
+    expect page.cropped(1, 1, 1, far) fails :crop_outside_page(_)
+    expect page.cropped(far, far, far, far) fails :crop_outside_page(_)
+  }
+
+  expect "{Misfit.crop_outside_page(PageSize { width: 3, height: 4 })}"
+    == "the crop reaches past the edge of the page, which is 3 by 4 dots"
+}
+
+// A trim takes up to this many dots off each side.
+data Trim { left: Slack, top: Slack, right: Slack, bottom: Slack }
+type Step = turn(Orientation) | trim(Trim)
+
+// Returns a page after some steps, and what the model makes of them by moving every dot each time.
+fn after_steps(bytes: [u8], layout: Layout, steps: [Step]) -> (Page, model.Picture) {
+  var page = Page.new(bytes, layout), picture = model.unpack(bytes, layout)
+  for step in steps {
+    match step {
+      :turn(turn) => (page, picture) = (page.turned(turn), picture.turned(turn))
+      :trim(trim) => {
+        (left, top) = (min(trim.left, picture.width), min(trim.top, picture.height))
+        width = max(0, picture.width - left - trim.right)
+        height = max(0, picture.height - top - trim.bottom)
+        page = page.cropped(left, top, width, height)
+        picture = picture.cropped(left, top, width, height)
+      }
+    }
+  }
+
+  (page, picture)
+}
+
+test "a chain of crops and turns matches the model, whole, by rows and in bands" (
+  sample: Sample,
+  steps: List<Step>,
+  order: BitOrder,
+  slack: Slack,
+  is_planar: Bool,
+) {
+  bytes = sample.bytes()
+  (page, picture) = after_steps(bytes, sample.layout(), steps)
+  format = Format { order, padding: :align(1 + slack), is_planar }
+  bitmap = page.convert(format)
+  expect (bitmap.layout.width, bitmap.layout.height) == (picture.width, picture.height)
+
+  first_row = picture.height / 3
+  lower = Layout { ..bitmap.layout, height: picture.height - first_row }
+  var rows = List.filled(page.output_size(lower.height, format), u8(0xff))
+  page.convert_rows(first_row, lower.height, edit rows, format)
+  for number in 0..bitmap.plane_count {
+    plane = if is_planar { picture.plane(number) } else { picture }
+    expect bitmap.plane(number) == plane.pack(bitmap.layout)
+    expect rows[number * lower.size()..][..lower.size()] == plane.pack(lower, first_row)
+  }
+
+  expect_bands_make_page(page, 1 + slack, format)
+}

@@ -5,21 +5,24 @@ part of sideways
 spec fn is_job_for(job: Job, page: Page) -> Bool {
   job.source == page.source
     and job.orientation == page.orientation
+    and job.first_column == page.area.left
+    and job.target.width == page.width()
     and job.can_read(page.bytes.size)
 }
 
 proof fn job_has_rows(page: Page, job: Job, format: Format, out: [u8]) {
   spec size = job.target.height * job.target.stride()
+  spec first_row = job.first_row - page.area.top
 
   require is_job_for(job, page),
     job.target == Layout { ..page.output_layout(format), height: job.target.height }
   require job.fits(page.bytes, out), job.is_done(page.bytes, out)
 
-  claim page.has_rows(job.first_row, job.target.height, format, out)
+  claim page.has_rows(first_row, job.target.height, format, out)
 
   prove every number in 0..page.plane_count(format) {
     0 <= number * size <= number * size + size <= out.size
-      and page.has_plane(number, job.first_row, job.target, out[number * size..][..size])
+      and page.has_plane(number, first_row, job.target, out[number * size..][..size])
   } by {
     job_has_plane(page, job, out, number)
   }
@@ -28,18 +31,19 @@ proof fn job_has_rows(page: Page, job: Job, format: Format, out: [u8]) {
 proof fn job_has_plane(page: Page, job: Job, out: [u8], number: Int) {
   spec (stride, bits) = (job.target.stride(), job.target.depth.bits)
   spec size = job.target.height * stride
+  spec first_row = job.first_row - page.area.top
 
   require is_job_for(job, page), job.is_done(page.bytes, out)
   require number >= 0, 0 <= number * size <= number * size + size <= out.size
 
-  claim page.has_plane(number, job.first_row, job.target, out[number * size..][..size])
+  claim page.has_plane(number, first_row, job.target, out[number * size..][..size])
 
   plane = out[number * size..][..size]
   prove every y in 0..job.target.height {
     every x in 0..8 * stride / bits {
       every bit in 0..bits {
         dots.has_dot_bit(plane, job.target, x, y, bit)
-          == (x < page.width() and page.has_dot_bit(x, job.first_row + y, number + bit))
+          == (x < page.width() and page.has_dot_bit(x, first_row + y, number + bit))
       }
     }
   } by {
