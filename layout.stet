@@ -35,12 +35,15 @@ pub type Misfit =
   | output_too_small(Shortfall)
   | too_large
   | crop_outside_page(PageSize)
+  | wrong_depth(DepthMismatch)
 
 // The numbers count bytes.
 pub data Shortfall { needed: Size, given: Size }
 
 // In dots, as the page is now turned and cropped.
 pub data PageSize { width: Size, height: Size }
+
+pub data DepthMismatch { needed: Depth, given: Depth }
 
 Misfit is Shown {
   fn text(self) -> Text {
@@ -51,6 +54,8 @@ Misfit is Shown {
       :too_large => "the page would take more bytes than a list can hold"
       :crop_outside_page(page) =>
         "the crop reaches past the edge of the page, which is {page.width} by {page.height} dots"
+      :wrong_depth(depth) =>
+        "the sheet needs a depth of {depth.needed.bits}, but has a depth of {depth.given.bits}"
     }
   }
 }
@@ -84,6 +89,20 @@ pub fn Layout.size(self) -> Size fails Misfit {
   }
 
   total_size(@height, @stride())
+}
+
+// The fewest bytes that hold some planes, one after another. The very last row needs no padding.
+internal fn Layout.least_size(self, plane_count: Size) -> Size fails Misfit {
+  proved require 1 <= plane_count <= 4
+
+  if @stride() < @row_size() {
+    fail :stride_too_small(Shortfall { needed: @row_size(), given: @stride() })
+  }
+
+  if @height == 0 { return 0 }
+  size = i128(plane_count * @height - 1) * @stride() + @row_size()
+  if size > 1 << 56 { fail :too_large }
+  Size(size)
 }
 
 internal fn total_size(count: Size, size: Size) -> Size fails Misfit {

@@ -76,6 +76,21 @@ pub fn Picture.plane(self, number: Int) -> Picture {
   Picture { width: @width, height: @height, dots: @dots.map(dot => (dot >> number) & 1) }
 }
 
+// Puts each dot in turn on a sheet, if it lands there.
+pub fn Picture.place(self, left: Int, top: Int, edit out: [u8], sheet: Layout, plane_count: Size) {
+  (bits, stride) = (bits_of(sheet), stride_of(sheet))
+  mask = u8((1 << bits) - 1)
+  for i, dot in @dots {
+    (x, y) = (left + i % @width, top + i / @width)
+    if not (0 <= x < sheet.width and 0 <= y < sheet.height) { continue }
+    shift = shift_of(x, bits, sheet.order)
+    for number in 0..plane_count {
+      edit byte = out[(number * sheet.height + y) * stride + x * bits / 8]
+      byte = (byte & ~(mask << shift)) | (((dot >> number) & mask) << shift)
+    }
+  }
+}
+
 // A page of random dots and random padding. It stops at its last dot's byte, so that reading any
 // further panics.
 pub fn noise(layout: Layout, seed: u64 = 1) -> List<u8> {

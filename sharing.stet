@@ -72,7 +72,7 @@ pub spec fn most_kept(source_depth: Depth, orientation: Orientation, row_size: I
 }
 
 // About how many bytes a job reads. A turn reads whole words, however few rows it's asked for.
-fn work_size(job: Job) -> Int {
+pub fn work_size(job: Job) -> Int {
   proved require job.can_read(1 << 48)
   claim never panics
   claim never allocates
@@ -382,14 +382,15 @@ fn clear_from(offset: Size, stride: PositiveSize, edit plane: [u8]) {
   for y in 0..plane.size / stride { plane[y * stride..][offset..stride].fill(0) }
 }
 
-// Calls `write` with the four planes of `out`. Those that it doesn't have are empty.
-inline fn with_planes(
+// Calls `write` with the four planes of `out`. Its last may be short, and those that it doesn't
+// have are empty.
+pub inline fn with_planes(
   edit out: [u8],
   plane_size: Size,
   write: fn(edit [u8], edit [u8], edit [u8], edit [u8]),
 ) {
   out.edit_split(min(2 * plane_size, out.size), (edit low, edit high) => {
-    middle = high.size / 2
-    write(edit low[..plane_size], edit low[plane_size..], edit high[..middle], edit high[middle..])
+    (a, b) = (min(plane_size, low.size), min(plane_size, high.size))
+    write(edit low[..a], edit low[a..], edit high[..b], edit high[b..])
   })
 }

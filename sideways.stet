@@ -4,14 +4,16 @@ pub module
 
 must not panic
 
-part bands, proofs/sideways
+part bands, sheets, proofs/sideways
 
 import ./dots
 import ./grid
 import ./job as jobs { Job }
 import ./layout as layouts
 import ./orientation as orientations { Place, moved }
+import ./placing
 import ./sharing
+import ./stamp { Stamp }
 
 pub type Orientation = orientations.Orientation
 pub type Layout = layouts.Layout
@@ -22,6 +24,7 @@ pub type PositiveSize = layouts.PositiveSize
 pub type Misfit = layouts.Misfit
 pub type Shortfall = layouts.Shortfall
 pub type PageSize = layouts.PageSize
+pub type DepthMismatch = layouts.DepthMismatch
 
 // How a result is to be packed. Its padding is always filled with zeros.
 pub data Format {
