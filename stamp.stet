@@ -8,6 +8,9 @@ import ./job { Job }
 import ./layout { BitOrder, Layout, PositiveSize }
 import ./lines { line_size }
 
+// How many bytes ahead the sheet is fetched. The processor can't foresee the jumps between rows.
+const prefetch_distance = 1024
+
 // The job's target has the sheet's depth and bit order, and its first column lands in the sheet's
 // column `left`. The sheet is always given from the stamp's first row on.
 pub data Stamp { job: Job, left: Size, stride: PositiveSize }
@@ -46,12 +49,15 @@ pub fn Stamp.job_for(self, patch: Patch) -> Job {
 }
 
 // Pastes one plane of a patch on that plane of the sheet.
-pub fn Stamp.paste(self, patch: Patch, rows: [u8], edit out: [u8]) {
+pub simd fn Stamp.paste(self, patch: Patch, rows: [u8], edit out: [u8]) {
   last = 8 * (patch.end - 1)
   (from, to) = (max(0, @start_bit() - last), min(8, @end_bit() - last))
   size = patch.end - patch.start
+  lead = prefetch_distance.ceil_div(patch.stride()) * @stride
   for y in 0..patch.height {
     at = (patch.top + y) * @stride + patch.start
+    for i in 0..size by line_size { out.prefetch(at + lead + i) }
+    out.prefetch(at + lead + size - 1)
     paste_row(
       rows[y * patch.stride()..][..size],
       from,
