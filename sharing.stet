@@ -22,7 +22,7 @@ const least_part_size = 16 * 1024
 
 // A package can't ask how many cores there are. A job that's shared at all keeps four busy, and a
 // large one has parts to spare, so that a slow core doesn't hold up the rest.
-const few_parts = 4
+pub const few_parts = 4
 const many_parts = 64
 
 // Jobs gain little from being larger than these. A turn needs more, to give each core a strip.
@@ -31,7 +31,7 @@ const ample_turn_size = 32 * 1024 * 1024
 
 // A turn that reads up to this many words of each source row is cut into pieces.
 const thin_words = 8
-const piece_size = 32 * 1024
+pub const piece_size = 32 * 1024
 
 pub fn convert(job: Job, bytes: [u8], edit out: [u8]) {
   proved require job.fits(bytes, out)
@@ -39,13 +39,20 @@ pub fn convert(job: Job, bytes: [u8], edit out: [u8]) {
   claim never panics
   claim job.is_done(bytes, out)
 
-  if work_size(job) < few_parts * least_part_size {
-    convert_here(job, bytes, edit out)
-  } else if job.orientation.swaps_axes and job.words_across() <= thin_words {
-    convert_in_pieces(job, piece_width(job), bytes, edit out)
-  } else {
-    convert_in_parts(job, part_height(job), bytes, edit out)
+  match division(job) {
+    :whole => convert_here(job, bytes, edit out)
+    :pieces => convert_in_pieces(job, piece_width(job), bytes, edit out)
+    :parts => convert_in_parts(job, part_height(job), bytes, edit out)
   }
+}
+
+pub type Division = whole | pieces | parts
+
+pub fn division(job: Job) -> Division {
+  proved require job.can_read(1 << 48)
+
+  if work_size(job) < few_parts * least_part_size { return :whole }
+  if job.orientation.swaps_axes and job.words_across() <= thin_words { :pieces } else { :parts }
 }
 
 // How many rows are worth converting at once, if each takes `row_size` bytes in all of its planes.
@@ -84,7 +91,7 @@ pub fn work_size(job: Job) -> Int {
   }
 }
 
-fn part_height(job: Job) -> Size {
+pub fn part_height(job: Job) -> Size {
   proved require job.can_read(1 << 48), work_size(job) >= few_parts * least_part_size
   claim never panics
   claim never allocates
@@ -191,7 +198,7 @@ fn convert_part(
 }
 
 // The bytes in each row of a piece. That's whole lines, and about the same in every round.
-fn piece_width(job: Job) -> PositiveSize {
+pub fn piece_width(job: Job) -> PositiveSize {
   proved require job.can_read(1 << 48), job.words_across() <= thin_words
   claim never panics
   claim never allocates

@@ -388,7 +388,7 @@ test "threads can convert bands of one page at the same time" {
   expect out == model.unpack(bytes, layout).turned(:turn_left).pack(page.output_layout())
 }
 
-test "rows and bands take nothing from the heap, even when they're shared among cores" {
+test "rows, bands and placing take nothing from the heap, even when they're shared among cores" {
   layout = Layout { width: 600, height: 2100, depth: each(Depth.all) }
   bytes = List.filled(layout.size(), u8(0x5a))
   page = Page.new(bytes, layout).turned(each(Orientation.half_turn, :turn_left))
@@ -398,6 +398,8 @@ test "rows and bands take nothing from the heap, even when they're shared among 
   allocated = sim.bytes_allocated(() => {
     for count in [1, 64, page.height()] { page.convert_rows(0, count, edit out, format) }
     while bands.advance() {}
+    page.cropped(1, 1, 590, 590).place(3, 0, edit out, page.output_layout(format), format.is_planar)
+    page.place(3, page.height() - 64, edit out, page.output_layout(format), format.is_planar)
   })
 
   expect allocated == 0
@@ -501,10 +503,11 @@ fn expect_model_sheet(
 ) {
   plane_count = if is_planar { page.source.depth.bits } else { 1 }
   before = model.noise(Layout { ..sheet, height: plane_count * sheet.height }, 2) + spare_bytes
-  var expected = copy before, alone = copy before
+  var expected = copy before, shared = copy before, alone = copy before
   picture.place(x, y, edit expected, sheet, plane_count)
+  page.place(x, y, edit shared, sheet, is_planar)
   page.place_on_one_core(x, y, edit alone, sheet, is_planar)
-  expect alone == expected
+  expect shared == expected and alone == expected
 }
 
 test "placing matches the model, and changes no other bit" (
@@ -561,14 +564,14 @@ test "a page replaces just the dots under it, worked by hand" {
     0x55, 0x55, 0x55, 0x57, 0x95, 0x55, 0x57, 0x05, 0x55, 0x57, 0x85, 0x55, 0x57, 0x05, 0x55,
   ]
   var out = List.filled(each(15, 14), u8(0x55))
-  Page.new(letter_f, f_layout).place_on_one_core(3, 1, edit out, sheet)
+  Page.new(letter_f, f_layout).place(3, 1, edit out, sheet)
   expect out == expected[..out.size]
 }
 
 fn turned_f_at(x: Int, y: Int) -> List<u8> {
   sheet = Layout { width: 5, height: 2, depth: :two, order: :lsb_first }
   var out = List.filled(4, u8(0x55))
-  Page.new(letter_f, f_layout).turned(:turn_right).place_on_one_core(x, y, edit out, sheet)
+  Page.new(letter_f, f_layout).turned(:turn_right).place(x, y, edit out, sheet)
   out
 }
 
@@ -585,13 +588,7 @@ test "what falls off a sheet is left out, however far" {
 test "a split sheet gets a bit of each dot in each plane, worked by hand" {
   page = Page.new(letter_f, f_layout).cropped(1, 0, 2, 3)
   var out = List.filled(12, u8(0xff))
-  page.place_on_one_core(
-    7,
-    0,
-    edit out,
-    Layout { width: 10, height: 3, depth: :one },
-    is_planar: true,
-  )
+  page.place(7, 0, edit out, Layout { width: 10, height: 3, depth: :one }, is_planar: true)
   expect out == [0xfe, 0xff, 0xfe, 0x7f, 0xfe, 0x7f, 0xff, 0x7f, 0xfe, 0x7f, 0xff, 0x7f]
 }
 
@@ -611,7 +608,7 @@ test "a sheet that doesn't fit is refused untouched, even if the page would miss
   )
 
   var out = List.filled(13, u8(0x55)), misfits = List<Misfit>()
-  page.place_on_one_core(x, y, edit out, layout, is_planar) catch misfit { misfits.push(misfit) }
+  page.place(x, y, edit out, layout, is_planar) catch misfit { misfits.push(misfit) }
   expect misfits == [expected]
   expect out == List.filled(13, u8(0x55))
 }
@@ -622,21 +619,43 @@ expect "{Misfit.wrong_depth(DepthMismatch { needed: :two, given: :one })}"
 test "a sheet may have no dots, or one row with the largest stride" {
   page = Page.new(letter_f, f_layout)
   var out: List<u8> = [0x55]
-  page.place_on_one_core(
-    0,
-    0,
-    edit out,
-    Layout { width: 0, height: 1 << 56, depth: :one },
-    is_planar: true,
-  )
-  page.place_on_one_core(0, 0, edit out, Layout { width: 1 << 56, height: 0, depth: :two })
+  page.place(0, 0, edit out, Layout { width: 0, height: 1 << 56, depth: :one }, is_planar: true)
+  page.place(0, 0, edit out, Layout { width: 1 << 56, height: 0, depth: :two })
   expect out == [0x55]
-  page.place_on_one_core(0, 0, edit out, Layout {
-    width: 4,
-    height: 1,
-    depth: :two,
-    padding: :stride(1 << 56),
-  })
+  page.place(0, 0, edit out, Layout { width: 4, height: 1, depth: :two, padding: :stride(1 << 56) })
 
   expect out == [0xe5]
+}
+
+test "pages that are large enough to share are placed as the model does" {
+  set_time_limit(120s)
+  (width, height, turn) = each(
+    (2101, 64, Orientation.half_turn),
+    (701, 190, Orientation.turn_right),
+    (6, 9001, Orientation.turn_left),
+  )
+
+  (layout, is_planar) = (Layout { width, height, depth: :four }, each(false, true))
+  bytes = model.noise(layout)
+  (page, picture) = after_steps(bytes, layout, [:turn(turn)])
+  sheet = Layout { ..page.output_layout(Format { is_planar }), padding: :align(7) }
+  expect_model_sheet(page, picture, 3, 1, sheet, is_planar)
+}
+
+test "a sheet that threads build in bands is the one that's built whole" (
+  sample: Sample,
+  spots: List<(Orientation, i8, i8)>,
+  extra_rows: Side,
+) {
+  bytes = sample.bytes()
+  page = Page.new(bytes, sample.layout())
+  sheet = Layout { width: 131, height: 77, depth: sample.depth, padding: :align(4) }
+  var whole = List.filled(sheet.size(), u8(0x5a)), banded = List.filled(sheet.size(), u8(0x5a))
+  for (turn, x, y) in spots { page.turned(turn).place(x, y, edit whole, sheet) }
+  banded.parallel_chunks((1 + extra_rows) * sheet.stride(), (start, edit rows) => {
+    (top, band) = (start / sheet.stride(), Layout { ..sheet, height: rows.size / sheet.stride() })
+    for (turn, x, y) in spots { page.turned(turn).place(x, y - top, edit rows, band) }
+  })
+
+  expect banded == whole
 }
