@@ -56,8 +56,13 @@ pub simd fn Stamp.paste(self, patch: Patch, rows: [u8], edit out: [u8]) {
   lead = prefetch_distance.ceil_div(patch.stride()) * @stride
   for y in 0..patch.height {
     at = (patch.top + y) * @stride + patch.start
-    for i in 0..size by line_size { out.prefetch(at + lead + i) }
-    out.prefetch(at + lead + size - 1)
+
+    // Rows beyond `out` may be another core's.
+    if at + lead < out.size {
+      for i in 0..size by line_size { out.prefetch(at + lead + i) }
+      out.prefetch(at + lead + size - 1)
+    }
+
     paste_row(
       rows[y * patch.stride()..][..size],
       from,
