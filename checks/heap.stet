@@ -39,7 +39,12 @@ fn take_page(
   if is_idle { return Int(bands.advance_on_one_core()) }
 
   // At four bits, a turn does these on one core, in pieces and in parts.
-  for row_count in [1, 64, page.height()] { page.convert_rows(0, row_count, edit out, format) }
+  for row_count in [1, 64, page.height()] {
+    page.convert_rows(0, row_count, edit out, format)
+    cropped = page.cropped(1, 0, page.width() - 1, row_count)
+    cropped.place(3, 0, edit out, page.output_layout(format), format.is_planar)
+  }
+
   while bands.advance() { count += 1 }
   count
 }

@@ -70,6 +70,33 @@ fn check(
   }
 
   if joined != planes { fail Wrong { ..wrong, call: "bands" } }
+  if not places_a_crop(page, format, planes, edit rng) { fail Wrong { ..wrong, call: "place" } }
+}
+
+// Whether a random crop, placed near a sheet's corner, leaves every bit of the buffer right.
+fn places_a_crop(page: Page, format: Format, planes: [List<u8>], edit rng: random.Rng) -> Bool {
+  (left, top) = (rng.below(min(8, page.width() / 2)), rng.below(min(8, page.height() / 2)))
+  (width, height) = (page.width() - left - rng.below(3), page.height() - top - rng.below(3))
+  (x, y) = (rng.below(11) - 2, rng.below(5) - 2)
+  sheet = page.output_layout(format)
+  (bits, stride) = (bits_of(sheet.depth), sheet.stride())
+  size = planes.size * sheet.size() - stride + sheet.row_size()
+  var out = List.filled_by(size, _ => u8(rng.below(256)))
+  var expected = copy out
+  for number, plane in planes {
+    for to_y in max(0, y)..min(y + height, sheet.height) {
+      for to_x in max(0, x)..min(x + width, sheet.width) {
+        (from_x, from_y) = (left + to_x - x, top + to_y - y)
+        dot = plane[from_y * stride + from_x * bits / 8] >> shift_of(from_x, bits, sheet.order)
+        (mask, shift) = (u8((1 << bits) - 1), shift_of(to_x, bits, sheet.order))
+        edit byte = expected[(number * sheet.height + to_y) * stride + to_x * bits / 8]
+        byte = (byte & ~(mask << shift)) | ((dot & mask) << shift)
+      }
+    }
+  }
+
+  page.cropped(left, top, width, height).place(x, y, edit out, sheet, format.is_planar)
+  out == expected
 }
 
 // Returns each plane of the result. This repeats model.tests, which a program can't import.

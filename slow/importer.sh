@@ -21,9 +21,10 @@ import print/sideways { Format, Layout, Page }
 fn checksum(bytes: [u8], layout: Layout, format: Format) -> u8 {
   $2
 
-  page = Page.new(bytes, layout).turned(:turn_left)
+  page = Page.new(bytes, layout).turned(:turn_left).cropped(1, 0, 2, 2)
   var out = [u8(0); 100]
   page.convert_rows(0, page.height(), edit out, format)
+  page.place(-1, 1, edit out, layout, format.is_planar)
   var sum = out[0]
 
   bitmap = page.convert(format)

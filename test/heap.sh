@@ -1,5 +1,5 @@
 #!/bin/sh
-# Checks that convert_rows and advance allocate nothing on real threads, once those have started.
+# Checks that convert_rows, advance and place allocate nothing on real threads, once they're up.
 set -e
 
 skip() {

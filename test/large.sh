@@ -6,3 +6,6 @@ stet build bench/main.stet -o tmp/bench
 tmp/bench 39733 56173  # A0 at 1200 dpi
 tmp/bench 3 1000003
 tmp/bench 1000003 3
+
+stet build checks/press_sheet.stet -o tmp/press_sheet
+tmp/press_sheet

@@ -1,5 +1,5 @@
 #!/bin/sh
-# Checks that conversions take no more stack than README.md says.
+# Checks that converting and placing take no more stack than README.md says.
 set -e
 
 if ! command -v cc > /dev/null; then
