@@ -58,6 +58,10 @@ inline fn Slide.apply(self, word: u64, before: u64) -> u64 {
   blend(@own_bits, word.rotate_left(@own_rotation), before.rotate_left(@neighbor_rotation))
 }
 
+// Upright rows that start partway through a byte get loops of their own, or they'd slow the others.
+const on_byte = 0
+const off_byte = 1
+
 // What's done to every line of a job.
 data Recipe { is_mirrored: Bool, is_slid: Bool, slide: Slide, field_size: Int, order: BitOrder }
 
@@ -73,15 +77,24 @@ pub fn convert(
   claim never panics
   claim job.has_all_lines(bytes, ones, twos, fours, eights, job.target.height)
 
-  match job.plane_count() {
-    2 => convert_lines<2>(job, bytes, edit ones, edit twos, edit fours, edit eights)
-    4 => convert_lines<4>(job, bytes, edit ones, edit twos, edit fours, edit eights)
-    else => convert_lines<1>(job, bytes, edit ones, edit twos, edit fours, edit eights)
+  match (job.plane_count(), needs_slide(job)) {
+    (2, false) =>
+      convert_lines<2, on_byte>(job, bytes, edit ones, edit twos, edit fours, edit eights)
+    (2, true) =>
+      convert_lines<2, off_byte>(job, bytes, edit ones, edit twos, edit fours, edit eights)
+    (4, false) =>
+      convert_lines<4, on_byte>(job, bytes, edit ones, edit twos, edit fours, edit eights)
+    (4, true) =>
+      convert_lines<4, off_byte>(job, bytes, edit ones, edit twos, edit fours, edit eights)
+    (_, false) =>
+      convert_lines<1, on_byte>(job, bytes, edit ones, edit twos, edit fours, edit eights)
+    (_, true) =>
+      convert_lines<1, off_byte>(job, bytes, edit ones, edit twos, edit fours, edit eights)
   }
 }
 
 // Each step reads n lines of the source, and writes one line in each of the n planes.
-simd fn convert_lines<n>(
+simd fn convert_lines<n, edge>(
   job: Job,
   bytes: [u8],
   edit ones: [u8],
@@ -90,14 +103,15 @@ simd fn convert_lines<n>(
   edit eights: [u8],
 ) {
   proved require not job.orientation.swaps_axes, n == job.plane_count()
+  proved require (edge == off_byte) == needs_slide(job)
   proved require job.fits_planes(bytes, ones, twos, fours, eights)
   claim never panics
   claim job.has_all_lines(bytes, ones, twos, fours, eights, job.target.height)
 
   ((offset, source_size), stride) = (source_bytes(job), job.target.stride())
   (first_start, row_step) = job.source_rows(job.first_row)
-  (recipe, last_mask) = (recipe_for(job), last_line_mask(job.target))
-  last = (job.target.row_size() - 1) / line_size
+  (recipe, last_mask) = (recipe_for(job, is_slid: edge == off_byte), last_line_mask(job.target))
+  last = (source_size - 1) / (n * line_size)
   (span, last_size) = ((last + 1) * line_size, min(line_size, stride - last * line_size))
 
   // A later row is fetched meanwhile, in the direction that the rows go, even if it's to be read in
@@ -268,12 +282,14 @@ fn source_bits(job: Job) -> (Int, Int) {
   (left * job.source.depth.bits, (left + width) * job.source.depth.bits)
 }
 
-// The offset and the size of the bytes that hold those bits.
+// The offset and the size of as many bytes as those bits would fill, at the end that's read first.
+// The bits may reach into one more, which only the last step reads.
 fn source_bytes(job: Job) -> (Size, Size) {
   proved require job.first_column + job.target.width <= job.source.width
 
   (start, end) = source_bits(job)
-  (start / 8, (end + 7) / 8 - start / 8)
+  size = (end - start + 7) / 8
+  (if job.orientation.reverses_x { (end + 7) / 8 - size } else { start / 8 }, size)
 }
 
 // How many bits each row is slid by.
@@ -282,12 +298,16 @@ fn slide_count(job: Job) -> Int {
   (if job.orientation.reverses_x { -end } else { -start }).floor_mod(8)
 }
 
-fn recipe_for(job: Job) -> Recipe {
+// Whether rows that aren't mirrored have to be slid all the same.
+fn needs_slide(job: Job) -> Bool { not job.orientation.reverses_x and slide_count(job) > 0 }
+
+inline fn recipe_for(job: Job, is_slid: Bool) -> Recipe {
+  proved require is_slid == needs_slide(job)
   claim result.is_for(job)
 
   Recipe {
     is_mirrored: job.orientation.reverses_x,
-    is_slid: slide_count(job) > 0,
+    is_slid,
     slide: slide_for(slide_count(job), job.source.order),
     field_size: reversed_field_size(job),
     order: job.target.order,

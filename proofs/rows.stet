@@ -97,7 +97,7 @@ proof fn row_is_added(job: Job, bytes: [u8], plane: Int, y: Int, before: [u8], a
 spec fn Recipe.is_for(self, job: Job) -> Bool {
   count = slide_count(job)
   @is_mirrored == job.orientation.reverses_x
-    and @is_slid == (count > 0)
+    and @is_slid == needs_slide(job)
     and @slide.is_valid()
     and @slide.distance() == (if job.source.order is :msb_first { count } else { -count })
     and @field_size == reversed_field_size(job)
