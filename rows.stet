@@ -109,7 +109,8 @@ simd fn convert_lines<n, edge>(
   claim job.has_all_lines(bytes, ones, twos, fours, eights, job.target.height)
 
   ((offset, source_size), stride) = (source_bytes(job), job.target.stride())
-  (first_start, row_step) = job.source_rows(job.first_row)
+  (top, row_step) = job.source_rows(job.first_row)
+  first_start = top + offset
   (recipe, last_mask) = (recipe_for(job, is_slid: edge == off_byte), last_line_mask(job.target))
   last = (source_size - 1) / (n * line_size)
   (span, last_size) = ((last + 1) * line_size, min(line_size, stride - last * line_size))
@@ -133,8 +134,8 @@ simd fn convert_lines<n, edge>(
     spec before = (ones, twos, fours, eights)
     proof jobs.source_row_fits(job, bytes.size, job.first_row + y)
     proof grid.row_is_inside(stride, y, job.target.height)
-    prove first_start + y * row_step == job.source_start(job.first_row + y)
-    (row_start, start) = (first_start + y * row_step + offset, y * stride)
+    prove first_start + y * row_step == job.source_start(job.first_row + y) + offset
+    (row_start, start) = (first_start + y * row_step, y * stride)
     (row, ahead) = (bytes[row_start..][..source_size], row_start + lead)
     edit a = ones[start..][..stride]
     edit b = if n >= 2 { twos[start..][..stride] } else { twos[..0] }
