@@ -84,10 +84,16 @@ pub fn work_size(job: Job) -> Int {
   claim never panics
   claim never allocates
 
+  proof mul_monotonic(job.source.row_size(), job.source.stride(), job.source.height - 1)
   if job.orientation.swaps_axes {
+    prove job.words_across() <= job.source.row_size()
+    prove job.target.width * job.words_across() <= job.source.height * job.source.row_size()
     job.target.width * 8 * job.words_across()
   } else {
-    job.target.height * Layout { ..job.source, width: job.target.width }.row_size()
+    row_size = Layout { ..job.source, width: job.target.width }.row_size()
+    prove row_size <= job.source.row_size()
+    prove job.target.height * row_size <= job.source.height * job.source.row_size()
+    job.target.height * row_size
   }
 }
 
@@ -202,7 +208,7 @@ pub fn piece_width(job: Job) -> PositiveSize {
   proved require job.can_read(1 << 48), job.words_across() <= thin_words
   claim never panics
   claim never allocates
-  claim job.plane_count() * job.target.height * result <= piece_size
+  claim job.plane_count() * job.target.height * result <= piece_size and result % line_size == 0
 
   row_size = job.target.row_size()
   widest = (piece_size / (job.plane_count() * job.target.height)).round_down(line_size)

@@ -4,7 +4,7 @@ pub module
 
 must not panic
 
-part bands, sheets, proofs/sideways
+part bands, sheets, proofs/sideways, proofs/sheets
 
 import ./dots
 import ./grid
