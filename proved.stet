@@ -1,5 +1,8 @@
 // Rules about several calls. Each function makes the real calls, as a user would, and nothing runs
 // it.
+
+part proofs/proved
+
 import ./dots
 import ./grid
 import ./sideways { Bitmap, Format, Layout, Orientation, Page, PositiveSize }
@@ -126,6 +129,136 @@ pub fn has_whole_planes(page: Page, format: Format) -> Bool {
   }
 
   true
+}
+
+// Read a dot at a time, a sheet has the page's dots where they land. Its other dots and its padding
+// are as they were, and so is whatever follows it.
+pub fn place_and_read(page: Page, x: Int, y: Int, edit out: [u8], sheet: Layout, is_planar: Bool) {
+  spec bits = sheet.depth.bits
+  spec stride = sheet.stride()
+  spec count = plane_count(page, sheet)
+
+  claim if succeeds {
+    every plane in 0..count {
+      every row in 0..sheet.height {
+        every column in 0..8 * stride / bits {
+          every bit in 0..bits {
+            reads_right(page, x, y, sheet, old out, out, plane, column, row, bit)
+          }
+        }
+      }
+    }
+  }
+
+  claim if succeeds {
+    every at in 0..out.size {
+      at < count * sheet.height * stride or out[at] == (old out)[at]
+    }
+  }
+
+  page.place(x, y, edit out, sheet, is_planar)
+  prove every plane in 0..count {
+    every row in 0..sheet.height {
+      every column in 0..8 * stride / bits {
+        every bit in 0..bits {
+          reads_right(page, x, y, sheet, old out, out, plane, column, row, bit)
+        }
+      }
+    }
+  } by {
+    dot_reads_right(page, x, y, sheet, old out, out, plane, column, row, bit)
+  }
+
+  prove every at in 0..out.size {
+    at < count * sheet.height * stride or out[at] == (old out)[at]
+  } by {
+    if at >= count * sheet.height * stride {
+      later_byte_is_kept(page, x, y, sheet, at, (old out)[at], out[at])
+    }
+  }
+}
+
+// A band that's some rows of a sheet is still those rows, byte for byte in each plane, once a page
+// is placed on both. So it is after any number of pages.
+pub fn place_on_band(
+  page: Page,
+  x: Int,
+  y: Int,
+  edit whole: [u8],
+  sheet: Layout,
+  is_planar: Bool,
+  edit band: [u8],
+  top: Size,
+  height: Size,
+) {
+  spec count = plane_count(page, sheet)
+
+  require top + height <= sheet.height, y >= Int.min_value() + top
+
+  claim if succeeds and is_band(old whole, sheet, count, old band, top, height) {
+    is_band(whole, sheet, count, band, top, height)
+  }
+
+  page.place(x, y, edit whole, sheet, is_planar)
+  page.place(x, y - top, edit band, Layout { ..sheet, height }, is_planar)
+  proof if is_band(old whole, sheet, count, old band, top, height) {
+    band_is_kept(page, x, y, sheet, top, height, old whole, whole, old band, band)
+  }
+}
+
+spec fn plane_count(page: Page, sheet: Layout) -> Int {
+  page.output_layout().depth.bits / sheet.depth.bits
+}
+
+spec fn reads_right(
+  page: Page,
+  x: Int,
+  y: Int,
+  sheet: Layout,
+  before: [u8],
+  after: [u8],
+  plane: Int,
+  column: Int,
+  row: Int,
+  bit: Int,
+) -> Bool {
+  is_covered =
+    column < sheet.width and 0 <= column - x < page.width() and 0 <= row - y < page.height()
+  dots.has_dot_bit(after, sheet, column, plane * sheet.height + row, bit)
+    == if is_covered {
+      page.has_dot_bit(column - x, row - y, plane + bit)
+    } else {
+      dots.has_dot_bit(before, sheet, column, plane * sheet.height + row, bit)
+    }
+}
+
+// Whether `band` has `height` rows of each of a sheet's planes, from `top` on. Either buffer may
+// lack its last row's padding.
+spec fn is_band(whole: [u8], sheet: Layout, count: Int, band: [u8], top: Int, height: Int) -> Bool {
+  every plane in 0..count {
+    every row in 0..height {
+      every i in 0..sheet.stride() {
+        has_same_byte(whole, sheet, band, top, height, plane, row, i)
+      }
+    }
+  }
+}
+
+spec fn has_same_byte(
+  whole: [u8],
+  sheet: Layout,
+  band: [u8],
+  top: Int,
+  height: Int,
+  plane: Int,
+  row: Int,
+  i: Int,
+) -> Bool {
+  opaque
+
+  at = (plane * sheet.height + top + row) * sheet.stride() + i
+  band_at = (plane * height + row) * sheet.stride() + i
+  not (0 <= at < whole.size and 0 <= band_at < band.size) or whole[at] == band[band_at]
 }
 
 spec fn have_same_dots(bytes: [u8], layout: Layout, other_bytes: [u8], other: Layout) -> Bool {
