@@ -1,10 +1,10 @@
 # sideways
-Turns, flips and splits pages of packed dots, at one, two or four bits per dot and any width and height. It handles padded rows and either bit order, and converts a whole page or one band at a time.
+Turns, flips, crops and splits pages of packed dots, at one, two or four bits per dot and any width and height. It handles padded rows and either bit order, and converts a whole page or one band at a time. It also places pages on a sheet, at any dot.
 
 Add it to a program with `stet add PATH/TO/sideways print/sideways`.
 
 ## An example
-This is the program in demo/.
+This is demo/main.stet.
 ```stet
 import print/sideways { Format, Layout, Page }
 
@@ -37,21 +37,53 @@ from row 0: low 11110000 00000000, high 11110000 01010000
 from row 2: low 00010000, high 00000000
 ```
 
+## Two pages on a sheet
+This is demo/two_pages.stet.
+```stet
+import print/sideways { Layout, Page }
+
+// A letter F, three dots wide, with a bleed of one dot all round.
+const letter: List<u8> = [
+  0b11111_000, 0b11111_000, 0b11001_000, 0b11101_000, 0b11001_000, 0b11111_000,
+]
+
+fn main() {
+  page = Page.new(letter, Layout { width: 5, height: 6, depth: :one }).cropped(1, 1, 3, 4)
+
+  sheet = Layout { width: 8, height: 4, depth: :one }
+  var out = List.filled(sheet.size(), u8(0))
+  page.place(0, 0, edit out, sheet)
+  page.turned(:half_turn).place(5, 0, edit out, sheet)
+
+  for row in out { Console.print(row.to_radix(2, 8)) }
+}
+```
+```text
+11100001
+10000011
+11000001
+10000111
+```
+
 ## The calls
 | Call | What it does |
 |-|-|
 | `Page.new(bytes, layout)` | Borrows your bytes as a page. |
 | `page.turned(step)` | Adds a turn or a flip, without moving any data. |
+| `page.cropped(left, top, width, height)` | Keeps a rectangle of the page as it's now turned and cropped, without moving any data. |
 | `page.convert(format)` | Returns the whole result as a `Bitmap`, with its `layout`, `bytes` and `plane(n)`. |
 | `page.bands(height, format)` | Returns a cursor. After each `advance()`, read its `first_row`, `row_count` and `plane(n)`. |
 | `page.convert_rows(first, count, edit out, format)` | Writes any rows into your own buffer, which needs `page.output_size(count, format)` bytes. |
+| `page.place(x, y, edit out, sheet)` | Puts the page on a sheet in your own buffer, with its top left dot at (x, y). Every bit that it doesn't cover stays as it was. |
 
 - A `Layout` has a `width` and `height` in dots, a `depth` (`:one`, `:two` or `:four`), an `order` (`:msb_first` by default, or `:lsb_first`) and a `padding` (`:tight` by default, `:align(bytes)` or `:stride(bytes)`).
 - A step is an `Orientation`: `:upright`, `:turn_right` (clockwise), `:half_turn`, `:turn_left`, `:flip_left_right`, `:flip_top_bottom`, `:transpose` or `:transverse`. `a.then(b)`, `a.inverse()` and `Orientation.of_chain(steps)` work without a page.
 - A `Format` gives the result's `order` and `padding`. By default it keeps the page's order, and is tight. With `is_planar: true`, the result is split into planes of one bit per dot, which lie one after another, lowest bit first.
-- A layout that doesn't fit its buffer fails with a `Misfit`. Asking for a row or a plane that doesn't exist panics. So does a negative size, or a band height or an alignment of zero, which their types rule out.
+- A `sheet` is a `Layout` of the page's depth. With `is_planar: true` as a last argument, it's one bit deep instead, and `out` has a plane for each bit of the page's dots. Its very last row needn't have its padding.
+- `x` and `y` can be any Ints, and what falls off the sheet is left out. To build a sheet in bands, give a layout of the band's height, and take the band's first row from each `y`.
+- A layout that doesn't fit its buffer fails with a `Misfit`, and so do a crop that reaches past an edge and a sheet of the wrong depth. Asking for a row or a plane that doesn't exist panics. So does a negative size (except in a crop), or a band height or an alignment of zero, which their types rule out.
 
-`convert` allocates its result and `bands` its buffer, and either stops the program if memory runs out. So if a size or a padding comes from outside, check `page.output_size(page.height(), format)` first. To reuse a buffer, call `convert_rows`. If your code has to prove `claim never allocates`, call `convert_rows_on_one_core` and `advance_on_one_core`, which give the same results without the other cores.
+`convert` allocates its result and `bands` its buffer, and either stops the program if memory runs out. So if a size or a padding comes from outside, check `page.output_size(page.height(), format)` first. To reuse a buffer, call `convert_rows`. If your code has to prove `claim never allocates`, call `convert_rows_on_one_core`, `advance_on_one_core` and `place_on_one_core`, which give the same results without the other cores.
 
 ## Speed and memory
 Masked swaps transpose tiles that are one word wide, eight at a time (swaps.stet). The tiles are arranged in blocks that are up to two cache lines wide (blocks.stet). A turn, a flip, a change of bit order and a split all happen in a single pass over the page.
@@ -60,7 +92,7 @@ A call that reads 64 KB or more shares its work among the cores (sharing.stet). 
 
 - **Give `convert_rows` many rows of a quarter turn, or use `bands`.** Each call visits every row of the source, and reaches full speed at 4,096 rows at one bit per dot, 2,048 at two and 1,024 at four.
 - **`bands` is fast at any height,** since it converts several bands at once. For a quarter turn it keeps up to that many rows, which is 29 MB for an A0 page at 1200 dpi. If they'd take over 32 MB, it keeps as few as an eighth of them. For other pages it keeps up to 512 KB. It always keeps at least one band.
-- **Scratch space** is on the stack. Leave 192 KB for a call, or 80 KB for `convert_rows_on_one_core` and `advance_on_one_core`.
+- **Scratch space** is on the stack. Leave 192 KB for a call, or 80 KB for `convert_rows_on_one_core` and `advance_on_one_core`, or 160 KB for `place_on_one_core`.
 
 bench/print_run.stet converts 139 GB of office pages, posters and press sheets. On a shared Xeon with AVX-512, that takes about 17 s on four cores, 20 s with only AVX2, and 48 s on one core. These are its typical speeds on four. bench/odd_jobs.stet times tiny and unusual jobs.
 
@@ -73,21 +105,35 @@ bench/print_run.stet converts 139 GB of office pages, posters and press sheets. 
 
 A split makes little difference. About half of the time for a large new page goes to the system, which has to clear its memory.
 
+`place` converts a patch that fits in the cache, and then pastes it on the sheet (stamp.stet). Its time goes by the dots that land there. bench/sheet.stet crops 71 dots off each side of a page and places it at dot 3. These are its speeds on four cores, and in brackets, how many times as long it takes as `convert_rows` does for as many uncropped dots.
+
+| GB/s | Placed whole | In bands of 64 rows |
+|-|-|-|
+| Office page, upright or half turn | 16 to 31 (1.1 to 2.0) | 4.5 to 21 (1.4 to 2.8) |
+| Poster, upright or half turn | 11 to 15 (0.8 to 1.4) | 10 to 19 (1.0 to 1.8) |
+| Office page, quarter turn | 6.5 to 14 (1.1 to 1.8) | 2 to 4 (1.0 to 1.4) |
+| Poster, quarter turn | 5.5 to 8 (1.1 to 1.6) | 2 to 3 (1.0 to 1.4) |
+
+Only one case takes much over twice as long. That's an upright office page at one bit per dot, in bands, each of which is too small to share among the cores.
+
 ## What's proved
-These hold for every width, height, depth, bit order, padding and orientation, and they're proved of the tuned code itself.
-- **Every bit of a result is right.** From `convert`, `convert_rows` and each band, every dot is the one that the turns and flips take there, each plane has just its own bit of that dot, and all of the padding is zeros. That's so whatever the buffer held before, and however the job is cut up for the cores.
+These hold for every width, height, depth, bit order, padding, orientation and crop, and they're proved of the tuned code itself.
+- **Every bit of a result is right.** From `convert`, `convert_rows` and each band, every dot is the one that the crops, turns and flips take there, each plane has just its own bit of that dot, and all of the padding is zeros. That's so whatever the buffer held before, and however the job is cut up for the cores.
 - **Padding never leaks.** Two sources with the same layout and the same dots give the same bytes.
 - **A chain has the effect of its steps.** It reduces to one orientation, which takes every dot to the same place as the steps would. A step and its inverse reduce to none.
+- **A crop keeps just its rectangle,** with each dot in its place, after any other crops and turns. It's refused exactly when it isn't inside the page.
 - **Four quarter turns give back every dot,** whether they're chained or each one moves the data.
 - **The bands, laid end to end, are the whole result,** byte for byte in each plane. They stop only at the bottom of the page.
-- **Only a misfit is refused.** `Page.new` accepts a layout exactly when its stride holds a row, and the bytes hold everything but the last row's padding. `convert_rows` fails exactly when the stride or the buffer is too small, and then writes nothing. Otherwise it leaves the rest of the buffer alone. `convert` and `bands` fail only if the stride is too small, or what they may keep is over 2^56 bytes.
+- **Placing changes just the dots that the page covers,** and each becomes the page's dot, or its own bit of it in a split sheet. Every other bit of the buffer stays as it was, at any x and y.
+- **A sheet that's built in bands is the one that's built whole,** byte for byte in each plane, if they began the same.
+- **Only a misfit is refused.** `Page.new` accepts a layout exactly when its stride holds a row, and the bytes hold everything but the last row's padding. `convert_rows` fails exactly when the stride or the buffer is too small, and then writes nothing. Otherwise it leaves the rest of the buffer alone. `convert` and `bands` fail only if the stride is too small, or what they may keep is over 2^56 bytes. `place` fails exactly when the depth is wrong, or the stride or the buffer is too small, and then writes nothing.
 - **A `Misfit` has the right case and numbers.** The size that it says is needed is the least that would do.
 - **No call panics,** unless it asks for a row or a plane that doesn't exist, or a number is outside its type.
-- **No conversion hangs.** Each call that converts comes to an end, and so does a loop over the bands.
+- **No conversion hangs.** Each call that converts or places comes to an end, and so does a loop over the bands.
 - **`bands` keeps no more** than Speed and memory says.
-- **These never allocate,** in a native build: `Page.new`, `turned`, `convert_rows_on_one_core`, `advance_on_one_core` and a band's `plane`. `convert_rows` and `advance` run the same code as their twins, up to where a job is shared. From there on, it's proved of the work that each core is given, and only tested of the loops that hand it out.
+- **These never allocate,** in a native build: `Page.new`, `turned`, `cropped`, `convert_rows_on_one_core`, `advance_on_one_core`, `place_on_one_core` and a band's `plane`. `convert_rows`, `advance` and `place` run the same code as their twins, up to where a job is shared. From there on, it's proved of the work that each core is given, and only tested of the loops that hand it out.
 
-The claims are on the calls in sideways.stet and bands.stet, and those about several calls are in proved.stet. The files in proofs/ only help the prover.
+The claims are on the calls in sideways.stet, bands.stet and sheets.stet, and those about several calls are in proved.stet. The files in proofs/ only help the prover.
 
 ### Where the proofs stop
 - They take some things as definitions: how many bits a dot has (`Depth`), where it is in the bytes (dots.stet), where each step takes it (`moved` in orientation.stet), and the defaults of a `Layout` and a `Format`. Tests check those against a model and against pages that were worked by hand.
@@ -95,12 +141,12 @@ The claims are on the calls in sideways.stet and bands.stet, and those about sev
 - They're about the source code, and not the machine code that it's built into.
 - They don't cover running out of memory or stack, or how long a call takes.
 - Many bounds checks are still made at run time, though none can fail.
-- Your own `must not panic` rejects the calls that convert (NOTES.md says why). Write `claim never panics` on your function instead, which can be proved. slow/importer.sh checks that.
+- Your own `must not panic` rejects the calls that convert or place, since under that line Stet won't rely on a package's `proved require` that calls ordinary code. Write `claim never panics` on your function instead, which can be proved. slow/importer.sh checks that.
 
 ## What's only tested
-- `convert_rows` and `advance` take nothing from the heap while they share a job. test/heap.sh counts that on real threads. It leaves out Stet's runtime, which allocates when it first starts them.
-- The optimized build is right on real threads. test/threads.sh checks every bit of whole pages, rows and bands, in every orientation, depth and bit order, with and without padding and AVX-512. test/large.sh checks random dots of A0 pages and of very thin ones.
-- `convert_rows` and its twin take no more stack than Speed and memory says. test/stack.sh measures that. `convert` and bands run the same code.
+- `convert_rows`, `advance` and `place` take nothing from the heap while they share a job. test/heap.sh counts that on real threads. It leaves out Stet's runtime, which allocates when it first starts them.
+- The optimized build is right on real threads. test/threads.sh checks every bit of whole pages, rows, bands and placed crops, in every orientation, depth and bit order, with and without padding and AVX-512. test/large.sh checks random dots of A0 pages and of very thin ones, and a press sheet of eight A4 pages.
+- `convert_rows`, `place` and their twins take no more stack than Speed and memory says. test/stack.sh measures that. `convert` and bands run the same code.
 - The words of a `Misfit`'s message.
 
 The other tests compare the package with a model that moves one dot at a time (model.tests), on generated pages and at the edges of bytes, tiles and blocks. The speeds are neither proved nor tested.

@@ -206,6 +206,7 @@ fn paste_planes(
   proved require fits_planes(stamp, bytes, (ones, twos, fours, eights))
   proved require stamp.has(patch), has_planes(stamp, bytes, patch, scratch)
   claim never panics
+  claim never allocates
   claim has_patch(stamp, bytes, patch, old (ones, twos, fours, eights), (ones, twos, fours, eights))
 
   (count, size) = (stamp.job.plane_count(), patch.height * patch.stride())
