@@ -147,7 +147,6 @@ fn place_patches<size>(
     height = min(most_rows, stamp.job.target.height - top)
     var start = stamp.start()
     while start < stamp.end() {
-      invariant stamp.start() <= start <= stamp.end()
       invariant Progress { top, bottom: top + height, end: start }.holds(
         stamp,
         bytes,
@@ -158,7 +157,6 @@ fn place_patches<size>(
 
       patch = Patch { top, height, start, end: stamp.patch_end(start, stride) }
       prove patch.stride() <= stride
-      prove height * patch.stride() <= most_rows * stride
       convert_patch(stamp, patch, bytes, edit scratch)
       paste_planes(
         stamp,
@@ -286,6 +284,7 @@ fn place_in_parts(
       place_part(stamp, k * height, height, bytes, edit a, edit b, edit c, edit d)
     })
     else => parallel.each_index(count, k => {
+      // The earlier parts have made the plane final up to this one.
       invariant has_span(stamp, bytes, 0, 0, k * size, old ones, ones)
 
       edit a = ones.chunk_up_to(k, size)
@@ -295,7 +294,6 @@ fn place_in_parts(
   }
 
   proof {
-    mul_monotonic(stamp.job.target.height, count * height, stamp.stride)
     rest_is_final(stamp, bytes, 0, count * size, old ones, ones)
     rest_is_final(stamp, bytes, 1, count * size, old twos, twos)
     rest_is_final(stamp, bytes, 2, count * size, old fours, fours)

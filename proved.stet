@@ -168,14 +168,6 @@ pub fn place_and_read(page: Page, x: Int, y: Int, edit out: [u8], sheet: Layout,
   } by {
     dot_reads_right(page, x, y, sheet, old out, out, plane, column, row, bit)
   }
-
-  prove every at in 0..out.size {
-    at < count * sheet.height * stride or out[at] == (old out)[at]
-  } by {
-    if at >= count * sheet.height * stride {
-      later_byte_is_kept(page, x, y, sheet, at, (old out)[at], out[at])
-    }
-  }
 }
 
 // A band that's some rows of a sheet is still those rows, byte for byte in each plane, once a page

@@ -84,14 +84,11 @@ pub fn work_size(job: Job) -> Int {
   claim never panics
   claim never allocates
 
-  proof mul_monotonic(job.source.row_size(), job.source.stride(), job.source.height - 1)
   if job.orientation.swaps_axes {
-    prove job.words_across() <= job.source.row_size()
     prove job.target.width * job.words_across() <= job.source.height * job.source.row_size()
     job.target.width * 8 * job.words_across()
   } else {
     row_size = Layout { ..job.source, width: job.target.width }.row_size()
-    prove row_size <= job.source.row_size()
     prove job.target.height * row_size <= job.source.height * job.source.row_size()
     job.target.height * row_size
   }

@@ -157,14 +157,13 @@ pub simd fn Stamp.paste(self, patch: Patch, rows: [u8], edit out: [u8]) {
   last = 8 * (patch.end - 1)
   (from, to) = (max(0, @start_bit() - last), min(8, @end_bit() - last))
   size = patch.end - patch.start
-  prove 1 <= prefetch_distance.ceil_div(patch.stride()) <= 16
   proof grid.lies_between(@stride, prefetch_distance.ceil_div(patch.stride()), 16)
   lead = prefetch_distance.ceil_div(patch.stride()) * @stride
   for y in 0..patch.height {
+    // The earlier rows are pasted, and no other byte has been touched.
     invariant @is_pasted(patch, rows, y, old out, out)
 
     proof grid.lies_between(@stride, patch.top + y, @job.target.height - 1)
-    proof grid.row_is_inside(patch.stride(), y, patch.height)
     at = (patch.top + y) * @stride + patch.start
 
     // Rows beyond `out` may be another core's.

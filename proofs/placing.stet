@@ -46,7 +46,6 @@ proof fn plane_is_converted(
   claim has_plane(stamp, bytes, plane, patch, scratch)
 
   if plane < job.plane_count() {
-    grid.row_is_inside(size, plane, job.plane_count())
     prove every at in 0..size {
       y = job.first_row + row_of(at, patch.stride())
       job.goal().is_byte(bytes, plane, y, offset_of(at, patch.stride()), scratch[plane * size + at])
@@ -138,8 +137,6 @@ proof fn part_is_span(
     is_final(stamp, bytes, plane, first * stride + at, before[at], after[at])
   } by {
     grid.move_down(stride, first, at)
-    grid.is_above(stride, count, at)
-    prove is_final(part, bytes, plane, at, before[at], after[at])
   }
 }
 
@@ -155,7 +152,5 @@ proof fn rest_is_final(
   require size >= stamp.job.target.height * stamp.stride,
     has_span(stamp, bytes, plane, 0, size, before, after)
 
-  claim every at in 0..after.size { is_final(stamp, bytes, plane, at, before[at], after[at]) } by {
-    grid.is_above(stamp.stride, stamp.job.target.height, at)
-  }
+  claim every at in 0..after.size { is_final(stamp, bytes, plane, at, before[at], after[at]) }
 }

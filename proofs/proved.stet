@@ -21,10 +21,6 @@ proof fn byte_is_in_row(
   claim every k in 0..8 {
     has_bit(after, k) == page.placed_bit(x, y, sheet, plane, row, i, k, before)
   }
-
-  grid.locate_byte(sheet.height, plane, row)
-  grid.locate_byte(sheet.stride(), plane * sheet.height + row, i)
-  unfold page.has_placed_byte(x, y, sheet, at, before, after)
 }
 
 proof fn dot_reads_right(
@@ -52,44 +48,15 @@ proof fn dot_reads_right(
 
   (i, k) = (column * bits / 8, dots.shift_of(column, bits, sheet.order) + bit)
   prove 0 <= i < stride
-      and 0 <= k < 8
-      and k % bits == bit
-      and dots.column_at(i, k, bits, sheet.order) == column
-      and (column >= sheet.width or i < sheet.row_size()) by {
-    cases sheet.depth, sheet.order
-  }
+    and 0 <= k < 8
+    and k % bits == bit
+    and dots.column_at(i, k, bits, sheet.order) == column
+    and (column >= sheet.width or i < sheet.row_size())
 
   at = (plane * sheet.height + row) * stride + i
-  grid.row_is_inside(sheet.height, plane, count)
-  grid.lies_between(stride, plane * sheet.height + row, count * sheet.height - 1)
   if at < after.size {
     byte_is_in_row(page, x, y, sheet, plane, row, i, before[at], after[at])
   }
-}
-
-proof fn later_byte_is_kept(
-  page: Page,
-  x: Int,
-  y: Int,
-  sheet: Layout,
-  at: Int,
-  before: u8,
-  after: u8,
-) {
-  spec (stride, count) = (sheet.stride(), plane_count(page, sheet))
-
-  require page.has_placed_byte(x, y, sheet, at, before, after), sheet.row_size() <= stride
-  require at >= 0, at >= count * sheet.height * stride
-
-  claim after == before
-
-  if stride > 0 and sheet.height > 0 {
-    grid.is_above(stride, count * sheet.height, at)
-    grid.is_above(sheet.height, count, grid.row_of(at, stride))
-  }
-
-  unfold page.has_placed_byte(x, y, sheet, at, before, after)
-  prove every k in 0..8 { has_bit(after, k) == has_bit(before, k) }
 }
 
 proof fn band_is_kept(
@@ -113,7 +80,6 @@ proof fn band_is_kept(
 
   claim is_band(after, sheet, count, band_after, top, height)
 
-  prove band.stride() == stride
   prove every plane in 0..count {
     every row in 0..height {
       every i in 0..stride {
@@ -125,7 +91,6 @@ proof fn band_is_kept(
       ((plane * sheet.height + top + row) * stride + i, (plane * height + row) * stride + i)
     if 0 <= at < after.size and 0 <= band_at < band_after.size {
       prove has_same_byte(before, sheet, band_before, top, height, plane, row, i)
-      prove before[at] == band_before[band_at]
       byte_is_in_row(page, x, y, sheet, plane, top + row, i, before[at], after[at])
       byte_is_in_row(
         page,
@@ -138,7 +103,6 @@ proof fn band_is_kept(
         band_before[band_at],
         band_after[band_at],
       )
-      prove every k in 0..8 { has_bit(after[at], k) == has_bit(band_after[band_at], k) }
       prove after[at] == band_after[band_at]
     }
   }

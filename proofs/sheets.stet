@@ -42,15 +42,6 @@ proof fn stamp_is_placed(
   } by {
     if start <= at < end {
       (plane, offset) = (grid.row_of(at - start, size), grid.offset_of(at - start, size))
-      grid.is_above(size, stamp.job.plane_count(), at - start)
-      prove placing.is_final(
-        stamp,
-        page.bytes,
-        plane,
-        offset,
-        before[start..end][at - start],
-        after[start..end][at - start],
-      )
       final_byte_is_placed(page, x, y, sheet, stamp, plane, offset, before[at], after[at])
     } else {
       outer_byte_is_kept(page, x, y, sheet, at, before[at])
@@ -81,23 +72,14 @@ proof fn final_byte_is_placed(
   (row, i) = (top + grid.row_of(offset, stride), grid.offset_of(offset, stride))
   grid.is_above(stride, sheet.height, offset)
   grid.move_down(stride, plane * sheet.height + top, offset)
-  prove grid.row_of(at, stride) == plane * sheet.height + row and grid.offset_of(at, stride) == i
-  unfold placing.is_final(stamp, page.bytes, plane, offset, before, after)
   if row < sheet.height {
     grid.locate_byte(sheet.height, plane, row)
     prove every k in 0..8 {
       has_bit(after, k) == page.placed_bit(x, y, sheet, plane, row, i, k, before)
     } by {
       column = dots.column_at(i, k, sheet.depth.bits, sheet.order)
-      prove column >= 0
-          and if 0 <= column - stamp.left < stamp.job.target.width {
-            stamp.start() <= i < stamp.end()
-          } by {
-        cases sheet.depth, sheet.order
-      }
 
       if row - top < stamp.job.target.height and stamp.start() <= i < stamp.end() {
-        unfold stamp.is_placed(page.bytes, plane, row - top, i, before, after)
         job_has_dot(
           page,
           stamp.job,
@@ -110,7 +92,6 @@ proof fn final_byte_is_placed(
   } else {
     // The stamp's planes start at its first row, so each runs on into the top of the sheet's next.
     grid.locate_byte(sheet.height, plane + 1, row - sheet.height)
-    prove after == before
   }
 }
 
@@ -131,16 +112,6 @@ proof fn outer_byte_is_kept(page: Page, x: Int, y: Int, sheet: Layout, at: Int, 
 
   claim page.has_placed_byte(x, y, sheet, at, byte, byte)
 
-  (row, i) = (grid.row_of(at, stride), grid.offset_of(at, stride))
   grid.is_above(stride, max(y, 0), at)
   grid.is_above(stride, count * sheet.height - 1, at)
-  grid.is_above(sheet.height, count, row)
-  prove grid.offset_of(row, sheet.height) < y
-    or grid.row_of(row, sheet.height) >= count
-    or i >= sheet.row_size()
-  prove every k in 0..8 {
-    i < sheet.row_size() or dots.column_at(i, k, sheet.depth.bits, sheet.order) >= sheet.width
-  } by {
-    cases sheet.depth, sheet.order
-  }
 }

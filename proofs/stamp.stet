@@ -93,18 +93,6 @@ proof fn row_is_added(
   )
 
   claim stamp.is_pasted(patch, rows, y + 1, original, after)
-
-  grid.locate_row(stamp.stride, patch.top + y)
-  prove every at in start..start + size {
-    stamp.is_pasted_byte(
-      patch,
-      rows,
-      patch.top + y,
-      patch.start + at - start,
-      before[at],
-      after[at],
-    )
-  }
 }
 
 pub proof fn patch_is_placed(
@@ -131,9 +119,6 @@ pub proof fn patch_is_placed(
   } by {
     (y, i) = (row_of(at, stamp.stride) - patch.top, offset_of(at, stamp.stride) - patch.start)
     if 0 <= y < patch.height and 0 <= i < patch.end - patch.start {
-      grid.locate_byte(patch.stride(), y, i)
-      grid.row_is_inside(patch.stride(), y, patch.height)
-      prove stamp.is_pasted_byte(patch, rows, patch.top + y, patch.start + i, before[at], after[at])
       byte_is_placed(
         stamp,
         bytes,
@@ -177,11 +162,7 @@ proof fn byte_is_placed(
     (place, origin) = if order is :lsb_first { (k, k - from) } else { (7 - k, k + from) }
     bit_is_located(stamp, patch, i, k)
     if from <= place < to {
-      prove has_bit(after, k) == has_bit(over, origin)
       prove has_bit(over, origin) == goal.bit(bytes, plane, row, i, origin)
-      unfold goal.bit(bytes, plane, row, i, origin)
-    } else {
-      prove has_bit(after, k) == has_bit(under, k)
     }
   }
 }
@@ -198,16 +179,12 @@ proof fn bit_is_located(stamp: Stamp, patch: Patch, i: Int, k: Int) {
 
   require stamp.can_read(1 << 48), stamp.has(patch), 0 <= i < patch.end - patch.start, 0 <= k < 8
 
-  claim (from <= place < to) == (0 <= x < stamp.job.target.width) by {
-    cases stamp.job.target.depth, order
-  }
+  claim (from <= place < to) == (0 <= x < stamp.job.target.width)
 
   claim if from <= place < to {
     0 <= origin < 8
       and origin % bits == k % bits
       and patch_x < goal.width
       and goal.first_column + patch_x == stamp.job.first_column + x
-  } by {
-    cases stamp.job.target.depth, order
   }
 }
