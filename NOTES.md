@@ -1,7 +1,7 @@
 # Notes
 
 ## Open questions
-None.
+- **Is a long, narrow strip a "large page", which should place in about twice the time that it converts?** Here it isn't, and README.md gives its speed. Meeting that would take merging a row's ragged ends inside the loops that convert.
 
 ## Rules that must always hold
 1. After any crops, turns and flips, what I convert or place is what I'd get by moving the dots one at a time, whatever the width, height, depth and bit order.

@@ -114,7 +114,7 @@ A split makes little difference. About half of the time for a large new page goe
 | Office page, quarter turn | 6.5 to 14 (1.1 to 1.8) | 2 to 4 (1.0 to 1.4) |
 | Poster, quarter turn | 5.5 to 8 (1.1 to 1.6) | 2 to 3 (1.0 to 1.4) |
 
-Only one case takes much over twice as long. That's an upright office page at one bit per dot, in bands, each of which is too small to share among the cores.
+The 2.8 is an upright page at one bit per dot, whose bands stay in one core's cache. Each row also pays for its two ragged ends, so short rows do worse. With 600 dots or fewer in a row, placing can take up to about four times as long as converting.
 
 ## What's proved
 These hold for every width, height, depth, bit order, padding, orientation and crop, and they're proved of the tuned code itself.
