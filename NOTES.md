@@ -1,7 +1,7 @@
 # Notes
 
 ## Open questions
-- **Is a long, narrow strip a "large page", which should place in about twice the time that it converts?** Here it isn't, and README.md gives its speed. Meeting that would take merging a row's ragged ends inside the loops that convert.
+- **How should a sheet be filled in bands?** Filling leaves out a copy that an edge would cut, and a band's top and bottom look just like edges. That would break rule 10. So here the caller may say how many of the sheet's rows are above and below the band, and the band then gets its part of each copy that's whole on the sheet. A band that's given without them counts as a sheet of its own.
 
 ## Rules that must always hold
 1. After any crops, turns and flips, what I convert or place is what I'd get by moving the dots one at a time, whatever the width, height, depth and bit order.
@@ -11,9 +11,11 @@
 5. Each plane holds exactly one bit of every dot.
 6. The bands, laid end to end, are the whole page, with no row lost or repeated.
 7. A call that doesn't fit its buffers is refused before it writes anything.
-8. Once my page is accepted, cropping, converting or placing it never panics or hangs, as long as there's memory for the result.
+8. Once my page is accepted, cropping, converting, placing or filling a sheet with it never panics or hangs, as long as there's memory for the result.
 9. Placing a page changes no bit of my buffer but those of the dots that it covers.
 10. A sheet that I build in bands is the same as one that I build whole.
+11. Each copy on my sheet is whole, and has the dots that placing the page there would give.
+12. Filling a sheet changes no bit of my buffer but those of the dots that the copies cover.
 
 ## Other rules
 - Bit order is the order of the dots in a byte, and a dot's own bits keep their weights. So a first dot of value 1 at two bits is `01......` or `......01`.
@@ -24,5 +26,7 @@
 - A crop with a negative number in it is refused like one that reaches past the right or the bottom. So is an empty one that lies beyond an edge.
 - A sheet that's wrong in several ways is refused for its depth first, then its stride, and then its buffer. If it would need over 2^56 bytes, the misfit is `:too_large`.
 - A sheet may have a width or a height of zero, on the same terms as a page. In a split sheet, only the last plane's last row may lack its padding.
+- A gap between copies can be any Int from zero up. A negative one panics, as a negative size does.
+- Filling a sheet with a page that has no dots changes nothing, though a sheet that doesn't fit is still refused.
 - Splitting a page of one bit per dot gives one plane.
 - A result always goes to other memory. Nothing is converted in place.
