@@ -124,15 +124,41 @@ fn Page.place_on<cores>(self, x: Int, y: Int, edit out: [u8], sheet: Layout, is_
   claim if fails { out == old out } else { @is_placed(x, y, sheet, old out, out) }
   claim never panics
 
+  needed = @check_sheet(sheet, is_planar, out.size)
+  @place_checked<cores>(x, y, edit out, sheet, needed)
+}
+
+// Fails unless the sheet suits the page and fits in `given` bytes. Returns how many it needs.
+fn Page.check_sheet(self, sheet: Layout, is_planar: Bool, given: Size) -> Size fails Misfit {
+  claim succeeds == @fits_sheet(sheet, is_planar, given)
+  claim if fails misfit { @has_sheet_misfit(sheet, is_planar, given, misfit) }
+  claim if succeeds { @needs(sheet, result) and result <= given }
+  claim never panics
+
   depth: Depth = if is_planar { :one } else { @source.depth }
   if sheet.depth != depth {
     fail :wrong_depth(DepthMismatch { needed: depth, given: sheet.depth })
   }
 
   needed = sheet.least_size(@plane_count(Format { is_planar }))
-  if out.size < needed {
-    fail :output_too_small(Shortfall { needed, given: out.size })
-  }
+  if given < needed { fail :output_too_small(Shortfall { needed, given }) }
+
+  needed
+}
+
+// Whether a sheet suits the page, split or not, and its last dot is in the last of `size` bytes.
+spec fn Page.needs(self, sheet: Layout, size: Int) -> Bool {
+  rows = @source.depth.bits / sheet.depth.bits * sheet.height
+  (sheet.depth == @source.depth or sheet.depth is :one)
+    and sheet.row_size() <= sheet.stride()
+    and size == if rows == 0 { 0 } else { (rows - 1) * sheet.stride() + sheet.row_size() }
+}
+
+// Like place, once check_sheet has said that `out` has the bytes that are needed.
+fn Page.place_checked<cores>(self, x: Int, y: Int, edit out: [u8], sheet: Layout, needed: Size) {
+  proved require @needs(sheet, needed), needed <= out.size
+  claim @is_placed(x, y, sheet, old out, out)
+  claim never panics
 
   (left, right) = overlap(x, @width(), sheet.width) else return
   (top, bottom) = overlap(y, @height(), sheet.height) else return
