@@ -91,6 +91,25 @@ pub fn Picture.place(self, left: Int, top: Int, edit out: [u8], sheet: Layout, p
   }
 }
 
+// Walks over a grid from its first copy, and places each one that's inside the sheet.
+pub fn Picture.fill(
+  self,
+  first: (Int, Int),
+  gaps: (Int, Int),
+  edit out: [u8],
+  sheet: Layout,
+  plane_count: Size,
+) {
+  if @dots.is_empty() { return }
+  for top in first.1..sheet.height by @height + gaps.1 {
+    for left in first.0..sheet.width by @width + gaps.0 {
+      if left >= 0 and top >= 0 and left + @width <= sheet.width and top + @height <= sheet.height {
+        @place(left, top, edit out, sheet, plane_count)
+      }
+    }
+  }
+}
+
 // A page of random dots and random padding. It stops at its last dot's byte, so that reading any
 // further panics.
 pub fn noise(layout: Layout, seed: u64 = 1) -> List<u8> {

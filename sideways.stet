@@ -4,7 +4,7 @@ pub module
 
 must not panic
 
-part bands, sheets, proofs/sideways, proofs/sheets
+part bands, sheets, filling, proofs/sideways, proofs/sheets
 
 import ./dots
 import ./grid
@@ -12,6 +12,7 @@ import ./job as jobs { Job }
 import ./layout as layouts
 import ./orientation as orientations { Place, moved }
 import ./placing
+import ./series { Series }
 import ./sharing
 import ./stamp { Stamp }
 
@@ -25,6 +26,7 @@ pub type Misfit = layouts.Misfit
 pub type Shortfall = layouts.Shortfall
 pub type PageSize = layouts.PageSize
 pub type DepthMismatch = layouts.DepthMismatch
+pub type Gap = series.Gap
 
 // How a result is to be packed. Its padding is always filled with zeros.
 pub data Format {

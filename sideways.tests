@@ -659,3 +659,120 @@ test "a sheet that threads build in bands is the one that's built whole" (
 
   expect banded == whole
 }
+
+// A sheet of zeros, once it's filled with the letter F.
+fn filled_with_f(width: Size, height: Size, x: Int, y: Int, gaps: Gaps) -> List<u8> {
+  sheet = Layout { width, height, depth: :two }
+  var out = List.filled(sheet.size(), u8(0))
+  Page.new(letter_f, f_layout).fill_sheet(x, y, gaps, edit out, sheet)
+  out
+}
+
+test "a sheet gets each copy that fits whole, worked by hand" {
+  gaps = Gaps { across: 1, down: 1 }
+  four: List<u8> = [0xe4, 0xe4, 0xc0, 0xc0, 0xe0, 0xe0, 0xc0, 0xc0]
+  two: List<u8> = [0xe4, 0x00, 0xc0, 0x00, 0xe0, 0x00, 0xc0, 0x00]
+  expect filled_with_f(7, 9, 0, 0, gaps) == four + [0, 0] + four
+  expect filled_with_f(6, 9, 0, 0, gaps) == two + [0, 0] + two
+  expect filled_with_f(7, 8, 0, 0, gaps) == four + List.filled(8, u8(0))
+  expect filled_with_f(8, 4, -1, 0, Gaps {}) == [0x0e, 0x79, 0x0c, 0x30, 0x0e, 0x38, 0x0c, 0x30]
+}
+
+test "filling keeps what's around the copies, worked by hand" {
+  page = Page.new(letter_f, f_layout)
+  sheet = Layout { width: 9, height: 5, depth: :two, padding: :stride(4) }
+  expected: List<u8> = [
+    0x55, 0x55, 0x55, 0x55, 0x79, 0xe5, 0x55, 0x55, 0x70, 0xc1, 0x55, 0x55, 0x78, 0xe1, 0x55, 0x55,
+    0x70, 0xc1, 0x55, 0x55,
+  ]
+  var out = List.filled(each(20, 19), u8(0x55))
+  page.fill_sheet(7, 0, Gaps {}, edit out, sheet)
+  expect out.all(byte => byte == 0x55)
+  page.fill_sheet(1, 1, Gaps {}, edit out, sheet)
+  expect out == expected[..out.size]
+}
+
+test "a split sheet is filled with a cropped and turned page, worked by hand" {
+  page = Page.new(letter_f, f_layout).cropped(1, 0, 2, 3).turned(:turn_right)
+  sheet = Layout { width: 10, height: 2, depth: :one, order: :lsb_first }
+  var out = List.filled(8, u8(0xff))
+  page.fill_sheet(1, 0, Gaps { across: 2 }, edit out, sheet, is_planar: true)
+  expect out == [0x31, 0xfe, 0x39, 0xff, 0x7b, 0xff, 0x31, 0xfe]
+}
+
+test "filling refuses a sheet untouched, even if no copy would fit" {
+  whole = Page.new(letter_f, f_layout)
+  (page, x, y) = each((whole, 1, 1), (whole, 7, 0), (whole.cropped(0, 0, 0, 0), 1, 1))
+  sheet = Layout { width: 9, height: 5, depth: :two, padding: :stride(4) }
+  (shallow, cramped) = (Layout { ..sheet, depth: :one }, Layout { ..sheet, padding: :stride(2) })
+  (layout, size, expected) = each(
+    (sheet, 18, Misfit.output_too_small(Shortfall { needed: 19, given: 18 })),
+    (cramped, 20, Misfit.stride_too_small(Shortfall { needed: 3, given: 2 })),
+    (shallow, 20, Misfit.wrong_depth(DepthMismatch { needed: :two, given: :one })),
+    (Layout { ..sheet, height: 1 << 56 }, 20, Misfit.too_large),
+  )
+
+  var out = List.filled(size, u8(0x55)), misfits = List<Misfit>()
+  page.fill_sheet(x, y, Gaps {}, edit out, layout) catch misfit { misfits.push(misfit) }
+  page.fill_sheet_on_one_core(x, y, Gaps {}, edit out, layout) catch misfit { misfits.push(misfit) }
+  expect misfits == [expected, expected]
+  expect out == List.filled(size, u8(0x55))
+}
+
+test "a grid can start at any number, and have any gaps" {
+  (least, most) = (Int.min_value(), Int.max_value())
+  vast = Gaps { across: most, down: most }
+  one_at = filled_with_f(9, 9, 2, 3, Gaps { across: 9, down: 9 })
+  expect one_at.any(byte => byte != 0)
+  expect filled_with_f(9, 9, 2, 3, vast) == one_at
+  expect filled_with_f(9, 9, least, least, vast) == one_at
+
+  // 2^63 is a multiple of four, and one less than a multiple of three.
+  expect filled_with_f(9, 9, least, least, Gaps {}) == filled_with_f(9, 9, 1, 0, Gaps {})
+  for (x, y) in [(most, 0), (0, most), (-1, 0), (0, -1)] {
+    expect filled_with_f(9, 9, x, y, vast).all(byte => byte == 0)
+  }
+}
+
+test "filling ends at once if the page or the sheet has no dots" {
+  page = Page.new(letter_f, f_layout).cropped(0, 0, each(0, 3), each(0, 4))
+  var out = List.filled(4, u8(0x55))
+  page.fill_sheet(0, 0, Gaps {}, edit out, Layout { width: 0, height: 1 << 56, depth: :two })
+  page.fill_sheet(0, 0, Gaps {}, edit out, Layout { width: 1 << 56, height: 0, depth: :two })
+  if page.width() == 0 or page.height() == 0 {
+    page.fill_sheet(-1, -1, Gaps {}, edit out, Layout { width: 4, height: 4, depth: :two })
+  }
+
+  expect out == List.filled(4, u8(0x55))
+}
+
+type CardSide = Int where 1 <= it <= 40
+
+// A generated page that's small enough to go on a Sample several times, and a grid for it.
+data Card { width: CardSide, height: CardSide, x: i8, y: i8, across: Slack, down: Slack }
+
+// The grid starts near the sheet's corner, or some copies before it.
+fn Card.first(self) -> (Int, Int) { (Int(@x) / 2 - 32, Int(@y) / 2 - 32) }
+
+test "filling matches the model, and changes no other bit" (
+  card: Card,
+  order: BitOrder,
+  steps: List<Step>,
+  under: Sample,
+  is_planar: Bool,
+  spare_bytes: List<u8>,
+) {
+  layout = Layout { width: card.width, height: card.height, depth: under.depth, order }
+  bytes = model.noise(layout)
+  (page, picture) = after_steps(bytes, layout, steps.first_items(2))
+  sheet = Sample { ..under, depth: if is_planar { :one } else { under.depth } }.layout()
+  plane_count = if is_planar { layout.depth.bits } else { 1 }
+  before = model.noise(Layout { ..sheet, height: plane_count * sheet.height }, 2) + spare_bytes
+  var expected = copy before, shared = copy before, alone = copy before
+  (x, y) = card.first()
+  gaps = Gaps { across: card.across, down: card.down }
+  picture.fill((x, y), (gaps.across, gaps.down), edit expected, sheet, plane_count)
+  page.fill_sheet(x, y, gaps, edit shared, sheet, is_planar)
+  page.fill_sheet_on_one_core(x, y, gaps, edit alone, sheet, is_planar)
+  expect shared == expected and alone == expected
+}
