@@ -739,6 +739,9 @@ test "filling ends at once if the page or the sheet has no dots" {
   var out = List.filled(4, u8(0x55))
   page.fill_sheet(0, 0, Gaps {}, edit out, Layout { width: 0, height: 1 << 56, depth: :two })
   page.fill_sheet(0, 0, Gaps {}, edit out, Layout { width: 1 << 56, height: 0, depth: :two })
+  (band, other_rows) =
+    (Layout { width: 1 << 56, height: 0, depth: :two }, OtherRows { above: 9, below: 9 })
+  page.fill_sheet(0, -1, Gaps {}, edit out, band, other_rows: other_rows)
   if page.width() == 0 or page.height() == 0 {
     page.fill_sheet(-1, -1, Gaps {}, edit out, Layout { width: 4, height: 4, depth: :two })
   }
@@ -775,4 +778,49 @@ test "filling matches the model, and changes no other bit" (
   page.fill_sheet(x, y, gaps, edit shared, sheet, is_planar)
   page.fill_sheet_on_one_core(x, y, gaps, edit alone, sheet, is_planar)
   expect shared == expected and alone == expected
+}
+
+test "a band gets its part of each copy that's whole on the sheet, worked by hand" {
+  // It's rows 2 to 5 of a sheet that's filled from (0, 0), whose second copy is rows 5 to 8.
+  band = Layout { width: 3, height: 4, depth: :two }
+  (above, below, expected) = each(
+    (2, 3, [u8(0xe0), 0xc0, 0x00, 0xe4]),
+    (2, 2, [u8(0xe0), 0xc0, 0x00, 0x00]),
+    (1, 3, [u8(0x00), 0x00, 0x00, 0xe4]),
+    (0, 0, [u8(0x00), 0x00, 0x00, 0x00]),
+    (1 << 56, 1 << 56, [u8(0xe0), 0xc0, 0x00, 0xe4]),
+  )
+
+  var out = [u8(0); 4]
+  (page, other_rows) = (Page.new(letter_f, f_layout), OtherRows { above, below })
+  page.fill_sheet(0, -2, Gaps { down: 1 }, edit out, band, other_rows: other_rows)
+  expect out == expected
+
+  // The copies that are far above it take no time.
+  out.fill(0)
+  page.fill_sheet(0, -2 - (5 << 60), Gaps { down: 1 }, edit out, band, other_rows: other_rows)
+  expect out == expected
+}
+
+test "a sheet that threads fill in bands is the one that's filled whole" (
+  card: Card,
+  turn: Orientation,
+  depth: Depth,
+  extra_rows: Slack,
+) {
+  layout = Layout { width: card.width, height: card.height, depth }
+  bytes = model.noise(layout)
+  page = Page.new(bytes, layout).turned(turn)
+  sheet = Layout { width: 131, height: 77, depth, padding: :align(4) }
+  var whole = List.filled(sheet.size(), u8(0x5a)), banded = List.filled(sheet.size(), u8(0x5a))
+  (x, y) = card.first()
+  gaps = Gaps { across: card.across, down: card.down }
+  page.fill_sheet(x, y, gaps, edit whole, sheet)
+  banded.parallel_chunks((1 + extra_rows) * sheet.stride(), (start, edit rows) => {
+    (top, band) = (start / sheet.stride(), Layout { ..sheet, height: rows.size / sheet.stride() })
+    other_rows = OtherRows { above: top, below: sheet.height - top - band.height }
+    page.fill_sheet_on_one_core(x, y - top, gaps, edit rows, band, other_rows: other_rows)
+  })
+
+  expect banded == whole
 }
