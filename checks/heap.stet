@@ -1,5 +1,5 @@
 // The calls whose allocations heap.c counts. It gives them buffers of a megabyte.
-import sideways { Depth, Format, Layout, Orientation, Page }
+import sideways { Depth, Format, Gaps, Layout, Orientation, Page }
 
 // Returns the number of bands. With `is_idle`, it only makes calls that are proved not to
 // allocate, once it has set them up.
@@ -43,6 +43,14 @@ fn take_page(
     page.convert_rows(0, row_count, edit out, format)
     cropped = page.cropped(1, 0, page.width() - 1, row_count)
     cropped.place(3, 0, edit out, page.output_layout(format), format.is_planar)
+    cropped.fill_sheet(
+      1,
+      0,
+      Gaps { down: 1 },
+      edit out,
+      page.output_layout(format),
+      format.is_planar,
+    )
   }
 
   while bands.advance() { count += 1 }

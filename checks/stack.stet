@@ -1,5 +1,5 @@
 // The calls whose stack stack.c measures. It gives them buffers of four megabytes.
-import sideways { Depth, Format, Layout, Orientation, Page }
+import sideways { Depth, Format, Gaps, Layout, Orientation, Page }
 
 export fn convert_pages(bytes: [u8], edit out: [u8], is_on_one_core: Bool, is_placing: Bool) {
   for depth in Depth.all {
@@ -32,6 +32,14 @@ fn convert_page(
       (false, false) => page.convert_rows(0, row_count, edit out, format)
       (true, true) => page.place_on_one_core(3, 0, edit out, sheet, format.is_planar)
       (true, false) => page.place(3, 0, edit out, sheet, format.is_planar)
+    }
+
+    if not is_placing { continue }
+    card = page.cropped(0, 0, page.width() - 3, row_count)
+    if is_on_one_core {
+      card.fill_sheet_on_one_core(3, 0, Gaps {}, edit out, sheet, format.is_planar)
+    } else {
+      card.fill_sheet(3, 0, Gaps {}, edit out, sheet, format.is_planar)
     }
   }
 }

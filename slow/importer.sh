@@ -16,7 +16,7 @@ prove_with() {
   cat > src/main.stet <<END
 $1
 
-import print/sideways { Format, Layout, Page }
+import print/sideways { Format, Gaps, Layout, Page }
 
 fn checksum(bytes: [u8], layout: Layout, format: Format) -> u8 {
   $2
@@ -25,6 +25,7 @@ fn checksum(bytes: [u8], layout: Layout, format: Format) -> u8 {
   var out = [u8(0); 100]
   page.convert_rows(0, page.height(), edit out, format)
   page.place(-1, 1, edit out, layout, format.is_planar)
+  page.fill_sheet(-1, 1, Gaps { across: 1 }, edit out, layout, format.is_planar)
   var sum = out[0]
 
   bitmap = page.convert(format)

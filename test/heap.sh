@@ -1,5 +1,6 @@
 #!/bin/sh
-# Checks that convert_rows, advance and place allocate nothing on real threads, once they're up.
+# Checks that convert_rows, advance, place and fill_sheet allocate nothing on real threads, once
+# they're up.
 set -e
 
 skip() {

@@ -9,3 +9,6 @@ tmp/bench 1000003 3
 
 stet build checks/press_sheet.stet -o tmp/press_sheet
 tmp/press_sheet
+
+stet build checks/cards.stet -o tmp/cards
+tmp/cards

@@ -1,5 +1,5 @@
 #!/bin/sh
-# Checks that converting and placing take no more stack than README.md says.
+# Checks that converting, placing and filling take no more stack than README.md says.
 set -e
 
 if ! command -v cc > /dev/null; then
