@@ -8,6 +8,56 @@ pub data Gaps { across: Gap = 0, down: Gap = 0 }
 // How many of a sheet's rows are above and below a band of it.
 pub data OtherRows { above: Size = 0, below: Size = 0 }
 
+// Whether `after` is `before`, with every whole copy placed and no other bit changed.
+internal spec fn Page.is_filled(
+  self,
+  copies: Copies,
+  sheet: Layout,
+  before: [u8],
+  after: [u8],
+) -> Bool {
+  after.size == before.size
+    and every at in 0..after.size { @has_filled_byte(copies, sheet, at, before[at], after[at]) }
+}
+
+// The same, of byte `at`.
+internal spec fn Page.has_filled_byte(
+  self,
+  copies: Copies,
+  sheet: Layout,
+  at: Int,
+  before: u8,
+  after: u8,
+) -> Bool {
+  opaque
+
+  (rows, i) = (grid.row_of(at, sheet.stride()), grid.offset_of(at, sheet.stride()))
+  (plane, row) = (grid.row_of(rows, sheet.height), grid.offset_of(rows, sheet.height))
+  every k in 0..8 {
+    has_bit(after, k) == @filled_bit(copies, sheet, plane, row, i, k, before)
+  }
+}
+
+// What becomes of bit `k` of a row's byte `i`. If a copy covers it, it's what placing that gives.
+internal spec fn Page.filled_bit(
+  self,
+  copies: Copies,
+  sheet: Layout,
+  plane: Int,
+  row: Int,
+  i: Int,
+  k: Int,
+  before: u8,
+) -> Bool {
+  column = dots.column_at(i, k, sheet.depth.bits, sheet.order)
+  if copies.across.covers(column) and copies.down.covers(row) {
+    (x, y) = (copies.across.start_for(column), copies.down.start_for(row))
+    @placed_bit(x, y, sheet, plane, row, i, k, before)
+  } else {
+    has_bit(before, k)
+  }
+}
+
 // Places copies of the page on a grid that runs right and down from (x, y). One that an edge of the
 // sheet would cut is left out, and every bit that no copy covers stays as it was. It takes and
 // refuses the same sheets as `place`. If `sheet` is just a band, give `other_rows`, or its top and
@@ -22,6 +72,14 @@ pub fn Page.fill_sheet(
   is_planar: Bool = false,
   other_rows: OtherRows = OtherRows {},
 ) fails Misfit {
+  spec copies = @copies(x, y, gaps, sheet, other_rows)
+
+  claim succeeds == @fits_sheet(sheet, is_planar, out.size)
+  claim if fails misfit { @has_sheet_misfit(sheet, is_planar, out.size, misfit) }
+  claim if fails { out == old out } else { @is_filled(copies, sheet, old out, out) }
+  claim never panics
+  claim terminates
+
   @fill_on<all_cores>(@copies(x, y, gaps, sheet, other_rows), edit out, sheet, is_planar)
 }
 
@@ -36,14 +94,26 @@ pub fn Page.fill_sheet_on_one_core(
   is_planar: Bool = false,
   other_rows: OtherRows = OtherRows {},
 ) fails Misfit {
+  spec copies = @copies(x, y, gaps, sheet, other_rows)
+
+  claim succeeds == @fits_sheet(sheet, is_planar, out.size)
+  claim if fails misfit { @has_sheet_misfit(sheet, is_planar, out.size, misfit) }
+  claim if fails { out == old out } else { @is_filled(copies, sheet, old out, out) }
+  claim never panics
+  claim terminates
   claim never allocates
 
   @fill_on<one_core>(@copies(x, y, gaps, sheet, other_rows), edit out, sheet, is_planar)
 }
 
-data Copies { across: Series, down: Series }
-
-fn Page.copies(self, x: Int, y: Int, gaps: Gaps, sheet: Layout, other_rows: OtherRows) -> Copies {
+internal fn Page.copies(
+  self,
+  x: Int,
+  y: Int,
+  gaps: Gaps,
+  sheet: Layout,
+  other_rows: OtherRows,
+) -> Copies {
   (before, after) = (other_rows.above, other_rows.below)
   Copies {
     across: Series { start: x, length: @width(), gap: gaps.across, side: sheet.width },
@@ -53,13 +123,30 @@ fn Page.copies(self, x: Int, y: Int, gaps: Gaps, sheet: Layout, other_rows: Othe
 
 fn Page.fill_on<cores>(self, copies: Copies, edit out: [u8], sheet: Layout, is_planar: Bool)
     fails Misfit {
+  proved require copies.across.length == @width(), copies.across.side == sheet.width
+  proved require copies.down.length == @height(), copies.down.side == sheet.height
+  claim succeeds == @fits_sheet(sheet, is_planar, out.size)
+  claim if fails misfit { @has_sheet_misfit(sheet, is_planar, out.size, misfit) }
+  claim if fails { out == old out } else { @is_filled(copies, sheet, old out, out) }
+  claim never panics
+
   needed = @check_sheet(sheet, is_planar, out.size)
   (first_x, end_x) = copies.across.starts() else return
   (first_y, end_y) = copies.down.starts() else return
   var y = first_y
   while y < end_y {
+    invariant y <= end_y and (y == end_y or copies.down.has_copy(y))
+    invariant @is_filled_up_to(copies, first_x, y, sheet, old out, out)
+    decreases end_y - y
+
     var x = first_x
     while x < end_x {
+      invariant x <= end_x and (x == end_x or copies.across.has_copy(x))
+      invariant @is_filled_up_to(copies, x, y, sheet, old out, out)
+      decreases end_x - x
+
+      proof series.copy_has_dots(copies.across, x)
+      proof series.copy_has_dots(copies.down, y)
       @place_checked<cores>(x, y, edit out, sheet, needed)
       x = copies.across.next(x, end_x)
     }

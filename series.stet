@@ -1,11 +1,12 @@
-// Where the copies of a page lie in one direction, across a sheet or down it.
+// Where the copies of a page lie on a sheet, in each direction.
 
 // The dots between two copies.
 pub type Gap = Int where it >= 0
 
+pub data Copies { across: Series, down: Series }
+
 // Copies that are `length` dots long follow one another from `start` on. The buffer has dots
-// `0..side` of the sheet. If that's a band, the sheet goes on for some more `before` and `after`
-// it.
+// `0..side` of the sheet. If that's a band, the sheet goes on for more, `before` and `after` it.
 pub data Series {
   start: Int,
   length: Size,
@@ -15,12 +16,49 @@ pub data Series {
   after: Size = 0,
 }
 
+// Whether a copy starts at `at`, and is whole on the sheet.
+pub spec fn Series.has_copy(self, at: Int) -> Bool {
+  opaque
+
+  @length > 0
+    and at >= @start
+    and (at - @start) % (@length + @gap) == 0
+    and -@before <= at
+    and at + @length <= @side + @after
+}
+
+// Where the last copy starts that isn't beyond `dot`, be it whole or not.
+pub spec fn Series.start_for(self, dot: Int) -> Int {
+  opaque
+
+  claim result <= dot
+
+  if @length > 0 and dot >= @start { dot - (dot - @start) % (@length + @gap) } else { dot }
+}
+
+// Whether `dot` is in the buffer, and in a whole copy.
+pub spec fn Series.covers(self, dot: Int) -> Bool {
+  0 <= dot < @side and @has_copy(@start_for(dot)) and dot < @start_for(dot) + @length
+}
+
+// The copies that `starts` gives begin before this.
+pub spec fn Series.ends_at(self, end: Int) -> Bool {
+  end == min(@side + @after - @length + 1, @side)
+}
+
 // From the start of one copy to the start of the next. That may be too far for an Int.
 fn Series.pitch(self) -> i128 { i128(@length) + @gap }
 
 // The range in which the copies start that are whole on the sheet and have dots in the buffer, if
 // there are any. It begins with the first of them.
 pub fn Series.starts(self) -> (Int, Int)? {
+  claim if result is some((first, end)) { first < end and @has_copy(first) and @ends_at(end) }
+  claim every dot in 0..@side {
+    if @covers(dot) {
+      result is some((first, end)) and first <= @start_for(dot) < end
+    }
+  }
+
   if @length == 0 or @side == 0 { return none }
   least = max(-@before, 1 - @length)
   end = min(@side + @after - @length + 1, @side)
@@ -30,4 +68,21 @@ pub fn Series.starts(self) -> (Int, Int)? {
 }
 
 // Where the copy after the one at `at` starts, if that's before `end`, and otherwise `end`.
-pub fn Series.next(self, at: Int, end: Int) -> Int { Int(min(at + @pitch(), end)) }
+pub fn Series.next(self, at: Int, end: Int) -> Int {
+  proved require at < end, @has_copy(at), @ends_at(end)
+  claim at < result <= end and (result == end or @has_copy(result))
+  claim every dot in 0..@side {
+    if @covers(dot) { (@start_for(dot) < result) == (@start_for(dot) <= at) }
+  }
+
+  Int(min(at + @pitch(), end))
+}
+
+// Copies never overlap, so the dots of the one at `at` are just those that `start_for` leads to it.
+pub proof fn copy_has_dots(series: Series, at: Int) {
+  require series.has_copy(at)
+
+  claim every dot in 0..series.side {
+    (at <= dot < at + series.length) == (series.covers(dot) and series.start_for(dot) == at)
+  }
+}

@@ -4,7 +4,7 @@ pub module
 
 must not panic
 
-part bands, sheets, filling, proofs/sideways, proofs/sheets
+part bands, sheets, filling, proofs/sideways, proofs/sheets, proofs/filling
 
 import ./dots
 import ./grid
@@ -12,7 +12,7 @@ import ./job as jobs { Job }
 import ./layout as layouts
 import ./orientation as orientations { Place, moved }
 import ./placing
-import ./series { Series }
+import ./series { Copies, Series }
 import ./sharing
 import ./stamp { Stamp }
 
