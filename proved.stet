@@ -5,7 +5,8 @@ part proofs/proved
 
 import ./dots
 import ./grid
-import ./sideways { Bitmap, Format, Layout, Orientation, Page, PositiveSize }
+import ./series { Copies }
+import ./sideways { Bitmap, Format, Gaps, Layout, Orientation, OtherRows, Page, PositiveSize }
 
 // Two pages with the same dots give the same bytes, whatever is in their padding or after them.
 pub fn padding_is_ignored(
@@ -195,6 +196,142 @@ pub fn place_on_band(
   page.place(x, y - top, edit band, Layout { ..sheet, height }, is_planar)
   proof if is_band(old whole, sheet, count, old band, top, height) {
     band_is_kept(page, x, y, sheet, top, height, old whole, whole, old band, band)
+  }
+}
+
+// Read a dot at a time, a filled sheet has all of the page's dots at each place on the grid where
+// they fit. No dot has changed but theirs, and nor has the padding or whatever follows the sheet.
+pub fn fill_and_read(
+  page: Page,
+  x: Int,
+  y: Int,
+  gaps: Gaps,
+  edit out: [u8],
+  sheet: Layout,
+  is_planar: Bool,
+) {
+  spec bits = sheet.depth.bits
+  spec stride = sheet.stride()
+  spec count = plane_count(page, sheet)
+
+  claim if succeeds {
+    every left in 0..sheet.width {
+      every top in 0..sheet.height {
+        if is_slot(page, x, y, gaps, sheet, left, top) { has_copy(page, left, top, sheet, out) }
+      }
+    }
+  }
+
+  claim if succeeds {
+    every plane in 0..count {
+      every row in 0..sheet.height {
+        every column in 0..8 * stride / bits {
+          is_in_slot(page, x, y, gaps, sheet, column, row)
+            or is_kept(sheet, old out, out, column, plane * sheet.height + row)
+        }
+      }
+    }
+  }
+
+  claim if succeeds {
+    every at in 0..out.size {
+      at < count * sheet.height * stride or out[at] == (old out)[at]
+    }
+  }
+
+  page.fill_sheet(x, y, gaps, edit out, sheet, is_planar)
+  proof slots_have_copies(page, x, y, gaps, sheet, old out, out)
+  proof other_dots_are_kept(page, x, y, gaps, sheet, old out, out)
+  prove every at in count * sheet.height * stride..out.size { out[at] == (old out)[at] } by {
+    later_byte_is_kept(
+      page,
+      page.copies(x, y, gaps, sheet, OtherRows {}),
+      sheet,
+      at,
+      (old out)[at],
+      out[at],
+    )
+  }
+}
+
+// A band is also still those rows once both are filled, if it's told of the sheet's other rows.
+pub fn fill_band(
+  page: Page,
+  x: Int,
+  y: Int,
+  gaps: Gaps,
+  edit whole: [u8],
+  sheet: Layout,
+  is_planar: Bool,
+  edit band: [u8],
+  top: Size,
+  height: Size,
+) {
+  spec count = plane_count(page, sheet)
+
+  require top + height <= sheet.height, y >= Int.min_value() + top
+
+  claim if succeeds and is_band(old whole, sheet, count, old band, top, height) {
+    is_band(whole, sheet, count, band, top, height)
+  }
+
+  page.fill_sheet(x, y, gaps, edit whole, sheet, is_planar)
+  other_rows = OtherRows { above: top, below: sheet.height - top - height }
+  page.fill_sheet(x, y - top, gaps, edit band, Layout { ..sheet, height }, is_planar, other_rows)
+  proof if is_band(old whole, sheet, count, old band, top, height) {
+    filled_band_is_kept(page, x, y, gaps, sheet, top, height, old whole, whole, old band, band)
+  }
+}
+
+// Whether (left, top) is on the grid that starts at (x, y), and the page fits whole there.
+spec fn is_slot(
+  page: Page,
+  x: Int,
+  y: Int,
+  gaps: Gaps,
+  sheet: Layout,
+  left: Int,
+  top: Int,
+) -> Bool {
+  0 <= left < left + page.width() <= sheet.width
+    and 0 <= top < top + page.height() <= sheet.height
+    and left >= x
+    and top >= y
+    and (left - x) % (page.width() + gaps.across) == 0
+    and (top - y) % (page.height() + gaps.down) == 0
+}
+
+spec fn is_in_slot(
+  page: Page,
+  x: Int,
+  y: Int,
+  gaps: Gaps,
+  sheet: Layout,
+  column: Int,
+  row: Int,
+) -> Bool {
+  any left in column - page.width() + 1..=column {
+    any top in row - page.height() + 1..=row { is_slot(page, x, y, gaps, sheet, left, top) }
+  }
+}
+
+// Whether a sheet has every dot of the page, from (left, top) on.
+spec fn has_copy(page: Page, left: Int, top: Int, sheet: Layout, out: [u8]) -> Bool {
+  every plane in 0..plane_count(page, sheet) {
+    every y in 0..page.height() {
+      every x in 0..page.width() {
+        every bit in 0..sheet.depth.bits {
+          dots.has_dot_bit(out, sheet, left + x, plane * sheet.height + top + y, bit)
+            == page.has_dot_bit(x, y, plane + bit)
+        }
+      }
+    }
+  }
+}
+
+spec fn is_kept(sheet: Layout, before: [u8], after: [u8], x: Int, y: Int) -> Bool {
+  every bit in 0..sheet.depth.bits {
+    dots.has_dot_bit(after, sheet, x, y, bit) == dots.has_dot_bit(before, sheet, x, y, bit)
   }
 }
 
