@@ -126,9 +126,6 @@ proof fn filled_byte_is_in_row(
   claim every k in 0..8 {
     has_bit(after, k) == page.filled_bit(copies, sheet, plane, row, i, k, before)
   }
-
-  grid.locate_byte(sheet.stride(), plane * sheet.height + row, i)
-  grid.locate_byte(sheet.height, plane, row)
 }
 
 // Whether a sheet has been filled, in a buffer that holds it.
@@ -283,12 +280,7 @@ proof fn later_byte_is_kept(
 
   claim after == before
 
-  if stride > 0 and sheet.height > 0 {
-    grid.is_above(stride, count * sheet.height, at)
-    grid.is_above(sheet.height, count, grid.row_of(at, stride))
-  }
-
-  prove every k in 0..8 { has_bit(after, k) == has_bit(before, k) }
+  if stride > 0 and sheet.height > 0 { grid.is_above(stride, count * sheet.height, at) }
 }
 
 proof fn filled_band_is_kept(
@@ -331,7 +323,6 @@ proof fn filled_band_is_kept(
     if 0 <= at < after.size and 0 <= band_at < band_after.size {
       prove has_same_byte(before, sheet, band_before, top, height, plane, row, i)
       prove copies.down.start_for(top + row) == top + band_copies.down.start_for(row)
-      prove copies.down.covers(top + row) == band_copies.down.covers(row)
       filled_byte_is_in_row(page, copies, sheet, plane, top + row, i, before[at], after[at])
       filled_byte_is_in_row(
         page,
