@@ -1,5 +1,5 @@
 # sideways
-Turns, flips, crops and splits pages of packed dots, at one, two or four bits per dot and any width and height. It handles padded rows and either bit order, and converts a whole page or one band at a time. It also places pages on a sheet, at any dot.
+Turns, flips, crops and splits pages of packed dots, at one, two or four bits per dot and any width and height. It handles padded rows and either bit order, and converts a whole page or one band at a time. It also places pages on a sheet, at any dot, and fills a sheet with copies of one.
 
 Add it to a program with `stet add PATH/TO/sideways print/sideways`.
 
@@ -65,6 +65,33 @@ fn main() {
 10000111
 ```
 
+## A sheet of labels
+This is demo/labels.stet.
+```stet
+import print/sideways { Gaps, Layout, Page }
+
+// A letter L, two dots wide.
+const letter: List<u8> = [0b10_000000, 0b11_000000]
+
+fn main() {
+  page = Page.new(letter, Layout { width: 2, height: 2, depth: :one })
+
+  // A third column of copies would be cut, so it's left out.
+  sheet = Layout { width: 8, height: 5, depth: :one }
+  var out = List.filled(sheet.size(), u8(0))
+  page.fill_sheet(1, 0, Gaps { across: 1, down: 1 }, edit out, sheet)
+
+  for row in out { Console.print(row.to_radix(2, 8)) }
+}
+```
+```text
+01001000
+01101100
+00000000
+01001000
+01101100
+```
+
 ## The calls
 | Call | What it does |
 |-|-|
@@ -75,15 +102,17 @@ fn main() {
 | `page.bands(height, format)` | Returns a cursor. After each `advance()`, read its `first_row`, `row_count` and `plane(n)`. |
 | `page.convert_rows(first, count, edit out, format)` | Writes any rows into your own buffer, which needs `page.output_size(count, format)` bytes. |
 | `page.place(x, y, edit out, sheet)` | Puts the page on a sheet in your own buffer, with its top left dot at (x, y). Every bit that it doesn't cover stays as it was. |
+| `page.fill_sheet(x, y, gaps, edit out, sheet)` | Places copies on a grid that runs right and down from (x, y), with `Gaps { across, down }` between them. One that an edge would cut is left out. |
 
 - A `Layout` has a `width` and `height` in dots, a `depth` (`:one`, `:two` or `:four`), an `order` (`:msb_first` by default, or `:lsb_first`) and a `padding` (`:tight` by default, `:align(bytes)` or `:stride(bytes)`).
 - A step is an `Orientation`: `:upright`, `:turn_right` (clockwise), `:half_turn`, `:turn_left`, `:flip_left_right`, `:flip_top_bottom`, `:transpose` or `:transverse`. `a.then(b)`, `a.inverse()` and `Orientation.of_chain(steps)` work without a page.
 - A `Format` gives the result's `order` and `padding`. By default it keeps the page's order, and is tight. With `is_planar: true`, the result is split into planes of one bit per dot, which lie one after another, lowest bit first.
-- A `sheet` is a `Layout` of the page's depth. With `is_planar: true` as a last argument, it's one bit deep instead, and `out` has a plane for each bit of the page's dots. Its very last row needn't have its padding.
-- `x` and `y` can be any Ints, and what falls off the sheet is left out. To build a sheet in bands, give a layout of the band's height, and take the band's first row from each `y`.
-- A layout that doesn't fit its buffer fails with a `Misfit`, and so do a crop that reaches past an edge and a sheet of the wrong depth. Asking for a row or a plane that doesn't exist panics. So does a negative size (except in a crop), or a band height or an alignment of zero, which their types rule out.
+- A `sheet` is a `Layout` of the page's depth. With `is_planar: true` after it, it's one bit deep instead, and `out` has a plane for each bit of the page's dots. Its very last row needn't have its padding.
+- `x` and `y` can be any Ints, and `place` leaves out what falls off the sheet. To build a sheet in bands, give a layout of the band's height, and take the band's first row from each `y`.
+- **To fill a band, also pass `other_rows: OtherRows { above, below }`,** the number of the sheet's rows on each side of it. Otherwise its top and bottom count as edges, and the copies that cross them are left out.
+- A layout that doesn't fit its buffer fails with a `Misfit`, and so do a crop that reaches past an edge and a sheet of the wrong depth. Asking for a row or a plane that doesn't exist panics. So does a negative size (except in a crop), a negative gap, or a band height or an alignment of zero, which their types rule out.
 
-`convert` allocates its result and `bands` its buffer, and either stops the program if memory runs out. So if a size or a padding comes from outside, check `page.output_size(page.height(), format)` first. To reuse a buffer, call `convert_rows`. If your code has to prove `claim never allocates`, call `convert_rows_on_one_core`, `advance_on_one_core` and `place_on_one_core`, which give the same results without the other cores.
+`convert` allocates its result and `bands` its buffer, and either stops the program if memory runs out. So if a size or a padding comes from outside, check `page.output_size(page.height(), format)` first. To reuse a buffer, call `convert_rows`. If your code has to prove `claim never allocates`, call `convert_rows_on_one_core`, `advance_on_one_core`, `place_on_one_core` and `fill_sheet_on_one_core`, which give the same results without the other cores.
 
 ## Speed and memory
 Masked swaps transpose tiles that are one word wide, eight at a time (swaps.stet). The tiles are arranged in blocks that are up to two cache lines wide (blocks.stet). A turn, a flip, a change of bit order and a split all happen in a single pass over the page.
@@ -92,7 +121,7 @@ A call that reads 64 KB or more shares its work among the cores (sharing.stet). 
 
 - **Give `convert_rows` many rows of a quarter turn, or use `bands`.** Each call visits every row of the source, and reaches full speed at 4,096 rows at one bit per dot, 2,048 at two and 1,024 at four.
 - **`bands` is fast at any height,** since it converts several bands at once. For a quarter turn it keeps up to that many rows, which is 29 MB for an A0 page at 1200 dpi. If they'd take over 32 MB, it keeps as few as an eighth of them. For other pages it keeps up to 512 KB. It always keeps at least one band.
-- **Scratch space** is on the stack. Leave 192 KB for a call, or 80 KB for `convert_rows_on_one_core` and `advance_on_one_core`, or 160 KB for `place_on_one_core`.
+- **Scratch space** is on the stack. Leave 192 KB for a call, or 80 KB for `convert_rows_on_one_core` and `advance_on_one_core`, or 160 KB for `place_on_one_core` and `fill_sheet_on_one_core`.
 
 bench/print_run.stet converts 139 GB of office pages, posters and press sheets. On a shared Xeon with AVX-512, that takes about 17 s on four cores, 20 s with only AVX2, and 48 s on one core. These are its typical speeds on four. bench/odd_jobs.stet times tiny and unusual jobs.
 
@@ -116,6 +145,8 @@ A split makes little difference. About half of the time for a large new page goe
 
 The 2.8 is an upright page at one bit per dot, whose bands stay in one core's cache. Each row also pays for its two ragged ends, so short rows do worse. With 600 dots or fewer in a row, placing can take up to about four times as long as converting.
 
+`fill_sheet` checks the sheet once, and then runs `place`'s code for each copy. So it takes as long as placing them one at a time, and shares only a large copy among the cores. In bench/copies.stet, 24 cards of 2,008 by 1,299 dots, at two bits each, take about 1 ms on four cores.
+
 ## What's proved
 These hold for every width, height, depth, bit order, padding, orientation and crop, and they're proved of the tuned code itself.
 - **Every bit of a result is right.** From `convert`, `convert_rows` and each band, every dot is the one that the crops, turns and flips take there, each plane has just its own bit of that dot, and all of the padding is zeros. That's so whatever the buffer held before, and however the job is cut up for the cores.
@@ -125,28 +156,29 @@ These hold for every width, height, depth, bit order, padding, orientation and c
 - **Four quarter turns give back every dot,** whether they're chained or each one moves the data.
 - **The bands, laid end to end, are the whole result,** byte for byte in each plane. They stop only at the bottom of the page.
 - **Placing changes just the dots that the page covers,** and each becomes the page's dot, or its own bit of it in a split sheet. Every other bit of the buffer stays as it was, at any x and y.
-- **A sheet that's built in bands is the one that's built whole,** byte for byte in each plane, if they began the same.
-- **Only a misfit is refused.** `Page.new` accepts a layout exactly when its stride holds a row, and the bytes hold everything but the last row's padding. `convert_rows` fails exactly when the stride or the buffer is too small, and then writes nothing. Otherwise it leaves the rest of the buffer alone. `convert` and `bands` fail only if the stride is too small, or what they may keep is over 2^56 bytes. `place` fails exactly when the depth is wrong, or the stride or the buffer is too small, and then writes nothing.
+- **Filling places every copy on the grid that fits whole, and nothing else.** Each has all of the dots that placing would give it. Every other bit of the buffer stays as it was, at any x and y and with any gaps.
+- **A sheet that's built in bands is the one that's built whole,** byte for byte in each plane, if they began the same. That holds for placing, and for filling if each band is given its `other_rows`.
+- **Only a misfit is refused.** `Page.new` accepts a layout exactly when its stride holds a row, and the bytes hold everything but the last row's padding. `convert_rows` fails exactly when the stride or the buffer is too small, and then writes nothing. Otherwise it leaves the rest of the buffer alone. `convert` and `bands` fail only if the stride is too small, or what they may keep is over 2^56 bytes. `place` and `fill_sheet` fail exactly when the depth is wrong, or the stride or the buffer is too small, and then write nothing.
 - **A `Misfit` has the right case and numbers.** The size that it says is needed is the least that would do.
 - **No call panics,** unless it asks for a row or a plane that doesn't exist, or a number is outside its type.
-- **No conversion hangs.** Each call that converts or places comes to an end, and so does a loop over the bands.
+- **No conversion hangs.** Each call that converts, places or fills comes to an end, and so does a loop over the bands.
 - **`bands` keeps no more** than Speed and memory says.
-- **These never allocate,** in a native build: `Page.new`, `turned`, `cropped`, `convert_rows_on_one_core`, `advance_on_one_core`, `place_on_one_core` and a band's `plane`. `convert_rows`, `advance` and `place` run the same code as their twins, up to where a job is shared. From there on, it's proved of the work that each core is given, and only tested of the loops that hand it out.
+- **These never allocate,** in a native build: `Page.new`, `turned`, `cropped`, `convert_rows_on_one_core`, `advance_on_one_core`, `place_on_one_core`, `fill_sheet_on_one_core` and a band's `plane`. `convert_rows`, `advance`, `place` and `fill_sheet` run the same code as their twins, up to where a job is shared. From there on, it's proved of the work that each core is given, and only tested of the loops that hand it out.
 
-The claims are on the calls in sideways.stet, bands.stet and sheets.stet, and those about several calls are in proved.stet. The files in proofs/ only help the prover.
+The claims are on the calls in sideways.stet, bands.stet, sheets.stet and filling.stet, and those about several calls are in proved.stet. The files in proofs/ only help the prover.
 
 ### Where the proofs stop
-- They take some things as definitions: how many bits a dot has (`Depth`), where it is in the bytes (dots.stet), where each step takes it (`moved` in orientation.stet), and the defaults of a `Layout` and a `Format`. Tests check those against a model and against pages that were worked by hand.
+- They take some things as definitions: how many bits a dot has (`Depth`), where it is in the bytes (dots.stet), where each step takes it (`moved` in orientation.stet), and the defaults of a `Layout`, a `Format` and `Gaps`. Tests check those against a model and against pages that were worked by hand.
 - They assume that a parallel loop gives a plain loop's result. It's the compiler that keeps two cores from writing the same byte.
 - They're about the source code, and not the machine code that it's built into.
 - They don't cover running out of memory or stack, or how long a call takes.
 - Many bounds checks are still made at run time, though none can fail.
-- Your own `must not panic` rejects the calls that convert or place, since under that line Stet won't rely on a package's `proved require` that calls ordinary code. Write `claim never panics` on your function instead, which can be proved. slow/importer.sh checks that.
+- Your own `must not panic` rejects the calls that convert, place or fill, since under that line Stet won't rely on a package's `proved require` that calls ordinary code. Write `claim never panics` on your function instead, which can be proved. slow/importer.sh checks that.
 
 ## What's only tested
-- `convert_rows`, `advance` and `place` take nothing from the heap while they share a job. test/heap.sh counts that on real threads. It leaves out Stet's runtime, which allocates when it first starts them.
-- The optimized build is right on real threads. test/threads.sh checks every bit of whole pages, rows, bands and placed crops, in every orientation, depth and bit order, with and without padding and AVX-512. test/large.sh checks random dots of A0 pages and of very thin ones, and a press sheet of eight A4 pages.
-- `convert_rows`, `place` and their twins take no more stack than Speed and memory says. test/stack.sh measures that. `convert` and bands run the same code.
+- `convert_rows`, `advance`, `place` and `fill_sheet` take nothing from the heap while they share a job. test/heap.sh counts that on real threads. It leaves out Stet's runtime, which allocates when it first starts them.
+- The optimized build is right on real threads. test/threads.sh checks every bit of whole pages, rows, bands and placed crops, in every orientation, depth and bit order, with and without padding and AVX-512. test/large.sh checks random dots of A0 pages and of very thin ones, a press sheet of eight A4 pages, and a sheet that's filled with cards.
+- `convert_rows`, `place`, `fill_sheet` and their twins take no more stack than Speed and memory says. test/stack.sh measures that. `convert` and bands run the same code.
 - The words of a `Misfit`'s message.
 
 The other tests compare the package with a model that moves one dot at a time (model.tests), on generated pages and at the edges of bytes, tiles and blocks. The speeds are neither proved nor tested.
