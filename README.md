@@ -157,28 +157,33 @@ These hold for every width, height, depth, bit order, padding, orientation and c
 - **The bands, laid end to end, are the whole result,** byte for byte in each plane. They stop only at the bottom of the page.
 - **Placing changes just the dots that the page covers,** and each becomes the page's dot, or its own bit of it in a split sheet. Every other bit of the buffer stays as it was, at any x and y.
 - **Filling places every copy on the grid that fits whole, and nothing else.** Each has all of the dots that placing would give it. Every other bit of the buffer stays as it was, at any x and y and with any gaps.
-- **A sheet that's built in bands is the one that's built whole,** byte for byte in each plane, if they began the same. That holds for placing, and for filling if each band is given its `other_rows`.
-- **Only a misfit is refused.** `Page.new` accepts a layout exactly when its stride holds a row, and the bytes hold everything but the last row's padding. `convert_rows` fails exactly when the stride or the buffer is too small, and then writes nothing. Otherwise it leaves the rest of the buffer alone. `convert` and `bands` fail only if the stride is too small, or what they may keep is over 2^56 bytes. `place` and `fill_sheet` fail exactly when the depth is wrong, or the stride or the buffer is too small, and then write nothing.
-- **A `Misfit` has the right case and numbers.** The size that it says is needed is the least that would do.
-- **No call panics,** unless it asks for a row or a plane that doesn't exist, or a number is outside its type.
+- **A sheet that's built in bands is the one that's built whole,** byte for byte in each plane, if they began the same. For filling, that's only so if each band is given its `other_rows`.
+- **Only a misfit is refused,** and a refused call writes nothing.
+  - `Page.new` fails exactly when the stride can't hold a row, or the bytes can't hold the page. Its last row's padding may be missing.
+  - `convert_rows` fails exactly when the stride or the buffer is too small. When it succeeds, it leaves the rest of the buffer alone.
+  - `convert` and `bands` fail only if the stride is too small, or they might need over 2^56 bytes.
+  - `place` and `fill_sheet` fail exactly when the sheet's depth is wrong, or its stride or its buffer is too small.
+- **A `Misfit` names a real fault, with the right numbers.** The size that it says is needed is the least that would do. If there are several faults, it isn't proved which one is named.
+- **No call panics,** unless it asks for a row or a plane that doesn't exist, or is given a number that its type rules out, such as a negative gap.
 - **No conversion hangs.** Each call that converts, places or fills comes to an end, and so does a loop over the bands.
-- **`bands` keeps no more** than Speed and memory says.
-- **These never allocate,** in a native build: `Page.new`, `turned`, `cropped`, `convert_rows_on_one_core`, `advance_on_one_core`, `place_on_one_core`, `fill_sheet_on_one_core` and a band's `plane`. `convert_rows`, `advance`, `place` and `fill_sheet` run the same code as their twins, up to where a job is shared. From there on, it's proved of the work that each core is given, and only tested of the loops that hand it out.
+- **`bands` keeps no more memory** than the section "Speed and memory" says. For a quarter turn, that's over 32 MB only if an eighth of its usual rows, or one band, takes more.
+- **These never allocate,** in a native build: `Page.new`, `turned`, `cropped`, a band's `plane` and the four calls that end in `_on_one_core`. For `convert_rows`, `advance`, `place` and `fill_sheet`, it's proved of each core's work, and only tested of the loops that share it out.
 
 The claims are on the calls in sideways.stet, bands.stet, sheets.stet and filling.stet, and those about several calls are in proved.stet. The files in proofs/ only help the prover.
 
 ### Where the proofs stop
-- They take some things as definitions: how many bits a dot has (`Depth`), where it is in the bytes (dots.stet), where each step takes it (`moved` in orientation.stet), and the defaults of a `Layout`, a `Format` and `Gaps`. Tests check those against a model and against pages that were worked by hand.
+- They take some things as definitions: how many bits a dot has (`Depth`), where it is in the bytes (dots.stet), and where each step takes it (`moved` in orientation.stet). Tests check those against a model and against pages that were worked by hand.
+- They don't cover most defaults, which you get by leaving out a field or an argument such as `format` or `other_rows`. Those are only tested.
 - They assume that a parallel loop gives a plain loop's result. It's the compiler that keeps two cores from writing the same byte.
 - They're about the source code, and not the machine code that it's built into.
 - They don't cover running out of memory or stack, or how long a call takes.
 - Many bounds checks are still made at run time, though none can fail.
-- Your own `must not panic` rejects the calls that convert, place or fill, since under that line Stet won't rely on a package's `proved require` that calls ordinary code. Write `claim never panics` on your function instead, which can be proved. slow/importer.sh checks that.
+- If your file says `must not panic`, Stet rejects the calls that convert, place or fill, since that line can't use this package's proofs of them. Write `claim never panics` on your function instead, which can be proved. slow/importer.sh checks that.
 
 ## What's only tested
 - `convert_rows`, `advance`, `place` and `fill_sheet` take nothing from the heap while they share a job. test/heap.sh counts that on real threads. It leaves out Stet's runtime, which allocates when it first starts them.
 - The optimized build is right on real threads. test/threads.sh checks every bit of whole pages, rows, bands and placed crops, in every orientation, depth and bit order, with and without padding and AVX-512. test/large.sh checks random dots of A0 pages and of very thin ones, a press sheet of eight A4 pages, and a sheet that's filled with cards.
-- `convert_rows`, `place`, `fill_sheet` and their twins take no more stack than Speed and memory says. test/stack.sh measures that. `convert` and bands run the same code.
+- `convert_rows`, `place`, `fill_sheet` and their one-core forms take no more stack than Speed and memory says. test/stack.sh measures that. `convert` and bands run the same code.
 - The words of a `Misfit`'s message.
 
 The other tests compare the package with a model that moves one dot at a time (model.tests), on generated pages and at the edges of bytes, tiles and blocks. The speeds are neither proved nor tested.
