@@ -692,6 +692,17 @@ test "filling keeps what's around the copies, worked by hand" {
   expect out == expected[..out.size]
 }
 
+test "a tint keeps its gaps and the sheet's padding, worked by hand" {
+  checker: List<u8> = [0x80, 0x40]
+  page = Page.new(checker, Layout { width: 2, height: 2, depth: :one })
+  sheet = Layout { width: 21, height: 7, depth: :one, padding: :stride(4) }
+  var out = List.filled(28, u8(0xff))
+  page.fill_sheet(3, 1, Gaps { across: 1, down: 1 }, edit out, sheet)
+  blank = List.filled(4, u8(0xff))
+  copies: List<u8> = [0xf6, 0xdb, 0x6f, 0xff, 0xed, 0xb6, 0xdf, 0xff]
+  expect out == blank + copies + blank + copies + blank
+}
+
 test "a split sheet is filled with a cropped and turned page, worked by hand" {
   page = Page.new(letter_f, f_layout).cropped(1, 0, 2, 3).turned(:turn_right)
   sheet = Layout { width: 10, height: 2, depth: :one, order: :lsb_first }
