@@ -1,8 +1,5 @@
 # Notes
 
-## Open questions
-- **How should a sheet be filled in bands?** Filling leaves out a copy that an edge would cut, and a band's top and bottom look just like edges. That would break rule 10. So here the caller may say how many of the sheet's rows are above and below the band, and the band then gets its part of each copy that's whole on the sheet. A band that's given without them counts as a sheet of its own.
-
 ## Rules that must always hold
 1. After any crops, turns and flips, what I convert or place is what I'd get by moving the dots one at a time, whatever the width, height, depth and bit order.
 2. Whatever is in my page's padding, or was cropped off, never shows up in the result.
@@ -13,7 +10,7 @@
 7. A call that doesn't fit its buffers is refused before it writes anything.
 8. Once my page is accepted, cropping, converting, placing or filling a sheet with it never panics or hangs, as long as there's memory for the result.
 9. Placing a page changes no bit of my buffer but those of the dots that it covers.
-10. A sheet that I build in bands is the same as one that I build whole.
+10. A sheet that I build in bands is the same as one that I build whole. To fill a band, I say how many of the sheet's rows are above and below it. A band that I give without them is a sheet of its own.
 11. Each copy on my sheet is whole, and has the dots that placing the page there would give.
 12. Filling a sheet changes no bit of my buffer but those of the dots that the copies cover.
 
