@@ -13,6 +13,7 @@
 10. A sheet that I build in bands is the same as one that I build whole. To fill a band, I say how many of the sheet's rows are above and below it. A band that I give without them is a sheet of its own.
 11. Each copy on my sheet is whole, and has the dots that placing the page there would give.
 12. Filling a sheet changes no bit of my buffer but those of the dots that the copies cover.
+13. Filling a sheet never takes minutes just because my page is small.
 
 ## Other rules
 - Bit order is the order of the dots in a byte, and a dot's own bits keep their weights. So a first dot of value 1 at two bits is `01......` or `......01`.

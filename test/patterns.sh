@@ -4,3 +4,6 @@ set -e
 
 stet build checks/tints.stet -o tmp/tints
 tmp/tints
+
+stet build checks/patterns.stet -o tmp/patterns
+tmp/patterns

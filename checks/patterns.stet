@@ -1,0 +1,147 @@
+// Fills sheets with pages of every size and with any gaps. Each has to be right at some random
+// bits, and to take no longer for each byte than README.md allows.
+import random { Rng }
+import sideways { BitOrder, Depth, Gaps, Layout, Orientation, OtherRows, Page }
+
+// Five seconds for an A0 sheet at 1200 dpi and one bit.
+const most_seconds_per_byte = 5.0 / (4967.0 * 56_173.0)
+
+const sheet_size = 4 << 20
+const job_count = 1500
+const sample_count = 2000
+
+data Job {
+  source: Layout,
+  turn: Orientation,
+  x: Int,
+  y: Int,
+  gaps: Gaps,
+  sheet: Layout,
+  is_planar: Bool,
+  band_height: Size,
+  is_on_one_core: Bool,
+}
+
+data TooSlow { job: Job, time: Duration, limit: Duration }
+data WrongBit { job: Job, plane: Int, column: Int, row: Int }
+
+fn main() {
+  var rng = random.new(1), worst = 0.0
+  noise = rng.bytes(2 * sheet_size)
+  for _ in 0..job_count {
+    job = draw_job(edit rng)
+    page = Page.new(noise, job.source).turned(job.turn)
+    before = noise[1..][..job.plane_count() * job.sheet.size()]
+    var out = copy before
+    var time = job.timed_fill(page, edit out)
+    for _ in 0..sample_count { job.check_a_dot(page, before, out, edit rng) }
+
+    // A busy machine may hold up one try.
+    limit = Duration.from_ms((1e3 * most_seconds_per_byte * F64(out.size)).to_int() else 0)
+    for _ in 0..4 {
+      if time > limit { time = job.timed_fill(page, edit out) }
+    }
+
+    if time > limit { fail TooSlow { job, time, limit } }
+    worst = max(worst, time.float_seconds() / limit.float_seconds())
+  }
+
+  Console.print("The slowest of {job_count} sheets took {(100.0 * worst).to_fixed(0)}% of its time")
+}
+
+fn draw_job(edit rng: Rng) -> Job {
+  (depth, is_planar, turn) =
+    (pick(Depth.all, edit rng), rng.chance(0.3), pick(Orientation.all, edit rng))
+  row = Layout {
+    width: pick([100, 39_733, 39_733, 39_733, 1_000_003], edit rng),
+    height: 1,
+    depth: if is_planar { :one } else { depth },
+    order: pick(BitOrder.all, edit rng),
+  }
+
+  sheet = Layout { ..row, height: sheet_size / (depth.bits / row.depth.bits * row.stride()) }
+  (width, height) = (length_up_to(sheet.width, edit rng), length_up_to(sheet.height, edit rng))
+  source = if turn.swaps_axes {
+    Layout { width: height, height: width, depth }
+  } else {
+    Layout { width, height, depth }
+  }
+
+  // README.md says that thin bands of a wide page are slow if it has a quarter turn. And each call
+  // takes some time, however few bytes a band has.
+  is_thin_slow = turn.swaps_axes and width > 256 or sheet.width < 4000
+  band_heights = if is_thin_slow { [256, 1000] } else { [1, 7] }
+  Job {
+    source,
+    turn,
+    x: rng.between(-20, 20),
+    y: rng.between(-20, 20),
+    gaps: Gaps { across: draw_gap(sheet.width, edit rng), down: draw_gap(sheet.height, edit rng) },
+    sheet,
+    is_planar,
+    band_height: if rng.chance(0.5) { sheet.height } else { pick(band_heights, edit rng) },
+    is_on_one_core: rng.chance(0.75),
+  }
+}
+
+fn pick<T: Copy>(items: [T], edit rng: Rng) -> T { items[rng.below(items.size)] }
+
+// Short lengths are the likeliest, but any can be drawn.
+fn length_up_to(most: Int, edit rng: Rng) -> Size {
+  F64(most + 1).pow(rng.float().powi(2)).to_int_clamped(1, most)
+}
+
+fn draw_gap(side: Int, edit rng: Rng) -> Size {
+  if rng.chance(0.4) { 0 } else { length_up_to(side, edit rng) }
+}
+
+fn Job.plane_count(self) -> Size { @source.depth.bits / @sheet.depth.bits }
+
+// The bands lie one after another in `out`, each with all of its planes.
+fn Job.timed_fill(self, page: Page, edit out: [u8]) -> Duration {
+  start = Clock.monotonic()
+  for top in 0..@sheet.height by @band_height {
+    band = Layout { ..@sheet, height: min(@band_height, @sheet.height - top) }
+    other_rows = OtherRows { above: top, below: @sheet.height - top - band.height }
+    edit rows = out[top * @plane_count() * band.stride()..]
+    if @is_on_one_core {
+      page.fill_sheet_on_one_core(@x, @y - top, @gaps, edit rows, band, @is_planar, other_rows)
+    } else {
+      page.fill_sheet(@x, @y - top, @gaps, edit rows, band, @is_planar, other_rows)
+    }
+  }
+
+  Clock.monotonic() - start
+}
+
+// The dot may be in a row's padding.
+fn Job.check_a_dot(self, page: Page, before: [u8], after: [u8], edit rng: Rng) {
+  (bits, stride) = (@sheet.depth.bits, @sheet.stride())
+  (plane, row, column) =
+    (rng.below(@plane_count()), rng.below(@sheet.height), rng.below(8 * stride / bits))
+  top = row - row % @band_height
+  at = (top * @plane_count() + plane * min(@band_height, @sheet.height - top) + row - top) * stride
+  var expected = dot_of(before[at..], column, @sheet)
+  if place_in_copy(column, @x, page.width(), @gaps.across, @sheet.width) is some(x)
+      and place_in_copy(row, @y, page.height(), @gaps.down, @sheet.height) is some(y) {
+    dot = page.cropped(x, y, 1, 1).convert()
+    expected = (dot_of(dot.bytes, 0, dot.layout) >> plane) % (1 << bits)
+  }
+
+  if dot_of(after[at..], column, @sheet) != expected {
+    fail WrongBit { job: self, plane, column, row }
+  }
+}
+
+// How far a dot is into a copy that's whole on the sheet, if it's in one.
+fn place_in_copy(dot: Int, first: Int, length: Int, gap: Int, side: Int) -> Int? {
+  if dot < first { return none }
+  offset = (dot - first) % (length + gap)
+  if offset < length and 0 <= dot - offset <= side - length { offset } else { none }
+}
+
+fn dot_of(row: [u8], column: Int, layout: Layout) -> Int {
+  (bits, offset) = (layout.depth.bits, column * layout.depth.bits % 8)
+  shift = if layout.order is :lsb_first { offset } else { 8 - bits - offset }
+  (Int(row[column * bits / 8]) >> shift) % (1 << bits)
+}
