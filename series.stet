@@ -1,4 +1,5 @@
 // Where the copies of a page lie on a sheet, in each direction.
+import ./stripes { Stripes, longest_period }
 
 // The dots between two copies.
 pub type Gap = Int where it >= 0
@@ -76,6 +77,21 @@ pub fn Series.next(self, at: Int, end: Int) -> Int {
   }
 
   Int(min(at + @pitch(), end))
+}
+
+// The dots that the copies cover, given the range in which they start.
+pub fn Series.stripes(self, first: Int, end: Int) -> Stripes {
+  proved require @starts() == (first, end)
+  claim never panics
+  claim result.first == first and result.end <= @side
+  claim every dot: Int {
+    result.has(dot) == @covers(dot)
+      and if @covers(dot) { dot - @start_for(dot) == (dot - first) % result.period }
+  }
+
+  period = Int(min(@pitch(), longest_period))
+  last = first + (end - 1 - first).round_down(period)
+  Stripes { first, end: min(last + @length, @side), length: @length, period }
 }
 
 // Copies never overlap, so the dots of the one at `at` are just those that `start_for` leads to it.

@@ -1,0 +1,36 @@
+// Which of a buffer's columns, or which of its rows, are in copies of a page.
+
+import ./layout { PositiveSize }
+
+// No two dots of a sheet are this far apart, so a longer period would make no difference.
+pub const longest_period = 1 << 57
+
+pub type Period = Int where 1 <= it <= longest_period
+
+// Stripes of `length` dots start every `period` dots, from `first` on, and stop at `end`. The first
+// may start before the buffer does.
+pub data Stripes { first: Int, end: Size, length: PositiveSize, period: Period }
+  where -length < first < end and end > 0 and length <= period
+
+// The first dot of the buffer that's in a stripe.
+pub fn Stripes.start(self) -> Size { max(@first, 0) }
+
+pub fn Stripes.has(self, dot: Int) -> Bool {
+  @start() <= dot < @end and (dot - @first) % @period < @length
+}
+
+// How many dots from `dot` on are sure to be like it: all in a stripe, or all outside.
+pub fn Stripes.run_from(self, dot: Size) -> Int {
+  claim result > 0
+  claim every other in dot..dot + result { @has(other) == @has(dot) }
+
+  if dot < @start() { return @start() - dot }
+  if dot >= @end { return longest_period }
+  offset = (dot - @first) % @period
+  if offset < @length { min(@length - offset, @end - dot) } else { @period - offset }
+}
+
+// How many stripes start before `limit`.
+pub fn Stripes.count_before(self, limit: Int) -> Int {
+  (limit.clamp(@first, @end) - @first).ceil_div(@period)
+}
