@@ -131,8 +131,45 @@ fn Page.fill_on<cores>(self, copies: Copies, edit out: [u8], sheet: Layout, is_p
   claim never panics
 
   needed = @check_sheet(sheet, is_planar, out.size)
-  (first_x, end_x) = copies.across.starts() else return
-  (first_y, end_y) = copies.down.starts() else return
+  columns = copies.across.starts() else return
+  rows = copies.down.starts() else return
+  plane_count = @plane_count(Format { is_planar })
+  pattern = @pattern_for(copies, columns, rows, sheet, plane_count)
+    else return @place_copies<cores>(copies, columns, rows, edit out, sheet, needed)
+
+  (right, bottom) = (min(columns.1, pattern.seed_right()), min(rows.1, pattern.seed_bottom()))
+  @place_copies<cores>(copies, (columns.0, right), (rows.0, bottom), edit out, sheet, needed)
+  for plane in 0..plane_count { pattern.repeat(plane * sheet.height, edit out) }
+}
+
+// The pattern of the copies that start in these ranges, unless it's quicker to place every one.
+fn Page.pattern_for(
+  self,
+  copies: Copies,
+  columns: (Int, Int),
+  rows: (Int, Int),
+  sheet: Layout,
+  plane_count: Size,
+) -> Pattern? {
+  // A thin band of cards is filled so quickly that weighing up the times would slow it.
+  if columns.1 - columns.0 <= 8 * @width() and rows.1 - rows.0 <= @height() { return none }
+
+  across = copies.across.stripes(columns.0, columns.1)
+  pattern = Pattern { across, down: copies.down.stripes(rows.0, rows.1), sheet }
+  if pattern.is_quicker_than_placing(plane_count, @orientation) { pattern } else { none }
+}
+
+// Places each copy that starts in these ranges, which begin with the first.
+fn Page.place_copies<cores>(
+  self,
+  copies: Copies,
+  columns: (Int, Int),
+  rows: (Int, Int),
+  edit out: [u8],
+  sheet: Layout,
+  needed: Size,
+) {
+  ((first_x, end_x), (first_y, end_y)) = (columns, rows)
   var y = first_y
   while y < end_y {
     invariant y <= end_y and (y == end_y or copies.down.has_copy(y))

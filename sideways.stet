@@ -11,6 +11,7 @@ import ./grid
 import ./job as jobs { Job }
 import ./layout as layouts
 import ./orientation as orientations { Place, moved }
+import ./pattern as patterns { Pattern }
 import ./placing
 import ./series { Copies, Series }
 import ./sharing

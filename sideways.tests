@@ -791,6 +791,46 @@ test "filling matches the model, and changes no other bit" (
   expect shared == expected and alone == expected
 }
 
+type TintSide = Int where 1 <= it <= 5
+
+test "a tint matches the model on any band of a sheet, split or not" (
+  size: (TintSide, TintSide),
+  grid: Card,
+  turn: Orientation,
+  depth: Depth,
+  order: BitOrder,
+  is_planar: Bool,
+  margins: (Slack, Slack, Slack),
+) {
+  layout = Layout { width: size.0, height: size.1, depth }
+  bytes = model.noise(layout)
+  (page, picture) = after_steps(bytes, layout, [:turn(turn)])
+  (x, y) = grid.first()
+  gaps = Gaps { across: grid.across, down: grid.down }
+
+  // It has enough copies that most are made by repeating the first few.
+  (width, plane_count) = (300 + margins.0, if is_planar { depth.bits } else { 1 })
+  sheet_depth: Depth = if is_planar { :one } else { depth }
+  sheet = Layout { width, height: 100, depth: sheet_depth, order, padding: :align(4) }
+  var whole = model.noise(Layout { ..sheet, height: plane_count * sheet.height + 1 }, 2)
+  other_rows = OtherRows { above: margins.1, below: margins.2 }
+  band = Layout { ..sheet, height: sheet.height - other_rows.above - other_rows.below }
+  var out = band_of(whole, sheet, plane_count, other_rows)
+  picture.fill((x, y), (gaps.across, gaps.down), edit whole, sheet, plane_count)
+  page.fill_sheet(x, y - other_rows.above, gaps, edit out, band, is_planar, other_rows)
+  expect out == band_of(whole, sheet, plane_count, other_rows)
+}
+
+fn band_of(whole: [u8], sheet: Layout, plane_count: Size, other_rows: OtherRows) -> List<u8> {
+  (start, end) = (other_rows.above, sheet.height - other_rows.below)
+  var band = List<u8>()
+  for plane in 0..plane_count {
+    band.extend(whole.chunk(plane, sheet.size())[start * sheet.stride()..end * sheet.stride()])
+  }
+
+  band
+}
+
 test "a band gets its part of each copy that's whole on the sheet, worked by hand" {
   // It's rows 2 to 5 of a sheet that's filled from (0, 0), whose second copy is rows 5 to 8.
   band = Layout { width: 3, height: 4, depth: :two }

@@ -3,8 +3,9 @@
 import random { Rng }
 import sideways { BitOrder, Depth, Gaps, Layout, Orientation, OtherRows, Page }
 
-// Five seconds for an A0 sheet at 1200 dpi and one bit.
-const most_seconds_per_byte = 5.0 / (4967.0 * 56_173.0)
+// For an A0 sheet at 1200 dpi and one bit.
+const a0_time_limit = 5s
+const a0_size = 4967 * 56_173
 
 const sheet_size = 4 << 20
 const job_count = 1500
@@ -37,7 +38,7 @@ fn main() {
     for _ in 0..sample_count { job.check_a_dot(page, before, out, edit rng) }
 
     // A busy machine may hold up one try.
-    limit = Duration.from_ms((1e3 * most_seconds_per_byte * F64(out.size)).to_int() else 0)
+    limit = job.time_limit()
     for _ in 0..4 {
       if time > limit { time = job.timed_fill(page, edit out) }
     }
@@ -96,6 +97,12 @@ fn draw_gap(side: Int, edit rng: Rng) -> Size {
 }
 
 fn Job.plane_count(self) -> Size { @source.depth.bits / @sheet.depth.bits }
+
+// A very short row takes about as long as a cache line does.
+fn Job.time_limit(self) -> Duration {
+  size = @plane_count() * @sheet.height * max(@sheet.stride(), 64)
+  a0_time_limit * size / a0_size
+}
 
 // The bands lie one after another in `out`, each with all of its planes.
 fn Job.timed_fill(self, page: Page, edit out: [u8]) -> Duration {
