@@ -123,8 +123,7 @@ internal fn Page.copies(
 
 fn Page.fill_on<cores>(self, copies: Copies, edit out: [u8], sheet: Layout, is_planar: Bool)
     fails Misfit {
-  proved require copies.across.length == @width(), copies.across.side == sheet.width
-  proved require copies.down.length == @height(), copies.down.side == sheet.height
+  proved require @has_copies(copies, sheet)
   claim succeeds == @fits_sheet(sheet, is_planar, out.size)
   claim if fails misfit { @has_sheet_misfit(sheet, is_planar, out.size, misfit) }
   claim if fails { out == old out } else { @is_filled(copies, sheet, old out, out) }
@@ -139,7 +138,20 @@ fn Page.fill_on<cores>(self, copies: Copies, edit out: [u8], sheet: Layout, is_p
 
   (right, bottom) = (min(columns.1, pattern.seed_right()), min(rows.1, pattern.seed_bottom()))
   @place_copies<cores>(copies, (columns.0, right), (rows.0, bottom), edit out, sheet, needed)
-  for plane in 0..plane_count { pattern.repeat(plane * sheet.height, edit out) }
+  for plane in 0..plane_count {
+    invariant @has_planes(plane, copies, pattern, old out, out)
+
+    proof grid.lies_between(
+      sheet.stride(),
+      (plane + 1) * sheet.height - 1,
+      plane_count * sheet.height - 1,
+    )
+    spec seeded = out
+    pattern.repeat(plane * sheet.height, edit out)
+    proof plane_is_filled(self, plane, copies, pattern, old out, seeded, out)
+  }
+
+  proof planes_fill_sheet(self, plane_count, copies, pattern, old out, out)
 }
 
 // The pattern of the copies that start in these ranges, unless it's quicker to place every one.
@@ -151,6 +163,17 @@ fn Page.pattern_for(
   sheet: Layout,
   plane_count: Size,
 ) -> Pattern? {
+  proved require copies.across.leads_with(columns.0, columns.1), columns.1 == copies.across.end()
+  proved require copies.down.leads_with(rows.0, rows.1), rows.1 == copies.down.end()
+  proved require plane_count <= 4
+  claim never panics
+  claim if result is some(pattern) {
+    pattern.sheet == sheet
+      and is_pattern_for(pattern, copies)
+      and pattern.across.first == columns.0
+      and pattern.down.first == rows.0
+  }
+
   // A thin band of cards is filled so quickly that weighing up the times would slow it.
   if columns.1 - columns.0 <= 8 * @width() and rows.1 - rows.0 <= @height() { return none }
 
@@ -169,17 +192,29 @@ fn Page.place_copies<cores>(
   sheet: Layout,
   needed: Size,
 ) {
+  proved require @has_copies(copies, sheet), @needs(sheet, needed), needed <= out.size
+  proved require copies.across.leads_with(columns.0, columns.1)
+  proved require copies.down.leads_with(rows.0, rows.1)
+  claim @is_filled_up_to(
+    copies,
+    Cursor { end_x: columns.1, x: columns.0, y: rows.1 },
+    sheet,
+    old out,
+    out,
+  )
+  claim never panics
+
   ((first_x, end_x), (first_y, end_y)) = (columns, rows)
   var y = first_y
   while y < end_y {
     invariant y <= end_y and (y == end_y or copies.down.has_copy(y))
-    invariant @is_filled_up_to(copies, first_x, y, sheet, old out, out)
+    invariant @is_filled_up_to(copies, Cursor { end_x, x: first_x, y }, sheet, old out, out)
     decreases end_y - y
 
     var x = first_x
     while x < end_x {
       invariant x <= end_x and (x == end_x or copies.across.has_copy(x))
-      invariant @is_filled_up_to(copies, x, y, sheet, old out, out)
+      invariant @is_filled_up_to(copies, Cursor { end_x, x, y }, sheet, old out, out)
       decreases end_x - x
 
       proof series.copy_has_dots(copies.across, x)

@@ -43,8 +43,21 @@ pub spec fn Series.covers(self, dot: Int) -> Bool {
 }
 
 // The copies that `starts` gives begin before this.
-pub spec fn Series.ends_at(self, end: Int) -> Bool {
-  end == min(@side + @after - @length + 1, @side)
+pub spec fn Series.end(self) -> Int { min(@side + @after - @length + 1, @side) }
+
+// Whether a range begins with the first copy that has dots in the buffer, and has only such copies.
+pub spec fn Series.leads_with(self, first: Int, end: Int) -> Bool {
+  -@length < first < end <= @end() and @side > 0 and @has_copy(first) and every dot in 0..@side {
+    if @covers(dot) { first <= @start_for(dot) < @end() }
+  }
+}
+
+// Whether the stripes are just the dots that the copies cover, with one for each copy.
+pub spec fn Series.has_stripes(self, stripes: Stripes) -> Bool {
+  stripes.end <= @side and every dot in 0..@side {
+    stripes.covers(dot) == @covers(dot)
+      and if @covers(dot) { stripes.offset_of(dot) == dot - @start_for(dot) }
+  }
 }
 
 // From the start of one copy to the start of the next. That may be too far for an Int.
@@ -53,7 +66,7 @@ fn Series.pitch(self) -> i128 { i128(@length) + @gap }
 // The range in which the copies start that are whole on the sheet and have dots in the buffer, if
 // there are any. It begins with the first of them.
 pub fn Series.starts(self) -> (Int, Int)? {
-  claim if result is some((first, end)) { first < end and @has_copy(first) and @ends_at(end) }
+  claim if result is some((first, end)) { @leads_with(first, end) and end == @end() }
   claim every dot in 0..@side {
     if @covers(dot) {
       result is some((first, end)) and first <= @start_for(dot) < end
@@ -70,7 +83,7 @@ pub fn Series.starts(self) -> (Int, Int)? {
 
 // Where the copy after the one at `at` starts, if that's before `end`, and otherwise `end`.
 pub fn Series.next(self, at: Int, end: Int) -> Int {
-  proved require at < end, @has_copy(at), @ends_at(end)
+  proved require at < end <= @end(), @has_copy(at)
   claim at < result <= end and (result == end or @has_copy(result))
   claim every dot in 0..@side {
     if @covers(dot) { (@start_for(dot) < result) == (@start_for(dot) <= at) }
@@ -81,13 +94,9 @@ pub fn Series.next(self, at: Int, end: Int) -> Int {
 
 // The dots that the copies cover, given the range in which they start.
 pub fn Series.stripes(self, first: Int, end: Int) -> Stripes {
-  proved require @starts() == (first, end)
+  proved require @leads_with(first, end), end == @end()
   claim never panics
-  claim result.first == first and result.end <= @side
-  claim every dot: Int {
-    result.has(dot) == @covers(dot)
-      and if @covers(dot) { dot - @start_for(dot) == (dot - first) % result.period }
-  }
+  claim result.first == first and @has_stripes(result)
 
   period = Int(min(@pitch(), longest_period))
   last = first + (end - 1 - first).round_down(period)

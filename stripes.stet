@@ -15,14 +15,27 @@ pub data Stripes { first: Int, end: Size, length: PositiveSize, period: Period }
 // The first dot of the buffer that's in a stripe.
 pub fn Stripes.start(self) -> Size { max(@first, 0) }
 
+// How far a dot is past the start of a stripe, if they went on for ever.
+pub spec fn Stripes.offset_of(self, dot: Int) -> Int {
+  opaque
+
+  (dot - @first) % @period
+}
+
+pub spec fn Stripes.covers(self, dot: Int) -> Bool {
+  @start() <= dot < @end and @offset_of(dot) < @length
+}
+
 pub fn Stripes.has(self, dot: Int) -> Bool {
+  claim result == @covers(dot)
+
   @start() <= dot < @end and (dot - @first) % @period < @length
 }
 
 // How many dots from `dot` on are sure to be like it: all in a stripe, or all outside.
 pub fn Stripes.run_from(self, dot: Size) -> Int {
-  claim result > 0
-  claim every other in dot..dot + result { @has(other) == @has(dot) }
+  claim 0 < result <= longest_period
+  claim every other in dot..dot + result { @covers(other) == @covers(dot) }
 
   if dot < @start() { return @start() - dot }
   if dot >= @end { return longest_period }
@@ -33,4 +46,10 @@ pub fn Stripes.run_from(self, dot: Size) -> Int {
 // How many stripes start before `limit`.
 pub fn Stripes.count_before(self, limit: Int) -> Int {
   (limit.clamp(@first, @end) - @first).ceil_div(@period)
+}
+
+pub proof fn step_back(stripes: Stripes, dot: Int, distance: Int) {
+  require 0 <= distance <= dot - stripes.first, distance % stripes.period == 0
+
+  claim stripes.offset_of(dot - distance) == stripes.offset_of(dot)
 }
