@@ -124,6 +124,7 @@ fn Pattern.repeat_with(self, edit scratch: [u8], first_row: Size, edit out: [u8]
   spec original = out
   var start = @start()
   while start < @end() {
+    // The earlier columns are done in every row, so later ones can be copied from them.
     invariant @start() <= start <= @end() and @has_columns(start, first_row, old out, out)
     decreases @end() - start
 
@@ -158,9 +159,7 @@ fn Pattern.write_mask(self, start: Size, edit mask: [u8]) {
     } else {
       run = @across.run_from((start + i) * @dots_per_byte())
       count = (run / @dots_per_byte()).clamp(1, mask.size - i)
-      byte = @mask_at(start + i)
-      proof run_has_one_mask(self, start + i, count, byte)
-      mask[i..][..count].fill(byte)
+      mask[i..][..count].fill(@mask_at(start + i))
       i += count
     }
   }
@@ -201,6 +200,7 @@ fn Pattern.repeat_columns(
   stride = @sheet.stride()
   var y: Int = @down.start()
   while y < @down.end {
+    // The rows above are done in these columns too.
     invariant y >= 0 and @has_made(Progress { start, end, y, i: start }, first_row, original, out)
     decreases @down.end + longest_period - y
 
@@ -213,7 +213,6 @@ fn Pattern.repeat_columns(
     if y < @seed_bottom() {
       @repeat_across(start, mask, first_row, y, original, edit out)
     } else {
-      proof row_is_inside(self, first_row, y - @down.period, out.size)
       (from, to) = ((first_row + y - @down.period) * stride, (first_row + y) * stride)
       spec before = out
       copy_masked(from + start, to + start, mask, edit out)
@@ -265,6 +264,8 @@ fn Pattern.repeat_across(
   var i = max(start, @seed_end())
   while i < end {
     invariant i >= max(start, @seed_end())
+
+    // The row is done up to here.
     invariant @has_made(Progress { start, end, y, i }, first_row, original, out)
     decreases end - i
 

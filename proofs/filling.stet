@@ -118,8 +118,6 @@ proof fn plane_is_filled(
         seed = (first_row + row) * stride + byte
         patterns.seed_is_alike(pattern, y, i)
         grid.locate_byte(stride, first_row + row, byte)
-        grid.lies_between(stride, first_row + row, first_row + y)
-        prove pattern.seed_in(before, first_row, y, i) == before[seed]
         made_byte_is_filled(
           page,
           plane,
@@ -173,13 +171,6 @@ proof fn seeded_byte(
   claim every k in 0..8 {
     has_bit(byte.1, k) == page.filled_bit(copies, sheet, plane, y, i, k, byte.0)
       or has_bit(byte.1, k) == has_bit(byte.0, k) and pattern.makes(y, i)
-  } by {
-    column = pattern.column_at(i, k)
-    if copies.across.covers(column) and copies.down.covers(y) {
-      prove pattern.across.covers(column) and pattern.down.covers(y)
-      prove pattern.start() <= i < pattern.end()
-      prove i >= pattern.seed_end() or column < pattern.seed_right()
-    }
   }
 
   grid.locate_byte(sheet.stride(), plane * sheet.height + y, i)
@@ -206,7 +197,6 @@ proof fn other_byte_is_filled(
 
   seeded_byte(page, plane, copies, pattern, y, i, (before, after))
   grid.locate_byte(sheet.stride(), plane * sheet.height + y, i)
-  grid.locate_byte(sheet.height, plane, y)
 }
 
 proof fn made_byte_is_filled(
@@ -235,23 +225,7 @@ proof fn made_byte_is_filled(
   patterns.seed_is_alike(pattern, y, i)
   seeded_byte(page, plane, copies, pattern, y, i, under)
   seeded_byte(page, plane, copies, pattern, row, byte, seed)
-  prove every k in 0..8 {
-    has_bit(after, k) == page.filled_bit(copies, sheet, plane, y, i, k, under.0)
-  } by {
-    (column, earlier) = (pattern.column_at(i, k), pattern.column_at(byte, k))
-    if pattern.across.covers(column) {
-      prove copies.down.covers(y) and copies.down.covers(row)
-      prove copies.across.covers(column) and copies.across.covers(earlier)
-      prove y - copies.down.start_for(y) == row - copies.down.start_for(row)
-      prove column - copies.across.start_for(column) == earlier - copies.across.start_for(earlier)
-      prove has_bit(after, k) == has_bit(seed.1, k)
-      prove has_bit(seed.1, k) == page.filled_bit(copies, sheet, plane, row, byte, k, seed.0)
-    } else {
-      prove not copies.across.covers(column)
-    }
-  }
 
-  grid.locate_byte(sheet.stride(), plane * sheet.height + y, i)
   grid.locate_byte(sheet.height, plane, y)
 }
 
@@ -271,7 +245,5 @@ proof fn planes_fill_sheet(
 
   claim every at in 0..after.size {
     page.has_filled_byte(copies, sheet, at, before[at], after[at])
-  } by {
-    grid.is_above(sheet.height, count, grid.row_of(at, sheet.stride()))
   }
 }

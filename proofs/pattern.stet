@@ -52,8 +52,6 @@ proof fn row_is_inside(pattern: Pattern, first_row: Size, y: Int, size: Int) {
 
   claim pattern.start() < pattern.end() <= stride
   claim 0 <= (first_row + y) * stride <= size - pattern.end()
-
-  grid.lies_between(stride, first_row + y, first_row + pattern.sheet.height - 1)
 }
 
 // Bytes that are whole periods apart lie the same way in their copies. The later may be cut short.
@@ -70,29 +68,7 @@ proof fn byte_is_alike(pattern: Pattern, i: Int, distance: Int) {
       and (i == pattern.end() - 1 or column < across.end)
   } by {
     dots_apart = distance * pattern.dots_per_byte()
-    prove pattern.column_at(i - distance, k) == pattern.column_at(i, k) - dots_apart
-    prove dots_apart % across.period == 0
     stripes.step_back(across, pattern.column_at(i, k), dots_apart)
-  }
-}
-
-proof fn run_has_one_mask(pattern: Pattern, i: Int, count: Int, mask: u8) {
-  spec dot = i * pattern.dots_per_byte()
-
-  require i >= 0, pattern.is_mask(i, mask)
-  require count == 1 or every other in dot..(i + count) * pattern.dots_per_byte() {
-    pattern.across.covers(other) == pattern.across.covers(dot)
-  }
-
-  claim every j in i..i + count { pattern.is_mask(j, mask) } by {
-    prove every k in 0..8 {
-      has_bit(mask, k) == pattern.across.covers(pattern.column_at(j, k))
-    } by {
-      prove dot
-        <= pattern.column_at(i, k)
-        <= pattern.column_at(j, k)
-        < (i + count) * pattern.dots_per_byte()
-    }
   }
 }
 
@@ -152,12 +128,6 @@ proof fn byte_is_made(
   )
 
   seed_is_shared(pattern, y, i, up, back)
-  prove seed == pattern.seed_in(original, first_row, y, i)
-  prove pattern.makes(y - up, i - back) or over == seed
-  prove every k in 0..8 {
-    has_bit(blended(over, mask, under), k)
-      == has_bit(if has_bit(mask, k) { over } else { under }, k)
-  }
 }
 
 proof fn span_is_made(
@@ -182,7 +152,6 @@ proof fn span_is_made(
 
   claim pattern.has_made(Progress { ..done, i: done.i + mask.size }, first_row, original, after)
 
-  grid.locate_row(stride, first_row + done.y)
   prove every at in 0..after.size {
     if to <= at < to + mask.size {
       i = done.i + at - to
@@ -193,7 +162,6 @@ proof fn span_is_made(
       (i, source) = (done.i + at - to, at - to + from)
       grid.locate_byte(stride, first_row + done.y, i)
       grid.locate_byte(stride, first_row + done.y - up, i - back)
-      prove before[at] == original[at]
       byte_is_made(
         pattern,
         done.y,
@@ -226,6 +194,5 @@ pub proof fn seed_is_alike(pattern: Pattern, y: Int, i: Int) {
     }
   }
 
-  stripes.step_back(down, y, y - row)
   if i > pattern.start() { byte_is_alike(pattern, i, i - byte) }
 }
