@@ -106,7 +106,9 @@ pub fn Pattern.is_quicker_than_placing(self, plane_count: Size, orientation: Ori
 }
 
 // Gives the other copies the dots of the seeds, in the plane that starts at row `first_row`.
-pub fn Pattern.repeat(self, first_row: Size, edit out: [u8]) {
+// `simd` keeps this from being inlined, so that its mask isn't on the stack as the seeds are
+// placed.
+pub simd fn Pattern.repeat(self, first_row: Size, edit out: [u8]) {
   proved require @fits(first_row, out.size)
   claim never panics
   claim never allocates
