@@ -121,7 +121,8 @@ A call that reads 64 KB or more shares its work among the cores (sharing.stet). 
 
 - **Give `convert_rows` many rows of a quarter turn, or use `bands`.** Each call visits every row of the source, and reaches full speed at 4,096 rows at one bit per dot, 2,048 at two and 1,024 at four.
 - **`bands` is fast at any height,** since it converts several bands at once. For a quarter turn it keeps up to that many rows, which is 29 MB for an A0 page at 1200 dpi. If they'd take over 32 MB, it keeps as few as an eighth of them. For other pages it keeps up to 512 KB. It always keeps at least one band.
-- **Scratch space** is on the stack. Leave 192 KB for a call, or 80 KB for `convert_rows_on_one_core` and `advance_on_one_core`, or 160 KB for `place_on_one_core` and `fill_sheet_on_one_core`.
+- **Scratch space** is on the stack. Leave 208 KB for a call, or 80 KB for `convert_rows_on_one_core` and `advance_on_one_core`, or 160 KB for `place_on_one_core` and `fill_sheet_on_one_core`. Add what your own code takes.
+- **A library that's built for another language can ask for more stack,** so go by its build. For Python or Rust, `stet build --lib` prints a line such as "220 KiB of stack is enough for any call to begin". A call that has less left is refused, and a thread needs more than that for the host's own frames. For C, the header's `NAME_stet_own_stack` is the compiler's bound, and `NAME_stet_stack`, which can be 400 KB, is what it asks you to leave.
 
 bench/print_run.stet converts 139 GB of office pages, posters and press sheets. On a shared Xeon with AVX-512, that takes about 17 s on four cores, 20 s with only AVX2, and 48 s on one core. These are its typical speeds on four. bench/odd_jobs.stet times tiny and unusual jobs.
 
@@ -183,7 +184,7 @@ The claims are on the calls in sideways.stet, bands.stet, sheets.stet and fillin
 ## What's only tested
 - `convert_rows`, `advance`, `place` and `fill_sheet` take nothing from the heap while they share a job. test/heap.sh counts that on real threads. It leaves out Stet's runtime, which allocates when it first starts them.
 - The optimized build is right on real threads. test/threads.sh checks every bit of whole pages, rows, bands and placed crops, in every orientation, depth and bit order, with and without padding and AVX-512. test/large.sh checks random dots of A0 pages and of very thin ones, a press sheet of eight A4 pages, and a sheet that's filled with cards.
-- `convert_rows`, `place`, `fill_sheet` and their one-core forms take no more stack than Speed and memory says. test/stack.sh measures that. `convert` and bands run the same code.
+- No call takes more stack than Speed and memory says. test/stack.sh compares those figures with the compiler's bound for each call, and measures `convert_rows`, `place`, `fill_sheet` and their one-core forms.
 - The words of a `Misfit`'s message.
 
 The other tests compare the package with a model that moves one dot at a time (model.tests), on generated pages and at the edges of bytes, tiles and blocks. The speeds are neither proved nor tested.

@@ -6,7 +6,7 @@
 #include <stdlib.h>
 #include <string.h>
 
-// These are README.md's limits.
+// None of these is above README.md's figure.
 enum { most_when_shared = 192 * 1024, most_on_one_core = 80 * 1024 };
 enum { most_to_place_shared = 192 * 1024, most_to_place_on_one_core = 160 * 1024 };
 enum { paint = 0xa5 };

@@ -35,11 +35,12 @@ fn convert_page(
     }
 
     if not is_placing { continue }
-    card = page.cropped(0, 0, page.width() - 3, row_count)
-    if is_on_one_core {
-      card.fill_sheet_on_one_core(3, 0, Gaps {}, edit out, sheet, format.is_planar)
-    } else {
-      card.fill_sheet(3, 0, Gaps {}, edit out, sheet, format.is_planar)
+    for card in [page.cropped(0, 0, page.width() - 3, row_count), page.cropped(0, 0, 3, 1)] {
+      if is_on_one_core {
+        card.fill_sheet_on_one_core(3, 0, Gaps {}, edit out, sheet, format.is_planar)
+      } else {
+        card.fill_sheet(3, 0, Gaps {}, edit out, sheet, format.is_planar)
+      }
     }
   }
 }
