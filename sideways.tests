@@ -853,6 +853,44 @@ test "a band gets its part of each copy that's whole on the sheet, worked by han
   expect out == expected
 }
 
+test "a split buffer's planes are each as high as its layout, worked by hand" {
+  page = Page.new(letter_f, f_layout)
+  sheet = Layout { width: 3, height: 4, depth: :one }
+  band = Layout { ..sheet, height: 2 }
+  var whole = List.filled(8, u8(0)), upper = List.filled(4, u8(0)), lower = List.filled(4, u8(0))
+  page.place(0, 0, edit whole, sheet, is_planar: true)
+  page.place(0, 0, edit upper, band, is_planar: true)
+  page.place(0, -2, edit lower, band, is_planar: true)
+  expect whole == [0xa0, 0x80, 0x80, 0x80, 0xc0, 0x80, 0xc0, 0x80]
+  expect upper == [0xa0, 0x80, 0xc0, 0x80] and lower == [0x80, 0x80, 0xc0, 0x80]
+
+  // These are the two slips that README.md warns of.
+  var sliced = List.filled(8, u8(0))
+  for top in [0, 2] {
+    page.place(0, -top, edit sliced[top..], band, is_planar: true)
+  }
+
+  expect sliced[4..] == [0xc0, 0x80, 0x00, 0x00]
+  split = page.convert(Format { is_planar: true })
+  expect Page.new(split.bytes, split.layout).convert().bytes == split.plane(0)
+}
+
+test "a split band is a sheet of its own unless it's told of the other rows, worked by hand" {
+  (top, expected) = each(
+    (0, [u8(0xaa), 0x88, 0x88, 0xcc, 0x88, 0xcc]),
+    (3, [u8(0x88), 0x00, 0xaa, 0x88, 0x00, 0xcc]),
+    (6, [u8(0x88), 0x88, 0x88, 0x88, 0xcc, 0x88]),
+  )
+
+  (page, gaps) = (Page.new(letter_f, f_layout), Gaps { across: 1, down: 1 })
+  band = Layout { width: 7, height: 3, depth: :one }
+  var out = [u8(0); 6]
+  page.fill_sheet(0, -top, gaps, edit out, band, is_planar: true)
+  expect out == [0; 6]
+  page.fill_sheet(0, -top, gaps, edit out, band, true, OtherRows { above: top, below: 6 - top })
+  expect out == expected
+}
+
 test "a sheet that threads fill in bands is the one that's filled whole" (
   card: Card,
   turn: Orientation,
