@@ -92,6 +92,58 @@ fn main() {
 01101100
 ```
 
+## A split sheet in bands
+**A buffer's planes lie one after another, each as high as the layout that's given with it.** So a split sheet needs `sheet.size()` bytes for each bit of the page's dots, and a split band needs `band.size()` for each. A call can't tell what you meant, so both of these slips succeed, with a wrong answer:
+- **Giving a band your whole sheet's buffer, from its first row on.** That only works if the sheet isn't split. If it is, the band's higher planes land in the wrong rows. Give each band a buffer of its own.
+- **Passing a split result's `bytes` and `layout` to `Page.new`.** That layout is of one plane, so you get just the lowest. Make a page of each `plane(n)`, or keep a result that isn't split.
+
+This is demo/split_bands.stet.
+```stet
+import print/sideways { Gaps, Layout, OtherRows, Page }
+
+// A letter F, three dots wide, at two bits per dot.
+const letter: List<u8> = [0xe7, 0xc3, 0xe3, 0xc3]
+
+fn main() {
+  layout = Layout { width: 3, height: 4, depth: :two }
+  page = Page.new(letter, layout)
+  gaps = Gaps { across: 1, down: 1 }
+
+  // This is the layout of each plane, and there's one for each bit of the page's dots.
+  sheet = Layout { width: 7, height: 9, depth: :one }
+  plane_count = layout.depth.bits
+  var whole = List.filled(plane_count * sheet.size(), u8(0))
+
+  for top in 0..sheet.height by 3 {
+    band = Layout { ..sheet, height: min(3, sheet.height - top) }
+    other_rows = OtherRows { above: top, below: sheet.height - top - band.height }
+
+    // A band needs a buffer of its own, and can't be a slice of `whole`.
+    var out = List.filled(plane_count * band.size(), u8(0))
+    page.fill_sheet(0, -top, gaps, edit out, band, is_planar: true, other_rows: other_rows)
+    Console.print("from row {top}: {hex(out)}")
+
+    // To put the sheet together, copy each of the band's planes to its place.
+    for plane in 0..plane_count {
+      at = plane * sheet.size() + top * sheet.stride()
+      whole[at..][..band.size()].copy_from(out.chunk(plane, band.size()))
+    }
+  }
+
+  Console.print("low: {hex(whole.chunk(0, sheet.size()))}")
+  Console.print("high: {hex(whole.chunk(1, sheet.size()))}")
+}
+
+fn hex(bytes: [u8]) -> Text { bytes.map(byte => byte.to_radix(16, 2)).join(" ") }
+```
+```text
+from row 0: aa 88 88 cc 88 cc
+from row 3: 88 00 aa 88 00 cc
+from row 6: 88 88 88 88 cc 88
+low: aa 88 88 88 00 aa 88 88 88
+high: cc 88 cc 88 00 cc 88 cc 88
+```
+
 ## The calls
 | Call | What it does |
 |-|-|
@@ -108,8 +160,8 @@ fn main() {
 - A step is an `Orientation`: `:upright`, `:turn_right` (clockwise), `:half_turn`, `:turn_left`, `:flip_left_right`, `:flip_top_bottom`, `:transpose` or `:transverse`. `a.then(b)`, `a.inverse()` and `Orientation.of_chain(steps)` work without a page.
 - A `Format` gives the result's `order` and `padding`. By default it keeps the page's order, and is tight. With `is_planar: true`, the result is split into planes of one bit per dot, which lie one after another, lowest bit first.
 - A `sheet` is a `Layout` of the page's depth. With `is_planar: true` after it, it's one bit deep instead, and `out` has a plane for each bit of the page's dots. Its very last row needn't have its padding.
-- `x` and `y` can be any Ints, and `place` leaves out what falls off the sheet. To build a sheet in bands, give a layout of the band's height, and take the band's first row from each `y`.
-- **To fill a band, also pass `other_rows: OtherRows { above, below }`,** the number of the sheet's rows on each side of it. Otherwise its top and bottom count as edges, and the copies that cross them are left out.
+- `x` and `y` can be any Ints, and `place` leaves out what falls off the sheet. To build a sheet in bands, give a layout of the band's height, and take the band's first row from each `y`. A split band needs a buffer of its own, as in "A split sheet in bands".
+- **To fill a band, also pass `other_rows: OtherRows { above, below }`,** the number of the sheet's rows on each side of it. Otherwise it's a sheet of its own, so the copies that cross its top or bottom are left out.
 - A layout that doesn't fit its buffer fails with a `Misfit`, and so do a crop that reaches past an edge and a sheet of the wrong depth. Asking for a row or a plane that doesn't exist panics. So does a negative size (except in a crop), a negative gap, or a band height or an alignment of zero, which their types rule out.
 
 `convert` allocates its result and `bands` its buffer, and either stops the program if memory runs out. So if a size or a padding comes from outside, check `page.output_size(page.height(), format)` first. To reuse a buffer, call `convert_rows`. If your code has to prove `claim never allocates`, call `convert_rows_on_one_core`, `advance_on_one_core`, `place_on_one_core` and `fill_sheet_on_one_core`, which give the same results without the other cores.
@@ -158,7 +210,7 @@ These hold for every width, height, depth, bit order, padding, orientation and c
 - **The bands, laid end to end, are the whole result,** byte for byte in each plane. They stop only at the bottom of the page.
 - **Placing changes just the dots that the page covers,** and each becomes the page's dot, or its own bit of it in a split sheet. Every other bit of the buffer stays as it was, at any x and y.
 - **Filling places every copy on the grid that fits whole, and nothing else.** Each has all of the dots that placing would give it. Every other bit of the buffer stays as it was, at any x and y and with any gaps.
-- **A sheet that's built in bands is the one that's built whole,** byte for byte in each plane, if they began the same. For filling, that's only so if each band is given its `other_rows`.
+- **A sheet that's built in bands is the one that's built whole,** byte for byte in each plane, if they began the same. For filling, that's only so if each band is given its `other_rows`. A split band's buffer has to hold just its own rows of each plane.
 - **Only a misfit is refused,** and a refused call writes nothing.
   - `Page.new` fails exactly when the stride can't hold a row, or the bytes can't hold the page. Its last row's padding may be missing.
   - `convert_rows` fails exactly when the stride or the buffer is too small. When it succeeds, it leaves the rest of the buffer alone.

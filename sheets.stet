@@ -86,7 +86,8 @@ pub spec fn Page.has_sheet_misfit(
 
 // Puts the page on the sheet that's at the start of `out`, with its top left dot at (x, y). What
 // falls off is left out, and every bit that it doesn't cover stays as it was. If `is_planar`, then
-// `sheet` is the layout of each plane, and there's one for each bit of the page's dots.
+// `sheet` is the layout of each plane, and there's one for each bit of the page's dots. They lie
+// one after another, so a split band can't be a slice of a whole sheet's buffer.
 pub fn Page.place(self, x: Int, y: Int, edit out: [u8], sheet: Layout, is_planar: Bool = false)
     fails Misfit {
   claim succeeds == @fits_sheet(sheet, is_planar, out.size)
