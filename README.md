@@ -172,6 +172,8 @@ Masked swaps transpose tiles that are one word wide, eight at a time (swaps.stet
 A call that reads 64 KB or more shares its work among the cores (sharing.stet). In a server's request, Stet keeps it on one. To limit it elsewhere, set `STET_CORES` or call `cores.at_most`. The result is the same on any number.
 
 - **Give `convert_rows` many rows of a quarter turn, or use `bands`.** Each call visits every row of the source, and reaches full speed at 4,096 rows at one bit per dot, 2,048 at two and 1,024 at four.
+- **Give `place` and `fill_sheet` bands of 64 rows or more, if the page has a quarter turn.** They too visit every row of the source, for each band. Placing an A0 page at 1200 dpi and one bit takes about 0.1 s in bands of 64 rows, 0.4 s in bands of 8, and 2.7 s a row at a time, or up to 10 s on one core. Filling that sheet with a wide page can take as long.
+- **If your printer takes thin bands,** build 64 rows or more at a time, and hand it a few of those at a time, from each plane if they're split. Or `convert` the turned page once, without splitting it, and place or fill with a new `Page` of the result. That takes memory for the page, and then has no turn to slow it. If the page is all that's on the sheet, use `bands`. bench/thin_bands.stet times placing and filling in bands.
 - **`bands` is fast at any height,** since it converts several bands at once. For a quarter turn it keeps up to that many rows, which is 29 MB for an A0 page at 1200 dpi. If they'd take over 32 MB, it keeps as few as an eighth of them. For other pages it keeps up to 512 KB. It always keeps at least one band.
 - **Scratch space** is on the stack. Leave 208 KB for a call, or 80 KB for `convert_rows_on_one_core` and `advance_on_one_core`, or 160 KB for `place_on_one_core` and `fill_sheet_on_one_core`. Add what your own code takes.
 - **A library that's built for another language can ask for more stack,** so go by its build. For Python or Rust, `stet build --lib` prints a line such as "220 KiB of stack is enough for any call to begin". A call that has less left is refused, and a thread needs more than that for the host's own frames. For C, the header's `NAME_stet_own_stack` is the compiler's bound, and `NAME_stet_stack`, which can be 400 KB, is what it asks you to leave.
