@@ -200,7 +200,9 @@ A split makes little difference. About half of the time for a large new page goe
 
 The 2.8 is an upright page at one bit per dot, whose bands stay in one core's cache. Each row also pays for its two ragged ends, so short rows do worse. With 600 dots or fewer in a row, placing can take up to about four times as long as converting.
 
-`fill_sheet` checks the sheet once, and then runs `place`'s code for each copy. So it takes as long as placing them one at a time, and shares only a large copy among the cores. In bench/copies.stet, 24 cards of 2,008 by 1,299 dots, at two bits each, take about 1 ms on four cores.
+`fill_sheet` checks the sheet once. If the copies are large or far apart, it then runs `place`'s code for each, which shares a large one among the cores. In bench/copies.stet, 24 cards of 2,008 by 1,299 dots, at two bits each, take about 1 ms on four cores.
+
+For a tint, a pattern or a rule, it places just the first few copies, and repeats their bytes over the sheet on one core (pattern.stet). So a one-bit A0 sheet at 1200 dpi takes under five seconds on one core, whatever the page's size and the gaps. A tint takes under 0.1 s, and the slowest page that was tried took 0.4 s, or 1 s a row at a time. Deeper, split and banded sheets do as well for each byte. The exceptions are thin bands of a wide page with a quarter turn, as above, and rows or bands of only a few bytes.
 
 ## What's proved
 These hold for every width, height, depth, bit order, padding, orientation and crop, and they're proved of the tuned code itself.
@@ -239,6 +241,7 @@ The claims are on the calls in sideways.stet, bands.stet, sheets.stet and fillin
 - `convert_rows`, `advance`, `place` and `fill_sheet` take nothing from the heap while they share a job. test/heap.sh counts that on real threads. It leaves out Stet's runtime, which allocates when it first starts them.
 - The optimized build is right on real threads. test/threads.sh checks every bit of whole pages, rows, bands and placed crops, in every orientation, depth and bit order, with and without padding and AVX-512. test/large.sh checks random dots of A0 pages and of very thin ones, a press sheet of eight A4 pages, and a sheet that's filled with cards.
 - No call takes more stack than Speed and memory says. test/stack.sh compares those figures with the compiler's bound for each call, and measures `convert_rows`, `place`, `fill_sheet` and their one-core forms.
+- Filling with a small page takes seconds at most. test/patterns.sh holds tints and rules on an A0 sheet to five seconds, and 1,500 random pages, gaps and sheets to as much for each byte.
 - The words of a `Misfit`'s message.
 
-The other tests compare the package with a model that moves one dot at a time (model.tests), on generated pages and at the edges of bytes, tiles and blocks. The speeds are neither proved nor tested.
+The other tests compare the package with a model that moves one dot at a time (model.tests), on generated pages and at the edges of bytes, tiles and blocks. The other speeds are neither proved nor tested.
