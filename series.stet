@@ -1,5 +1,5 @@
 // Where the copies of a page lie on a sheet, in each direction.
-import ./stripes { Stripes, longest_period }
+import ./stripes { Stripes, keeps_remainder, longest_period }
 
 // The dots between two copies.
 pub type Gap = Int where it >= 0
@@ -100,7 +100,34 @@ pub fn Series.stripes(self, first: Int, end: Int) -> Stripes {
 
   period = Int(min(@pitch(), longest_period))
   last = first + (end - 1 - first).round_down(period)
-  Stripes { first, end: min(last + @length, @side), length: @length, period }
+  stripes = Stripes { first, end: min(last + @length, @side), length: @length, period }
+
+  // The search is slow unless it takes one dot at a time.
+  prove every dot in 0..@side {
+    stripes.covers(dot) == @covers(dot)
+      and if @covers(dot) { stripes.offset_of(dot) == dot - @start_for(dot) }
+  } by {
+    if dot >= first { lies_in_period(self, first, last, period, dot) }
+  }
+
+  stripes
+}
+
+// Counting periods from the first copy leads to the same start as counting from the grid's corner.
+proof fn lies_in_period(series: Series, first: Int, last: Int, period: Int, dot: Int) {
+  spec pitch = series.length + series.gap
+  spec at = dot - (dot - first) % period
+
+  require series.has_copy(first), period == min(pitch, longest_period)
+  require first <= dot < first + longest_period, first <= last, (last - first) % period == 0
+
+  claim series.start_for(dot) == at and (at <= last or at >= last + period)
+  claim at >= first and (at <= last) == (dot < last + period)
+  claim series.has_copy(at) == (at + series.length <= series.side + series.after)
+
+  // These steps save a long search.
+  keeps_remainder(dot - series.start, first - series.start, pitch)
+  prove (dot - first) % period == (dot - first) % pitch by { cases pitch <= longest_period }
 }
 
 // Copies never overlap, so the dots of the one at `at` are just those that `start_for` leads to it.

@@ -48,6 +48,13 @@ pub fn Stripes.count_before(self, limit: Int) -> Int {
   (limit.clamp(@first, @end) - @first).ceil_div(@period)
 }
 
+pub proof fn keeps_remainder(number: Int, distance: Int, period: Int) {
+  require period > 0, 0 <= distance <= number, distance % period == 0
+
+  claim (number - distance) % period == number % period
+  claim number - distance >= period or number % period == number - distance
+}
+
 pub proof fn step_back(stripes: Stripes, dot: Int, distance: Int) {
   require 0 <= distance <= dot - stripes.first, distance % stripes.period == 0
 

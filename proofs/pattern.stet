@@ -94,6 +94,16 @@ proof fn seed_is_shared(pattern: Pattern, y: Int, i: Int, up: Int, back: Int) {
     }
   }
 
+  // Without these steps, the search may give up in a project that imports the package.
+  (top, left) = (pattern.down.start(), pattern.start() + 1)
+  if back > 0 {
+    stripes.keeps_remainder(i - left, back, pattern.across.period)
+    prove pattern.seed_of(y, i - back) == pattern.seed_of(y, i)
+  } else {
+    stripes.keeps_remainder(y - top, up, pattern.down.period)
+    prove pattern.seed_of(y - up, i) == pattern.seed_of(y, i)
+  }
+
   stripes.step_back(pattern.down, y, up)
   if back > 0 { byte_is_alike(pattern, i, back) }
 }
