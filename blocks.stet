@@ -15,10 +15,10 @@ part proofs/blocks
 
 import ./dots
 import ./gather { Window }
-import ./grid { offset_of, row_of }
 import ./job as jobs { Job, RowStep }
 import ./layout { BitOrder, Depth }
 import ./lines { Line, blank_line, in_every_byte, line_size }
+import ./offsets { offset_of, row_of }
 import ./planes { Planes }
 import ./scatter { Placement, field_of }
 
@@ -163,7 +163,7 @@ inline fn Corner.of<bits>(job: Job) -> Corner {
   claim result.is_for(job)
 
   (plane_count, stride) = (job.plane_count(), job.target.stride())
-  proof grid.row_is_inside(stride, 0, job.target.height)
+  proof offsets.row_is_inside(stride, 0, job.target.height)
   first_column = first_source_column(job) * plane_count
   (source_top, source_step) = job.source_rows(job.first_column)
   (target_top, target_step) = if job.orientation.reverses_x {

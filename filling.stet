@@ -31,8 +31,8 @@ internal spec fn Page.has_filled_byte(
 ) -> Bool {
   opaque
 
-  (rows, i) = (grid.row_of(at, sheet.stride()), grid.offset_of(at, sheet.stride()))
-  (plane, row) = (grid.row_of(rows, sheet.height), grid.offset_of(rows, sheet.height))
+  (rows, i) = (offsets.row_of(at, sheet.stride()), offsets.offset_of(at, sheet.stride()))
+  (plane, row) = (offsets.row_of(rows, sheet.height), offsets.offset_of(rows, sheet.height))
   every k in 0..8 {
     has_bit(after, k) == @filled_bit(copies, sheet, plane, row, i, k, before)
   }
@@ -141,7 +141,7 @@ fn Page.fill_on<cores>(self, copies: Copies, edit out: [u8], sheet: Layout, is_p
   for plane in 0..plane_count {
     invariant @has_planes(plane, copies, pattern, old out, out)
 
-    proof grid.lies_between(
+    proof offsets.lies_between(
       sheet.stride(),
       (plane + 1) * sheet.height - 1,
       plane_count * sheet.height - 1,

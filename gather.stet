@@ -5,9 +5,9 @@
 
 part proofs/gather
 
-import ./grid
 import ./job { RowStep }
 import ./lines { Line, blank_line, blend, copy_overlap, line_size }
+import ./offsets
 import ./swaps { transpose_words }
 
 // A strip is read against the grain, where the processor doesn't prefetch by itself.

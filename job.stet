@@ -1,7 +1,7 @@
 // One conversion, as it's handed to the code that moves the bits.
 import ./dots
-import ./grid { offset_of, row_of }
 import ./layout { BitOrder, Depth, Layout }
+import ./offsets { offset_of, row_of }
 import ./orientation { Orientation }
 import ./planes
 

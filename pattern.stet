@@ -7,8 +7,8 @@
 part proofs/pattern
 
 import ./dots
-import ./grid { offset_of, row_of }
 import ./layout { Layout }
+import ./offsets { offset_of, row_of }
 import ./orientation { Orientation }
 import ./stripes { Stripes, longest_period }
 

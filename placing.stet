@@ -5,10 +5,10 @@ part proofs/placing
 
 import parallel
 import ./blocks
-import ./grid { offset_of, row_of }
 import ./job as jobs { Job }
 import ./layout { PositiveSize }
 import ./lines { line_size }
+import ./offsets { offset_of, row_of }
 import ./planes { Planes }
 import ./sharing { few_parts, piece_size, with_planes }
 import ./stamp as stamps { Patch, Stamp }

@@ -4,7 +4,7 @@
 part proofs/proved
 
 import ./dots
-import ./grid
+import ./offsets
 import ./series { Copies }
 import ./sideways { Bitmap, Format, Gaps, Layout, Orientation, OtherRows, Page, PositiveSize }
 
@@ -440,8 +440,8 @@ proof fn rows_agree(
   band = Layout { ..layout, height: count }
   mul_monotonic(top + count, layout.height, stride)
   prove every at in 0..rows.size { rows[at] == whole[top * stride + at] } by {
-    (y, i) = (grid.row_of(at, stride), grid.offset_of(at, stride))
-    grid.is_above(stride, count, at)
+    (y, i) = (offsets.row_of(at, stride), offsets.offset_of(at, stride))
+    offsets.is_above(stride, count, at)
     prove every k in 0..8 { has_bit(rows[at], k) == has_bit(whole[top * stride + at], k) } by {
       (x, bit) = (dots.column_at(i, k, bits, layout.order), k % bits)
       prove x * bits / 8 == i

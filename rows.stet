@@ -4,13 +4,13 @@
 part proofs/rows
 
 import ./dots
-import ./grid
 import ./job as jobs { Job }
 import ./layout { BitOrder, Layout }
 import ./lines {
   Line, bits_are_in_words, blank_line, blend, in_every_byte, line_bit, line_byte, line_of,
   line_size, copy_overlap, store_line,
 }
+import ./offsets
 import ./planes
 import ./swaps { swap_neighbors }
 
@@ -124,7 +124,7 @@ simd fn convert_lines<n, edge>(
   }
 
   prove 1 <= prefetch_distance.ceil_div(n * span) <= 32
-  proof grid.lies_between(row_step, prefetch_distance.ceil_div(n * span), 32)
+  proof offsets.lies_between(row_step, prefetch_distance.ceil_div(n * span), 32)
   lead = prefetch_distance.ceil_div(n * span) * row_step + first_fetch
 
   var spare = [u8(0); n * line_size + 1]
@@ -133,7 +133,7 @@ simd fn convert_lines<n, edge>(
 
     spec before = (ones, twos, fours, eights)
     proof jobs.source_row_fits(job, bytes.size, job.first_row + y)
-    proof grid.row_is_inside(stride, y, job.target.height)
+    proof offsets.row_is_inside(stride, y, job.target.height)
     prove first_start + y * row_step == job.source_start(job.first_row + y) + offset
     (row_start, start) = (first_start + y * row_step, y * stride)
     (row, ahead) = (bytes[row_start..][..source_size], row_start + lead)

@@ -2,10 +2,10 @@
 
 part proofs/scatter
 
-import ./grid { offset_of, row_of }
 import ./job { RowStep }
 import ./layout { BitOrder }
 import ./lines { Line, bits_are_in_words, blank_line, line_bit, line_byte, line_size, store_line }
+import ./offsets { offset_of, row_of }
 import ./planes
 import ./swaps { transpose_squares }
 
@@ -145,7 +145,7 @@ pub simd fn store_block<bits>(
     transpose_within_bytes<bits>(edit stack, place.target_order)
 
     spec last_row = (place.columns - 1) >> place.plane_shift
-    proof grid.lies_between(place.step, first >> place.plane_shift, last_row)
+    proof offsets.lies_between(place.step, first >> place.plane_shift, last_row)
 
     // The next stack's lines are fetched meanwhile. After the last, that's in the next block.
     lead = if first + per_word < place.columns {

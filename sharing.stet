@@ -9,10 +9,10 @@ part proofs/sharing
 import parallel
 import ./blocks
 import ./dots
-import ./grid { offset_of, row_of }
 import ./job as jobs { Job }
 import ./layout { Depth, Layout, PositiveSize }
 import ./lines { line_size }
+import ./offsets { offset_of, row_of }
 import ./orientation { Orientation }
 import ./planes
 import ./rows
@@ -263,7 +263,7 @@ fn make_pieces(job: Job, round: Round, bytes: [u8], edit pieces: [u8]) {
 
   size = round.row_count * round.width
   parallel.each_index(round.count, k => {
-    proof grid.row_is_inside(size, k, round.count)
+    proof offsets.row_is_inside(size, k, round.count)
     make_piece(job, round, k, bytes, edit pieces.chunk(k, size))
   })
 }
@@ -309,7 +309,7 @@ fn paste_rows(pieces: [u8], round: Round, start: Size, stride: PositiveSize, edi
     // The first k pieces are in place, and no other byte has been touched.
     invariant round.is_partly_pasted(pieces, stride, top, old out, out, k)
 
-    proof grid.row_is_inside(row_count * width, k, count)
+    proof offsets.row_is_inside(row_count * width, k, count)
     piece = pieces[k * (row_count * width) + top * width..]
     spec before = out
     paste(piece, width, left + k * width, stride, edit out)

@@ -21,8 +21,8 @@ pub spec fn Page.has_placed_byte(
 ) -> Bool {
   opaque
 
-  (rows, i) = (grid.row_of(at, sheet.stride()), grid.offset_of(at, sheet.stride()))
-  (plane, row) = (grid.row_of(rows, sheet.height), grid.offset_of(rows, sheet.height))
+  (rows, i) = (offsets.row_of(at, sheet.stride()), offsets.offset_of(at, sheet.stride()))
+  (plane, row) = (offsets.row_of(rows, sheet.height), offsets.offset_of(rows, sheet.height))
   every k in 0..8 {
     has_bit(after, k) == @placed_bit(x, y, sheet, plane, row, i, k, before)
   }
@@ -166,8 +166,8 @@ fn Page.place_checked<cores>(self, x: Int, y: Int, edit out: [u8], sheet: Layout
   target = Layout { ..sheet, width: right - left, height: bottom - top, padding: :tight }
   stride = sheet.stride()
   stamp = Stamp { job: @job_at(left - x, top - y, target), left, stride }
-  proof grid.lies_between(stride, bottom - 1, sheet.height - 1)
-  proof grid.lies_between(stride, top, bottom - 1)
+  proof offsets.lies_between(stride, bottom - 1, sheet.height - 1)
+  proof offsets.lies_between(stride, top, bottom - 1)
   prove stamp.end() <= sheet.row_size()
   edit rows = out[top * stride..needed]
   if cores == one_core {

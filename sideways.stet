@@ -7,9 +7,9 @@ must not panic
 part bands, sheets, filling, proofs/sideways, proofs/sheets, proofs/filling
 
 import ./dots
-import ./grid
 import ./job as jobs { Job }
 import ./layout as layouts
+import ./offsets
 import ./orientation as orientations { Place, moved }
 import ./pattern as patterns { Pattern }
 import ./placing

@@ -8,10 +8,10 @@
 part proofs/stamp
 
 import ./dots
-import ./grid { offset_of, row_of }
 import ./job { Goal, Job }
 import ./layout { BitOrder, Layout, PositiveSize }
 import ./lines { line_size }
+import ./offsets { offset_of, row_of }
 
 // How many bytes ahead the sheet is fetched. The processor can't foresee the jumps between rows.
 const prefetch_distance = 1024
@@ -157,13 +157,13 @@ pub simd fn Stamp.paste(self, patch: Patch, rows: [u8], edit out: [u8]) {
   last = 8 * (patch.end - 1)
   (from, to) = (max(0, @start_bit() - last), min(8, @end_bit() - last))
   size = patch.end - patch.start
-  proof grid.lies_between(@stride, prefetch_distance.ceil_div(patch.stride()), 16)
+  proof offsets.lies_between(@stride, prefetch_distance.ceil_div(patch.stride()), 16)
   lead = prefetch_distance.ceil_div(patch.stride()) * @stride
   for y in 0..patch.height {
     // The earlier rows are pasted, and no other byte has been touched.
     invariant @is_pasted(patch, rows, y, old out, out)
 
-    proof grid.lies_between(@stride, patch.top + y, @job.target.height - 1)
+    proof offsets.lies_between(@stride, patch.top + y, @job.target.height - 1)
     at = (patch.top + y) * @stride + patch.start
 
     // Rows beyond `out` may be another core's.

@@ -203,7 +203,7 @@ proof fn start_is_located(
 
   prove 0 <= y and 0 <= x / (8 / job.target.depth.bits) < stride
 
-  grid.locate_row(stride, y)
+  offsets.locate_row(stride, y)
 }
 
 proof fn block_is_in_planes(

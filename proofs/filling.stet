@@ -36,8 +36,8 @@ spec fn Page.has_byte_up_to(
 ) -> Bool {
   opaque
 
-  (rows, i) = (grid.row_of(at, sheet.stride()), grid.offset_of(at, sheet.stride()))
-  (plane, row) = (grid.row_of(rows, sheet.height), grid.offset_of(rows, sheet.height))
+  (rows, i) = (offsets.row_of(at, sheet.stride()), offsets.offset_of(at, sheet.stride()))
+  (plane, row) = (offsets.row_of(rows, sheet.height), offsets.offset_of(rows, sheet.height))
   every k in 0..8 {
     column = dots.column_at(i, k, sheet.depth.bits, sheet.order)
     (left, top) = (copies.across.start_for(column), copies.down.start_for(row))
@@ -77,7 +77,7 @@ spec fn Page.has_planes(
 ) -> Bool {
   sheet = pattern.sheet
   after.size == before.size and every at in 0..after.size {
-    if grid.row_of(at, sheet.stride()) < count * sheet.height {
+    if offsets.row_of(at, sheet.stride()) < count * sheet.height {
       @has_filled_byte(copies, sheet, at, before[at], after[at])
     } else {
       @has_byte_up_to(copies, after_seeds(copies, pattern), sheet, at, before[at], after[at])
@@ -106,18 +106,18 @@ proof fn plane_is_filled(
   claim page.has_planes(plane + 1, copies, pattern, original, after)
 
   prove every at in 0..after.size {
-    if first_row <= grid.row_of(at, stride) < first_row + sheet.height {
+    if first_row <= offsets.row_of(at, stride) < first_row + sheet.height {
       page.has_filled_byte(copies, sheet, at, original[at], after[at])
     }
   } by {
-    (y, i) = (grid.row_of(at, stride) - first_row, grid.offset_of(at, stride))
+    (y, i) = (offsets.row_of(at, stride) - first_row, offsets.offset_of(at, stride))
     if 0 <= y < sheet.height {
-      grid.is_above(stride, first_row, at)
+      offsets.is_above(stride, first_row, at)
       if pattern.makes(y, i) {
         (row, byte) = pattern.seed_of(y, i)
         seed = (first_row + row) * stride + byte
         patterns.seed_is_alike(pattern, y, i)
-        grid.locate_byte(stride, first_row + row, byte)
+        offsets.locate_byte(stride, first_row + row, byte)
         made_byte_is_filled(
           page,
           plane,
@@ -173,8 +173,8 @@ proof fn seeded_byte(
       or has_bit(byte.1, k) == has_bit(byte.0, k) and pattern.makes(y, i)
   }
 
-  grid.locate_byte(sheet.stride(), plane * sheet.height + y, i)
-  grid.locate_byte(sheet.height, plane, y)
+  offsets.locate_byte(sheet.stride(), plane * sheet.height + y, i)
+  offsets.locate_byte(sheet.height, plane, y)
 }
 
 proof fn other_byte_is_filled(
@@ -196,7 +196,7 @@ proof fn other_byte_is_filled(
   claim page.has_filled_byte(copies, sheet, at, before, after)
 
   seeded_byte(page, plane, copies, pattern, y, i, (before, after))
-  grid.locate_byte(sheet.stride(), plane * sheet.height + y, i)
+  offsets.locate_byte(sheet.stride(), plane * sheet.height + y, i)
 }
 
 proof fn made_byte_is_filled(
@@ -226,7 +226,7 @@ proof fn made_byte_is_filled(
   seeded_byte(page, plane, copies, pattern, y, i, under)
   seeded_byte(page, plane, copies, pattern, row, byte, seed)
 
-  grid.locate_byte(sheet.height, plane, y)
+  offsets.locate_byte(sheet.height, plane, y)
 }
 
 // No copy has dots after the last plane.

@@ -170,8 +170,8 @@ proof fn span_is_made(
   } by {
     if to <= at < to + mask.size {
       (i, source) = (done.i + at - to, at - to + from)
-      grid.locate_byte(stride, first_row + done.y, i)
-      grid.locate_byte(stride, first_row + done.y - up, i - back)
+      offsets.locate_byte(stride, first_row + done.y, i)
+      offsets.locate_byte(stride, first_row + done.y - up, i - back)
       byte_is_made(
         pattern,
         done.y,

@@ -136,7 +136,7 @@ proof fn part_is_span(
   claim every at in 0..after.size {
     is_final(stamp, bytes, plane, first * stride + at, before[at], after[at])
   } by {
-    grid.move_down(stride, first, at)
+    offsets.move_down(stride, first, at)
   }
 }
 

@@ -280,7 +280,7 @@ proof fn later_byte_is_kept(
 
   claim after == before
 
-  if stride > 0 and sheet.height > 0 { grid.is_above(stride, count * sheet.height, at) }
+  if stride > 0 and sheet.height > 0 { offsets.is_above(stride, count * sheet.height, at) }
 }
 
 proof fn filled_band_is_kept(

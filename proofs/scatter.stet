@@ -291,7 +291,7 @@ proof fn line_is_column(place: Placement, pass: Pass, size: Int, plane: Int, y: 
     cases pass.bits, place.plane_shift
   }
 
-  grid.lies_between(place.step, row, (place.columns - 1) >> place.plane_shift)
+  offsets.lies_between(place.step, row, (place.columns - 1) >> place.plane_shift)
   locate(place, row, at)
 }
 

@@ -14,7 +14,7 @@ proof fn part_is_span(job: Job, part: Job, bytes: [u8], plane: Int, span: [u8]) 
   require part.has_span(bytes, plane, 0, span)
 
   claim every at in 0..span.size { job.is_right(bytes, plane, first * stride + at, span[at]) } by {
-    grid.move_down(stride, first, at)
+    offsets.move_down(stride, first, at)
   }
 }
 
@@ -92,8 +92,8 @@ proof fn piece_is_right(job: Job, bytes: [u8], round: Round, k: Int, piece: Job,
 
   claim every at in 0..out.size { round.is_right(job, bytes, k * out.size + at, out[at]) } by {
     (row, i) = (row_of(at, round.width), offset_of(at, round.width))
-    grid.move_down(round.width, k * round.row_count, at)
-    grid.locate_byte(round.row_count, k, row)
+    offsets.move_down(round.width, k * round.row_count, at)
+    offsets.locate_byte(round.row_count, k, row)
     (plane, y) = (row_of(row, job.target.height), job.first_row + offset_of(row, job.target.height))
     piece_has_byte(job, bytes, left, round.width, piece, plane, y, i, out[at])
   }
@@ -269,8 +269,8 @@ proof fn pieces_have_byte(job: Job, bytes: [u8], round: Round, pieces: [u8], row
   claim job.is_right_in_row(bytes, row, round.left + i, pieces.get(round.index(row, i)) else 0)
 
   k = row_of(i, round.width)
-  grid.is_above(round.width, round.count, i)
-  grid.row_is_inside(round.row_count, k, round.count)
-  grid.row_is_inside(round.width, k * round.row_count + row, round.count * round.row_count)
-  grid.locate_byte(round.width, k * round.row_count + row, offset_of(i, round.width))
+  offsets.is_above(round.width, round.count, i)
+  offsets.row_is_inside(round.row_count, k, round.count)
+  offsets.row_is_inside(round.width, k * round.row_count + row, round.count * round.row_count)
+  offsets.locate_byte(round.width, k * round.row_count + row, offset_of(i, round.width))
 }

@@ -41,7 +41,7 @@ proof fn stamp_is_placed(
     page.has_placed_byte(x, y, sheet, at, before[at], after[at])
   } by {
     if start <= at < end {
-      (plane, offset) = (grid.row_of(at - start, size), grid.offset_of(at - start, size))
+      (plane, offset) = (offsets.row_of(at - start, size), offsets.offset_of(at - start, size))
       final_byte_is_placed(page, x, y, sheet, stamp, plane, offset, before[at], after[at])
     } else {
       outer_byte_is_kept(page, x, y, sheet, at, before[at])
@@ -69,11 +69,11 @@ proof fn final_byte_is_placed(
 
   claim page.has_placed_byte(x, y, sheet, at, before, after)
 
-  (row, i) = (top + grid.row_of(offset, stride), grid.offset_of(offset, stride))
-  grid.is_above(stride, sheet.height, offset)
-  grid.move_down(stride, plane * sheet.height + top, offset)
+  (row, i) = (top + offsets.row_of(offset, stride), offsets.offset_of(offset, stride))
+  offsets.is_above(stride, sheet.height, offset)
+  offsets.move_down(stride, plane * sheet.height + top, offset)
   if row < sheet.height {
-    grid.locate_byte(sheet.height, plane, row)
+    offsets.locate_byte(sheet.height, plane, row)
     prove every k in 0..8 {
       has_bit(after, k) == page.placed_bit(x, y, sheet, plane, row, i, k, before)
     } by {
@@ -91,7 +91,7 @@ proof fn final_byte_is_placed(
     }
   } else {
     // The stamp's planes start at its first row, so each runs on into the top of the sheet's next.
-    grid.locate_byte(sheet.height, plane + 1, row - sheet.height)
+    offsets.locate_byte(sheet.height, plane + 1, row - sheet.height)
   }
 }
 
@@ -112,6 +112,6 @@ proof fn outer_byte_is_kept(page: Page, x: Int, y: Int, sheet: Layout, at: Int, 
 
   claim page.has_placed_byte(x, y, sheet, at, byte, byte)
 
-  grid.is_above(stride, max(y, 0), at)
-  grid.is_above(stride, count * sheet.height - 1, at)
+  offsets.is_above(stride, max(y, 0), at)
+  offsets.is_above(stride, count * sheet.height - 1, at)
 }

@@ -113,6 +113,6 @@ proof fn band_has_rows(
     }
   } by {
     prove 0 <= x * bits / 8 < stride by { cases layout.depth }
-    grid.row_is_inside(stride, y, count)
+    offsets.row_is_inside(stride, y, count)
   }
 }
