@@ -171,9 +171,9 @@ fn Page.place_checked<cores>(self, x: Int, y: Int, edit out: [u8], sheet: Layout
   prove stamp.end() <= sheet.row_size()
   edit rows = out[top * stride..needed]
   if cores == one_core {
-    placing.place_here(stamp, @bytes, sheet.height * stride, edit rows)
+    patches.place_here(stamp, @bytes, sheet.height * stride, edit rows)
   } else {
-    placing.place(stamp, @bytes, sheet.height * stride, edit rows)
+    patches.place(stamp, @bytes, sheet.height * stride, edit rows)
   }
 
   proof stamp_is_placed(self, x, y, sheet, stamp, needed, old out, out)

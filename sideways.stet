@@ -11,8 +11,8 @@ import ./job as jobs { Job }
 import ./layout as layouts
 import ./offsets
 import ./orientation as orientations { Place, moved }
+import ./patches
 import ./pattern as patterns { Pattern }
-import ./placing
 import ./series { Copies, Series }
 import ./sharing
 import ./stamp { Stamp }

@@ -35,7 +35,7 @@ proof fn stamp_is_placed(
   require 0 <= start <= end <= after.size == before.size,
     end - start <= stamp.job.plane_count() * size
   require every at in 0..after.size { start <= at < end or after[at] == before[at] }
-  require placing.is_done(stamp, page.bytes, size, before[start..end], after[start..end])
+  require patches.is_done(stamp, page.bytes, size, before[start..end], after[start..end])
 
   claim every at in 0..after.size {
     page.has_placed_byte(x, y, sheet, at, before[at], after[at])
@@ -65,7 +65,7 @@ proof fn final_byte_is_placed(
 
   require is_stamp_for(stamp, page, x, y, sheet), stamp.can_read(page.bytes.size)
   require 0 <= plane < stamp.job.plane_count(), 0 <= offset < sheet.height * stride
-  require placing.is_final(stamp, page.bytes, plane, offset, before, after)
+  require patches.is_final(stamp, page.bytes, plane, offset, before, after)
 
   claim page.has_placed_byte(x, y, sheet, at, before, after)
 

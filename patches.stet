@@ -1,7 +1,7 @@
 // Cuts a stamp into patches that stay in the cache, and shares them among the cores. stamp.stet and
 // sharing.stet define the terms.
 
-part proofs/placing
+part proofs/patches
 
 import parallel
 import ./blocks

@@ -1,6 +1,6 @@
 // Why a stamp's patches and parts make up the whole of it, and touch nothing else.
 
-part of placing
+part of patches
 
 spec fn fits_planes(stamp: Stamp, bytes: [u8], out: Planes) -> Bool {
   count = stamp.job.plane_count()
