@@ -226,7 +226,7 @@ These hold for every width, height, depth, bit order, padding, orientation and c
 - **`bands` keeps no more memory** than the section "Speed and memory" says. For a quarter turn, that's over 32 MB only if an eighth of its usual rows, or one band, takes more.
 - **These never allocate,** in a native build: `Page.new`, `turned`, `cropped`, a band's `plane` and the four calls that end in `_on_one_core`. For `convert_rows`, `advance`, `place` and `fill_sheet`, it's proved of each core's work, and only tested of the loops that share it out.
 
-The claims are on the calls in sideways.stet, bands.stet, sheets.stet and filling.stet, and those about several calls are in proved.stet. The files in proofs/ only help the prover.
+The claims are on the calls in sideways.stet, bands.stet, placing.stet and filling.stet, and those about several calls are in proved.stet. The files in proofs/ only help the prover.
 
 ### Where the proofs stop
 - They take some things as definitions: how many bits a dot has (`Depth`), where it is in the bytes (dots.stet), and where each step takes it (`moved` in orientation.stet). Tests check those against a model and against pages that were worked by hand.

@@ -4,7 +4,7 @@ pub module
 
 must not panic
 
-part bands, sheets, filling, proofs/sideways, proofs/sheets, proofs/filling
+part bands, sheets, placing, filling, proofs/sideways, proofs/placing, proofs/filling
 
 import ./dots
 import ./job as jobs { Job }
