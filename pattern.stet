@@ -45,7 +45,7 @@ pub spec fn Pattern.column_at(self, i: Int, k: Int) -> Int {
 }
 
 // Whether `after` has the bits of `over` that a copy covers in byte `i`, and `under`'s other bits.
-pub spec fn Pattern.is_blend(self, i: Int, over: u8, under: u8, after: u8) -> Bool {
+pub spec fn Pattern.is_overlaid(self, i: Int, over: u8, under: u8, after: u8) -> Bool {
   opaque
 
   every k in 0..8 {
@@ -65,7 +65,7 @@ pub spec fn Pattern.is_repeated(self, first_row: Int, before: [u8], after: [u8])
   after.size == before.size and every at in 0..after.size {
     (y, i) = (row_of(at, @sheet.stride()) - first_row, offset_of(at, @sheet.stride()))
     if @makes(y, i) {
-      @is_blend(i, @seed_in(before, first_row, y, i), before[at], after[at])
+      @is_overlaid(i, @seed_in(before, first_row, y, i), before[at], after[at])
     } else {
       after[at] == before[at]
     }
@@ -296,14 +296,14 @@ simd fn copy_masked(from: Size, to: Size, mask: [u8], edit out: [u8]) {
   claim never panics
   claim is_copied(from, to, mask, old out, out)
 
-  blend(out[..to][from..][..mask.size], mask, edit out[to..][..mask.size])
+  overlay(mask, out[..to][from..][..mask.size], edit out[to..][..mask.size])
 }
 
-inline fn blend(over: [u8], mask: [u8], edit under: [u8]) {
+inline fn overlay(mask: [u8], over: [u8], edit under: [u8]) {
   proved require over.size == mask.size == under.size
-  claim every i in 0..mask.size { under[i] == blended(over[i], mask[i], (old under)[i]) }
+  claim every i in 0..mask.size { under[i] == overlaid(mask[i], over[i], (old under)[i]) }
 
-  for i in 0..mask.size { under[i] = blended(over[i], mask[i], under[i]) }
+  for i in 0..mask.size { under[i] = overlaid(mask[i], over[i], under[i]) }
 }
 
-inline fn blended(over: u8, mask: u8, under: u8) -> u8 { (under & ~mask) | (over & mask) }
+inline fn overlaid(mask: u8, over: u8, under: u8) -> u8 { (under & ~mask) | (over & mask) }

@@ -18,11 +18,11 @@ test "every ragged edge matches the model, in short rows and long ones" {
   }
 }
 
-test "a row that's split in pieces has no seams" {
+test "a long row that's split into planes has no seams" {
   orientation = each(Orientation.upright, :flip_left_right)
   (depth, order) = (each(Depth.two, :four), each(BitOrder.all))
-  piece_width = each(8 * line_size, 4096 * 8 / depth.bits)
-  for width in [piece_width - 1, piece_width, piece_width + 1, 2 * piece_width + 5] {
+  seam = each(8 * line_size, 4096 * 8 / depth.bits)
+  for width in [seam - 1, seam, seam + 1, 2 * seam + 5] {
     source = Layout { width, height: 2, depth, order }
     target = Layout { width, height: 2, depth: :one }
     bytes = model.noise(source)

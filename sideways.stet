@@ -282,7 +282,7 @@ pub fn Page.convert_rows(
   claim never panics
   claim terminates
 
-  @try_rows<all_cores>(first_row, row_count, edit out, format)
+  @convert_rows_on<all_cores>(first_row, row_count, edit out, format)
 }
 
 // Like convert_rows, for code that has to prove that it never allocates. Stet's runtime allocates
@@ -307,15 +307,16 @@ pub fn Page.convert_rows_on_one_core(
   claim terminates
   claim never allocates
 
-  @try_rows<one_core>(first_row, row_count, edit out, format)
+  @convert_rows_on<one_core>(first_row, row_count, edit out, format)
 }
 
-// The two kinds of call share all of their code but `write_rows`'s choice. It's made as they're
-// built, so what's proved of `one_core` isn't spoiled by the other branch.
+// A call and its one-core form share a function whose name ends in `_on`, and give it one of these.
+// Their code only differs where `write_rows` and `place_checked` choose whether to share a job.
+// That's settled as they're built, so the other branch can't spoil what's proved of `one_core`.
 const one_core = 1
 const all_cores = 0
 
-inline fn Page.try_rows<cores>(
+inline fn Page.convert_rows_on<cores>(
   self,
   first_row: Size,
   row_count: Size,

@@ -216,7 +216,7 @@ proof fn made_byte_is_filled(
 
   require page.has_copies(copies, sheet), is_pattern_for(pattern, copies)
   require plane < page.source.depth.bits / sheet.depth.bits
-  require pattern.makes(y, i), pattern.is_blend(i, seed.1, under.1, after)
+  require pattern.makes(y, i), pattern.is_overlaid(i, seed.1, under.1, after)
   require page.is_seeded(plane, copies, pattern, y, i, under)
   require page.is_seeded(plane, copies, pattern, row, byte, seed)
 

@@ -16,7 +16,7 @@ spec fn Pattern.has_masks(self, start: Int, masks: [u8], count: Int) -> Bool {
 spec fn is_copied(from: Int, to: Int, mask: [u8], before: [u8], after: [u8]) -> Bool {
   after.size == before.size and 0 <= from <= to and every at in 0..after.size {
     if to <= at < to + mask.size {
-      after[at] == blended(before[at - to + from], mask[at - to], before[at])
+      after[at] == overlaid(mask[at - to], before[at - to + from], before[at])
     } else {
       after[at] == before[at]
     }
@@ -34,7 +34,7 @@ spec fn Pattern.has_made(self, done: Progress, first_row: Int, before: [u8], aft
   after.size == before.size and every at in 0..after.size {
     (y, i) = (row_of(at, @sheet.stride()) - first_row, offset_of(at, @sheet.stride()))
     if @makes(y, i) and done.has(y, i) {
-      @is_blend(i, @seed_in(before, first_row, y, i), before[at], after[at])
+      @is_overlaid(i, @seed_in(before, first_row, y, i), before[at], after[at])
     } else {
       after[at] == before[at]
     }
@@ -125,16 +125,16 @@ proof fn byte_is_made(
 
   require pattern.can_copy(y, i, up, back), pattern.is_mask(i, mask), 0 <= from < original.size
   require if pattern.makes(y - up, i - back) {
-    pattern.is_blend(i - back, seed, original[from], over)
+    pattern.is_overlaid(i - back, seed, original[from], over)
   } else {
     over == original[from]
   }
 
-  claim pattern.is_blend(
+  claim pattern.is_overlaid(
     i,
     pattern.seed_in(original, first_row, y, i),
     under,
-    blended(over, mask, under),
+    overlaid(mask, over, under),
   )
 
   seed_is_shared(pattern, y, i, up, back)
@@ -165,7 +165,12 @@ proof fn span_is_made(
   prove every at in 0..after.size {
     if to <= at < to + mask.size {
       i = done.i + at - to
-      pattern.is_blend(i, pattern.seed_in(original, first_row, done.y, i), original[at], after[at])
+      pattern.is_overlaid(
+        i,
+        pattern.seed_in(original, first_row, done.y, i),
+        original[at],
+        after[at],
+      )
     }
   } by {
     if to <= at < to + mask.size {
