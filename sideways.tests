@@ -1,5 +1,6 @@
 import sim
 import ./model
+import ./samples { Sample, Side, Slack, Step, after_steps, f_layout, letter_f }
 
 test "a page needs all of its dots, but not its last row's padding" {
   layout = Layout { width: 9, height: 2, depth: :one, padding: :align(4) }
@@ -52,19 +53,6 @@ test "each orientation of a letter F, worked by hand" {
 
   expect page.turned(orientation).convert().bytes == expected
 }
-
-type Side = Int where 0 <= it <= 150
-type Slack = Int where 0 <= it <= 9
-
-// A generated page. At four bits per dot, it can span more than one block each way.
-data Sample { width: Side, height: Side, depth: Depth, order: BitOrder, slack: Slack, seed: u64 }
-
-fn Sample.layout(self) -> Layout {
-  tight = Layout { width: @width, height: @height, depth: @depth, order: @order }
-  Layout { ..tight, padding: :stride(tight.row_size() + @slack) }
-}
-
-fn Sample.bytes(self) -> List<u8> { model.noise(@layout(), @seed) }
 
 test "a chain matches moving every dot at every step" (
   sample: Sample,
@@ -405,10 +393,6 @@ test "rows, bands and placing take nothing from the heap, even when they're shar
   expect allocated == 0
 }
 
-// A letter F, whose rows are 3 2 1, 3 0 0, 3 2 0 and 3 0 0.
-const letter_f: List<u8> = [0xe7, 0xc3, 0xe3, 0xc3]
-const f_layout = Layout { width: 3, height: 4, depth: :two }
-
 test "a crop converts whole and in bands, worked by hand" {
   page = Page.new(letter_f, f_layout).cropped(1, 0, 2, 3)
   expect page.convert().bytes == [0x90, 0x00, 0x80]
@@ -441,29 +425,6 @@ test "a crop may be empty, but can't reach past an edge" {
 
   expect "{Misfit.crop_outside_page(PageSize { width: 3, height: 4 })}"
     == "the crop reaches past the edge of the page, which is 3 by 4 dots"
-}
-
-// A trim takes up to this many dots off each side.
-data Trim { left: Slack, top: Slack, right: Slack, bottom: Slack }
-type Step = turn(Orientation) | trim(Trim)
-
-// Returns a page after some steps, and what the model makes of them by moving every dot each time.
-fn after_steps(bytes: [u8], layout: Layout, steps: [Step]) -> (Page, model.Picture) {
-  var page = Page.new(bytes, layout), picture = model.unpack(bytes, layout)
-  for step in steps {
-    match step {
-      :turn(turn) => (page, picture) = (page.turned(turn), picture.turned(turn))
-      :trim(trim) => {
-        (left, top) = (min(trim.left, picture.width), min(trim.top, picture.height))
-        width = max(0, picture.width - left - trim.right)
-        height = max(0, picture.height - top - trim.bottom)
-        page = page.cropped(left, top, width, height)
-        picture = picture.cropped(left, top, width, height)
-      }
-    }
-  }
-
-  (page, picture)
 }
 
 test "a chain of crops and turns matches the model, whole, by rows and in bands" (

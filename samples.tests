@@ -1,0 +1,50 @@
+// The pages that the tests of several calls share.
+import ./model
+import ./sideways { BitOrder, Depth, Layout, Orientation, Page }
+
+// A letter F, whose rows are 3 2 1, 3 0 0, 3 2 0 and 3 0 0.
+pub const letter_f: List<u8> = [0xe7, 0xc3, 0xe3, 0xc3]
+pub const f_layout = Layout { width: 3, height: 4, depth: :two }
+
+pub type Side = Int where 0 <= it <= 150
+pub type Slack = Int where 0 <= it <= 9
+
+// A generated page. At four bits per dot, it can span more than one block each way.
+pub data Sample {
+  width: Side,
+  height: Side,
+  depth: Depth,
+  order: BitOrder,
+  slack: Slack,
+  seed: u64,
+}
+
+pub fn Sample.layout(self) -> Layout {
+  tight = Layout { width: @width, height: @height, depth: @depth, order: @order }
+  Layout { ..tight, padding: :stride(tight.row_size() + @slack) }
+}
+
+pub fn Sample.bytes(self) -> List<u8> { model.noise(@layout(), @seed) }
+
+// A trim takes up to this many dots off each side.
+pub data Trim { left: Slack, top: Slack, right: Slack, bottom: Slack }
+pub type Step = turn(Orientation) | trim(Trim)
+
+// Returns a page after some steps, and what the model makes of them by moving every dot each time.
+pub fn after_steps(bytes: [u8], layout: Layout, steps: [Step]) -> (Page, model.Picture) {
+  var page = Page.new(bytes, layout), picture = model.unpack(bytes, layout)
+  for step in steps {
+    match step {
+      :turn(turn) => (page, picture) = (page.turned(turn), picture.turned(turn))
+      :trim(trim) => {
+        (left, top) = (min(trim.left, picture.width), min(trim.top, picture.height))
+        width = max(0, picture.width - left - trim.right)
+        height = max(0, picture.height - top - trim.bottom)
+        page = page.cropped(left, top, width, height)
+        picture = picture.cropped(left, top, width, height)
+      }
+    }
+  }
+
+  (page, picture)
+}
