@@ -1,6 +1,6 @@
-// The pages that the tests of several calls share.
+// The pages and the checks that the tests of several calls share.
 import ./model
-import ./sideways { BitOrder, Depth, Layout, Orientation, Page }
+import ./sideways { BitOrder, Depth, Format, Layout, Orientation, Page, PositiveSize }
 
 // A letter F, whose rows are 3 2 1, 3 0 0, 3 2 0 and 3 0 0.
 pub const letter_f: List<u8> = [0xe7, 0xc3, 0xe3, 0xc3]
@@ -47,4 +47,21 @@ pub fn after_steps(bytes: [u8], layout: Layout, steps: [Step]) -> (Page, model.P
   }
 
   (page, picture)
+}
+
+pub fn expect_bands_make_page(page: Page, band_height: PositiveSize, format: Format) {
+  whole = page.convert(format)
+  var planes = List.filled(whole.plane_count, List<u8>()), next_row = 0
+  var bands = page.bands(band_height, format)
+  expect bands.plane(0).is_empty()
+  while bands.advance() {
+    height = min(band_height, page.height() - next_row)
+    expect bands.first_row == next_row and bands.layout() == Layout { ..whole.layout, height }
+    for number in 0..bands.plane_count() { planes[number].extend(bands.plane(number)) }
+    next_row += bands.row_count
+  }
+
+  expect next_row == page.height() and bands.plane(0).is_empty()
+  expect not bands.advance()
+  expect planes.flatten() == whole.bytes
 }
