@@ -30,3 +30,6 @@ test "a refusal says what's wrong" {
   expect "{Misfit.output_too_small(sizes)}" == "the output needs 6 bytes, but has only 5"
   expect "{Misfit.too_large}" == "the page would take more bytes than a list can hold"
 }
+
+expect "{Misfit.wrong_depth(DepthMismatch { needed: :two, given: :one })}"
+  == "the sheet needs a depth of 2, but has a depth of 1"

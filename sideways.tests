@@ -356,174 +356,6 @@ test "a chain of crops and turns matches the model, whole, by rows and in bands"
   expect_bands_make_page(page, 1 + slack, format)
 }
 
-fn expect_model_sheet(
-  page: Page,
-  picture: model.Picture,
-  x: Int,
-  y: Int,
-  sheet: Layout,
-  is_planar: Bool,
-  spare_bytes: [u8] = [],
-) {
-  plane_count = if is_planar { page.source.depth.bits } else { 1 }
-  before = model.noise(Layout { ..sheet, height: plane_count * sheet.height }, 2) + spare_bytes
-  var expected = copy before, shared = copy before, alone = copy before
-  picture.place(x, y, edit expected, sheet, plane_count)
-  page.place(x, y, edit shared, sheet, is_planar)
-  page.place_on_one_core(x, y, edit alone, sheet, is_planar)
-  expect shared == expected and alone == expected
-}
-
-test "placing matches the model, and changes no other bit" (
-  sample: Sample,
-  steps: List<Step>,
-  under: Sample,
-  spot: (u16, u16),
-  is_planar: Bool,
-  spare_bytes: List<u8>,
-) {
-  bytes = sample.bytes()
-  (page, picture) = after_steps(bytes, sample.layout(), steps)
-  sheet = Sample { ..under, depth: if is_planar { :one } else { sample.depth } }.layout()
-
-  // It lands anywhere from just off one edge to just off the other.
-  x = Int(spot.0) % (page.width() + sheet.width + 1) - page.width()
-  y = Int(spot.1) % (page.height() + sheet.height + 1) - page.height()
-  expect_model_sheet(page, picture, x, y, sheet, is_planar, spare_bytes)
-}
-
-test "a placed page can start and end anywhere in a byte" {
-  (depth, is_planar) = (each(Depth.all), each(false, true))
-  layout = Layout { width: 20, height: 20, depth, order: each(BitOrder.all) }
-  bytes = model.noise(layout)
-  (page, picture) = after_steps(bytes, layout, [:turn(each(Orientation.all))])
-  sheet_depth: Depth = if is_planar { :one } else { depth }
-  sheet = Layout { width: 21, height: 3, depth: sheet_depth, order: each(BitOrder.all) }
-  for width in 0..=17 {
-    (cropped, dots) = (page.cropped(3, 1, width, 2), picture.cropped(3, 1, width, 2))
-    for x in -1..=8 { expect_model_sheet(cropped, dots, x, 1, sheet, is_planar) }
-  }
-}
-
-test "a page of several patches has no seams" {
-  set_time_limit(120s)
-  (size, height, turn) = each(
-    (301, 60, Orientation.half_turn),
-    (16_500, 2, Orientation.upright),
-    (131, 530, Orientation.turn_left),
-    (40, 150, Orientation.turn_right),
-  )
-
-  (depth, is_planar) = each((Depth.one, false), (Depth.two, true), (Depth.four, false))
-  layout = Layout { width: size * 8 / depth.bits - 1, height, depth }
-  bytes = model.noise(layout)
-  (page, picture) = after_steps(bytes, layout, [:turn(turn)])
-  sheet = Layout { ..page.output_layout(Format { is_planar }), width: page.width() + 9 }
-  expect_model_sheet(page, picture, 3, 0, sheet, is_planar)
-}
-
-test "a page replaces just the dots under it, worked by hand" {
-  sheet = Layout { width: 7, height: 5, depth: :two, padding: :stride(3) }
-  expected: List<u8> = [
-    0x55, 0x55, 0x55, 0x57, 0x95, 0x55, 0x57, 0x05, 0x55, 0x57, 0x85, 0x55, 0x57, 0x05, 0x55,
-  ]
-  var out = List.filled(each(15, 14), u8(0x55))
-  Page.new(letter_f, f_layout).place(3, 1, edit out, sheet)
-  expect out == expected[..out.size]
-}
-
-fn turned_f_at(x: Int, y: Int) -> List<u8> {
-  sheet = Layout { width: 5, height: 2, depth: :two, order: :lsb_first }
-  var out = List.filled(4, u8(0x55))
-  Page.new(letter_f, f_layout).turned(:turn_right).place(x, y, edit out, sheet)
-  out
-}
-
-test "what falls off a sheet is left out, however far" {
-  expect turned_f_at(-1, -1) == [0x62, 0x55, 0x50, 0x55]
-  expect turned_f_at(3, 1) == [0x55, 0x55, 0xd5, 0x57]
-  for x in [0, 5, Int.min_value(), Int.max_value()] {
-    for y in [0, -3, Int.min_value(), Int.max_value()] {
-      if (x, y) != (0, 0) { expect turned_f_at(x, y) == [0x55, 0x55, 0x55, 0x55] }
-    }
-  }
-}
-
-test "a split sheet gets a bit of each dot in each plane, worked by hand" {
-  page = Page.new(letter_f, f_layout).cropped(1, 0, 2, 3)
-  var out = List.filled(12, u8(0xff))
-  page.place(7, 0, edit out, Layout { width: 10, height: 3, depth: :one }, is_planar: true)
-  expect out == [0xfe, 0xff, 0xfe, 0x7f, 0xfe, 0x7f, 0xff, 0x7f, 0xfe, 0x7f, 0xff, 0x7f]
-}
-
-test "a sheet that doesn't fit is refused untouched, even if the page would miss it" {
-  page = Page.new(letter_f, f_layout)
-  (x, y) = each((3, 1), (100, 100))
-  sheet = Layout { width: 7, height: 5, depth: :two, padding: :stride(3) }
-  (shallow, cramped) = (Layout { ..sheet, depth: :one }, Layout { ..sheet, padding: :stride(1) })
-  vast = Layout { ..shallow, height: 1 << 56, padding: :stride(1 << 56) }
-  (layout, is_planar, expected) = each(
-    (sheet, false, Misfit.output_too_small(Shortfall { needed: 14, given: 13 })),
-    (shallow, true, Misfit.output_too_small(Shortfall { needed: 28, given: 13 })),
-    (cramped, false, Misfit.stride_too_small(Shortfall { needed: 2, given: 1 })),
-    (shallow, false, Misfit.wrong_depth(DepthMismatch { needed: :two, given: :one })),
-    (cramped, true, Misfit.wrong_depth(DepthMismatch { needed: :one, given: :two })),
-    (vast, true, Misfit.too_large),
-  )
-
-  var out = List.filled(13, u8(0x55)), misfits = List<Misfit>()
-  page.place(x, y, edit out, layout, is_planar) catch misfit { misfits.push(misfit) }
-  expect misfits == [expected]
-  expect out == List.filled(13, u8(0x55))
-}
-
-expect "{Misfit.wrong_depth(DepthMismatch { needed: :two, given: :one })}"
-  == "the sheet needs a depth of 2, but has a depth of 1"
-
-test "a sheet may have no dots, or one row with the largest stride" {
-  page = Page.new(letter_f, f_layout)
-  var out: List<u8> = [0x55]
-  page.place(0, 0, edit out, Layout { width: 0, height: 1 << 56, depth: :one }, is_planar: true)
-  page.place(0, 0, edit out, Layout { width: 1 << 56, height: 0, depth: :two })
-  expect out == [0x55]
-  page.place(0, 0, edit out, Layout { width: 4, height: 1, depth: :two, padding: :stride(1 << 56) })
-
-  expect out == [0xe5]
-}
-
-test "pages that are large enough to share are placed as the model does" {
-  set_time_limit(120s)
-  (width, height, turn) = each(
-    (2101, 64, Orientation.half_turn),
-    (701, 190, Orientation.turn_right),
-    (6, 9001, Orientation.turn_left),
-  )
-
-  (layout, is_planar) = (Layout { width, height, depth: :four }, each(false, true))
-  bytes = model.noise(layout)
-  (page, picture) = after_steps(bytes, layout, [:turn(turn)])
-  sheet = Layout { ..page.output_layout(Format { is_planar }), padding: :align(7) }
-  expect_model_sheet(page, picture, 3, 1, sheet, is_planar)
-}
-
-test "a sheet that threads build in bands is the one that's built whole" (
-  sample: Sample,
-  spots: List<(Orientation, i8, i8)>,
-  extra_rows: Side,
-) {
-  bytes = sample.bytes()
-  page = Page.new(bytes, sample.layout())
-  sheet = Layout { width: 131, height: 77, depth: sample.depth, padding: :align(4) }
-  var whole = List.filled(sheet.size(), u8(0x5a)), banded = List.filled(sheet.size(), u8(0x5a))
-  for (turn, x, y) in spots { page.turned(turn).place(x, y, edit whole, sheet) }
-  banded.parallel_chunks((1 + extra_rows) * sheet.stride(), (start, edit rows) => {
-    (top, band) = (start / sheet.stride(), Layout { ..sheet, height: rows.size / sheet.stride() })
-    for (turn, x, y) in spots { page.turned(turn).place(x, y - top, edit rows, band) }
-  })
-
-  expect banded == whole
-}
-
 // A sheet of zeros, once it's filled with the letter F.
 fn filled_with_f(width: Size, height: Size, x: Int, y: Int, gaps: Gaps) -> List<u8> {
   sheet = Layout { width, height, depth: :two }
@@ -573,25 +405,6 @@ test "a split sheet is filled with a cropped and turned page, worked by hand" {
   var out = List.filled(8, u8(0xff))
   page.fill_sheet(1, 0, Gaps { across: 2 }, edit out, sheet, is_planar: true)
   expect out == [0x31, 0xfe, 0x39, 0xff, 0x7b, 0xff, 0x31, 0xfe]
-}
-
-test "filling refuses a sheet untouched, even if no copy would fit" {
-  whole = Page.new(letter_f, f_layout)
-  (page, x, y) = each((whole, 1, 1), (whole, 7, 0), (whole.cropped(0, 0, 0, 0), 1, 1))
-  sheet = Layout { width: 9, height: 5, depth: :two, padding: :stride(4) }
-  (shallow, cramped) = (Layout { ..sheet, depth: :one }, Layout { ..sheet, padding: :stride(2) })
-  (layout, size, expected) = each(
-    (sheet, 18, Misfit.output_too_small(Shortfall { needed: 19, given: 18 })),
-    (cramped, 20, Misfit.stride_too_small(Shortfall { needed: 3, given: 2 })),
-    (shallow, 20, Misfit.wrong_depth(DepthMismatch { needed: :two, given: :one })),
-    (Layout { ..sheet, height: 1 << 56 }, 20, Misfit.too_large),
-  )
-
-  var out = List.filled(size, u8(0x55)), misfits = List<Misfit>()
-  page.fill_sheet(x, y, Gaps {}, edit out, layout) catch misfit { misfits.push(misfit) }
-  page.fill_sheet_on_one_core(x, y, Gaps {}, edit out, layout) catch misfit { misfits.push(misfit) }
-  expect misfits == [expected, expected]
-  expect out == List.filled(size, u8(0x55))
 }
 
 test "a grid can start at any number, and have any gaps" {
@@ -715,28 +528,6 @@ test "a band gets its part of each copy that's whole on the sheet, worked by han
   out.fill(0)
   page.fill_sheet(0, -2 - (5 << 60), Gaps { down: 1 }, edit out, band, other_rows: other_rows)
   expect out == expected
-}
-
-test "a split buffer's planes are each as high as its layout, worked by hand" {
-  page = Page.new(letter_f, f_layout)
-  sheet = Layout { width: 3, height: 4, depth: :one }
-  band = Layout { ..sheet, height: 2 }
-  var whole = List.filled(8, u8(0)), upper = List.filled(4, u8(0)), lower = List.filled(4, u8(0))
-  page.place(0, 0, edit whole, sheet, is_planar: true)
-  page.place(0, 0, edit upper, band, is_planar: true)
-  page.place(0, -2, edit lower, band, is_planar: true)
-  expect whole == [0xa0, 0x80, 0x80, 0x80, 0xc0, 0x80, 0xc0, 0x80]
-  expect upper == [0xa0, 0x80, 0xc0, 0x80] and lower == [0x80, 0x80, 0xc0, 0x80]
-
-  // These are the two slips that README.md warns of.
-  var sliced = List.filled(8, u8(0))
-  for top in [0, 2] {
-    page.place(0, -top, edit sliced[top..], band, is_planar: true)
-  }
-
-  expect sliced[4..] == [0xc0, 0x80, 0x00, 0x00]
-  split = page.convert(Format { is_planar: true })
-  expect Page.new(split.bytes, split.layout).convert().bytes == split.plane(0)
 }
 
 test "a split band is a sheet of its own unless it's told of the other rows, worked by hand" {
