@@ -1,5 +1,5 @@
 import ./model
-import ./samples { Sample, Slack, Step, after_steps, f_layout, letter_f }
+import ./samples { NoisySheet, Sample, Slack, Step, after_steps, f_layout, letter_f, noisy_sheet }
 
 type CardSide = Int where 1 <= it <= 40
 type TintSide = Int where 1 <= it <= 5
@@ -18,11 +18,12 @@ fn filled_with_f(width: Size, height: Size, x: Int, y: Int, gaps: Gaps) -> List<
   out
 }
 
-fn band_of(whole: [u8], sheet: Layout, plane_count: Size, other_rows: OtherRows) -> List<u8> {
+fn band_of(whole: NoisySheet, sheet: Layout, other_rows: OtherRows) -> List<u8> {
   (start, end) = (other_rows.above, sheet.height - other_rows.below)
   var band = List<u8>()
-  for plane in 0..plane_count {
-    band.extend(whole.chunk(plane, sheet.size())[start * sheet.stride()..end * sheet.stride()])
+  for plane in 0..whole.plane_count {
+    rows = whole.bytes.chunk(plane, sheet.size())
+    band.extend(rows[start * sheet.stride()..end * sheet.stride()])
   }
 
   band
@@ -113,12 +114,11 @@ test "filling matches the model, and changes no other bit" (
   bytes = model.noise(layout)
   (page, picture) = after_steps(bytes, layout, steps.first_items(2))
   sheet = Sample { ..under, depth: if is_planar { :one } else { under.depth } }.layout()
-  plane_count = if is_planar { layout.depth.bits } else { 1 }
-  before = model.noise(Layout { ..sheet, height: plane_count * sheet.height }, 2) + spare_bytes
-  var expected = copy before, shared = copy before, alone = copy before
+  before = noisy_sheet(sheet, layout.depth, spare_bytes)
+  var expected = copy before.bytes, shared = copy before.bytes, alone = copy before.bytes
   (x, y) = card.first()
   gaps = Gaps { across: card.across, down: card.down }
-  picture.fill((x, y), (gaps.across, gaps.down), edit expected, sheet, plane_count)
+  picture.fill((x, y), (gaps.across, gaps.down), edit expected, sheet, before.plane_count)
   page.fill_sheet(x, y, gaps, edit shared, sheet, is_planar)
   page.fill_sheet_on_one_core(x, y, gaps, edit alone, sheet, is_planar)
   expect shared == expected and alone == expected
@@ -178,16 +178,16 @@ test "a tint matches the model on any band of a sheet, split or not" (
   gaps = Gaps { across: grid.across, down: grid.down }
 
   // It has enough copies that most are made by repeating the first few.
-  (width, plane_count) = (300 + margins.0, if is_planar { depth.bits } else { 1 })
+  width = 300 + margins.0
   sheet_depth: Depth = if is_planar { :one } else { depth }
   sheet = Layout { width, height: 100, depth: sheet_depth, order, padding: :align(4) }
-  var whole = model.noise(Layout { ..sheet, height: plane_count * sheet.height + 1 }, 2)
+  var whole = noisy_sheet(sheet, depth, spare_bytes: [0x5a, 0xc3, 0x96])  // The last row's padding
   other_rows = OtherRows { above: margins.1, below: margins.2 }
   band = Layout { ..sheet, height: sheet.height - other_rows.above - other_rows.below }
-  var out = band_of(whole, sheet, plane_count, other_rows)
-  picture.fill((x, y), (gaps.across, gaps.down), edit whole, sheet, plane_count)
+  var out = band_of(whole, sheet, other_rows)
+  picture.fill((x, y), (gaps.across, gaps.down), edit whole.bytes, sheet, whole.plane_count)
   page.fill_sheet(x, y - other_rows.above, gaps, edit out, band, is_planar, other_rows)
-  expect out == band_of(whole, sheet, plane_count, other_rows)
+  expect out == band_of(whole, sheet, other_rows)
 }
 
 test "a sheet that threads fill in bands is the one that's filled whole" (

@@ -1,6 +1,7 @@
 import ./layout { BitOrder, Depth, Layout }
 import ./model
 import ./orientation { Orientation }
+import ./samples { noisy_sheet }
 
 type Side = Int where 1 <= it <= 90
 type Margin = Int where 0 <= it <= 20
@@ -29,9 +30,9 @@ fn Sample.expect_model_sheet(
   target = Layout { width: picture.width, height: picture.height, depth, order: @orders.1 }
   job = Job { source, orientation: @orientation, first_row: 0, target }
   sheet = Layout { ..target, width: @left + target.width + @right, height: target.height + @bottom }
-  var out = model.noise(Layout { ..sheet, height: job.plane_count() * sheet.height }, 2)
-  var expected = copy out
-  picture.place(@left, 0, edit expected, sheet, job.plane_count())
+  before = noisy_sheet(sheet, @depth)
+  var expected = copy before.bytes, out = copy before.bytes
+  picture.place(@left, 0, edit expected, sheet, before.plane_count)
   stamp = Stamp { job, left: @left, stride: sheet.stride() }
   with_planes(edit out, sheet.size(), (edit a, edit b, edit c, edit d) => {
     work(stamp, bytes, edit a, edit b, edit c, edit d)

@@ -1,5 +1,5 @@
 import ./model
-import ./samples { Sample, Side, Step, after_steps, f_layout, letter_f }
+import ./samples { Sample, Side, Step, after_steps, f_layout, letter_f, noisy_sheet }
 
 fn expect_model_sheet(
   page: Page,
@@ -10,10 +10,9 @@ fn expect_model_sheet(
   is_planar: Bool,
   spare_bytes: [u8] = [],
 ) {
-  plane_count = if is_planar { page.source.depth.bits } else { 1 }
-  before = model.noise(Layout { ..sheet, height: plane_count * sheet.height }, 2) + spare_bytes
-  var expected = copy before, shared = copy before, alone = copy before
-  picture.place(x, y, edit expected, sheet, plane_count)
+  before = noisy_sheet(sheet, page.source.depth, spare_bytes)
+  var expected = copy before.bytes, shared = copy before.bytes, alone = copy before.bytes
+  picture.place(x, y, edit expected, sheet, before.plane_count)
   page.place(x, y, edit shared, sheet, is_planar)
   page.place_on_one_core(x, y, edit alone, sheet, is_planar)
   expect shared == expected and alone == expected

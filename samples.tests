@@ -49,6 +49,16 @@ pub fn after_steps(bytes: [u8], layout: Layout, steps: [Step]) -> (Page, model.P
   (page, picture)
 }
 
+pub data NoisySheet { plane_count: Size, bytes: List<u8> }
+
+// Random bytes for a sheet, in as many planes as a page of `page_depth` needs. They stop at its
+// last dot's byte, and `spare_bytes` follow.
+pub fn noisy_sheet(sheet: Layout, page_depth: Depth, spare_bytes: [u8] = []) -> NoisySheet {
+  plane_count = page_depth.bits / sheet.depth.bits
+  bytes = model.noise(Layout { ..sheet, height: plane_count * sheet.height }, 2) + spare_bytes
+  NoisySheet { plane_count, bytes }
+}
+
 pub fn expect_bands_make_page(page: Page, band_height: PositiveSize, format: Format) {
   whole = page.convert(format)
   var planes = List.filled(whole.plane_count, List<u8>()), next_row = 0
