@@ -1,15 +1,6 @@
+import ./job { expect_model_result }
 import ./layout { BitOrder, Depth, Layout }
-import ./model
 import ./orientation { Orientation }
-import ./sharing
-
-fn expect_model_result(job: Job) {
-  bytes = model.noise(job.source)
-  var out = List.filled(job.target.size(), u8(0xff))
-  sharing.convert(job, bytes, edit out)
-  turned = model.unpack(bytes, job.source).turned(job.orientation)
-  expect out == turned.pack(job.target, job.first_row)
-}
 
 test "a strip can start and end anywhere in a byte" {
   orientation = each(Orientation.turn_right, :turn_left, :transpose, :transverse)

@@ -1,5 +1,5 @@
+import ./job { expect_model_result, expect_model_result_of }
 import ./layout { BitOrder }
-import ./model
 
 type Side = Int where 1 <= it <= 90
 
@@ -33,19 +33,6 @@ fn Sample.job(self, source_width: Size, source_height: Size) -> Job {
   Job { source, orientation: @orientation, first_column, first_row, target }
 }
 
-fn expect_model_result(job: Job, work: fn([u8], edit [u8])) {
-  bytes = model.noise(job.source)
-  var out = List.filled(job.plane_count() * job.plane_size(), u8(0xff))
-  work(bytes, edit out)
-  turned = model.unpack(bytes, job.source)
-    .turned(job.orientation)
-    .cropped(job.first_column, job.first_row, job.target.width, job.target.height)
-  for number in 0..job.plane_count() {
-    picture = if job.plane_count() == 1 { turned } else { turned.plane(number) }
-    expect out.chunk(number, job.plane_size()) == picture.pack(job.target)
-  }
-}
-
 test "a job can be cut into parts of any height" (
   sample: Sample,
   sides: (Side, Side),
@@ -53,7 +40,7 @@ test "a job can be cut into parts of any height" (
 ) {
   job = sample.job(sides.0, sides.1)
   height = 1 + Int(extra_rows) % job.target.height
-  expect_model_result(job, (bytes, edit out) => convert_in_parts(job, height, bytes, edit out))
+  expect_model_result_of(job, (bytes, edit out) => convert_in_parts(job, height, bytes, edit out))
 }
 
 test "a turn can be cut into pieces of any width" (
@@ -69,7 +56,7 @@ test "a turn can be cut into pieces of any width" (
 
   job = Sample { ..sample, orientation }.job(sides.0, sides.1)
   width = 1 + Int(extra_bytes) % (job.target.row_size() + 1)
-  expect_model_result(job, (bytes, edit out) => convert_in_pieces(job, width, bytes, edit out))
+  expect_model_result_of(job, (bytes, edit out) => convert_in_pieces(job, width, bytes, edit out))
 }
 
 test "jobs that are large enough to share match the model" {
@@ -95,5 +82,5 @@ test "jobs that are large enough to share match the model" {
   expect work_size(job) >= few_parts * least_part_size
   expect job.words_across() <= thin_words and orientation.swaps_axes
     or part_height(job) < job.target.height
-  expect_model_result(job, (bytes, edit out) => convert(job, bytes, edit out))
+  expect_model_result(job)
 }
