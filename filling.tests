@@ -18,6 +18,22 @@ fn filled_with_f(width: Size, height: Size, x: Int, y: Int, gaps: Gaps) -> List<
   out
 }
 
+fn fill_with(
+  is_on_one_core: Bool,
+  page: Page,
+  x: Int,
+  y: Int,
+  gaps: Gaps,
+  edit out: [u8],
+  sheet: Layout,
+) {
+  if is_on_one_core {
+    page.fill_sheet_on_one_core(x, y, gaps, edit out, sheet)
+  } else {
+    page.fill_sheet(x, y, gaps, edit out, sheet)
+  }
+}
+
 fn band_of(whole: NoisySheet, sheet: Layout, other_rows: OtherRows) -> List<u8> {
   (start, end) = (other_rows.above, sheet.height - other_rows.below)
   var band = List<u8>()
@@ -62,6 +78,29 @@ test "a tint keeps its gaps and the sheet's padding, worked by hand" {
   blank = List.filled(4, u8(0xff))
   copies: List<u8> = [0xf6, 0xdb, 0x6f, 0xff, 0xed, 0xb6, 0xdf, 0xff]
   expect out == blank + copies + blank + copies + blank
+}
+
+test "a second tint goes in the gaps of the first, worked by hand" {
+  (is_on_one_core, gaps) = (each(false, true), Gaps { across: 2 })
+  (three, one, dot) = ([u8(0xc0)], [u8(0x40)], Layout { width: 1, height: 1, depth: :two })
+  sheet = Layout { width: 41, height: 2, depth: :two }
+  var out = List.filled(sheet.size(), u8(0))
+  fill_with(is_on_one_core, Page.new(three, dot), -3, 0, gaps, edit out, sheet)
+  row = [u8(0xc3), 0x0c, 0x30].repeat(3) + [0xc3, 0x00]
+  expect out == row + row
+
+  fill_with(is_on_one_core, Page.new(one, dot), 1, 1, gaps, edit out, sheet)
+  expect out == row + [u8(0xd3), 0x4d, 0x34].repeat(3) + [0xd3, 0x40]
+}
+
+test "a tint has no seams in a row that's several masks long, worked by hand" {
+  bytes: List<u8> = [0xa0]
+  page = Page.new(bytes, Layout { width: 3, height: 1, depth: :one })
+  sheet = Layout { width: 200_003, height: 2, depth: :one }
+  var out = List.filled(sheet.size(), u8(0xff))
+  fill_with(each(false, true), page, 4, 0, Gaps { across: 2 }, edit out, sheet)
+  middle = [u8(0xde), 0xf7, 0xbd, 0xef, 0x7b].repeat(4999)
+  expect out == concat([[0xfb], middle, [0xde, 0xf7, 0xbd, 0xef, 0x7f]]).repeat(2)
 }
 
 test "a split sheet is filled with a cropped and turned page, worked by hand" {

@@ -18,6 +18,22 @@ fn expect_model_sheet(
   expect shared == expected and alone == expected
 }
 
+fn place_with(
+  is_on_one_core: Bool,
+  page: Page,
+  x: Int,
+  y: Int,
+  edit out: [u8],
+  sheet: Layout,
+  is_planar: Bool = false,
+) {
+  if is_on_one_core {
+    page.place_on_one_core(x, y, edit out, sheet, is_planar)
+  } else {
+    page.place(x, y, edit out, sheet, is_planar)
+  }
+}
+
 fn turned_f_at(x: Int, y: Int) -> List<u8> {
   sheet = Layout { width: 5, height: 2, depth: :two, order: :lsb_first }
   var out = List.filled(4, u8(0x55))
@@ -40,6 +56,43 @@ test "a split sheet gets a bit of each dot in each plane, worked by hand" {
   var out = List.filled(12, u8(0xff))
   page.place(7, 0, edit out, Layout { width: 10, height: 3, depth: :one }, is_planar: true)
   expect out == [0xfe, 0xff, 0xfe, 0x7f, 0xfe, 0x7f, 0xff, 0x7f, 0xfe, 0x7f, 0xff, 0x7f]
+}
+
+test "only a split sheet's last plane may lack its last padding, worked by hand" {
+  is_on_one_core = each(false, true)
+  bytes: List<u8> = [0x12, 0x48, 0xf7]
+  page = Page.new(bytes, Layout { width: 5, height: 1, depth: :four })
+  sheet = Layout { width: 11, height: 1, depth: :one, order: :lsb_first, padding: :stride(4) }
+  var out = List.filled(14, u8(0x55))
+  expect place_with(
+    is_on_one_core,
+    page,
+    6,
+    0,
+    edit out[..13],
+    sheet,
+    is_planar: true,
+  ) fails :output_too_small(Shortfall { needed: 14, given: 13 })
+  expect out == List.filled(14, u8(0x55))
+
+  place_with(is_on_one_core, page, 6, 0, edit out, sheet, is_planar: true)
+  expect out == [0x55, 0x54, 0x55, 0x55, 0x95, 0x54, 0x55, 0x55, 0x15, 0x55, 0x55, 0x55, 0x15, 0x56]
+}
+
+test "a turned page is placed a row at a time as its converted copy is, worked by hand" {
+  is_on_one_core = each(false, true)
+  turned = Page.new(letter_f, f_layout).turned(:turn_left)
+  converted = turned.convert()
+  expect converted.bytes == [0x40, 0x88, 0xff]
+
+  page = each(turned, Page.new(converted.bytes, converted.layout))
+  row = Layout { width: 6, height: 1, depth: :two }
+  var out = List.filled(8, u8(0x55))
+  for top in 0..4 {
+    place_with(is_on_one_core, page, 1, 1 - top, edit out.chunk(top, 2), row)
+  }
+
+  expect out == [0x55, 0x55, 0x50, 0x15, 0x62, 0x15, 0x7f, 0xd5]
 }
 
 test "a split buffer's planes are each as high as its layout, worked by hand" {

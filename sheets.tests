@@ -39,3 +39,16 @@ test "filling refuses a sheet untouched, even if no copy would fit" {
   expect misfits == [expected, expected]
   expect out == List.filled(size, u8(0x55))
 }
+
+test "a sheet's last padding doesn't count toward being too large, though a page's does" {
+  page = Page.new(letter_f, Layout { ..f_layout, depth: :one })
+  sheet = Layout { width: 8, height: 2, depth: :one, padding: :stride((1 << 55) + 1) }
+  var out = List.filled(4, u8(0x55)), misfits = List<Misfit>()
+  page.place(0, 0, edit out, sheet) catch misfit { misfits.push(misfit) }
+  page.place_on_one_core(0, 0, edit out, sheet) catch misfit { misfits.push(misfit) }
+  page.fill_sheet(0, 0, Gaps {}, edit out, sheet) catch misfit { misfits.push(misfit) }
+  page.fill_sheet_on_one_core(0, 0, Gaps {}, edit out, sheet) catch misfit { misfits.push(misfit) }
+  expected = Misfit.output_too_small(Shortfall { needed: (1 << 55) + 2, given: 4 })
+  expect misfits == List.filled(4, expected)
+  expect out == List.filled(4, u8(0x55))
+}

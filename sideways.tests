@@ -31,6 +31,14 @@ test "rows with no dots still need the padding between them" {
   expect Page.new([1, 2, 3], layout) fails :source_too_small(Shortfall { needed: 4, given: 3 })
 }
 
+test "a page is too large if it would be with its last row's padding" {
+  bytes: List<u8> = [0, 0, 0, 0]
+  layout = Layout { width: 8, height: 2, depth: :one, padding: :stride(1 << 55) }
+  expect Page.new(bytes, Layout { ..layout, padding: :stride((1 << 55) + 1) }) fails :too_large
+  needed = (1 << 55) + 1
+  expect Page.new(bytes, layout) fails :source_too_small(Shortfall { needed, given: 4 })
+}
+
 // Turns and flips
 
 test "a page keeps its turns as one orientation" {
@@ -281,6 +289,14 @@ test "planes, worked by hand" {
   expect bitmap.bytes == [0b10001_000, 0b01001_000, 0b00101_000, 0b00011_000]
 }
 
+test "splitting and then turning gives the planes that turning and then splitting does" {
+  (page, format) = (Page.new(letter_f, f_layout), Format { is_planar: true })
+  (number, expected) = each((0, [u8(0xf0), 0x00, 0x10]), (1, [u8(0xf0), 0x50, 0x00]))
+  split = page.convert(format)
+  expect Page.new(split.plane(number), split.layout).turned(:turn_right).convert().bytes == expected
+  expect page.turned(:turn_right).convert(format).plane(number) == expected
+}
+
 test "each plane has one bit of every dot" (sample: Sample, order: BitOrder, slack: Slack) {
   format = Format { order, padding: :align(1 + slack), is_planar: true }
   expect_model_planes(sample.layout(), sample.seed, format)
@@ -336,6 +352,17 @@ test "rows go at the start of the caller's buffer, and a refusal writes nothing"
 
   page.convert_rows(1, 2, edit out, padded)
   expect out == [0x25, 0, 0x36, 0, 9]
+}
+
+test "converting no rows writes nothing, but the stride still has to hold one" {
+  (page, cramped) = (Page.new(letter_f, f_layout), Format { padding: :stride(0) })
+  var out = List.filled(3, u8(0xa5)), misfits = List<Misfit>()
+  page.convert_rows(4, 0, edit out)
+  page.convert_rows_on_one_core(4, 0, edit out)
+  page.convert_rows(4, 0, edit out, cramped) catch misfit { misfits.push(misfit) }
+  page.convert_rows_on_one_core(4, 0, edit out, cramped) catch misfit { misfits.push(misfit) }
+  expect misfits == List.filled(2, Misfit.stride_too_small(Shortfall { needed: 1, given: 0 }))
+  expect out == [0xa5, 0xa5, 0xa5]
 }
 
 test "threads can convert bands of one page at the same time" {
