@@ -58,7 +58,7 @@ pub fn Page.bands(self, band_height: PositiveSize, format: Format = Format {}) -
   // It only refuses a stride that's too small, or a band or a batch that's too large to count.
   claim if layout.row_size() > layout.stride() { fails }
   claim if layout.row_size() <= layout.stride()
-      and min(@height() * row, max(band_height * row, limit)) <= 1 << 56 {
+      and min(@height() * row, max(band_height * row, limit)) <= largest_size {
     succeeds
   }
 

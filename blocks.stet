@@ -16,7 +16,7 @@ part proofs/blocks
 import ./dots
 import ./gather { Window }
 import ./job as jobs { Job, RowStep }
-import ./layout { BitOrder, Depth }
+import ./layout { BitOrder, Depth, largest_buffer }
 import ./lines { Line, blank_line, in_every_byte, line_size }
 import ./offsets { offset_of, row_of }
 import ./planes { Planes }
@@ -157,8 +157,10 @@ data Corner {
 }
 
 inline fn Corner.of<bits>(job: Job) -> Corner {
-  proved require job.orientation.swaps_axes, bits == job.target.depth.bits, job.can_read(1 << 48)
-  proved require job.target.height * job.target.stride() <= 1 << 48
+  proved require job.orientation.swaps_axes,
+    bits == job.target.depth.bits,
+    job.can_read(largest_buffer)
+  proved require job.target.height * job.target.stride() <= largest_buffer
   claim never panics
   claim result.is_for(job)
 
@@ -185,13 +187,14 @@ inline fn Corner.block<bits>(
   x: Int,
 ) -> (Window, Placement) {
   proved require @is_for(job), job.orientation.swaps_axes, bits == job.target.depth.bits
-  proved require job.can_read(1 << 48), job.target.height * job.target.stride() <= 1 << 48
+  proved require job.can_read(largest_buffer),
+    job.target.height * job.target.stride() <= largest_buffer
   proved require 0 <= column < column + width <= job.target.height * job.plane_count()
   proved require 0 <= x < job.target.width, x % (line_bits / bits) == 0, column % (64 / bits) == 0
   claim never panics
   claim is_block(job, column, x, result.0, result.1) and result.1.columns == width
 
-  proof block_fits(job, 1 << 48, column, width, x, 1)
+  proof block_fits(job, largest_buffer, column, width, x, 1)
   prove @source_top + x * @source_step == job.source_start(job.first_column + x)
   prove @target_top + column / @plane_count * @target_step == target_start(job, column)
   per_byte = 8 / bits

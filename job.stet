@@ -1,6 +1,6 @@
 // One conversion, as it's handed to the code that moves the bits.
 import ./dots
-import ./layout { BitOrder, Depth, Layout }
+import ./layout { BitOrder, Depth, Layout, largest_buffer, largest_size }
 import ./offsets { offset_of, row_of }
 import ./orientation { Orientation }
 import ./planes
@@ -16,13 +16,13 @@ pub data Job {
 }
 
 // The distance from one row to the next. It's negative if the rows are taken upward.
-pub type RowStep = Int where -(1 << 56) <= it <= 1 << 56
+pub type RowStep = Int where -largest_size <= it <= largest_size
 
 // A target with fewer bits per dot than the source gets a plane for each bit, one after another.
 pub fn Job.plane_count(self) -> Size { @source.depth.bits / @target.depth.bits }
 
 pub fn Job.plane_size(self) -> Size {
-  proved require @target.height * @target.stride() <= 1 << 48
+  proved require @target.height * @target.stride() <= largest_buffer
 
   @target.height * @target.stride()
 }
@@ -45,7 +45,7 @@ pub spec fn Job.can_read(self, source_size: Int) -> Bool {
     and (@target.depth == @source.depth or @target.depth is :one)
     and @target.row_size() <= @target.stride()
     and @source.fits(source_size)
-    and source_size <= 1 << 48
+    and source_size <= largest_buffer
 }
 
 // Whether it can read its source, and `out` holds exactly the target.
@@ -186,7 +186,7 @@ pub spec fn Job.has_all_lines(
 
 // The part of the job that makes up to `count` of its rows, from `first` on.
 pub fn Job.rows(self, first: Size, count: Size) -> Job {
-  proved require first <= @target.height, @first_row + @target.height <= 1 << 56
+  proved require first <= @target.height, @first_row + @target.height <= largest_size
 
   height = min(count, @target.height - first)
   Job { ..self, first_row: @first_row + first, target: Layout { ..@target, height } }
@@ -195,7 +195,7 @@ pub fn Job.rows(self, first: Size, count: Size) -> Job {
 // The part of the job that makes up to `size` bytes of each row, from byte `first` on, as rows of
 // that size.
 pub fn Job.columns(self, first: Size, size: Size) -> Job {
-  proved require @can_read(1 << 48), first < @target.row_size()
+  proved require @can_read(largest_buffer), first < @target.row_size()
 
   per_byte = 8 / @target.depth.bits
   x = first * per_byte
@@ -206,7 +206,7 @@ pub fn Job.columns(self, first: Size, size: Size) -> Job {
 
 // Where the source's row starts that's read after `skipped` others, and the distance to the next.
 pub fn Job.source_rows(self, skipped: Size) -> (Size, RowStep) {
-  proved require @can_read(1 << 48), skipped < @source.height
+  proved require @can_read(largest_buffer), skipped < @source.height
   claim never panics
   claim result.0 == @source_start(skipped)
   claim result.1 == if @orientation.reverses_y { -@source.stride() } else { @source.stride() }

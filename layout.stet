@@ -1,5 +1,12 @@
 // How a page's dots are packed into bytes.
 
+// The largest Size, 2^56. A Shortfall can't count more bytes, so a need for more is `:too_large`.
+pub const largest_size = Size.largest()
+
+// The most bytes that a Stet buffer can have, 2^48. A function that isn't given the buffer states
+// this limit instead, which is enough to show that its arithmetic can't overflow.
+pub const largest_buffer = Size.max_items()
+
 // The number of bits in each dot.
 pub table Depth | bits: Int {
   one           | 1
@@ -101,7 +108,7 @@ internal fn Layout.least_size(self, plane_count: Size) -> Size fails Misfit {
 
   if @height == 0 { return 0 }
   size = i128(plane_count * @height - 1) * @stride() + @row_size()
-  if size > 1 << 56 { fail :too_large }
+  if size > largest_size { fail :too_large }
   Size(size)
 }
 
@@ -122,7 +129,7 @@ pub spec fn Layout.has_source_misfit(self, misfit: Misfit, given: Int) -> Bool {
     :stride_too_small(size) => size.given == @stride() < @row_size() == size.needed
     :source_too_small(size) =>
       size.given == given < size.needed and @fits(size.needed) and not @fits(size.needed - 1)
-    :too_large => @height * @stride() > 1 << 56
+    :too_large => @height * @stride() > largest_size
     else => false
   }
 }
@@ -132,7 +139,7 @@ pub spec fn Layout.has_output_misfit(self, misfit: Misfit, needed: Int, given: S
   match misfit {
     :stride_too_small(size) => size.given == @stride() < @row_size() == size.needed
     :output_too_small(size) => given == size.given and size.given < needed == size.needed
-    :too_large => needed > 1 << 56
+    :too_large => needed > largest_size
     else => false
   }
 }
@@ -148,7 +155,7 @@ internal fn Layout.check_source(self, given: Size) fails Misfit {
 
   // Nothing is refused that has room for all of its rows.
   claim if @row_size() <= @stride() and @height * @stride() <= given { succeeds }
-  claim if given <= 1 << 48 { succeeds == @fits(given) }
+  claim if given <= largest_buffer { succeeds == @fits(given) }
 
   size = @size()
   needed = if @height == 0 { 0 } else { size - @stride() + @row_size() }

@@ -6,7 +6,7 @@ part proofs/patches
 import parallel
 import ./blocks
 import ./job as jobs { Job }
-import ./layout { PositiveSize }
+import ./layout { PositiveSize, largest_buffer }
 import ./lines { line_size }
 import ./offsets { offset_of, row_of }
 import ./planes { Planes }
@@ -107,7 +107,7 @@ fn place_planes(
 // The stride and the height of patches that take up to `size` bytes. Rows are kept as long as they
 // can be, and a turn's strips as wide.
 fn patch_shape(job: Job, size: Size) -> (PositiveSize, PositiveSize) {
-  proved require job.can_read(1 << 48), size > 0, size % (4 * line_size) == 0
+  proved require job.can_read(largest_buffer), size > 0, size % (4 * line_size) == 0
   claim never panics
   claim result.0 % line_size == 0 and job.plane_count() * (result.1 * result.0) <= size
 
@@ -420,7 +420,7 @@ fn place_in_pieces(
 }
 
 fn piece_at(stamp: Stamp, start: Size, width: PositiveSize) -> Patch {
-  proved require stamp.can_read(1 << 48), stamp.start() <= start < stamp.end()
+  proved require stamp.can_read(largest_buffer), stamp.start() <= start < stamp.end()
   claim stamp.has(result) and result.stride() <= width.round_up(line_size)
 
   Patch { top: 0, height: stamp.job.target.height, start, end: stamp.patch_end(start, width) }

@@ -3,7 +3,7 @@
 part proofs/scatter
 
 import ./job { RowStep }
-import ./layout { BitOrder }
+import ./layout { BitOrder, largest_buffer, largest_size }
 import ./lines { Line, bits_are_in_words, blank_line, line_bit, line_byte, line_size, store_line }
 import ./offsets { offset_of, row_of }
 import ./planes
@@ -232,7 +232,8 @@ inline fn store_lines(
   lead: Int,
   edit out: [u8],
 ) {
-  proved require count >= 1, 0 <= size <= line_size, step.abs() <= 1 << 52, lead.abs() <= 1 << 56
+  proved require count >= 1, 0 <= size <= line_size, step.abs() <= 16 * largest_buffer
+  proved require lead.abs() <= largest_size
   proved require 0 <= start <= out.size - size,
     0 <= start + (min(count, 8) - 1) * step <= out.size - size
   proved require step.abs() >= size

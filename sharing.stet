@@ -10,7 +10,7 @@ import parallel
 import ./blocks
 import ./dots
 import ./job as jobs { Job }
-import ./layout { Depth, Layout, PositiveSize }
+import ./layout { Depth, Layout, PositiveSize, largest_buffer }
 import ./lines { line_size }
 import ./offsets { offset_of, row_of }
 import ./orientation { Orientation }
@@ -49,7 +49,7 @@ pub fn convert(job: Job, bytes: [u8], edit out: [u8]) {
 pub type Division = whole | pieces | parts
 
 pub fn division(job: Job) -> Division {
-  proved require job.can_read(1 << 48)
+  proved require job.can_read(largest_buffer)
 
   if work_size(job) < few_parts * least_part_size { return :whole }
   if job.orientation.swaps_axes and job.words_across() <= thin_words { :pieces } else { :parts }
@@ -80,7 +80,7 @@ pub spec fn most_kept(source_depth: Depth, orientation: Orientation, row_size: I
 
 // About how many bytes a job reads. A turn reads whole words, however few rows it's asked for.
 pub fn work_size(job: Job) -> Int {
-  proved require job.can_read(1 << 48)
+  proved require job.can_read(largest_buffer)
   claim never panics
   claim never allocates
 
@@ -95,7 +95,7 @@ pub fn work_size(job: Job) -> Int {
 }
 
 pub fn part_height(job: Job) -> Size {
-  proved require job.can_read(1 << 48), work_size(job) >= few_parts * least_part_size
+  proved require job.can_read(largest_buffer), work_size(job) >= few_parts * least_part_size
   claim never panics
   claim never allocates
   claim result > 0
@@ -202,7 +202,7 @@ fn convert_part(
 
 // The bytes in each row of a piece. That's whole lines, and about the same in every round.
 pub fn piece_width(job: Job) -> PositiveSize {
-  proved require job.can_read(1 << 48), job.words_across() <= thin_words
+  proved require job.can_read(largest_buffer), job.words_across() <= thin_words
   claim never panics
   claim never allocates
   claim job.plane_count() * job.target.height * result <= piece_size and result % line_size == 0

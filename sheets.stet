@@ -30,7 +30,7 @@ pub spec fn Page.has_sheet_misfit(
       and @fits_sheet(sheet, is_planar, size.needed)
       and not @fits_sheet(sheet, is_planar, size.needed - 1)
     :too_large => @fits_sheet(sheet, is_planar, 4 * sheet.height * sheet.stride())
-      and not @fits_sheet(sheet, is_planar, 1 << 56)
+      and not @fits_sheet(sheet, is_planar, largest_size)
     else => false
   }
 }

@@ -8,7 +8,7 @@ part bands, sheets, placing, filling, proofs/sideways, proofs/placing, proofs/fi
 
 import ./dots
 import ./job as jobs { Job }
-import ./layout as layouts
+import ./layout as layouts { largest_size }
 import ./offsets
 import ./orientation as orientations { Place, moved }
 import ./patches
@@ -232,7 +232,7 @@ pub fn Page.output_size(self, row_count: Size, format: Format = Format {}) -> Si
   spec layout = @output_layout(format)
   spec size = @plane_count(format) * (row_count * layout.stride())
 
-  claim succeeds == (layout.row_size() <= layout.stride() and size <= 1 << 56)
+  claim succeeds == (layout.row_size() <= layout.stride() and size <= largest_size)
   claim if fails misfit { layout.has_output_misfit(misfit, size, none) }
   claim if succeeds { result == size }
 
@@ -245,7 +245,7 @@ pub fn Page.convert(self, format: Format = Format {}) -> Bitmap fails Misfit {
   spec layout = @output_layout(format)
   spec size = @plane_count(format) * (@height() * layout.stride())
 
-  claim succeeds == (layout.row_size() <= layout.stride() and size <= 1 << 56)
+  claim succeeds == (layout.row_size() <= layout.stride() and size <= largest_size)
   claim if fails misfit { layout.has_output_misfit(misfit, size, none) }
   claim if succeeds {
     result.layout == layout

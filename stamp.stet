@@ -9,7 +9,7 @@ part proofs/stamp
 
 import ./dots
 import ./job { Goal, Job }
-import ./layout { BitOrder, Layout, PositiveSize }
+import ./layout { BitOrder, Layout, PositiveSize, largest_buffer }
 import ./lines { line_size }
 import ./offsets { offset_of, row_of }
 
@@ -130,11 +130,11 @@ pub fn Stamp.end(self) -> Int { (@end_bit() + 7) / 8 }
 
 // The job that makes a patch's dots.
 pub fn Stamp.job_for(self, patch: Patch) -> Job {
-  proved require @can_read(1 << 48), @has(patch)
+  proved require @can_read(largest_buffer), @has(patch)
   claim never panics
   claim result.goal() == @goal_for(patch) and result.first_row == @job.first_row + patch.top
   claim result.target.height == patch.height and result.target.stride() == patch.stride()
-  claim result.can_read(1 << 48)
+  claim result.can_read(largest_buffer)
 
   per_byte = 8 / @job.target.depth.bits
   x = max(0, patch.start * per_byte - @left)
@@ -149,7 +149,7 @@ pub fn Stamp.job_for(self, patch: Patch) -> Job {
 
 // Pastes one plane of a patch on that plane of the sheet.
 pub simd fn Stamp.paste(self, patch: Patch, rows: [u8], edit out: [u8]) {
-  proved require @can_read(1 << 48), @has(patch), @fits(out.size)
+  proved require @can_read(largest_buffer), @has(patch), @fits(out.size)
   proved require rows.size == patch.height * patch.stride()
   claim never panics
   claim @is_pasted(patch, rows, patch.height, old out, out)

@@ -1,9 +1,9 @@
 // Which of a buffer's columns, or which of its rows, are in copies of a page.
 
-import ./layout { PositiveSize }
+import ./layout { PositiveSize, largest_size }
 
 // No two dots of a sheet are this far apart, so a longer period would make no difference.
-pub const longest_period = 1 << 57
+pub const longest_period = 2 * largest_size
 
 pub type Period = Int where 1 <= it <= longest_period
 

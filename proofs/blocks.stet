@@ -219,7 +219,7 @@ proof fn block_is_in_planes(
 ) {
   spec (bits, strip) = (job.target.depth.bits, (column, column + place.columns))
 
-  require job.fits_planes(bytes, after.0, after.1, after.2, after.3), after.0.size <= 1 << 48
+  require job.fits_planes(bytes, after.0, after.1, after.2, after.3), after.0.size <= largest_buffer
   require is_block(job, column, x, window, place), window.is_in(block, bytes, 64 / bits)
   require place.columns <= block.size, block.size % (64 / bits) == 0
   require place.is_stored(block, bits, 0, before.0, after.0, place.columns, 0)
@@ -257,7 +257,7 @@ proof fn block_is_added(
     block.size % (64 / bits) == 0
   require after.size == 0
     or 0 <= plane < job.plane_count() and after.size == job.target.height * job.target.stride()
-  require after.size <= 1 << 48
+  require after.size <= largest_buffer
   require place.is_stored(block, bits, plane, before, after, place.columns, 0)
   require has_blocks(job, bytes, plane, before, strip, left)
 

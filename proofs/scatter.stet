@@ -205,7 +205,7 @@ proof fn pass_is_stored(
     pass.column - pass.first,
   )
   require after.size == 0 or 0 <= plane < 1 << place.plane_shift and place.fits(after.size),
-    after.size <= 1 << 48
+    after.size <= largest_buffer
   require if plane == pass.plane(place) {
     has_lines(before, after, pass.lines, min(pass.count, 8), pass.start, pass.step, place.size)
   } else {
@@ -242,7 +242,7 @@ proof fn column_is_line(place: Placement, pass: Pass, size: Int, plane: Int, at:
   require pass.is_for(place),
     place.fits(size),
     0 <= plane < 1 << place.plane_shift,
-    0 <= at < size <= 1 << 48
+    0 <= at < size <= largest_buffer
   require pass.has(place.column_at(plane, at))
 
   spec y = (place.column_at(plane, at) - pass.first) / (8 / pass.bits)
@@ -263,7 +263,7 @@ proof fn other_byte_is_kept(place: Placement, pass: Pass, size: Int, plane: Int,
   require pass.is_for(place),
     place.fits(size),
     0 <= plane < 1 << place.plane_shift,
-    0 <= at < size <= 1 << 48
+    0 <= at < size <= largest_buffer
   require not pass.has(place.column_at(plane, at))
 
   claim every y in 0..min(pass.count, 8) {
@@ -276,7 +276,7 @@ proof fn other_byte_is_kept(place: Placement, pass: Pass, size: Int, plane: Int,
 // Line `y` of a pass is written over just the bytes that belong to its column.
 proof fn line_is_column(place: Placement, pass: Pass, size: Int, plane: Int, y: Int, at: Int) {
   require pass.is_for(place), place.fits(size), 0 <= plane < 1 << place.plane_shift
-  require 0 <= y < min(pass.count, 8), 0 <= at < size <= 1 << 48
+  require 0 <= y < min(pass.count, 8), 0 <= at < size <= largest_buffer
 
   spec is_covered = plane == pass.plane(place) and covers(pass.start, pass.step, place.size, y, at)
 

@@ -76,7 +76,7 @@ proof fn row_is_added(
   spec last = 8 * (patch.end - 1)
   spec (from, to) = (max(0, stamp.start_bit() - last), min(8, stamp.end_bit() - last))
 
-  require stamp.can_read(1 << 48),
+  require stamp.can_read(largest_buffer),
     stamp.has(patch),
     y >= 0,
     0 <= y * patch.stride() <= rows.size - size
@@ -177,7 +177,10 @@ proof fn bit_is_located(stamp: Stamp, patch: Patch, i: Int, k: Int) {
   spec x = dots.column_at(patch.start + i, k, bits, order) - stamp.left
   spec (goal, patch_x) = (stamp.goal_for(patch), dots.column_at(i, origin, bits, order))
 
-  require stamp.can_read(1 << 48), stamp.has(patch), 0 <= i < patch.end - patch.start, 0 <= k < 8
+  require stamp.can_read(largest_buffer),
+    stamp.has(patch),
+    0 <= i < patch.end - patch.start,
+    0 <= k < 8
 
   claim (from <= place < to) == (0 <= x < stamp.job.target.width)
 
