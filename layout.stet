@@ -89,27 +89,38 @@ pub fn Layout.stride(self) -> Size {
   }
 }
 
-// The number of bytes in all the rows, with their padding.
+// The number of bytes in all the rows, with their padding. A result takes this many in each plane.
 pub fn Layout.size(self) -> Size fails Misfit {
-  if @stride() < @row_size() {
-    fail :stride_too_small(Shortfall { needed: @row_size(), given: @stride() })
-  }
-
+  @check_stride()
   total_size(@height, @stride())
 }
 
-// The fewest bytes that hold some planes, one after another. The very last row needs no padding.
+// The fewest bytes that hold some planes, one after another. It's what a source or a sheet needs,
+// since the very last row's padding may be missing from those.
 internal fn Layout.least_size(self, plane_count: Size) -> Size fails Misfit {
   proved require 1 <= plane_count <= 4
 
-  if @stride() < @row_size() {
-    fail :stride_too_small(Shortfall { needed: @row_size(), given: @stride() })
-  }
-
+  @check_stride()
   if @height == 0 { return 0 }
   size = i128(plane_count * @height - 1) * @stride() + @row_size()
   if size > largest_size { fail :too_large }
   Size(size)
+}
+
+// Fails unless `given` bytes hold every dot. The last row's padding may be missing, as it is when a
+// page is a window on the bottom right of a larger one.
+internal fn Layout.check_source(self, given: Size) fails Misfit {
+  // That padding still counts toward `:too_large`. A sheet's doesn't, which is all that differs.
+  _ = @size()
+
+  needed = @least_size(1)
+  if given < needed { fail :source_too_small(Shortfall { needed, given }) }
+}
+
+fn Layout.check_stride(self) fails Misfit {
+  if @stride() < @row_size() {
+    fail :stride_too_small(Shortfall { needed: @row_size(), given: @stride() })
+  }
 }
 
 internal fn total_size(count: Size, size: Size) -> Size fails Misfit {
@@ -117,10 +128,19 @@ internal fn total_size(count: Size, size: Size) -> Size fails Misfit {
   Size.of(product) else fail :too_large
 }
 
-// Whether its stride holds a row, and `size` bytes hold everything but the last row's padding.
-pub spec fn Layout.fits(self, size: Int) -> Bool {
-  @row_size() <= @stride() and (@height == 0 or (@height - 1) * @stride() + @row_size() <= size)
+// The bytes from the start of some rows to the end of their last dot. The rows may run on through
+// several planes. The claims use this, and so they check `least_size`.
+internal spec fn Layout.extent(self, row_count: Int) -> Int {
+  if row_count == 0 { 0 } else { (row_count - 1) * @stride() + @row_size() }
 }
+
+// Whether its stride holds a row, and `size` bytes hold some rows, all but the last one's padding.
+internal spec fn Layout.fits_rows(self, row_count: Int, size: Int) -> Bool {
+  @row_size() <= @stride() and (row_count == 0 or @extent(row_count) <= size)
+}
+
+// The same, of its own rows.
+pub spec fn Layout.fits(self, size: Int) -> Bool { @fits_rows(@height, size) }
 
 // Whether a misfit is the truth about a source of `given` bytes. The size that it asks for is the
 // least that would do.
@@ -142,22 +162,4 @@ pub spec fn Layout.has_output_misfit(self, misfit: Misfit, needed: Int, given: S
     :too_large => needed > largest_size
     else => false
   }
-}
-
-// Fails unless `given` bytes hold every dot. The last row's padding may be missing, as it is when a
-// page is a window on the bottom right of a larger one.
-internal fn Layout.check_source(self, given: Size) fails Misfit {
-  // Rows never overlap, and none runs past the end.
-  claim if succeeds { @row_size() <= @stride() }
-  claim if succeeds {
-    every y in 0..@height { y * @stride() + @row_size() <= given }
-  }
-
-  // Nothing is refused that has room for all of its rows.
-  claim if @row_size() <= @stride() and @height * @stride() <= given { succeeds }
-  claim if given <= largest_buffer { succeeds == @fits(given) }
-
-  size = @size()
-  needed = if @height == 0 { 0 } else { size - @stride() + @row_size() }
-  if given < needed { fail :source_too_small(Shortfall { needed, given }) }
 }

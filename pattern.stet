@@ -23,8 +23,7 @@ pub spec fn Pattern.fits(self, first_row: Int, size: Int) -> Bool {
   0 <= @across.first
     and @across.end <= @sheet.width
     and @down.end <= @sheet.height
-    and @sheet.row_size() <= @sheet.stride()
-    and (first_row + @sheet.height - 1) * @sheet.stride() + @sheet.row_size() <= size
+    and @sheet.fits_rows(first_row + @sheet.height, size)
 }
 
 // Whether byte `i` of row `y` is made from a seed.

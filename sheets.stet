@@ -7,9 +7,7 @@ part of sideways
 pub spec fn Page.fits_sheet(self, sheet: Layout, is_planar: Bool, size: Int) -> Bool {
   bits = @source.depth.bits
   rows = if is_planar { bits * sheet.height } else { sheet.height }
-  sheet.depth.bits == (if is_planar { 1 } else { bits })
-    and sheet.row_size() <= sheet.stride()
-    and (rows == 0 or (rows - 1) * sheet.stride() + sheet.row_size() <= size)
+  sheet.depth.bits == (if is_planar { 1 } else { bits }) and sheet.fits_rows(rows, size)
 }
 
 // Whether a misfit is the truth about a sheet in `given` bytes. The size that it asks for is the
@@ -57,6 +55,6 @@ fn Page.check_sheet(self, sheet: Layout, is_planar: Bool, given: Size) -> Size f
 spec fn Page.needs(self, sheet: Layout, size: Int) -> Bool {
   rows = @source.depth.bits / sheet.depth.bits * sheet.height
   (sheet.depth == @source.depth or sheet.depth is :one)
-    and sheet.row_size() <= sheet.stride()
-    and size == if rows == 0 { 0 } else { (rows - 1) * sheet.stride() + sheet.row_size() }
+    and sheet.fits_rows(rows, size)
+    and size == sheet.extent(rows)
 }

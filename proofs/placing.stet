@@ -31,7 +31,7 @@ proof fn stamp_is_placed(
   spec (start, size) = (top * stride, sheet.height * stride)
 
   require is_stamp_for(stamp, page, x, y, sheet), stamp.can_read(page.bytes.size)
-  require end == (stamp.job.plane_count() * sheet.height - 1) * stride + sheet.row_size()
+  require end == sheet.extent(stamp.job.plane_count() * sheet.height)
   require 0 <= start <= end <= after.size == before.size,
     end - start <= stamp.job.plane_count() * size
   require every at in 0..after.size { start <= at < end or after[at] == before[at] }
@@ -108,7 +108,7 @@ proof fn outer_byte_is_kept(page: Page, x: Int, y: Int, sheet: Layout, at: Int, 
   spec (stride, count) = (sheet.stride(), page.source.depth.bits / sheet.depth.bits)
 
   require stride > 0, sheet.height > 0, at >= 0
-  require at < max(y, 0) * stride or at >= (count * sheet.height - 1) * stride + sheet.row_size()
+  require at < max(y, 0) * stride or at >= sheet.extent(count * sheet.height)
 
   claim page.has_placed_byte(x, y, sheet, at, byte, byte)
 

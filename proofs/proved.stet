@@ -38,7 +38,7 @@ proof fn dot_reads_right(
   spec (bits, stride, count) = (sheet.depth.bits, sheet.stride(), plane_count(page, sheet))
 
   require page.is_placed(x, y, sheet, before, after),
-    (count * sheet.height - 1) * stride + sheet.row_size() <= after.size
+    sheet.fits_rows(count * sheet.height, after.size)
   require 0 <= plane < count,
     0 <= row < sheet.height,
     0 <= column < 8 * stride / bits,
@@ -137,10 +137,7 @@ spec fn is_filled_sheet(
   after: [u8],
 ) -> Bool {
   page.is_filled(copies, sheet, before, after)
-    and sheet.row_size() <= sheet.stride()
-    and (sheet.height == 0
-      or (plane_count(page, sheet) * sheet.height - 1) * sheet.stride() + sheet.row_size()
-        <= after.size)
+    and sheet.fits_rows(plane_count(page, sheet) * sheet.height, after.size)
 }
 
 proof fn filled_dot_reads_right(
