@@ -130,16 +130,14 @@ fn Page.fill_on<cores>(self, copies: Copies, edit out: [u8], sheet: Layout, is_p
   claim never panics
 
   needed = @check_sheet(sheet, is_planar, out.size)
-  columns = copies.across.starts() else return
-  rows = copies.down.starts() else return
+  grid = copies.grid() else return
   plane_count = @plane_count(Format { is_planar })
-  pattern = @pattern_for(copies, columns, rows, sheet, plane_count)
-    else return @place_copies<cores>(copies, columns, rows, edit out, sheet, needed)
+  pattern = @pattern_for(grid, sheet, plane_count)
+    else return @place_copies<cores>(grid, edit out, sheet, needed)
 
-  (right, bottom) = (min(columns.1, pattern.seed_right()), min(rows.1, pattern.seed_bottom()))
-  @place_copies<cores>(copies, (columns.0, right), (rows.0, bottom), edit out, sheet, needed)
+  @place_copies<cores>(pattern.seed_copies(grid), edit out, sheet, needed)
   for plane in 0..plane_count {
-    invariant @has_planes(plane, copies, pattern, old out, out)
+    invariant @has_planes(plane, grid, pattern, old out, out)
 
     proof offsets.lies_between(
       sheet.stride(),
@@ -148,81 +146,62 @@ fn Page.fill_on<cores>(self, copies: Copies, edit out: [u8], sheet: Layout, is_p
     )
     spec seeded = out
     pattern.repeat(plane * sheet.height, edit out)
-    proof plane_is_filled(self, plane, copies, pattern, old out, seeded, out)
+    proof plane_is_filled(self, plane, grid, pattern, old out, seeded, out)
   }
 
-  proof planes_fill_sheet(self, plane_count, copies, pattern, old out, out)
+  proof planes_fill_sheet(self, plane_count, grid, pattern, old out, out)
 }
 
-// The pattern of the copies that start in these ranges, unless it's quicker to place every one.
-fn Page.pattern_for(
-  self,
-  copies: Copies,
-  columns: (Int, Int),
-  rows: (Int, Int),
-  sheet: Layout,
-  plane_count: Size,
-) -> Pattern? {
-  proved require copies.across.leads_with(columns.0, columns.1), columns.1 == copies.across.end()
-  proved require copies.down.leads_with(rows.0, rows.1), rows.1 == copies.down.end()
-  proved require plane_count <= 4
+// The pattern of a grid's copies, unless it's quicker to place every one.
+fn Page.pattern_for(self, grid: Grid, sheet: Layout, plane_count: Size) -> Pattern? {
+  proved require grid.is_complete(), plane_count <= 4
   claim never panics
-  claim if result is some(pattern) {
-    pattern.sheet == sheet
-      and is_pattern_for(pattern, copies)
-      and pattern.across.first == columns.0
-      and pattern.down.first == rows.0
-  }
+  claim if result is some(pattern) { pattern.sheet == sheet and pattern.is_of(grid) }
 
   // A thin band of cards is filled so quickly that weighing up the times would slow it.
-  if columns.1 - columns.0 <= 8 * @width() and rows.1 - rows.0 <= @height() { return none }
+  Grid { across, down } = grid
+  if across.end - across.first <= 8 * @width() and down.end - down.first <= @height() {
+    return none
+  }
 
-  across = copies.across.stripes(columns.0, columns.1)
-  pattern = Pattern { across, down: copies.down.stripes(rows.0, rows.1), sheet }
+  pattern = Pattern.new(grid, sheet)
   if pattern.is_quicker_than_placing(plane_count, @orientation) { pattern } else { none }
 }
 
-// Places each copy that starts in these ranges, which begin with the first.
-fn Page.place_copies<cores>(
-  self,
-  copies: Copies,
-  columns: (Int, Int),
-  rows: (Int, Int),
-  edit out: [u8],
-  sheet: Layout,
-  needed: Size,
-) {
+// Places each of a grid's copies in turn.
+fn Page.place_copies<cores>(self, grid: Grid, edit out: [u8], sheet: Layout, needed: Size) {
+  spec copies = grid.copies()
+  spec end_x = grid.across.end
+
   proved require @has_copies(copies, sheet), @needs(sheet, needed), needed <= out.size
-  proved require copies.across.leads_with(columns.0, columns.1)
-  proved require copies.down.leads_with(rows.0, rows.1)
   claim @is_filled_up_to(
     copies,
-    Cursor { end_x: columns.1, x: columns.0, y: rows.1 },
+    Cursor { end_x, x: grid.across.first, y: grid.down.end },
     sheet,
     old out,
     out,
   )
   claim never panics
 
-  ((first_x, end_x), (first_y, end_y)) = (columns, rows)
-  var y = first_y
-  while y < end_y {
-    invariant y <= end_y and (y == end_y or copies.down.has_copy(y))
-    invariant @is_filled_up_to(copies, Cursor { end_x, x: first_x, y }, sheet, old out, out)
-    decreases end_y - y
+  Grid { across, down } = grid
+  var y = down.first
+  while y < down.end {
+    invariant y <= down.end and (y == down.end or copies.down.has_copy(y))
+    invariant @is_filled_up_to(copies, Cursor { end_x, x: across.first, y }, sheet, old out, out)
+    decreases down.end - y
 
-    var x = first_x
-    while x < end_x {
-      invariant x <= end_x and (x == end_x or copies.across.has_copy(x))
+    var x = across.first
+    while x < across.end {
+      invariant x <= across.end and (x == across.end or copies.across.has_copy(x))
       invariant @is_filled_up_to(copies, Cursor { end_x, x, y }, sheet, old out, out)
-      decreases end_x - x
+      decreases across.end - x
 
       proof series.copy_has_dots(copies.across, x)
       proof series.copy_has_dots(copies.down, y)
       @place_checked<cores>(x, y, edit out, sheet, needed)
-      x = copies.across.next(x, end_x)
+      x = across.next(x)
     }
 
-    y = copies.down.next(y, end_y)
+    y = down.next(y)
   }
 }

@@ -10,6 +10,7 @@ import ./dots
 import ./layout { Layout }
 import ./offsets { offset_of, row_of }
 import ./orientation { Orientation }
+import ./series { Grid }
 import ./stripes { Stripes, longest_period }
 
 // The sheet is worked on in columns that are this many bytes wide, so the mask stays in the cache.
@@ -17,6 +18,22 @@ const mask_size = 8 * 1024
 
 // The copies on one plane of a sheet.
 pub data Pattern { across: Stripes, down: Stripes, sheet: Layout }
+
+pub fn Pattern.new(grid: Grid, sheet: Layout) -> Pattern {
+  proved require grid.is_complete()
+  claim never panics
+  claim result.sheet == sheet and result.is_of(grid)
+
+  Pattern { across: grid.across.stripes(), down: grid.down.stripes(), sheet }
+}
+
+// Whether its stripes are just the dots that the grid's copies cover.
+pub spec fn Pattern.is_of(self, grid: Grid) -> Bool {
+  grid.is_complete()
+    and grid.across.series.has_stripes(@across)
+    and grid.down.series.has_stripes(@down)
+    and (@across.first, @down.first) == (grid.across.first, grid.down.first)
+}
 
 // Whether the copies are on the sheet, and `size` bytes hold it from row `first_row` on.
 pub spec fn Pattern.fits(self, first_row: Int, size: Int) -> Bool {
@@ -85,6 +102,13 @@ pub fn Pattern.seed_end(self) -> Int { @start() + 1 + @across.period }
 pub fn Pattern.seed_right(self) -> Int { @seed_end() * @dots_per_byte() }
 
 pub fn Pattern.seed_bottom(self) -> Int { @down.start() + @down.period }
+
+// The copies that have dots in the seeds, and so have to be placed.
+pub fn Pattern.seed_copies(self, grid: Grid) -> Grid {
+  proved require @is_of(grid)
+
+  Grid { across: grid.across.before(@seed_right()), down: grid.down.before(@seed_bottom()) }
+}
 
 // Whether to repeat the seeds, or to place every copy. Placing is quicker for large copies, which
 // it shares among the cores, and for those that are far apart. The times are rough, in nanoseconds,

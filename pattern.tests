@@ -1,6 +1,6 @@
 import ./layout { BitOrder, Depth }
 import ./model
-import ./series { Series }
+import ./series { Copies, Series }
 
 type Small = Int where 0 <= it <= 12
 type Width = Int where 1 <= it <= 400
@@ -20,20 +20,16 @@ test "the seeds make the other copies, with a mask of any size" (
   sheet = Layout { width: sheet_size.0, height: sheet_size.1, depth, order, padding: :align(3) }
   across = Series { start: first.0, length: layout.width, gap: gaps.0, side: sheet.width }
   down = Series { start: first.1, length: layout.height, gap: gaps.1, side: sheet.height }
-  (first_x, end_x) = across.starts() else return
-  (first_y, end_y) = down.starts() else return
-  pattern = Pattern {
-    across: across.stripes(first_x, end_x),
-    down: down.stripes(first_y, end_y),
-    sheet,
-  }
+  grid = Copies { across, down }.grid() else return
+  pattern = Pattern.new(grid, sheet)
 
   // Two rows of another plane come first.
   var out = model.noise(Layout { ..sheet, height: 2 + sheet.height }, 2)
   var expected = copy out
   picture.fill(first, gaps, edit expected[2 * sheet.stride()..], sheet, 1)
-  for x in first_x..min(end_x, pattern.seed_right()) by layout.width + gaps.0 {
-    picture.place(x, first_y, edit out[2 * sheet.stride()..], sheet, 1)
+  seeds = pattern.seed_copies(grid)
+  for x in seeds.across.first..seeds.across.end by layout.width + gaps.0 {
+    picture.place(x, seeds.down.first, edit out[2 * sheet.stride()..], sheet, 1)
   }
 
   var mask = List.filled(1 + extra_bytes * extra_bytes, u8(0x5a))

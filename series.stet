@@ -4,6 +4,7 @@ import ./stripes { Stripes, keeps_remainder, longest_period }
 // The dots between two copies.
 pub type Gap = Int where it >= 0
 
+// The copies that the caller asks for, whether or not they fit.
 pub data Copies { across: Series, down: Series }
 
 // Copies that are `length` dots long follow one another from `start` on. The buffer has dots
@@ -16,6 +17,13 @@ pub data Series {
   before: Size = 0,
   after: Size = 0,
 }
+
+// The copies that there are to make, which are whole on the sheet and have dots in the buffer.
+pub data Grid { across: Slots, down: Slots }
+
+// Those copies in one direction. The first starts at `first`, and the last starts before `end`.
+pub type Slots { pub readonly series: Series, pub readonly first: Int, pub readonly end: Int }
+  claim @series.leads_with(@first, @end)
 
 // Whether a copy starts at `at`, and is whole on the sheet.
 pub spec fn Series.has_copy(self, at: Int) -> Bool {
@@ -42,7 +50,11 @@ pub spec fn Series.covers(self, dot: Int) -> Bool {
   0 <= dot < @side and @has_copy(@start_for(dot)) and dot < @start_for(dot) + @length
 }
 
-// The copies that `starts` gives begin before this.
+pub spec fn Series.is_blank(self) -> Bool {
+  every dot in 0..@side { not @covers(dot) }
+}
+
+// The copies that `slots` gives begin before this.
 pub spec fn Series.end(self) -> Int { min(@side + @after - @length + 1, @side) }
 
 // Whether a range begins with the first copy that has dots in the buffer, and has only such copies.
@@ -60,16 +72,29 @@ pub spec fn Series.has_stripes(self, stripes: Stripes) -> Bool {
   }
 }
 
+// Whether they're all of the series' slots, and not just the first few.
+pub spec fn Slots.is_complete(self) -> Bool { @end == @series.end() }
+
+pub spec fn Grid.is_complete(self) -> Bool { @across.is_complete() and @down.is_complete() }
+
+pub spec fn Grid.copies(self) -> Copies { Copies { across: @across.series, down: @down.series } }
+
+// Returns none if there's no copy to make.
+pub fn Copies.grid(self) -> Grid? {
+  claim if result is some(grid) { grid.copies() == self and grid.is_complete() }
+  claim if result is none { @across.is_blank() or @down.is_blank() }
+
+  Grid { across: try @across.slots(), down: try @down.slots() }
+}
+
 // From the start of one copy to the start of the next. That may be too far for an Int.
 fn Series.pitch(self) -> i128 { i128(@length) + @gap }
 
-// The range in which the copies start that are whole on the sheet and have dots in the buffer, if
-// there are any. It begins with the first of them.
-pub fn Series.starts(self) -> (Int, Int)? {
-  claim if result is some((first, end)) { @leads_with(first, end) and end == @end() }
+fn Series.slots(self) -> Slots? {
+  claim if result is some(slots) { slots.series == self and slots.is_complete() }
   claim every dot in 0..@side {
     if @covers(dot) {
-      result is some((first, end)) and first <= @start_for(dot) < end
+      result is some(slots) and slots.first <= @start_for(dot) < slots.end
     }
   }
 
@@ -78,36 +103,46 @@ pub fn Series.starts(self) -> (Int, Int)? {
   end = min(@side + @after - @length + 1, @side)
   distance = i128(@start) - least
   first = least + if distance >= 0 { distance } else { distance.floor_mod(@pitch()) }
-  if first < end { (Int(first), end) } else { none }
+  if first < end { Slots { series: self, first: Int(first), end } } else { none }
 }
 
-// Where the copy after the one at `at` starts, if that's before `end`, and otherwise `end`.
-pub fn Series.next(self, at: Int, end: Int) -> Int {
-  proved require at < end <= @end(), @has_copy(at)
-  claim at < result <= end and (result == end or @has_copy(result))
-  claim every dot in 0..@side {
-    if @covers(dot) { (@start_for(dot) < result) == (@start_for(dot) <= at) }
+// Just those that start before `limit`.
+pub fn Slots.before(self, limit: Int) -> Slots {
+  proved require @first < limit
+
+  Slots { ..self, end: min(@end, limit) }
+}
+
+// Where the copy after the one at `at` starts, or `end` if that was the last.
+pub fn Slots.next(self, at: Int) -> Int {
+  proved require at < @end, @series.has_copy(at)
+  claim at < result <= @end and (result == @end or @series.has_copy(result))
+  claim every dot in 0..@series.side {
+    if @series.covers(dot) {
+      (@series.start_for(dot) < result) == (@series.start_for(dot) <= at)
+    }
   }
 
-  Int(min(at + @pitch(), end))
+  Int(min(at + @series.pitch(), @end))
 }
 
-// The dots that the copies cover, given the range in which they start.
-pub fn Series.stripes(self, first: Int, end: Int) -> Stripes {
-  proved require @leads_with(first, end), end == @end()
+// The dots that the copies cover.
+pub fn Slots.stripes(self) -> Stripes {
+  proved require @is_complete()
   claim never panics
-  claim result.first == first and @has_stripes(result)
+  claim result.first == @first and @series.has_stripes(result)
 
-  period = Int(min(@pitch(), longest_period))
-  last = first + (end - 1 - first).round_down(period)
-  stripes = Stripes { first, end: min(last + @length, @side), length: @length, period }
+  Series { length, side, .. } = @series
+  period = Int(min(@series.pitch(), longest_period))
+  last = @first + (@end - 1 - @first).round_down(period)
+  stripes = Stripes { first: @first, end: min(last + length, side), length, period }
 
   // The search is slow unless it takes one dot at a time.
-  prove every dot in 0..@side {
-    stripes.covers(dot) == @covers(dot)
-      and if @covers(dot) { stripes.offset_of(dot) == dot - @start_for(dot) }
+  prove every dot in 0..side {
+    stripes.covers(dot) == @series.covers(dot)
+      and if @series.covers(dot) { stripes.offset_of(dot) == dot - @series.start_for(dot) }
   } by {
-    if dot >= first { lies_in_period(self, first, last, period, dot) }
+    if dot >= @first { lies_in_period(@series, @first, last, period, dot) }
   }
 
   stripes

@@ -17,13 +17,13 @@ test "stripes are the dots of the whole copies, in runs" (
     count += 1
   }
 
-  (first, end) = series.starts() else {
+  slots = series.slots() else {
     expect count == 0
     return
   }
 
-  stripes = series.stripes(first, end)
-  expect stripes.count_before(Int.max_value()) == count and stripes.count_before(first) == 0
+  stripes = slots.stripes()
+  expect stripes.count_before(Int.max_value()) == count and stripes.count_before(slots.first) == 0
   for dot, is_covered in expected {
     expect stripes.has(dot) == is_covered
     expect expected[dot..].first_items(min(stripes.run_from(dot), 256)).all(it => it == is_covered)
@@ -32,7 +32,7 @@ test "stripes are the dots of the whole copies, in runs" (
 
 test "the widest gap leaves one stripe" {
   series = Series { start: -1, length: 3, gap: Int.max_value(), side: 1 << 56, before: 1 }
-  (first, end) = series.starts() else panic("there's a copy")
-  stripes = series.stripes(first, end)
-  expect (stripes.start(), stripes.end, stripes.count_before(end)) == (0, 2, 1)
+  slots = series.slots() else panic("there's a copy")
+  stripes = slots.stripes()
+  expect (stripes.start(), stripes.end, stripes.count_before(slots.end)) == (0, 2, 1)
 }

@@ -13,7 +13,7 @@ import ./offsets
 import ./orientation as orientations { Place, moved }
 import ./patches
 import ./pattern as patterns { Pattern }
-import ./series { Copies, Series }
+import ./series { Copies, Grid, Series }
 import ./sharing
 import ./stamp { Stamp }
 

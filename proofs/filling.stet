@@ -50,19 +50,12 @@ spec fn Page.has_byte_up_to(
   }
 }
 
-spec fn is_pattern_for(pattern: Pattern, copies: Copies) -> Bool {
-  copies.across.has_stripes(pattern.across)
-    and copies.down.has_stripes(pattern.down)
-    and copies.across.leads_with(pattern.across.first, copies.across.end())
-    and copies.down.leads_with(pattern.down.first, copies.down.end())
-}
-
 // Where placing stops, once it has done the seeds.
-spec fn after_seeds(copies: Copies, pattern: Pattern) -> Cursor {
+spec fn after_seeds(grid: Grid, pattern: Pattern) -> Cursor {
   Cursor {
-    end_x: min(copies.across.end(), pattern.seed_right()),
-    x: pattern.across.first,
-    y: min(copies.down.end(), pattern.seed_bottom()),
+    end_x: min(grid.across.end, pattern.seed_right()),
+    x: grid.across.first,
+    y: min(grid.down.end, pattern.seed_bottom()),
   }
 }
 
@@ -70,7 +63,7 @@ spec fn after_seeds(copies: Copies, pattern: Pattern) -> Cursor {
 spec fn Page.has_planes(
   self,
   count: Int,
-  copies: Copies,
+  grid: Grid,
   pattern: Pattern,
   before: [u8],
   after: [u8],
@@ -78,9 +71,9 @@ spec fn Page.has_planes(
   sheet = pattern.sheet
   after.size == before.size and every at in 0..after.size {
     if offsets.row_of(at, sheet.stride()) < count * sheet.height {
-      @has_filled_byte(copies, sheet, at, before[at], after[at])
+      @has_filled_byte(grid.copies(), sheet, at, before[at], after[at])
     } else {
-      @has_byte_up_to(copies, after_seeds(copies, pattern), sheet, at, before[at], after[at])
+      @has_byte_up_to(grid.copies(), after_seeds(grid, pattern), sheet, at, before[at], after[at])
     }
   }
 }
@@ -88,7 +81,7 @@ spec fn Page.has_planes(
 proof fn plane_is_filled(
   page: Page,
   plane: Int,
-  copies: Copies,
+  grid: Grid,
   pattern: Pattern,
   original: [u8],
   before: [u8],
@@ -97,17 +90,17 @@ proof fn plane_is_filled(
   spec sheet = pattern.sheet
   spec (stride, first_row) = (sheet.stride(), plane * sheet.height)
 
-  require page.has_copies(copies, sheet), is_pattern_for(pattern, copies)
+  require page.has_copies(grid.copies(), sheet), pattern.is_of(grid)
   require 0 <= plane < page.source.depth.bits / sheet.depth.bits,
     pattern.fits(first_row, after.size)
-  require page.has_planes(plane, copies, pattern, original, before)
+  require page.has_planes(plane, grid, pattern, original, before)
   require pattern.is_repeated(first_row, before, after)
 
-  claim page.has_planes(plane + 1, copies, pattern, original, after)
+  claim page.has_planes(plane + 1, grid, pattern, original, after)
 
   prove every at in 0..after.size {
     if first_row <= offsets.row_of(at, stride) < first_row + sheet.height {
-      page.has_filled_byte(copies, sheet, at, original[at], after[at])
+      page.has_filled_byte(grid.copies(), sheet, at, original[at], after[at])
     }
   } by {
     (y, i) = (offsets.row_of(at, stride) - first_row, offsets.offset_of(at, stride))
@@ -121,7 +114,7 @@ proof fn plane_is_filled(
         made_byte_is_filled(
           page,
           plane,
-          copies,
+          grid,
           pattern,
           y,
           i,
@@ -130,7 +123,7 @@ proof fn plane_is_filled(
           after[at],
         )
       } else {
-        other_byte_is_filled(page, plane, copies, pattern, y, i, original[at], before[at])
+        other_byte_is_filled(page, plane, grid, pattern, y, i, original[at], before[at])
       }
     }
   }
@@ -140,7 +133,7 @@ proof fn plane_is_filled(
 spec fn Page.is_seeded(
   self,
   plane: Int,
-  copies: Copies,
+  grid: Grid,
   pattern: Pattern,
   y: Int,
   i: Int,
@@ -150,14 +143,21 @@ spec fn Page.is_seeded(
   plane >= 0
     and 0 <= y < pattern.sheet.height
     and 0 <= i < pattern.sheet.stride()
-    and @has_byte_up_to(copies, after_seeds(copies, pattern), pattern.sheet, at, byte.0, byte.1)
+    and @has_byte_up_to(
+      grid.copies(),
+      after_seeds(grid, pattern),
+      pattern.sheet,
+      at,
+      byte.0,
+      byte.1,
+    )
 }
 
 // Placing the seeds gave such a byte all of its dots if it's one of them, and changed no other bit.
 proof fn seeded_byte(
   page: Page,
   plane: Int,
-  copies: Copies,
+  grid: Grid,
   pattern: Pattern,
   y: Int,
   i: Int,
@@ -165,11 +165,11 @@ proof fn seeded_byte(
 ) {
   spec sheet = pattern.sheet
 
-  require page.has_copies(copies, sheet), is_pattern_for(pattern, copies)
-  require page.is_seeded(plane, copies, pattern, y, i, byte)
+  require page.has_copies(grid.copies(), sheet), pattern.is_of(grid)
+  require page.is_seeded(plane, grid, pattern, y, i, byte)
 
   claim every k in 0..8 {
-    has_bit(byte.1, k) == page.filled_bit(copies, sheet, plane, y, i, k, byte.0)
+    has_bit(byte.1, k) == page.filled_bit(grid.copies(), sheet, plane, y, i, k, byte.0)
       or has_bit(byte.1, k) == has_bit(byte.0, k) and pattern.makes(y, i)
   }
 
@@ -180,7 +180,7 @@ proof fn seeded_byte(
 proof fn other_byte_is_filled(
   page: Page,
   plane: Int,
-  copies: Copies,
+  grid: Grid,
   pattern: Pattern,
   y: Int,
   i: Int,
@@ -190,19 +190,19 @@ proof fn other_byte_is_filled(
   spec sheet = pattern.sheet
   spec at = (plane * sheet.height + y) * sheet.stride() + i
 
-  require page.has_copies(copies, sheet), is_pattern_for(pattern, copies)
-  require not pattern.makes(y, i), page.is_seeded(plane, copies, pattern, y, i, (before, after))
+  require page.has_copies(grid.copies(), sheet), pattern.is_of(grid)
+  require not pattern.makes(y, i), page.is_seeded(plane, grid, pattern, y, i, (before, after))
 
-  claim page.has_filled_byte(copies, sheet, at, before, after)
+  claim page.has_filled_byte(grid.copies(), sheet, at, before, after)
 
-  seeded_byte(page, plane, copies, pattern, y, i, (before, after))
+  seeded_byte(page, plane, grid, pattern, y, i, (before, after))
   offsets.locate_byte(sheet.stride(), plane * sheet.height + y, i)
 }
 
 proof fn made_byte_is_filled(
   page: Page,
   plane: Int,
-  copies: Copies,
+  grid: Grid,
   pattern: Pattern,
   y: Int,
   i: Int,
@@ -214,17 +214,17 @@ proof fn made_byte_is_filled(
   spec at = (plane * sheet.height + y) * sheet.stride() + i
   spec (row, byte) = (pattern.seed_of(y, i).0, pattern.seed_of(y, i).1)
 
-  require page.has_copies(copies, sheet), is_pattern_for(pattern, copies)
+  require page.has_copies(grid.copies(), sheet), pattern.is_of(grid)
   require plane < page.source.depth.bits / sheet.depth.bits
   require pattern.makes(y, i), pattern.is_overlaid(i, seed.1, under.1, after)
-  require page.is_seeded(plane, copies, pattern, y, i, under)
-  require page.is_seeded(plane, copies, pattern, row, byte, seed)
+  require page.is_seeded(plane, grid, pattern, y, i, under)
+  require page.is_seeded(plane, grid, pattern, row, byte, seed)
 
-  claim page.has_filled_byte(copies, sheet, at, under.0, after)
+  claim page.has_filled_byte(grid.copies(), sheet, at, under.0, after)
 
   patterns.seed_is_alike(pattern, y, i)
-  seeded_byte(page, plane, copies, pattern, y, i, under)
-  seeded_byte(page, plane, copies, pattern, row, byte, seed)
+  seeded_byte(page, plane, grid, pattern, y, i, under)
+  seeded_byte(page, plane, grid, pattern, row, byte, seed)
 
   offsets.locate_byte(sheet.height, plane, y)
 }
@@ -233,7 +233,7 @@ proof fn made_byte_is_filled(
 proof fn planes_fill_sheet(
   page: Page,
   count: Int,
-  copies: Copies,
+  grid: Grid,
   pattern: Pattern,
   before: [u8],
   after: [u8],
@@ -241,9 +241,9 @@ proof fn planes_fill_sheet(
   spec sheet = pattern.sheet
 
   require count == page.source.depth.bits / sheet.depth.bits, sheet.height > 0
-  require page.has_planes(count, copies, pattern, before, after)
+  require page.has_planes(count, grid, pattern, before, after)
 
   claim every at in 0..after.size {
-    page.has_filled_byte(copies, sheet, at, before[at], after[at])
+    page.has_filled_byte(grid.copies(), sheet, at, before[at], after[at])
   }
 }
