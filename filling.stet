@@ -1,4 +1,12 @@
 // Fills a sheet with copies of a page.
+//
+// The caller's corner and gaps become `Copies`, with a `Series` in each direction, and those that
+// fit make up a `Grid` (series.stet). There are two ways to make a grid's copies, and
+// fill_method.stet chooses the quicker:
+// - `place_copies` places each in turn, with `place`'s own code.
+// - `repeat_copies` places just the first few, and a `Pattern` repeats their bytes over the rest
+//   (pattern.stet). It works on dots and not on copies, so it sees each direction of the grid as
+//   `Stripes` of covered dots (stripes.stet).
 
 part of sideways
 
@@ -132,40 +140,10 @@ fn Page.fill_on<cores>(self, copies: Copies, edit out: [u8], sheet: Layout, is_p
   needed = @check_sheet(sheet, is_planar, out.size)
   grid = copies.grid() else return
   plane_count = @plane_count(Format { is_planar })
-  pattern = @pattern_for(grid, sheet, plane_count)
-    else return @place_copies<cores>(grid, edit out, sheet, needed)
-
-  @place_copies<cores>(pattern.seed_copies(grid), edit out, sheet, needed)
-  for plane in 0..plane_count {
-    invariant @has_planes(plane, grid, pattern, old out, out)
-
-    proof offsets.lies_between(
-      sheet.stride(),
-      (plane + 1) * sheet.height - 1,
-      plane_count * sheet.height - 1,
-    )
-    spec seeded = out
-    pattern.repeat(plane * sheet.height, edit out)
-    proof plane_is_filled(self, plane, grid, pattern, old out, seeded, out)
+  match fill_method.choose(grid, sheet, plane_count, @orientation) {
+    :place_each => @place_copies<cores>(grid, edit out, sheet, needed)
+    :repeat_seeds(pattern) => @repeat_copies<cores>(grid, pattern, plane_count, edit out, needed)
   }
-
-  proof planes_fill_sheet(self, plane_count, grid, pattern, old out, out)
-}
-
-// The pattern of a grid's copies, unless it's quicker to place every one.
-fn Page.pattern_for(self, grid: Grid, sheet: Layout, plane_count: Size) -> Pattern? {
-  proved require grid.is_complete(), plane_count <= 4
-  claim never panics
-  claim if result is some(pattern) { pattern.sheet == sheet and pattern.is_of(grid) }
-
-  // A thin band of cards is filled so quickly that weighing up the times would slow it.
-  Grid { across, down } = grid
-  if across.end - across.first <= 8 * @width() and down.end - down.first <= @height() {
-    return none
-  }
-
-  pattern = Pattern.new(grid, sheet)
-  if pattern.is_quicker_than_placing(plane_count, @orientation) { pattern } else { none }
 }
 
 // Places each of a grid's copies in turn.
@@ -204,4 +182,37 @@ fn Page.place_copies<cores>(self, grid: Grid, edit out: [u8], sheet: Layout, nee
 
     y = down.next(y)
   }
+}
+
+// Places the copies that the pattern's seeds are in, and makes the others from those in each plane.
+fn Page.repeat_copies<cores>(
+  self,
+  grid: Grid,
+  pattern: Pattern,
+  plane_count: Size,
+  edit out: [u8],
+  needed: Size,
+) {
+  proved require @has_copies(grid.copies(), pattern.sheet), pattern.is_of(grid)
+  proved require @needs(pattern.sheet, needed), needed <= out.size
+  proved require plane_count == @source.depth.bits / pattern.sheet.depth.bits
+  claim @is_filled(grid.copies(), pattern.sheet, old out, out)
+  claim never panics
+
+  sheet = pattern.sheet
+  @place_copies<cores>(pattern.seed_copies(grid), edit out, sheet, needed)
+  for plane in 0..plane_count {
+    invariant @has_planes(plane, grid, pattern, old out, out)
+
+    proof offsets.lies_between(
+      sheet.stride(),
+      (plane + 1) * sheet.height - 1,
+      plane_count * sheet.height - 1,
+    )
+    spec seeded = out
+    pattern.repeat(plane * sheet.height, edit out)
+    proof plane_is_filled(self, plane, grid, pattern, old out, seeded, out)
+  }
+
+  proof planes_fill_sheet(self, plane_count, grid, pattern, old out, out)
 }

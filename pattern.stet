@@ -9,7 +9,6 @@ part proofs/pattern
 import ./dots
 import ./layout { Layout }
 import ./offsets { offset_of, row_of }
-import ./orientation { Orientation }
 import ./series { Grid }
 import ./stripes { Stripes, longest_period }
 
@@ -108,24 +107,6 @@ pub fn Pattern.seed_copies(self, grid: Grid) -> Grid {
   proved require @is_of(grid)
 
   Grid { across: grid.across.before(@seed_right()), down: grid.down.before(@seed_bottom()) }
-}
-
-// Whether to repeat the seeds, or to place every copy. Placing is quicker for large copies, which
-// it shares among the cores, and for those that are far apart. The times are rough, in nanoseconds,
-// and a wrong choice only costs speed.
-pub fn Pattern.is_quicker_than_placing(self, plane_count: Size, orientation: Orientation) -> Bool {
-  proved require plane_count <= 4
-  claim never panics
-
-  (columns, rows) = (@across.count_before(@across.end), @down.count_before(@down.end))
-  seeds = F64(@across.count_before(@seed_right())) * F64(@down.count_before(@seed_bottom()))
-  height = F64(plane_count * min(@down.length, @down.end - @down.start()))
-
-  // A quarter turn visits a row of the source for each column, however few rows it makes.
-  each_copy = 200.0 + 5.0 * height + if orientation.swaps_axes { F64(@across.length) } else { 0.0 }
-  each_row = 10.0 + 0.2 * F64(@end() - @start())
-  placing = (F64(columns) * F64(rows) - seeds) * each_copy
-  placing > 2000.0 * F64(plane_count) + F64(rows) * height * each_row
 }
 
 // Gives the other copies the dots of the seeds, in the plane that starts at row `first_row`.

@@ -1,4 +1,4 @@
-// Where the copies of a page lie on a sheet, in each direction.
+// Where the copies of a page lie on a sheet, in each direction. filling.stet says how it's used.
 import ./stripes { Stripes, keeps_remainder, longest_period }
 
 // The dots between two copies.

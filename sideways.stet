@@ -7,6 +7,7 @@ must not panic
 part bands, sheets, placing, filling, proofs/sideways, proofs/placing, proofs/filling
 
 import ./dots
+import ./fill_method
 import ./job as jobs { Job }
 import ./layout as layouts { largest_size }
 import ./offsets

@@ -1,4 +1,5 @@
-// Which of a buffer's columns, or which of its rows, are in copies of a page.
+// Which of a buffer's columns, or which of its rows, are in copies of a page. series.stet works
+// that out, for pattern.stet.
 
 import ./layout { PositiveSize, largest_size }
 
@@ -42,6 +43,8 @@ pub fn Stripes.run_from(self, dot: Size) -> Int {
   offset = (dot - @first) % @period
   if offset < @length { min(@length - offset, @end - dot) } else { @period - offset }
 }
+
+pub fn Stripes.count(self) -> Int { @count_before(@end) }
 
 // How many stripes start before `limit`.
 pub fn Stripes.count_before(self, limit: Int) -> Int {
