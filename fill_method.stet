@@ -23,7 +23,12 @@ const repeat_per_byte = 0.2
 // cards has no more, and is filled so quickly that weighing up the times would slow it.
 const few_copies = 8
 
-pub fn choose(grid: Grid, sheet: Layout, plane_count: Size, orientation: Orientation) -> Method {
+pub inline fn choose(
+  grid: Grid,
+  sheet: Layout,
+  plane_count: Size,
+  orientation: Orientation,
+) -> Method {
   proved require grid.is_complete(), plane_count <= 4
   claim never panics
   claim if result is :repeat_seeds(pattern) { pattern.sheet == sheet and pattern.is_of(grid) }

@@ -75,8 +75,7 @@ pub spec fn Job.fits_planes(
 
 // The part of `fits` that's about the buffers, in a form that can be checked as the program runs.
 pub fn Job.has_room(self, source_size: Size, target_size: Size) -> Bool {
-  needed = @source.least_size(1) catch _ { return false }
-  needed <= source_size
+  @source.least_size(1) <= source_size
     and @plane_count() * (i128(@target.height) * @target.stride()) == target_size
 }
 

@@ -97,27 +97,23 @@ pub fn Layout.size(self) -> Size fails Misfit {
 
 // The fewest bytes that hold some planes, one after another. It's what a source or a sheet needs,
 // since the very last row's padding may be missing from those.
-internal fn Layout.least_size(self, plane_count: Size) -> Size fails Misfit {
+internal inline fn Layout.least_size(self, plane_count: Size) -> i128 {
   proved require 1 <= plane_count <= 4
 
-  @check_stride()
-  if @height == 0 { return 0 }
-  size = i128(plane_count * @height - 1) * @stride() + @row_size()
-  if size > largest_size { fail :too_large }
-  Size(size)
+  if @height == 0 { 0 } else { i128(plane_count * @height - 1) * @stride() + @row_size() }
 }
 
 // Fails unless `given` bytes hold every dot. The last row's padding may be missing, as it is when a
 // page is a window on the bottom right of a larger one.
 internal fn Layout.check_source(self, given: Size) fails Misfit {
-  // That padding still counts toward `:too_large`. A sheet's doesn't, which is all that differs.
+  // This checks the stride too. Unlike a sheet's, a page's last padding counts toward `:too_large`.
   _ = @size()
 
-  needed = @least_size(1)
+  needed = Size(@least_size(1))
   if given < needed { fail :source_too_small(Shortfall { needed, given }) }
 }
 
-fn Layout.check_stride(self) fails Misfit {
+internal inline fn Layout.check_stride(self) fails Misfit {
   if @stride() < @row_size() {
     fail :stride_too_small(Shortfall { needed: @row_size(), given: @stride() })
   }

@@ -80,7 +80,7 @@ pub spec fn Grid.is_complete(self) -> Bool { @across.is_complete() and @down.is_
 pub spec fn Grid.copies(self) -> Copies { Copies { across: @across.series, down: @down.series } }
 
 // Returns none if there's no copy to make.
-pub fn Copies.grid(self) -> Grid? {
+pub inline fn Copies.grid(self) -> Grid? {
   claim if result is some(grid) { grid.copies() == self and grid.is_complete() }
   claim if result is none { @across.is_blank() or @down.is_blank() }
 

@@ -34,7 +34,7 @@ pub spec fn Page.has_sheet_misfit(
 }
 
 // Fails unless the sheet suits the page and fits in `given` bytes. Returns how many it needs.
-fn Page.check_sheet(self, sheet: Layout, is_planar: Bool, given: Size) -> Size fails Misfit {
+inline fn Page.check_sheet(self, sheet: Layout, is_planar: Bool, given: Size) -> Size fails Misfit {
   claim succeeds == @fits_sheet(sheet, is_planar, given)
   claim if fails misfit { @has_sheet_misfit(sheet, is_planar, given, misfit) }
   claim if succeeds { @needs(sheet, result) and result <= given }
@@ -45,7 +45,8 @@ fn Page.check_sheet(self, sheet: Layout, is_planar: Bool, given: Size) -> Size f
     fail :wrong_depth(DepthMismatch { needed: depth, given: sheet.depth })
   }
 
-  needed = sheet.least_size(@plane_count(Format { is_planar }))
+  sheet.check_stride()
+  needed = Size.of(sheet.least_size(@plane_count(Format { is_planar }))) else fail :too_large
   if given < needed { fail :output_too_small(Shortfall { needed, given }) }
 
   needed
