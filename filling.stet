@@ -39,8 +39,7 @@ internal spec fn Page.has_filled_byte(
 ) -> Bool {
   opaque
 
-  (rows, i) = (offsets.row_of(at, sheet.stride()), offsets.offset_of(at, sheet.stride()))
-  (plane, row) = (offsets.row_of(rows, sheet.height), offsets.offset_of(rows, sheet.height))
+  (plane, row, i) = locate(sheet, at)
   every k in 0..8 {
     has_bit(after, k) == @filled_bit(copies, sheet, plane, row, i, k, before)
   }

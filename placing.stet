@@ -9,7 +9,7 @@ pub spec fn Page.is_placed(self, x: Int, y: Int, sheet: Layout, before: [u8], af
     and every at in 0..after.size { @has_placed_byte(x, y, sheet, at, before[at], after[at]) }
 }
 
-// The same, of byte `at`. The rows of all the planes lie one after another.
+// The same, of byte `at`.
 pub spec fn Page.has_placed_byte(
   self,
   x: Int,
@@ -21,8 +21,7 @@ pub spec fn Page.has_placed_byte(
 ) -> Bool {
   opaque
 
-  (rows, i) = (offsets.row_of(at, sheet.stride()), offsets.offset_of(at, sheet.stride()))
-  (plane, row) = (offsets.row_of(rows, sheet.height), offsets.offset_of(rows, sheet.height))
+  (plane, row, i) = locate(sheet, at)
   every k in 0..8 {
     has_bit(after, k) == @placed_bit(x, y, sheet, plane, row, i, k, before)
   }

@@ -167,7 +167,7 @@ pub fn place_and_read(page: Page, x: Int, y: Int, edit out: [u8], sheet: Layout,
       }
     }
   } by {
-    dot_reads_right(page, x, y, sheet, old out, out, plane, column, row, bit)
+    dot_reads_right(page, :placed(x, y), sheet, old out, out, plane, column, row, bit)
   }
 }
 
@@ -195,7 +195,8 @@ pub fn place_on_band(
   page.place(x, y, edit whole, sheet, is_planar)
   page.place(x, y - top, edit band, Layout { ..sheet, height }, is_planar)
   proof if is_band(old whole, sheet, count, old band, top, height) {
-    band_is_kept(page, x, y, sheet, top, height, old whole, whole, old band, band)
+    (work, band_work) = (Work.placed(x, y), Work.placed(x, y - top))
+    band_is_kept(page, work, band_work, sheet, top, height, old whole, whole, old band, band)
   }
 }
 
@@ -279,7 +280,9 @@ pub fn fill_band(
   other_rows = OtherRows { above: top, below: sheet.height - top - height }
   page.fill_sheet(x, y - top, gaps, edit band, Layout { ..sheet, height }, is_planar, other_rows)
   proof if is_band(old whole, sheet, count, old band, top, height) {
-    filled_band_is_kept(page, x, y, gaps, sheet, top, height, old whole, whole, old band, band)
+    work = Work.filled(page.copies(x, y, gaps, sheet, OtherRows {}))
+    band_work = Work.filled(page.copies(x, y - top, gaps, Layout { ..sheet, height }, other_rows))
+    band_is_kept(page, work, band_work, sheet, top, height, old whole, whole, old band, band)
   }
 }
 

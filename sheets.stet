@@ -2,6 +2,13 @@
 
 part of sideways
 
+// The plane and the row that a sheet's byte `at` is in, and how far it is along that row. The rows
+// of all the planes lie one after another.
+spec fn locate(sheet: Layout, at: Int) -> (Int, Int, Int) {
+  (rows, i) = (offsets.row_of(at, sheet.stride()), offsets.offset_of(at, sheet.stride()))
+  (offsets.row_of(rows, sheet.height), offsets.offset_of(rows, sheet.height), i)
+}
+
 // Whether a sheet has the right depth, its stride holds a row, and `size` bytes hold everything but
 // its very last row's padding.
 pub spec fn Page.fits_sheet(self, sheet: Layout, is_planar: Bool, size: Int) -> Bool {

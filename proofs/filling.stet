@@ -36,8 +36,7 @@ spec fn Page.has_byte_up_to(
 ) -> Bool {
   opaque
 
-  (rows, i) = (offsets.row_of(at, sheet.stride()), offsets.offset_of(at, sheet.stride()))
-  (plane, row) = (offsets.row_of(rows, sheet.height), offsets.offset_of(rows, sheet.height))
+  (plane, row, i) = locate(sheet, at)
   every k in 0..8 {
     column = dots.column_at(i, k, sheet.depth.bits, sheet.order)
     (left, top) = (copies.across.start_for(column), copies.down.start_for(row))

@@ -2,10 +2,62 @@
 
 part of proved
 
+// What a call has done to a sheet. Either way, each dot is kept or comes from one copy of the page,
+// so the lemmas that follow serve both.
+spec type Work = placed(Int, Int) | filled(Copies)
+
+// Whether a copy may cover a dot.
+spec fn Work.reaches(self, column: Int, row: Int) -> Bool {
+  match self {
+    :placed(_, _) => true
+    :filled(copies) => copies.across.covers(column) and copies.down.covers(row)
+  }
+}
+
+// Where that copy starts.
+spec fn Work.left_for(self, column: Int) -> Int {
+  match self {
+    :placed(x, _) => x
+    :filled(copies) => copies.across.start_for(column)
+  }
+}
+
+spec fn Work.top_for(self, row: Int) -> Int {
+  match self {
+    :placed(_, y) => y
+    :filled(copies) => copies.down.start_for(row)
+  }
+}
+
+// What the call claims of byte `at`.
+spec fn Work.has_byte(self, page: Page, sheet: Layout, at: Int, before: u8, after: u8) -> Bool {
+  match self {
+    :placed(x, y) => page.has_placed_byte(x, y, sheet, at, before, after)
+    :filled(copies) => page.has_filled_byte(copies, sheet, at, before, after)
+  }
+}
+
+// Whether that's so of every byte, in a buffer that holds the sheet.
+spec fn Work.is_done(self, page: Page, sheet: Layout, before: [u8], after: [u8]) -> Bool {
+  sheet.fits_rows(plane_count(page, sheet) * sheet.height, after.size)
+    and after.size == before.size
+    and every at in 0..after.size { @has_byte(page, sheet, at, before[at], after[at]) }
+}
+
+// Whether `band` is the same work, as it's seen from `height` rows that start at row `top`.
+spec fn Work.has_band(self, band: Work, top: Int, height: Int) -> Bool {
+  every column: Int {
+    every row in 0..height {
+      band.reaches(column, row) == @reaches(column, top + row)
+        and band.left_for(column) == @left_for(column)
+        and top + band.top_for(row) == @top_for(top + row)
+    }
+  }
+}
+
 proof fn byte_is_in_row(
   page: Page,
-  x: Int,
-  y: Int,
+  work: Work,
   sheet: Layout,
   plane: Int,
   row: Int,
@@ -16,133 +68,25 @@ proof fn byte_is_in_row(
   spec at = (plane * sheet.height + row) * sheet.stride() + i
 
   require plane >= 0, 0 <= row < sheet.height, 0 <= i < sheet.stride()
-  require page.has_placed_byte(x, y, sheet, at, before, after)
+  require work.has_byte(page, sheet, at, before, after)
 
   claim every k in 0..8 {
-    has_bit(after, k) == page.placed_bit(x, y, sheet, plane, row, i, k, before)
+    column = dots.column_at(i, k, sheet.depth.bits, sheet.order)
+    has_bit(after, k)
+      == if work.reaches(column, row) {
+        page.placed_bit(work.left_for(column), work.top_for(row), sheet, plane, row, i, k, before)
+      } else {
+        has_bit(before, k)
+      }
   }
+
+  offsets.locate_byte(sheet.stride(), plane * sheet.height + row, i)
+  offsets.locate_byte(sheet.height, plane, row)
 }
 
 proof fn dot_reads_right(
   page: Page,
-  x: Int,
-  y: Int,
-  sheet: Layout,
-  before: [u8],
-  after: [u8],
-  plane: Int,
-  column: Int,
-  row: Int,
-  bit: Int,
-) {
-  spec (bits, stride, count) = (sheet.depth.bits, sheet.stride(), plane_count(page, sheet))
-
-  require page.is_placed(x, y, sheet, before, after),
-    sheet.fits_rows(count * sheet.height, after.size)
-  require 0 <= plane < count,
-    0 <= row < sheet.height,
-    0 <= column < 8 * stride / bits,
-    0 <= bit < bits
-
-  claim reads_right(page, x, y, sheet, before, after, plane, column, row, bit)
-
-  (i, k) = (column * bits / 8, dots.shift_of(column, bits, sheet.order) + bit)
-  prove 0 <= i < stride
-    and 0 <= k < 8
-    and k % bits == bit
-    and dots.column_at(i, k, bits, sheet.order) == column
-    and (column >= sheet.width or i < sheet.row_size())
-
-  at = (plane * sheet.height + row) * stride + i
-  if at < after.size {
-    byte_is_in_row(page, x, y, sheet, plane, row, i, before[at], after[at])
-  }
-}
-
-proof fn band_is_kept(
-  page: Page,
-  x: Int,
-  y: Int,
-  sheet: Layout,
-  top: Size,
-  height: Size,
-  before: [u8],
-  after: [u8],
-  band_before: [u8],
-  band_after: [u8],
-) {
-  spec (stride, count) = (sheet.stride(), plane_count(page, sheet))
-  spec band = Layout { ..sheet, height }
-
-  require top + height <= sheet.height, is_band(before, sheet, count, band_before, top, height)
-  require page.is_placed(x, y, sheet, before, after),
-    page.is_placed(x, y - top, band, band_before, band_after)
-
-  claim is_band(after, sheet, count, band_after, top, height)
-
-  prove every plane in 0..count {
-    every row in 0..height {
-      every i in 0..stride {
-        has_same_byte(after, sheet, band_after, top, height, plane, row, i)
-      }
-    }
-  } by {
-    (at, band_at) =
-      ((plane * sheet.height + top + row) * stride + i, (plane * height + row) * stride + i)
-    if 0 <= at < after.size and 0 <= band_at < band_after.size {
-      prove has_same_byte(before, sheet, band_before, top, height, plane, row, i)
-      byte_is_in_row(page, x, y, sheet, plane, top + row, i, before[at], after[at])
-      byte_is_in_row(
-        page,
-        x,
-        y - top,
-        band,
-        plane,
-        row,
-        i,
-        band_before[band_at],
-        band_after[band_at],
-      )
-      prove after[at] == band_after[band_at]
-    }
-  }
-}
-
-proof fn filled_byte_is_in_row(
-  page: Page,
-  copies: Copies,
-  sheet: Layout,
-  plane: Int,
-  row: Int,
-  i: Int,
-  before: u8,
-  after: u8,
-) {
-  spec at = (plane * sheet.height + row) * sheet.stride() + i
-
-  require plane >= 0, 0 <= row < sheet.height, 0 <= i < sheet.stride()
-  require page.has_filled_byte(copies, sheet, at, before, after)
-
-  claim every k in 0..8 {
-    has_bit(after, k) == page.filled_bit(copies, sheet, plane, row, i, k, before)
-  }
-}
-
-// Whether a sheet has been filled, in a buffer that holds it.
-spec fn is_filled_sheet(
-  page: Page,
-  copies: Copies,
-  sheet: Layout,
-  before: [u8],
-  after: [u8],
-) -> Bool {
-  page.is_filled(copies, sheet, before, after)
-    and sheet.fits_rows(plane_count(page, sheet) * sheet.height, after.size)
-}
-
-proof fn filled_dot_reads_right(
-  page: Page,
-  copies: Copies,
+  work: Work,
   sheet: Layout,
   before: [u8],
   after: [u8],
@@ -152,15 +96,15 @@ proof fn filled_dot_reads_right(
   bit: Int,
 ) {
   spec (bits, stride) = (sheet.depth.bits, sheet.stride())
-  spec (left, top) = (copies.across.start_for(column), copies.down.start_for(row))
+  spec (left, top) = (work.left_for(column), work.top_for(row))
 
-  require is_filled_sheet(page, copies, sheet, before, after)
+  require work.is_done(page, sheet, before, after)
   require 0 <= plane < plane_count(page, sheet),
     0 <= row < sheet.height,
     0 <= column < 8 * stride / bits,
     0 <= bit < bits
 
-  claim if copies.across.covers(column) and copies.down.covers(row) {
+  claim if work.reaches(column, row) {
     reads_right(page, left, top, sheet, before, after, plane, column, row, bit)
   } else {
     dots.has_dot_bit(after, sheet, column, plane * sheet.height + row, bit)
@@ -176,7 +120,48 @@ proof fn filled_dot_reads_right(
 
   at = (plane * sheet.height + row) * stride + i
   if at < after.size {
-    filled_byte_is_in_row(page, copies, sheet, plane, row, i, before[at], after[at])
+    byte_is_in_row(page, work, sheet, plane, row, i, before[at], after[at])
+  }
+}
+
+proof fn band_is_kept(
+  page: Page,
+  work: Work,
+  band_work: Work,
+  sheet: Layout,
+  top: Size,
+  height: Size,
+  before: [u8],
+  after: [u8],
+  band_before: [u8],
+  band_after: [u8],
+) {
+  spec (stride, count) = (sheet.stride(), plane_count(page, sheet))
+  spec band = Layout { ..sheet, height }
+
+  require top + height <= sheet.height, is_band(before, sheet, count, band_before, top, height)
+  require work.has_band(band_work, top, height)
+  require work.is_done(page, sheet, before, after)
+  require band_work.is_done(page, band, band_before, band_after)
+
+  claim is_band(after, sheet, count, band_after, top, height)
+
+  prove every plane in 0..count {
+    every row in 0..height {
+      every i in 0..stride {
+        has_same_byte(after, sheet, band_after, top, height, plane, row, i)
+      }
+    }
+  } by {
+    (at, band_at) =
+      ((plane * sheet.height + top + row) * stride + i, (plane * height + row) * stride + i)
+    if 0 <= at < after.size and 0 <= band_at < band_after.size {
+      (under, over) = (band_before[band_at], band_after[band_at])
+      prove has_same_byte(before, sheet, band_before, top, height, plane, row, i)
+      byte_is_in_row(page, work, sheet, plane, top + row, i, before[at], after[at])
+      byte_is_in_row(page, band_work, band, plane, row, i, under, over)
+      prove after[at] == over
+    }
   }
 }
 
@@ -192,7 +177,7 @@ proof fn slots_have_copies(
   spec copies = page.copies(x, y, gaps, sheet, OtherRows {})
 
   require Int.min_value() <= x <= Int.max_value(), Int.min_value() <= y <= Int.max_value()
-  require is_filled_sheet(page, copies, sheet, before, after)
+  require Work.filled(copies).is_done(page, sheet, before, after)
 
   claim every left in 0..sheet.width {
     every top in 0..sheet.height {
@@ -211,9 +196,9 @@ proof fn slots_have_copies(
         }
       }
     } by {
-      filled_dot_reads_right(
+      dot_reads_right(
         page,
-        copies,
+        :filled(copies),
         sheet,
         before,
         after,
@@ -238,7 +223,7 @@ proof fn other_dots_are_kept(
   spec copies = page.copies(x, y, gaps, sheet, OtherRows {})
 
   require Int.min_value() <= x <= Int.max_value(), Int.min_value() <= y <= Int.max_value()
-  require is_filled_sheet(page, copies, sheet, before, after)
+  require Work.filled(copies).is_done(page, sheet, before, after)
 
   claim every plane in 0..plane_count(page, sheet) {
     every row in 0..sheet.height {
@@ -256,7 +241,7 @@ proof fn other_dots_are_kept(
         dots.has_dot_bit(after, sheet, column, plane * sheet.height + row, bit)
           == dots.has_dot_bit(before, sheet, column, plane * sheet.height + row, bit)
       } by {
-        filled_dot_reads_right(page, copies, sheet, before, after, plane, column, row, bit)
+        dot_reads_right(page, :filled(copies), sheet, before, after, plane, column, row, bit)
       }
     }
   }
@@ -278,60 +263,4 @@ proof fn later_byte_is_kept(
   claim after == before
 
   if stride > 0 and sheet.height > 0 { offsets.is_above(stride, count * sheet.height, at) }
-}
-
-proof fn filled_band_is_kept(
-  page: Page,
-  x: Int,
-  y: Int,
-  gaps: Gaps,
-  sheet: Layout,
-  top: Size,
-  height: Size,
-  before: [u8],
-  after: [u8],
-  band_before: [u8],
-  band_after: [u8],
-) {
-  spec (stride, count) = (sheet.stride(), plane_count(page, sheet))
-  spec band = Layout { ..sheet, height }
-  spec copies = page.copies(x, y, gaps, sheet, OtherRows {})
-  spec band_copies = page.copies(x, y - top, gaps, band, OtherRows {
-    above: top,
-    below: sheet.height - top - height,
-  })
-
-  require Int.min_value() <= x <= Int.max_value(), Int.min_value() + top <= y <= Int.max_value()
-  require top + height <= sheet.height, is_band(before, sheet, count, band_before, top, height)
-  require page.is_filled(copies, sheet, before, after),
-    page.is_filled(band_copies, band, band_before, band_after)
-
-  claim is_band(after, sheet, count, band_after, top, height)
-
-  prove every plane in 0..count {
-    every row in 0..height {
-      every i in 0..stride {
-        has_same_byte(after, sheet, band_after, top, height, plane, row, i)
-      }
-    }
-  } by {
-    (at, band_at) =
-      ((plane * sheet.height + top + row) * stride + i, (plane * height + row) * stride + i)
-    if 0 <= at < after.size and 0 <= band_at < band_after.size {
-      prove has_same_byte(before, sheet, band_before, top, height, plane, row, i)
-      prove copies.down.start_for(top + row) == top + band_copies.down.start_for(row)
-      filled_byte_is_in_row(page, copies, sheet, plane, top + row, i, before[at], after[at])
-      filled_byte_is_in_row(
-        page,
-        band_copies,
-        band,
-        plane,
-        row,
-        i,
-        band_before[band_at],
-        band_after[band_at],
-      )
-      prove after[at] == band_after[band_at]
-    }
-  }
 }
