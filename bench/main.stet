@@ -2,6 +2,7 @@
 // can't afford pages as large as real ones.
 import random
 import sideways { Depth, Format, Layout, Orientation, Page }
+import ../checks/reference { Packing }
 
 const rounds = 3
 const samples = 20_000
@@ -68,23 +69,16 @@ fn speed<E>(size: Size, work: fn() fails E) -> Text fails E {
 
 fn check_samples(case: Case, bytes: [u8], source: Layout, out: [u8], target: Layout) {
   var rng = random.new(1)
+  (from, to) = (Packing(source), Packing(target))
   for _ in 0..samples {
     (x, y) = (rng.below(source.width), rng.below(source.height))
-    (from_right, from_bottom) = (source.width - 1 - x, source.height - 1 - y)
-    (to_x, to_y) = match case.orientation {
-      :upright => (x, y)
-      :half_turn => (from_right, from_bottom)
-      :turn_right => (from_bottom, x)
-      :turn_left => (y, from_right)
-      else => panic("no case is a flip")
+    (to_x, to_y) = reference.moved(x, y, source, case.orientation)
+    for plane in 0..from.bits / to.bits {
+      expected = to.part_of(from.dot_at(bytes, x, y), plane)
+      if to.dot_at(out, to_x, plane * target.height + to_y) != expected {
+        fail WrongDot { name: case.name, x, y }
+      }
     }
-
-    var dot = 0
-    for plane in 0..out.size / target.size() {
-      dot += dot_at(out.chunk(plane, target.size()), target, to_x, to_y) << plane
-    }
-
-    if dot != dot_at(bytes, source, x, y) { fail WrongDot { name: case.name, x, y } }
   }
 }
 
@@ -102,10 +96,4 @@ fn check_bands(case: Case, page: Page, whole: [u8]) {
       }
     }
   }
-}
-
-fn dot_at(bytes: [u8], layout: Layout, x: Int, y: Int) -> Int {
-  bits = layout.depth.bits
-  shift = if layout.order is :lsb_first { x * bits % 8 } else { 8 - bits - x * bits % 8 }
-  (Int(bytes[y * layout.stride() + x * bits / 8]) >> shift) % (1 << bits)
 }

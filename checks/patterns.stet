@@ -2,6 +2,7 @@
 // bits, and to take no longer for each byte than README.md allows.
 import random { Rng }
 import sideways { BitOrder, Depth, Gaps, Layout, Orientation, OtherRows, Page }
+import ./reference { Packing }
 
 // For an A0 sheet at 1200 dpi and one bit.
 const a0_time_limit = 5s
@@ -123,19 +124,19 @@ fn Job.timed_fill(self, page: Page, edit out: [u8]) -> Duration {
 
 // The dot may be in a row's padding.
 fn Job.check_a_dot(self, page: Page, before: [u8], after: [u8], edit rng: Rng) {
-  (bits, stride) = (@sheet.depth.bits, @sheet.stride())
-  (plane, row, column) =
-    (rng.below(@plane_count()), rng.below(@sheet.height), rng.below(8 * stride / bits))
+  packing = Packing(@sheet)
+  (plane, row) = (rng.below(@plane_count()), rng.below(@sheet.height))
+  column = rng.below(8 * packing.stride / packing.bits)
   top = row - row % @band_height
-  at = (top * @plane_count() + plane * min(@band_height, @sheet.height - top) + row - top) * stride
-  var expected = dot_of(before[at..], column, @sheet)
+  stored_row = top * @plane_count() + plane * min(@band_height, @sheet.height - top) + row - top
+  var expected = packing.dot_at(before, column, stored_row)
   if place_in_copy(column, @x, page.width(), @gaps.across, @sheet.width) is some(x)
       and place_in_copy(row, @y, page.height(), @gaps.down, @sheet.height) is some(y) {
     dot = page.cropped(x, y, 1, 1).convert()
-    expected = (dot_of(dot.bytes, 0, dot.layout) >> plane) % (1 << bits)
+    expected = packing.part_of(Packing(dot.layout).dot_at(dot.bytes, 0, 0), plane)
   }
 
-  if dot_of(after[at..], column, @sheet) != expected {
+  if packing.dot_at(after, column, stored_row) != expected {
     fail WrongBit { job: self, plane, column, row }
   }
 }
@@ -145,10 +146,4 @@ fn place_in_copy(dot: Int, first: Int, length: Int, gap: Int, side: Int) -> Int?
   if dot < first { return none }
   offset = (dot - first) % (length + gap)
   if offset < length and 0 <= dot - offset <= side - length { offset } else { none }
-}
-
-fn dot_of(row: [u8], column: Int, layout: Layout) -> Int {
-  (bits, offset) = (layout.depth.bits, column * layout.depth.bits % 8)
-  shift = if layout.order is :lsb_first { offset } else { 8 - bits - offset }
-  (Int(row[column * bits / 8]) >> shift) % (1 << bits)
 }

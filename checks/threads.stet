@@ -2,6 +2,7 @@
 // doesn't use. The pages are just large enough for each way of sharing a job.
 import random
 import sideways { BitOrder, Depth, Format, Layout, Orientation, Padding, Page }
+import ./reference { Packing }
 
 data Wrong { call: Text, source: Layout, orientation: Orientation, format: Format, first_row: Int }
 
@@ -21,7 +22,7 @@ fn main() {
       for orientation in Orientation.all {
         for is_planar in [false, true] {
           for order in BitOrder.all {
-            width = shape.size * 8 / bits_of(depth) - rng.below(8)
+            width = shape.size * 8 / depth.bits - rng.below(8)
             padding = paddings[rng.below(3)]
             source = Layout { width, height: shape.height, depth, order, padding }
             format = Format {
@@ -79,18 +80,15 @@ fn places_a_crop(page: Page, format: Format, planes: [List<u8>], edit rng: rando
   (width, height) = (page.width() - left - rng.below(3), page.height() - top - rng.below(3))
   (x, y) = (rng.below(11) - 2, rng.below(5) - 2)
   sheet = page.output_layout(format)
-  (bits, stride) = (bits_of(sheet.depth), sheet.stride())
-  size = planes.size * sheet.size() - stride + sheet.row_size()
+  packing = Packing(sheet)
+  size = planes.size * sheet.size() - sheet.stride() + sheet.row_size()
   var out = List.filled_by(size, _ => u8(rng.below(256)))
   var expected = copy out
   for number, plane in planes {
     for to_y in max(0, y)..min(y + height, sheet.height) {
       for to_x in max(0, x)..min(x + width, sheet.width) {
-        (from_x, from_y) = (left + to_x - x, top + to_y - y)
-        dot = plane[from_y * stride + from_x * bits / 8] >> shift_of(from_x, bits, sheet.order)
-        (mask, shift) = (u8((1 << bits) - 1), shift_of(to_x, bits, sheet.order))
-        edit byte = expected[(number * sheet.height + to_y) * stride + to_x * bits / 8]
-        byte = (byte & ~(mask << shift)) | ((dot & mask) << shift)
+        dot = packing.dot_at(plane, left + to_x - x, top + to_y - y)
+        packing.set_dot(edit expected, to_x, number * sheet.height + to_y, dot)
       }
     }
   }
@@ -99,53 +97,24 @@ fn places_a_crop(page: Page, format: Format, planes: [List<u8>], edit rng: rando
   out == expected
 }
 
-// Returns each plane of the result. This repeats model.tests, which a program can't import.
+// Returns each plane of the result.
 fn moved_dot_by_dot(
   bytes: [u8],
   source: Layout,
   orientation: Orientation,
   target: Layout,
 ) -> List<List<u8>> {
-  (source_bits, target_bits) = (bits_of(source.depth), bits_of(target.depth))
-  (source_stride, target_stride) = (source.stride(), target.stride())
-  var planes = List.filled(source_bits / target_bits, List.filled(target.size(), u8(0)))
+  (from, to) = (Packing(source), Packing(target))
+  var planes = List.filled(from.bits / to.bits, List.filled(target.height * to.stride, u8(0)))
   for y in 0..source.height {
     for x in 0..source.width {
-      (from_right, from_bottom) = (source.width - 1 - x, source.height - 1 - y)
-      (to_x, to_y) = match orientation {
-        :upright => (x, y)
-        :turn_right => (from_bottom, x)
-        :half_turn => (from_right, from_bottom)
-        :turn_left => (y, from_right)
-        :flip_left_right => (from_right, y)
-        :flip_top_bottom => (x, from_bottom)
-        :transpose => (y, x)
-        :transverse => (from_bottom, from_right)
-      }
-
-      dot = bytes[y * source_stride + x * source_bits / 8] >> shift_of(x, source_bits, source.order)
+      (to_x, to_y) = reference.moved(x, y, source, orientation)
+      dot = from.dot_at(bytes, x, y)
       for number, edit plane in planes {
-        value = (dot >> number) & u8((1 << target_bits) - 1)
-        plane[to_y * target_stride + to_x * target_bits / 8] |= value
-          << shift_of(to_x, target_bits, target.order)
+        to.set_dot(edit plane, to_x, to_y, to.part_of(dot, number))
       }
     }
   }
 
   planes
-}
-
-fn bits_of(depth: Depth) -> Int {
-  match depth {
-    :one => 1
-    :two => 2
-    :four => 4
-  }
-}
-
-fn shift_of(x: Int, bits: Int, order: BitOrder) -> Int {
-  match order {
-    :lsb_first => x * bits % 8
-    :msb_first => 8 - bits - x * bits % 8
-  }
 }
