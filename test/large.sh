@@ -1,11 +1,9 @@
 #!/bin/sh
-# Runs the optimized vector code on large pages. The benchmark fails if it finds a wrong dot.
+# Checks the optimized vector code on large pages and sheets.
 set -e
 
-stet build bench/main.stet -o tmp/bench
-tmp/bench 39733 56173  # A0 at 1200 dpi
-tmp/bench 3 1000003
-tmp/bench 1000003 3
+stet build checks/large_pages.stet -o tmp/large_pages
+tmp/large_pages
 
 stet build checks/press_sheet.stet -o tmp/press_sheet
 tmp/press_sheet
