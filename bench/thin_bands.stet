@@ -1,5 +1,6 @@
 // Times building an A0 sheet in bands of several heights, from pages that have a quarter turn.
-import sideways { Gaps, Layout, OtherRows, Page }
+import sideways { Gaps, Layout, Page }
+import ../checks/banding { Fill, each_band }
 
 const a0 = Layout { width: 39_733, height: 56_173, depth: :one }
 const band_heights = [1, 8, 64, 512]
@@ -31,18 +32,15 @@ fn report(name: Str, page: Page, is_filling: Bool) {
 
 fn build(page: Page, height: Size, is_filling: Bool, is_on_one_core: Bool) -> Duration {
   var out = List.filled(height * a0.stride(), u8(0))
+  fill = Fill { x: 0, y: 0, gaps: Gaps {}, is_on_one_core }
   start = Clock.monotonic()
-  for top in 0..a0.height by height {
-    band = Layout { ..a0, height: min(height, a0.height - top) }
-    other_rows = OtherRows { above: top, below: a0.height - top - band.height }
+  each_band(a0, height, band => {
     match (is_filling, is_on_one_core) {
-      (false, false) => page.place(0, -top, edit out, band)
-      (false, true) => page.place_on_one_core(0, -top, edit out, band)
-      (true, false) => page.fill_sheet(0, -top, Gaps {}, edit out, band, false, other_rows)
-      (true, true) =>
-        page.fill_sheet_on_one_core(0, -top, Gaps {}, edit out, band, false, other_rows)
+      (false, false) => page.place(0, -band.top, edit out, band.layout)
+      (false, true) => page.place_on_one_core(0, -band.top, edit out, band.layout)
+      (true, _) => fill.make_band(page, band, edit out)
     }
-  }
+  })
 
   Clock.monotonic() - start
 }

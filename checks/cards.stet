@@ -1,6 +1,7 @@
 // Fills a large sheet with business cards, and compares it with placing each of them.
 import random
-import sideways { Gaps, Layout, Orientation, OtherRows, Page }
+import sideways { Gaps, Layout, Orientation, Page }
+import ./banding { Fill, each_band }
 
 const card = Layout { width: 2008, height: 1299, depth: :two }
 const sheet = Layout { width: 7559, height: 10_630, depth: :two }
@@ -38,12 +39,10 @@ fn check(page: Page, before: [u8], lefts: [Int], tops: [Int]) {
     fail Wrong { call: "fill_sheet_on_one_core", turn: page.orientation }
   }
 
-  for top in 0..sheet.height by band_height {
-    band = Layout { ..sheet, height: min(band_height, sheet.height - top) }
-    other_rows = OtherRows { above: top, below: sheet.height - top - band.height }
-    edit rows = banded[top * sheet.stride()..]
-    page.fill_sheet(margin, margin - top, gaps, edit rows, band, other_rows: other_rows)
-  }
+  fill = Fill { x: margin, y: margin, gaps }
+  each_band(sheet, band_height, band => {
+    fill.make_band(page, band, edit banded[band.top * sheet.stride()..])
+  })
 
   if banded != expected {
     fail Wrong { call: "fill_sheet in bands", turn: page.orientation }

@@ -1,7 +1,8 @@
 // Fills sheets with pages of every size and with any gaps. Each has to be right at some random
 // bits, and to take no longer for each byte than README.md allows.
 import random { Rng }
-import sideways { BitOrder, Depth, Gaps, Layout, Orientation, OtherRows, Page }
+import sideways { BitOrder, Depth, Gaps, Layout, Orientation, Page }
+import ./banding { Fill, each_band }
 import ./reference { Packing }
 
 // For an A0 sheet at 1200 dpi and one bit.
@@ -12,17 +13,7 @@ const sheet_size = 4 << 20
 const job_count = 1500
 const sample_count = 2000
 
-data Job {
-  source: Layout,
-  turn: Orientation,
-  x: Int,
-  y: Int,
-  gaps: Gaps,
-  sheet: Layout,
-  is_planar: Bool,
-  band_height: Size,
-  is_on_one_core: Bool,
-}
+data Job { source: Layout, turn: Orientation, fill: Fill, sheet: Layout, band_height: Size }
 
 data TooSlow { job: Job, time: Duration, limit: Duration }
 data WrongBit { job: Job, plane: Int, column: Int, row: Int }
@@ -73,17 +64,11 @@ fn draw_job(edit rng: Rng) -> Job {
   // takes some time, however few bytes a band has.
   is_thin_slow = turn.swaps_axes and width > 256 or sheet.width < 4000
   band_heights = if is_thin_slow { [256, 1000] } else { [1, 7] }
-  Job {
-    source,
-    turn,
-    x: rng.between(-20, 20),
-    y: rng.between(-20, 20),
-    gaps: Gaps { across: draw_gap(sheet.width, edit rng), down: draw_gap(sheet.height, edit rng) },
-    sheet,
-    is_planar,
-    band_height: if rng.chance(0.5) { sheet.height } else { pick(band_heights, edit rng) },
-    is_on_one_core: rng.chance(0.75),
-  }
+  (x, y) = (rng.between(-20, 20), rng.between(-20, 20))
+  gaps = Gaps { across: draw_gap(sheet.width, edit rng), down: draw_gap(sheet.height, edit rng) }
+  band_height = if rng.chance(0.5) { sheet.height } else { pick(band_heights, edit rng) }
+  fill = Fill { x, y, gaps, is_planar, is_on_one_core: rng.chance(0.75) }
+  Job { source, turn, fill, sheet, band_height }
 }
 
 fn pick<T: Copy>(items: [T], edit rng: Rng) -> T { items[rng.below(items.size)] }
@@ -108,16 +93,9 @@ fn Job.time_limit(self) -> Duration {
 // The bands lie one after another in `out`, each with all of its planes.
 fn Job.timed_fill(self, page: Page, edit out: [u8]) -> Duration {
   start = Clock.monotonic()
-  for top in 0..@sheet.height by @band_height {
-    band = Layout { ..@sheet, height: min(@band_height, @sheet.height - top) }
-    other_rows = OtherRows { above: top, below: @sheet.height - top - band.height }
-    edit rows = out[top * @plane_count() * band.stride()..]
-    if @is_on_one_core {
-      page.fill_sheet_on_one_core(@x, @y - top, @gaps, edit rows, band, @is_planar, other_rows)
-    } else {
-      page.fill_sheet(@x, @y - top, @gaps, edit rows, band, @is_planar, other_rows)
-    }
-  }
+  each_band(@sheet, @band_height, band => {
+    @fill.make_band(page, band, edit out[band.top * @plane_count() * @sheet.stride()..])
+  })
 
   Clock.monotonic() - start
 }
@@ -130,8 +108,8 @@ fn Job.check_a_dot(self, page: Page, before: [u8], after: [u8], edit rng: Rng) {
   top = row - row % @band_height
   stored_row = top * @plane_count() + plane * min(@band_height, @sheet.height - top) + row - top
   var expected = packing.dot_at(before, column, stored_row)
-  if place_in_copy(column, @x, page.width(), @gaps.across, @sheet.width) is some(x)
-      and place_in_copy(row, @y, page.height(), @gaps.down, @sheet.height) is some(y) {
+  if place_in_copy(column, @fill.x, page.width(), @fill.gaps.across, @sheet.width) is some(x)
+      and place_in_copy(row, @fill.y, page.height(), @fill.gaps.down, @sheet.height) is some(y) {
     dot = page.cropped(x, y, 1, 1).convert()
     expected = packing.part_of(Packing(dot.layout).dot_at(dot.bytes, 0, 0), plane)
   }
