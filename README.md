@@ -167,9 +167,7 @@ high: cc 88 cc 88 00 cc 88 cc 88
 `convert` allocates its result and `bands` its buffer, and either stops the program if memory runs out. So if a size or a padding comes from outside, check `page.output_size(page.height(), format)` first. To reuse a buffer, call `convert_rows`. If your code has to prove `claim never allocates`, call `convert_rows_on_one_core`, `advance_on_one_core`, `place_on_one_core` and `fill_sheet_on_one_core`, which give the same results without the other cores.
 
 ## Speed and memory
-Masked swaps transpose tiles that are one word wide, eight at a time (swaps.stet). The tiles are arranged in blocks that are up to two cache lines wide (blocks.stet). A turn, a flip, a change of bit order and a split all happen in a single pass over the page.
-
-A call that reads 64 KB or more shares its work among the cores (sharing.stet). In a server's request, Stet keeps it on one. To limit it elsewhere, set `STET_CORES` or call `cores.at_most`. The result is the same on any number.
+A call that reads 64 KB or more shares its work among the cores. In a server's request, Stet keeps it on one. To limit it elsewhere, set `STET_CORES` or call `cores.at_most`. The result is the same on any number.
 
 - **Give `convert_rows` many rows of a quarter turn, or use `bands`.** Each call visits every row of the source, and reaches full speed at 4,096 rows at one bit per dot, 2,048 at two and 1,024 at four.
 - **Give `place` and `fill_sheet` bands of 64 rows or more, if the page has a quarter turn.** They too visit every row of the source, for each band. Placing an A0 page at 1200 dpi and one bit takes about 0.1 s in bands of 64 rows, 0.4 s in bands of 8, and 2.7 s a row at a time, or up to 10 s on one core. Filling that sheet with a wide page can take as long.
@@ -178,31 +176,9 @@ A call that reads 64 KB or more shares its work among the cores (sharing.stet). 
 - **Scratch space** is on the stack. Leave 208 KB for a call, or 80 KB for `convert_rows_on_one_core` and `advance_on_one_core`, or 160 KB for `place_on_one_core` and `fill_sheet_on_one_core`. Add what your own code takes.
 - **A library that's built for another language can ask for more stack,** so go by its build. For Python or Rust, `stet build --lib` prints a line such as "220 KiB of stack is enough for any call to begin". A call that has less left is refused, and a thread needs more than that for the host's own frames. For C, the header's `NAME_stet_own_stack` is the compiler's bound, and `NAME_stet_stack`, which can be 400 KB, is what it asks you to leave.
 
-bench/print_run.stet converts 139 GB of office pages, posters and press sheets. On a shared Xeon with AVX-512, that takes about 17 s on four cores, 20 s with only AVX2, and 48 s on one core. These are its typical speeds on four. bench/odd_jobs.stet times tiny and unusual jobs.
+Filling a one-bit A0 sheet at 1200 dpi takes under five seconds on one core, whatever the page's size and the gaps. A tint takes under 0.1 s, and the slowest page that was tried took 0.4 s, or 1 s a row at a time. Deeper, split and banded sheets do as well for each byte. The exceptions are thin bands of a wide page with a quarter turn, as above, and rows or bands of only a few bytes.
 
-| GB/s | As a new page | In bands of 64 rows | 64 rows at a time, by `convert_rows` |
-|-|-|-|-|
-| Office page, upright or mirrored | 17 to 21 | 20 to 25 | 9 to 23 |
-| Poster or sheet, upright or mirrored | 11 to 14 | 22 to 30 | 22 to 29 |
-| Office page, quarter turn | 9 to 11 | 9 to 13 | 2.5 to 5 |
-| Poster or sheet, quarter turn | 4 to 7 | 10 to 12 | 1.5 to 4.5 |
-
-A split makes little difference. About half of the time for a large new page goes to the system, which has to clear its memory.
-
-`place` converts a patch that fits in the cache, and then pastes it on the sheet (stamp.stet). Its time goes by the dots that land there. bench/sheet.stet crops 71 dots off each side of a page and places it at dot 3. These are its speeds on four cores, and in brackets, how many times as long it takes as `convert_rows` does for as many uncropped dots.
-
-| GB/s | Placed whole | In bands of 64 rows |
-|-|-|-|
-| Office page, upright or half turn | 16 to 31 (1.1 to 2.0) | 4.5 to 21 (1.4 to 2.8) |
-| Poster, upright or half turn | 11 to 15 (0.8 to 1.4) | 10 to 19 (1.0 to 1.8) |
-| Office page, quarter turn | 6.5 to 14 (1.1 to 1.8) | 2 to 4 (1.0 to 1.4) |
-| Poster, quarter turn | 5.5 to 8 (1.1 to 1.6) | 2 to 3 (1.0 to 1.4) |
-
-The 2.8 is an upright page at one bit per dot, whose bands stay in one core's cache. Each row also pays for its two ragged ends, so short rows do worse. With 600 dots or fewer in a row, placing can take up to about four times as long as converting.
-
-`fill_sheet` checks the sheet once. If the copies are large or far apart, it then runs `place`'s code for each, which shares a large one among the cores. In bench/copies.stet, 24 cards of 2,008 by 1,299 dots, at two bits each, take about 1 ms on four cores.
-
-For a tint, a pattern or a rule, it places just the first few copies, and repeats their bytes over the sheet on one core (pattern.stet). So a one-bit A0 sheet at 1200 dpi takes under five seconds on one core, whatever the page's size and the gaps. A tint takes under 0.1 s, and the slowest page that was tried took 0.4 s, or 1 s a row at a time. Deeper, split and banded sheets do as well for each byte. The exceptions are thin bands of a wide page with a quarter turn, as above, and rows or bands of only a few bytes.
+bench/README.md has the measured speeds, and INTERNALS.md says how the package works.
 
 ## What's proved
 These hold for every width, height, depth, bit order, padding, orientation and crop, and they're proved of the tuned code itself.
@@ -225,8 +201,6 @@ These hold for every width, height, depth, bit order, padding, orientation and c
 - **No conversion hangs.** Each call that converts, places or fills comes to an end, and so does a loop over the bands.
 - **`bands` keeps no more memory** than the section "Speed and memory" says. For a quarter turn, that's over 32 MB only if an eighth of its usual rows, or one band, takes more.
 - **These never allocate,** in a native build: `Page.new`, `turned`, `cropped`, a band's `plane` and the four calls that end in `_on_one_core`. For `convert_rows`, `advance`, `place` and `fill_sheet`, it's proved of each core's work, and only tested of the loops that share it out.
-
-The claims are on the calls in sideways.stet, bands.stet, placing.stet and filling.stet, and those about several calls are in proved.stet. The files in proofs/ only help the prover.
 
 ### Where the proofs stop
 - They take some things as definitions: how many bits a dot has (`Depth`), where it is in the bytes (dots.stet), and where each step takes it (`moved` in orientation.stet). Tests check those against a model and against pages that were worked by hand.
