@@ -1,20 +1,26 @@
 #!/bin/sh
-# Checks that README.md shows each program in demo/, and what it prints.
+# Checks that each program in demo/ is shown, with what it prints. README.md has to show the main
+# job and the split sheet, and demo/README.md the others.
 set -e
 
-# The code block that's number $2 after the line that names the file $1.
+# In the page $1, the code block that's number $3 after the line that names the file $2.
 block() {
-  awk -v line="This is $1." -v fence=$((2 * $2 - 1)) '
+  awk -v line="This is $2." -v fence=$((2 * $3 - 1)) '
     $0 == line { is_found = 1 }
     is_found && /^```/ { count += 1; next }
-    count == fence' README.md
+    count == fence' "$1"
 }
 
 mkdir -p tmp
 for demo in demo/*.stet; do
   echo "$demo"
+  case $demo in
+    demo/main.stet | demo/split_bands.stet) page=README.md ;;
+    *) page=demo/README.md ;;
+  esac
+
   sed -n 's|^import sideways|import print/sideways|; /^import/,$p' "$demo" > tmp/code
-  block "$demo" 1 | diff - tmp/code
+  block $page "$demo" 1 | diff - tmp/code
   stet run "$demo" > tmp/printed
-  block "$demo" 2 | diff - tmp/printed
+  block $page "$demo" 2 | diff - tmp/printed
 done
