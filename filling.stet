@@ -164,6 +164,8 @@ fn Page.place_copies<cores>(self, grid: Grid, edit out: [u8], sheet: Layout, nee
   var y = down.first
   while y < down.end {
     invariant y <= down.end and (y == down.end or copies.down.has_copy(y))
+
+    // The rows of copies above this one are placed, and no other bit has changed.
     invariant @is_filled_up_to(copies, Cursor { end_x, x: across.first, y }, sheet, old out, out)
     decreases down.end - y
 
@@ -201,6 +203,7 @@ fn Page.repeat_copies<cores>(
   sheet = pattern.sheet
   @place_copies<cores>(pattern.seed_copies(grid), edit out, sheet, needed)
   for plane in 0..plane_count {
+    // The earlier planes are filled, and the rest still have just their seeds.
     invariant @has_planes(plane, grid, pattern, old out, out)
 
     proof offsets.lies_between(

@@ -85,7 +85,7 @@ fn turn_once(bytes: [u8], layout: Layout, turn: Orientation, format: Format) -> 
 
   page = Page.new(bytes, layout).turned(turn)
   bitmap = page.convert(format)
-  prove page.has_plane(0, 0, bitmap.layout, bitmap.bytes)
+  proof result_is_one_plane(page, format, bitmap.bytes)
   prove layout.height <= 8 * bitmap.layout.stride() / layout.depth.bits by { cases layout.depth }
   bitmap
 }

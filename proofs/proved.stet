@@ -1,6 +1,16 @@
-// Why what `place` and `fill_sheet` claim of each byte gives the rules about dots and bands.
+// Why what the calls claim of each byte gives the rules about dots and bands.
 
 part of proved
+
+// A result that isn't split is all in plane 0. On its own, this saves a long search.
+proof fn result_is_one_plane(page: Page, format: Format, bytes: [u8]) {
+  spec layout = page.output_layout(format)
+
+  require not format.is_planar, bytes.size == page.height() * layout.stride()
+  require page.has_rows(0, page.height(), format, bytes)
+
+  claim page.has_plane(0, 0, layout, bytes)
+}
 
 // What a call has done to a sheet. Either way, each dot is kept or comes from one copy of the page,
 // so the lemmas that follow serve both.
