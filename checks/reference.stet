@@ -25,11 +25,15 @@ pub fn Packing.new(layout: Layout) -> Packing {
 
 // An x past the width is in the padding, and a y past the height is in a later plane.
 pub fn Packing.dot_at(self, bytes: [u8], x: Int, y: Int) -> u8 {
-  (bytes[y * @stride + x * @bits / 8] >> @shift_of(x)) & @mask()
+  require @byte_of(x, y) < bytes.size
+
+  (bytes[@byte_of(x, y)] >> @shift_of(x)) & @mask()
 }
 
 pub fn Packing.set_dot(self, edit bytes: [u8], x: Int, y: Int, dot: u8) {
-  edit byte = bytes[y * @stride + x * @bits / 8]
+  require @byte_of(x, y) < bytes.size
+
+  edit byte = bytes[@byte_of(x, y)]
   byte = (byte & ~(@mask() << @shift_of(x))) | (dot << @shift_of(x))
 }
 
@@ -37,6 +41,8 @@ pub fn Packing.set_dot(self, edit bytes: [u8], x: Int, y: Int, dot: u8) {
 pub fn Packing.part_of(self, dot: u8, plane: Int) -> u8 { (dot >> plane) & @mask() }
 
 fn Packing.mask(self) -> u8 { u8((1 << @bits) - 1) }
+
+fn Packing.byte_of(self, x: Int, y: Int) -> Int { y * @stride + x * @bits / 8 }
 
 fn Packing.shift_of(self, x: Int) -> Int {
   match @order {
